@@ -1,0 +1,1 @@
+// Rehearses a day of lifts for tower cranes that share airspace.
