@@ -1,0 +1,18 @@
+// The units of a plan. Their ranges are far beyond any real site. They keep sums from overflowing,
+// and the rounding of the geometry's floats well under a millimetre.
+
+// Millimetres east or north of the drawing's origin, which may be that of a national grid.
+pub type Coordinate = Int where -10_000_000_000 <= it <= 10_000_000_000
+
+// Millimetres.
+pub type Length = Int where 0 <= it <= 1_000_000
+
+// Millimetres above the site's datum, or below it if negative.
+pub type Height = Int where -1_000_000 <= it <= 1_000_000
+
+pub type Kilograms = Int where 0 <= it
+
+// Thousandths of a degree, clockwise from north.
+pub type Bearing = Int where 0 <= it < full_turn
+
+pub const full_turn = 360_000
