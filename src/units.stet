@@ -16,3 +16,9 @@ pub type Kilograms = Int where 0 <= it
 pub type Bearing = Int where 0 <= it < full_turn
 
 pub const full_turn = 360_000
+
+// Millimetres, or thousandths of a degree, in a second.
+pub type Speed = Int where 1 <= it <= 1_000_000
+
+// How long something takes.
+pub type Seconds = Int where 1 <= it <= 10_000_000_000

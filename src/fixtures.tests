@@ -1,0 +1,27 @@
+// Sites for the tests to work on.
+
+import ./crane { Crane }
+import ./geometry { Point }
+import ./reach { ReachRow }
+
+// Takes metres.
+pub fn point(x: Int, y: Int) -> Point { Point { x: x * 1000, y: y * 1000 } }
+
+// It moves a metre or a degree in a second, so times are easy to work out by hand.
+pub fn crane_at(x: Int, y: Int, parking_degrees: Int = 0, metres_high: Int = 30) -> Crane {
+  Crane {
+    mast: point(x, y),
+    height: metres_high * 1000,
+    jib: 40_000,
+    counter_jib: 10_000,
+    min_radius: 3000,
+    reach: [
+      ReachRow { radius: 20_000, capacity: 8000 },
+      ReachRow { radius: 40_000, capacity: 3000 },
+    ],
+    hoist_speed: 1000,
+    trolley_speed: 1000,
+    slew_speed: 1000,
+    parking_bearing: parking_degrees * 1000,
+  }
+}
