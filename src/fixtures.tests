@@ -2,6 +2,7 @@
 
 import ./crane { Crane }
 import ./geometry { Point }
+import ./plan { Lift, Load, Place, Plan }
 import ./reach { ReachRow }
 
 // Takes metres.
@@ -25,3 +26,18 @@ pub fn crane_at(x: Int, y: Int, parking_degrees: Int = 0, metres_high: Int = 30)
     parking_bearing: parking_degrees * 1000,
   }
 }
+
+// A tonne with no size, from the ground to the ground.
+pub fn lift_between(crane: Size, from: Point, to: Point) -> Lift {
+  Lift {
+    crane,
+    load: Load { weight: 1000, radius: 0, depth: 0 },
+    pickup: Place { point: from, height: 0 },
+    landing: Place { point: to, height: 0 },
+    rigging_seconds: 60,
+    unrigging_seconds: 40,
+    not_before: 0,
+  }
+}
+
+pub fn plan_of(cranes: [Crane], lifts: [Lift] = []) -> Plan { Plan { cranes, lifts } }

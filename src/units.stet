@@ -22,3 +22,6 @@ pub type Speed = Int where 1 <= it <= 1_000_000
 
 // How long something takes.
 pub type Seconds = Int where 1 <= it <= 10_000_000_000
+
+// Seconds on the planner's clock, such as since midnight.
+pub type Time = Int where 0 <= it <= 10_000_000_000

@@ -1,0 +1,21 @@
+import ./fixtures { crane_at, lift_between, plan_of, point }
+
+test "an empty plan is valid" { plan_of([]).validate() }
+
+test "a reach table has to rise, and end on the jib" {
+  good = crane_at(0, 0)
+  bad = each(
+    Crane { ..good, reach: [] },
+    Crane { ..good, reach: good.reach.reversed() },
+    Crane { ..good, reach: [good.reach[0], good.reach[0]] },
+    Crane { ..good, jib: 39_999 },
+    Crane { ..good, min_radius: 40_001 },
+  )
+
+  expect plan_of([crane_at(100, 0), bad]).validate() fails :bad_reach_table(1)
+}
+
+test "a lift has to name one of the cranes" {
+  lift = lift_between(1, point(0, 10), point(10, 0))
+  expect plan_of([crane_at(0, 0)], [lift]).validate() fails :unknown_crane(0)
+}

@@ -1,0 +1,119 @@
+// Finds the quickest safe route for a lift, from the crane's parking place and back to it.
+
+import ./crane { Crane, Direction, Leg, Phase, Pose }
+import ./plan { Lift, Place, Plan }
+import ./reach { first_overload, is_rated }
+import ./units { Length }
+
+// Why a lift won't be made.
+pub type Refusal =
+  // The pickup or the landing is nearer to the mast, or farther from it, than the trolley goes.
+  | out_of_reach
+  // The hook would have to be above the jib.
+  | too_high
+  // The reach table doesn't allow the load at this radius.
+  | too_heavy(Length)
+
+// Whether the reach table allows the load at every radius that this leg takes it through.
+pub spec fn is_within_capacity(plan: Plan, lift: Lift, leg: Leg) -> Bool {
+  lift.crane < plan.cranes.size and every radius in leg.inner()..=leg.outer() {
+    is_rated(plan.cranes[lift.crane].reach, lift.load.weight, radius)
+  }
+}
+
+spec fn is_safe(plan: Plan, lift: Lift, leg: Leg) -> Bool {
+  if leg.phase.is_loaded { is_within_capacity(plan, lift, leg) }
+}
+
+pub fn find_route(plan: Plan, lift: Lift) -> List<Leg> fails Refusal {
+  claim if succeeds {
+    every leg in result { is_safe(plan, lift, leg) }
+  }
+
+  crane = plan.cranes[lift.crane]
+  pickup = hook_pose(crane, lift.pickup, lift.load.depth)
+  landing = hook_pose(crane, lift.landing, lift.load.depth)
+
+  // No detour can mend a fault at either end, so those are reported first.
+  rigging = quickest_safe(plan, lift, [[Leg.stop(:rigging, pickup, lift.rigging_seconds)]])
+  unrigging = quickest_safe(plan, lift, [[Leg.stop(:unrigging, landing, lift.unrigging_seconds)]])
+
+  radii: List<Length> = [min(pickup.radius, landing.radius)]
+  carrying = quickest_safe(plan, lift, ways(crane, :carrying, pickup, landing, radii))
+
+  trolley_in = [crane.min_radius]
+  fetching = quickest_safe(plan, lift, ways(crane, :fetching, crane.parked(), pickup, trolley_in))
+  returning =
+    quickest_safe(plan, lift, ways(crane, :returning, landing, crane.parked(), trolley_in))
+  fetching + rigging + carrying + unrigging + returning
+}
+
+// Where the hook is when a load of this depth rests at the place.
+fn hook_pose(crane: Crane, place: Place, depth: Length) -> Pose fails Refusal {
+  radius = crane.mast.distance_to(place.point)
+  last_row = crane.reach.last() else panic("a valid plan has no empty reach table")
+  if not crane.min_radius <= radius <= last_row.radius { fail :out_of_reach }
+  if place.height + depth > crane.height { fail :too_high }
+  Pose { bearing: crane.mast.bearing_to(place.point), radius, height: place.height + depth }
+}
+
+// The ways to get a hook from one pose to another, slewing either way round at any of the radii.
+// The hook travels at its full height, since the library doesn't know what stands on the site.
+fn ways(crane: Crane, phase: Phase, from: Pose, to: Pose, radii: [Length]) -> List<List<Leg>> {
+  var found = List<List<Leg>>()
+  height = crane.height
+  for radius in radii {
+    poses = [
+      from,
+      Pose { ..from, height },
+      Pose { ..from, height, radius },
+      Pose { ..to, height, radius },
+      Pose { ..to, height },
+      to,
+    ]
+
+    for direction in Direction.all { found.push(crane.legs_through(poses, phase, direction)) }
+  }
+
+  found
+}
+
+// If no choice is safe, this fails with what's wrong with the quickest.
+fn quickest_safe(plan: Plan, lift: Lift, take choices: List<List<Leg>>) -> List<Leg> fails Refusal {
+  claim if succeeds {
+    every leg in result { is_safe(plan, lift, leg) }
+  }
+
+  var first_refusal: Refusal? = none
+  choices.sort_by_int(legs => legs.sum(leg => leg.seconds))
+  for legs in choices {
+    refusal = first_hazard(plan, lift, legs) else return legs
+    if first_refusal is none { first_refusal = refusal }
+  }
+
+  fail first_refusal else panic("there's always a choice to try")
+}
+
+fn first_hazard(plan: Plan, lift: Lift, legs: [Leg]) -> Refusal? {
+  claim if result is none {
+    every leg in legs { is_safe(plan, lift, leg) }
+  }
+
+  for leg in legs {
+    if hazard(plan, lift, leg) is some(refusal) { return refusal }
+  }
+
+  none
+}
+
+fn hazard(plan: Plan, lift: Lift, leg: Leg) -> Refusal? {
+  claim if result is none { is_safe(plan, lift, leg) }
+
+  crane = plan.cranes[lift.crane]
+  if leg.phase.is_loaded {
+    overload = first_overload(crane.reach, lift.load.weight, leg.inner(), leg.outer())
+    if overload is some(radius) { return :too_heavy(radius) }
+  }
+
+  none
+}
