@@ -42,6 +42,10 @@ pub type Direction = clockwise | anticlockwise
 // One steady movement, or a stop. `turn` is how far the jib slews, clockwise if positive.
 pub data Leg { phase: Phase, start: Pose, end: Pose, turn: Int, seconds: Seconds }
 
+pub fn Crane.max_radius(self) -> Length {
+  @reach.last()?.radius else panic("a valid plan has no empty reach table")
+}
+
 pub fn Crane.parked(self) -> Pose {
   Pose { bearing: @parking_bearing, radius: @min_radius, height: @height }
 }

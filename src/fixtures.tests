@@ -2,11 +2,15 @@
 
 import ./crane { Crane }
 import ./geometry { Point }
-import ./plan { Lift, Load, Place, Plan }
+import ./plan { Area, Lift, Load, Place, Plan }
 import ./reach { ReachRow }
 
 // Takes metres.
 pub fn point(x: Int, y: Int) -> Point { Point { x: x * 1000, y: y * 1000 } }
+
+pub fn rectangle(west: Int, south: Int, east: Int, north: Int) -> Area {
+  Area { corners: [point(west, south), point(east, south), point(east, north), point(west, north)] }
+}
 
 // It moves a metre or a degree in a second, so times are easy to work out by hand.
 pub fn crane_at(x: Int, y: Int, parking_degrees: Int = 0, metres_high: Int = 30) -> Crane {
@@ -40,4 +44,6 @@ pub fn lift_between(crane: Size, from: Point, to: Point) -> Lift {
   }
 }
 
-pub fn plan_of(cranes: [Crane], lifts: [Lift] = []) -> Plan { Plan { cranes, lifts } }
+pub fn plan_of(cranes: [Crane], lifts: [Lift] = []) -> Plan {
+  Plan { cranes, forbidden_areas: [], lifts }
+}

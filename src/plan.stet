@@ -4,7 +4,15 @@ import ./crane { Crane }
 import ./geometry { Point }
 import ./units { Height, Kilograms, Length, Seconds, Time }
 
-pub data Plan { cranes: List<Crane>, lifts: List<Lift> }
+pub data Plan {
+  cranes: List<Crane>,
+  // No part of a suspended load may pass over these. A jib or an empty hook may.
+  forbidden_areas: List<Area>,
+  lifts: List<Lift>,
+}
+
+// A polygon, with its corners in order, either way round.
+pub data Area { corners: List<Point> }
 
 // A request for a crane to move one load.
 pub data Lift {
@@ -32,12 +40,14 @@ pub data Load {
 pub data Place { point: Point, height: Height }
 
 // Why a plan makes no sense as a whole.
-pub type BadPlan = bad_reach_table(Size) | unknown_crane(Size)
+pub type BadPlan = bad_reach_table(Size) | too_few_corners(Size) | unknown_crane(Size)
 
 BadPlan is Shown {
   fn text(self) -> Text {
     match self {
-      :bad_reach_table(crane) => "crane {crane} needs a reach table whose radii rise, and end between its minimum radius and its jib's tip"
+      :bad_reach_table(crane) =>
+        "crane {crane}'s reach table has to rise, and end between min_radius and the jib's tip"
+      :too_few_corners(area) => "forbidden area {area} has fewer than three corners"
       :unknown_crane(lift) => "lift {lift} names a crane that isn't in the plan"
     }
   }
@@ -46,6 +56,10 @@ BadPlan is Shown {
 pub fn Plan.validate(self) fails BadPlan {
   for id, crane in @cranes {
     if not has_usable_reach(crane) { fail :bad_reach_table(id) }
+  }
+
+  for id, area in @forbidden_areas {
+    if area.corners.size < 3 { fail :too_few_corners(id) }
   }
 
   for id, lift in @lifts {

@@ -19,3 +19,8 @@ test "a lift has to name one of the cranes" {
   lift = lift_between(1, point(0, 10), point(10, 0))
   expect plan_of([crane_at(0, 0)], [lift]).validate() fails :unknown_crane(0)
 }
+
+test "a forbidden area needs three corners" {
+  line = Area { corners: [point(0, 0), point(1, 1)] }
+  expect Plan { ..plan_of([]), forbidden_areas: [line] }.validate() fails :too_few_corners(0)
+}

@@ -3,6 +3,7 @@
 import ./crane { Crane, Direction, Leg, Phase, Pose }
 import ./plan { Lift, Place, Plan }
 import ./reach { first_overload, is_rated }
+import ./sweep { passes_over }
 import ./units { Length }
 
 // Why a lift won't be made.
@@ -13,6 +14,11 @@ pub type Refusal =
   | too_high
   // The reach table doesn't allow the load at this radius.
   | too_heavy(Length)
+  // The load would pass over this forbidden area.
+  | forbidden_area(Size)
+
+// How many millimetres apart the radii are at which a load is tried, to get it round an obstacle.
+const detour_spacing = 250
 
 // Whether the reach table allows the load at every radius that this leg takes it through.
 pub spec fn is_within_capacity(plan: Plan, lift: Lift, leg: Leg) -> Bool {
@@ -21,8 +27,16 @@ pub spec fn is_within_capacity(plan: Plan, lift: Lift, leg: Leg) -> Bool {
   }
 }
 
+pub spec fn avoids_forbidden_areas(plan: Plan, lift: Lift, leg: Leg) -> Bool {
+  lift.crane < plan.cranes.size and every area in plan.forbidden_areas {
+    not passes_over(plan.cranes[lift.crane], lift.load, leg, area)
+  }
+}
+
 spec fn is_safe(plan: Plan, lift: Lift, leg: Leg) -> Bool {
-  if leg.phase.is_loaded { is_within_capacity(plan, lift, leg) }
+  if leg.phase.is_loaded {
+    is_within_capacity(plan, lift, leg) and avoids_forbidden_areas(plan, lift, leg)
+  }
 }
 
 pub fn find_route(plan: Plan, lift: Lift) -> List<Leg> fails Refusal {
@@ -38,7 +52,7 @@ pub fn find_route(plan: Plan, lift: Lift) -> List<Leg> fails Refusal {
   rigging = quickest_safe(plan, lift, [[Leg.stop(:rigging, pickup, lift.rigging_seconds)]])
   unrigging = quickest_safe(plan, lift, [[Leg.stop(:unrigging, landing, lift.unrigging_seconds)]])
 
-  radii: List<Length> = [min(pickup.radius, landing.radius)]
+  radii = slewing_radii(crane, pickup, landing)
   carrying = quickest_safe(plan, lift, ways(crane, :carrying, pickup, landing, radii))
 
   trolley_in = [crane.min_radius]
@@ -51,10 +65,17 @@ pub fn find_route(plan: Plan, lift: Lift) -> List<Leg> fails Refusal {
 // Where the hook is when a load of this depth rests at the place.
 fn hook_pose(crane: Crane, place: Place, depth: Length) -> Pose fails Refusal {
   radius = crane.mast.distance_to(place.point)
-  last_row = crane.reach.last() else panic("a valid plan has no empty reach table")
-  if not crane.min_radius <= radius <= last_row.radius { fail :out_of_reach }
+  if not crane.min_radius <= radius <= crane.max_radius() { fail :out_of_reach }
   if place.height + depth > crane.height { fail :too_high }
   Pose { bearing: crane.mast.bearing_to(place.point), radius, height: place.height + depth }
+}
+
+// The radii at which a load might be slewed. Of two that are as quick, the earlier is used.
+fn slewing_radii(crane: Crane, pickup: Pose, landing: Pose) -> List<Length> {
+  var radii: List<Length> = [min(pickup.radius, landing.radius), max(pickup.radius, landing.radius)]
+  for radius in crane.min_radius..crane.max_radius() by detour_spacing { radii.push(radius) }
+  radii.push(crane.max_radius())
+  radii
 }
 
 // The ways to get a hook from one pose to another, slewing either way round at any of the radii.
@@ -113,6 +134,9 @@ fn hazard(plan: Plan, lift: Lift, leg: Leg) -> Refusal? {
   if leg.phase.is_loaded {
     overload = first_overload(crane.reach, lift.load.weight, leg.inner(), leg.outer())
     if overload is some(radius) { return :too_heavy(radius) }
+
+    crossed = plan.forbidden_areas.find_where(area => passes_over(crane, lift.load, leg, area))
+    if crossed is some(area) { return :forbidden_area(area) }
   }
 
   none

@@ -1,4 +1,4 @@
-import ./fixtures { crane_at, lift_between, plan_of, point }
+import ./fixtures { crane_at, lift_between, plan_of, point, rectangle }
 import ./reach { ReachRow }
 
 const open_site = plan_of([crane_at(0, 0)])
@@ -50,4 +50,43 @@ test "a load that's too heavy only on the way is refused" {
   crane.reach.insert(1, ReachRow { radius: 21_000, capacity: 999 })
   lift = lift_between(0, point(10, 0), point(0, 25))
   expect find_route(plan_of([crane]), lift) fails :too_heavy(20_001)
+}
+
+const north_to_east = lift_between(0, point(0, 30), point(30, 0))
+
+// The radius at which the load is slewed, and by how much.
+fn loaded_slew(route: [Leg]) -> (Int, Int) {
+  leg = route.first_where(leg => leg.phase.is_loaded and leg.turn != 0) else panic("no slew")
+  (leg.start.radius, leg.turn)
+}
+
+test "a load is trolleyed in to pass a forbidden area, and a wide one farther" {
+  // Its nearest corner is 25.46 m from the mast. In whole seconds, 25 m is as quick as 25.25 m.
+  plan = Plan { ..open_site, forbidden_areas: [rectangle(18, 18, 60, 60)] }
+  var lift = north_to_east
+  expect loaded_slew(find_route(plan, lift)) == (25_000, 90_000)
+  lift.load.radius = 3000
+  expect loaded_slew(find_route(plan, lift)) == (22_000, 90_000)
+}
+
+test "a load goes the long way round if the short way is shut, but an empty hook needn't" {
+  plan = Plan { ..open_site, forbidden_areas: [rectangle(1, 1, 60, 60)] }
+  route = find_route(plan, north_to_east)
+  expect loaded_slew(route) == (30_000, -270_000)
+  expect route.last()?.turn == -90_000
+}
+
+test "a detour isn't taken where the load would be too heavy" {
+  // Its farthest corner is 21.21 m from the mast.
+  plan = Plan { ..open_site, forbidden_areas: [rectangle(1, 1, 15, 15)] }
+  var lift = lift_between(0, point(0, 18), point(18, 0))
+  expect loaded_slew(find_route(plan, lift)) == (21_250, 90_000)
+  lift.load.weight = 5000
+  expect loaded_slew(find_route(plan, lift)) == (18_000, -270_000)
+}
+
+test "a lift is refused if it starts or ends in a forbidden area, or can't get round one" {
+  area = each(rectangle(-1, 29, 1, 31), rectangle(29, -1, 31, 1), rectangle(-60, 10, 60, 11))
+  plan = Plan { ..open_site, forbidden_areas: [rectangle(90, 90, 99, 99), area] }
+  expect find_route(plan, north_to_east) fails :forbidden_area(1)
 }
