@@ -2,7 +2,7 @@
 
 import ./crane { Crane }
 import ./geometry { Point }
-import ./plan { Area, Lift, Load, Place, Plan }
+import ./plan { Area, Clearance, Lift, Load, Place, Plan }
 import ./reach { ReachRow }
 
 // Takes metres.
@@ -45,5 +45,6 @@ pub fn lift_between(crane: Size, from: Point, to: Point) -> Lift {
 }
 
 pub fn plan_of(cranes: [Crane], lifts: [Lift] = []) -> Plan {
-  Plan { cranes, forbidden_areas: [], lifts }
+  clearance = Clearance { horizontal: 2000, vertical: 3000 }
+  Plan { cranes, clearance, forbidden_areas: [], lifts }
 }

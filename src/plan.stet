@@ -1,15 +1,21 @@
 // What the planner supplies. Everything in a plan is known by its position in its list.
 
-import ./crane { Crane }
+import ./crane { Crane, Leg }
 import ./geometry { Point }
+import ./sweep { fouls_parked, no_load }
 import ./units { Height, Kilograms, Length, Seconds, Time }
 
 pub data Plan {
   cranes: List<Crane>,
+  clearance: Clearance,
   // No part of a suspended load may pass over these. A jib or an empty hook may.
   forbidden_areas: List<Area>,
   lifts: List<Lift>,
 }
+
+// Two cranes always stay more than this many millimetres apart, one way or the other. Masts, jibs
+// and ropes are taken to be lines, so allow for their thickness here.
+pub data Clearance { horizontal: Length, vertical: Length }
 
 // A polygon, with its corners in order, either way round.
 pub data Area { corners: List<Point> }
@@ -40,13 +46,20 @@ pub data Load {
 pub data Place { point: Point, height: Height }
 
 // Why a plan makes no sense as a whole.
-pub type BadPlan = bad_reach_table(Size) | too_few_corners(Size) | unknown_crane(Size)
+pub type BadPlan =
+  | bad_reach_table(Size)
+  | parked_too_close(CranePair)
+  | too_few_corners(Size)
+  | unknown_crane(Size)
+
+pub data CranePair { first: Size, second: Size }
 
 BadPlan is Shown {
   fn text(self) -> Text {
     match self {
       :bad_reach_table(crane) =>
         "crane {crane}'s reach table has to rise, and end between min_radius and the jib's tip"
+      :parked_too_close(pair) => "cranes {pair.first} and {pair.second} are too close when parked"
       :too_few_corners(area) => "forbidden area {area} has fewer than three corners"
       :unknown_crane(lift) => "lift {lift} names a crane that isn't in the plan"
     }
@@ -56,6 +69,8 @@ BadPlan is Shown {
 pub fn Plan.validate(self) fails BadPlan {
   for id, crane in @cranes {
     if not has_usable_reach(crane) { fail :bad_reach_table(id) }
+    clash = @cranes[..id].find_where(other => are_parked_too_close(crane, other, @clearance))
+    if clash is some(first) { fail :parked_too_close(CranePair { first, second: id }) }
   }
 
   for id, area in @forbidden_areas {
@@ -74,4 +89,10 @@ fn has_usable_reach(crane: Crane) -> Bool {
   }
 
   crane.min_radius <= last.radius <= crane.jib
+}
+
+// The lower jib is the one that could touch the other crane.
+fn are_parked_too_close(a: Crane, b: Crane, clearance: Clearance) -> Bool {
+  (lower, higher) = if a.height <= b.height { (a, b) } else { (b, a) }
+  fouls_parked(lower, no_load, Leg.stop(:fetching, lower.parked(), 1), higher, clearance)
 }

@@ -24,3 +24,15 @@ test "a forbidden area needs three corners" {
   line = Area { corners: [point(0, 0), point(1, 1)] }
   expect Plan { ..plan_of([]), forbidden_areas: [line] }.validate() fails :too_few_corners(0)
 }
+
+test "a parked jib may be over a lower crane, but not through a mast or a level jib" {
+  plan_of([crane_at(0, 0, 90, 40), crane_at(30, 0, 0, 30)]).validate()
+
+  cranes = each(
+    [crane_at(0, 0, 90, 30), crane_at(30, 0, 0, 40)],
+    [crane_at(30, 0, 0, 40), crane_at(0, 0, 90, 30)],
+    [crane_at(0, 0, 90, 33), crane_at(30, -20, 0, 30)],
+  )
+
+  expect plan_of(cranes).validate() fails :parked_too_close(CranePair { first: 0, second: 1 })
+}

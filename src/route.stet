@@ -3,7 +3,7 @@
 import ./crane { Crane, Direction, Leg, Phase, Pose }
 import ./plan { Lift, Place, Plan }
 import ./reach { first_overload, is_rated }
-import ./sweep { passes_over }
+import ./sweep { fouls_parked, passes_over }
 import ./units { Length }
 
 // Why a lift won't be made.
@@ -16,6 +16,8 @@ pub type Refusal =
   | too_heavy(Length)
   // The load would pass over this forbidden area.
   | forbidden_area(Size)
+  // This crane's mast or parked jib is in the way.
+  | obstructed(Size)
 
 // How many millimetres apart the radii are at which a load is tried, to get it round an obstacle.
 const detour_spacing = 250
@@ -137,6 +139,16 @@ fn hazard(plan: Plan, lift: Lift, leg: Leg) -> Refusal? {
 
     crossed = plan.forbidden_areas.find_where(area => passes_over(crane, lift.load, leg, area))
     if crossed is some(area) { return :forbidden_area(area) }
+
+    // A wide load could swing into its own crane's mast.
+    if leg.inner() < lift.load.radius { return :obstructed(lift.crane) }
+  }
+
+  // Sectors keep working cranes apart. A parked one holds none, so it's an obstacle all day.
+  for id, other in plan.cranes {
+    if id != lift.crane and fouls_parked(crane, lift.load, leg, other, plan.clearance) {
+      return :obstructed(id)
+    }
   }
 
   none

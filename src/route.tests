@@ -90,3 +90,42 @@ test "a lift is refused if it starts or ends in a forbidden area, or can't get r
   plan = Plan { ..open_site, forbidden_areas: [rectangle(90, 90, 99, 99), area] }
   expect find_route(plan, north_to_east) fails :forbidden_area(1)
 }
+
+test "a jib passes over a lower crane, and goes the long way round a mast" {
+  lift = lift_between(0, point(0, 10), point(10, 0))
+  over = plan_of([crane_at(0, 0, 0, 34), crane_at(25, 25, 45, 30)])
+  expect loaded_slew(find_route(over, lift)) == (10_000, 90_000)
+
+  round = plan_of([crane_at(0, 0, 0, each(33, 20)), crane_at(25, 25, 45, 30)])
+  expect loaded_slew(find_route(round, lift)) == (10_000, -270_000)
+  expect find_route(round, lift).last()?.turn == 270_000
+}
+
+test "a jib passes under a parked jib only with room to spare" {
+  lift = lift_between(0, point(0, 10), point(10, 0))
+  _ = find_route(plan_of([crane_at(0, 0), crane_at(60, 0, 270, 34)]), lift)
+  level = plan_of([crane_at(0, 0), crane_at(60, 0, 270, 33)])
+  expect find_route(level, lift) fails :obstructed(1)
+}
+
+test "a deep load can't cross a parked jib that a shallow one can" {
+  plan = plan_of([crane_at(0, 0, 0, 40), crane_at(25, 25, 45, 30)])
+  var lift = north_to_east
+  lift.load.depth = 6999
+  expect loaded_slew(find_route(plan, lift)) == (30_000, 90_000)
+
+  // The other counter-jib ends 25.36 m from this mast, and the clearance is 2 m.
+  lift.load.depth = 7000
+  expect loaded_slew(find_route(plan, lift)) == (23_000, 90_000)
+}
+
+test "the counter-jib needs room too" {
+  plan = plan_of([crane_at(0, 0), crane_at(-11, 0, 180, 50)])
+  expect find_route(plan, north_to_east) fails :obstructed(1)
+}
+
+test "a load has to clear its own mast" {
+  var lift = lift_between(0, point(0, 30), point(5, 0))
+  lift.load.radius = 6000
+  expect find_route(open_site, lift) fails :obstructed(0)
+}

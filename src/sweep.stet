@@ -2,10 +2,55 @@
 
 import ./crane { Crane, Leg }
 import ./geometry { Fan }
-import ./plan { Area, Load }
+import ./plan { Area, Clearance, Load }
+import ./units { full_turn }
+
+// What one moving part sweeps: everything within `margin` of the fan, from `bottom` up to the jib.
+data Part { fan: Fan, margin: Int, bottom: Int }
+
+pub const no_load = Load { weight: 0, radius: 0, depth: 0 }
 
 pub fn passes_over(crane: Crane, load: Load, leg: Leg, area: Area) -> Bool {
   hook_path(crane, leg).is_near_polygon(area.corners, load.radius)
+}
+
+// Whether the crane comes too near to another one that's parked.
+pub fn fouls_parked(
+  crane: Crane,
+  load: Load,
+  leg: Leg,
+  other: Crane,
+  clearance: Clearance,
+) -> Bool {
+  is_under_jib = other.height - crane.height > clearance.vertical
+  for part in moving_parts(crane, load, leg) {
+    if part.bottom - other.height > clearance.vertical { continue }
+
+    margin = part.margin + clearance.horizontal
+    is_near = if is_under_jib {
+      part.fan.is_near_point(other.mast, margin)
+    } else {
+      part.fan.is_near_line(other.mast, other.parking_bearing, other.counter_jib, other.jib, margin)
+    }
+
+    if is_near { return true }
+  }
+
+  false
+}
+
+// The jib, the counter-jib, and the rope with whatever hangs from it.
+fn moving_parts(crane: Crane, load: Load, leg: Leg) -> [Part; 3] {
+  hook = hook_path(crane, leg)
+  jib = Fan { ..hook, inner: 0, outer: crane.jib }
+  counter_jib = Fan { ..jib, outer: crane.counter_jib, bearing: jib.bearing + full_turn / 2 }
+  hanging = if leg.phase.is_loaded { load } else { no_load }
+  bottom = min(leg.start.height, leg.end.height) - hanging.depth
+  [
+    Part { fan: jib, margin: 0, bottom: crane.height },
+    Part { fan: counter_jib, margin: 0, bottom: crane.height },
+    Part { fan: hook, margin: hanging.radius, bottom },
+  ]
 }
 
 fn hook_path(crane: Crane, leg: Leg) -> Fan {
