@@ -48,3 +48,7 @@ pub fn plan_of(cranes: [Crane], lifts: [Lift] = []) -> Plan {
   clearance = Clearance { horizontal: 2000, vertical: 3000 }
   Plan { cranes, clearance, forbidden_areas: [], lifts }
 }
+
+// Three cranes that all reach one unloading bay, and park facing away from it.
+pub const bay = point(0, 0)
+pub const bay_cranes: List<Crane> = [crane_at(-30, 0, 270), crane_at(30, 0, 90), crane_at(0, 40, 0)]

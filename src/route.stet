@@ -35,7 +35,7 @@ pub spec fn avoids_forbidden_areas(plan: Plan, lift: Lift, leg: Leg) -> Bool {
   }
 }
 
-spec fn is_safe(plan: Plan, lift: Lift, leg: Leg) -> Bool {
+pub spec fn is_safe(plan: Plan, lift: Lift, leg: Leg) -> Bool {
   if leg.phase.is_loaded {
     is_within_capacity(plan, lift, leg) and avoids_forbidden_areas(plan, lift, leg)
   }

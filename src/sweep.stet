@@ -1,7 +1,7 @@
 // The air that a crane passes through during a leg.
 
 import ./crane { Crane, Leg }
-import ./geometry { Fan }
+import ./geometry { Fan, Point }
 import ./plan { Area, Clearance, Load }
 import ./units { full_turn }
 
@@ -37,6 +37,17 @@ pub fn fouls_parked(
   }
 
   false
+}
+
+// Whether any part of the crane or its load comes within the circle, at any height.
+pub fn enters_circle(crane: Crane, load: Load, leg: Leg, centre: Point, radius: Int) -> Bool {
+  moving_parts(crane, load, leg).any(part => part.fan.is_near_point(centre, radius + part.margin))
+}
+
+pub fn swept_radius(crane: Crane, load: Load, leg: Leg) -> Int {
+  var radius = 0
+  for part in moving_parts(crane, load, leg) { radius = max(radius, part.fan.outer + part.margin) }
+  radius
 }
 
 // The jib, the counter-jib, and the rope with whatever hangs from it.

@@ -1,0 +1,88 @@
+// Routes all of a plan's lifts, and finds the shared sectors that each passes through.
+
+import ./airspace { Sector }
+import ./crane { Leg }
+import ./plan { BadPlan, Lift, Plan }
+import ./route { Refusal, find_route, is_safe }
+import ./sweep { enters_circle, swept_radius }
+
+// A leg, and the sectors that any part of the crane or its load is in at some time during it.
+pub data Stage { leg: Leg, sectors: List<Sector> }
+
+// A refused lift has no stages.
+pub data Route { stages: List<Stage>, refusal: Refusal? }
+
+pub spec fn are_safe(plan: Plan, routes: [Route]) -> Bool {
+  routes.size == plan.lifts.size and every lift, route in routes {
+    every stage in route.stages { is_safe(plan, plan.lifts[lift], stage.leg) }
+  }
+}
+
+// Returns a route for each lift.
+pub fn route_all(plan: Plan) -> List<Route> fails BadPlan {
+  claim if succeeds { are_safe(plan, result) }
+
+  plan.validate()
+  routes = plan.lifts.map(lift => route_without_sectors(plan, lift))
+  circles = circle_radii(plan, routes)
+  List.filled_by(routes.size, id => with_sectors(plan, plan.lifts[id], routes[id], circles))
+}
+
+// The sectors that are still needed when the stage begins.
+pub fn Route.sectors_from(self, first: Size) -> List<Sector> {
+  claim every at in first..@stages.size {
+    every sector in @stages[at].sectors { result.has(sector) }
+  }
+
+  var needed = List<Sector>()
+  for at in first..@stages.size {
+    for sector in @stages[at].sectors { needed.push_unique(sector) }
+  }
+
+  needed
+}
+
+fn route_without_sectors(plan: Plan, lift: Lift) -> Route {
+  claim every stage in result.stages { is_safe(plan, lift, stage.leg) }
+
+  legs = find_route(plan, lift) catch refusal { return Route { stages: [], refusal } }
+  Route { stages: legs.map(leg => Stage { leg, sectors: [] }), refusal: none }
+}
+
+// How far each crane reaches today. A wide load can stick out past the tip of the jib.
+fn circle_radii(plan: Plan, routes: [Route]) -> List<Int> {
+  var radii: List<Int> = plan.cranes.map(crane => max(crane.jib, crane.counter_jib))
+  for id, lift in plan.lifts {
+    for stage in routes[id].stages {
+      swept = swept_radius(plan.cranes[lift.crane], lift.load, stage.leg)
+      radii[lift.crane] = max(radii[lift.crane], swept)
+    }
+  }
+
+  radii
+}
+
+fn with_sectors(plan: Plan, lift: Lift, route: Route, circles: [Int]) -> Route {
+  claim result.stages.size == route.stages.size
+  claim every at, stage in result.stages { stage.leg == route.stages[at].leg }
+
+  stages = route.stages.map(stage => Stage {
+    ..stage,
+    sectors: sectors_entered(plan, lift, stage.leg, circles),
+  })
+
+  Route { stages, refusal: route.refusal }
+}
+
+fn sectors_entered(plan: Plan, lift: Lift, leg: Leg, circles: [Int]) -> List<Sector> {
+  crane = plan.cranes[lift.crane]
+  var sectors = List<Sector>()
+  for id, other in plan.cranes {
+    radius = circles[id] + plan.clearance.horizontal
+    if id != lift.crane and enters_circle(crane, lift.load, leg, other.mast, radius) {
+      sectors.push(Sector { first: min(id, lift.crane), second: max(id, lift.crane) })
+    }
+  }
+
+  sectors
+}
