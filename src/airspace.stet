@@ -60,6 +60,12 @@ pub fn Airspace.release(edit self, crane: Size, needed: [Sector]) {
   @holders.retain((sector, holder) => holder != crane or needed.has(sector))
 }
 
+pub fn Airspace.held_by(self, crane: Size) -> List<Sector> {
+  claim every sector: Sector { result.has(sector) == (@holders.get(sector) == crane) }
+
+  @holders.keys().filter(sector => @holders.get(sector) == crane)
+}
+
 // Returns a crane whose turn for the sector comes before this one's.
 pub fn Airspace.crane_ahead(self, crane: Size, sector: Sector) -> Size? {
   @requests_before(crane).first_where(request => request.sectors.has(sector))?.crane

@@ -24,6 +24,12 @@ pub fn Point.bearing_to(self, other: Point) -> Bearing {
   rounded(@offset_to(other).bearing()).floor_mod(full_turn)
 }
 
+// Returns the x and y that lie this far from the point, along the bearing.
+pub fn Point.moved(self, bearing: Bearing, distance: Int) -> (Int, Int) {
+  offset = polar(bearing, distance)
+  (@x + rounded(offset.x), @y + rounded(offset.y))
+}
+
 pub fn Fan.is_near_point(self, point: Point, margin: Int) -> Bool {
   is_within(@distance_to(@centre.offset_to(point)), margin)
 }
