@@ -1,1 +1,137 @@
 // Rehearses a day of lifts for tower cranes that share airspace.
+
+import ./src/fleet { Fleet, Position }
+import ./src/plan { BadPlan, Plan }
+import ./src/reach { is_rated }
+import ./src/reports { LiftReport }
+
+// A rehearsal in progress. Its clock starts at 0, and counts seconds.
+pub type Day {
+  fleet: Fleet,
+  clock: Int,
+  // For each crane, the lifts that it hasn't started, in the order that it will take them.
+  backlogs: List<Deque<Size>>,
+  reports: List<LiftReport>,
+}
+
+// The clock can't be turned back.
+pub data AlreadyPast { now: Int }
+
+// Routes or refuses each of the plan's lifts, and starts those that are ready at time 0.
+export fn Day.new(plan: Plan) -> Day fails BadPlan {
+  claim if succeeds { result.fleet.plan == plan }
+
+  fleet = Fleet.new(plan)
+  reports = List.filled_by(plan.lifts.size, lift => {
+    LiftReport { refusal: fleet.routes[lift].refusal, ready_at: plan.lifts[lift].not_before }
+  })
+
+  var backlogs = List.filled(plan.cranes.size, Deque<Size>())
+  for lift in List
+      .filled_by(reports.size, lift => lift)
+      .sorted_by(lift => turn_order(reports, lift)) {
+    if reports[lift].refusal is none { backlogs[plan.lifts[lift].crane].push_back(lift) }
+  }
+
+  var day = Day { fleet, clock: 0, backlogs, reports }
+  day.start_lifts()
+  day
+}
+
+// Runs the day up to a time. The outcome is the same whether that's done in one call or in many.
+export fn Day.advance_to(edit self, time: Int) fails AlreadyPast {
+  if time < @clock { fail AlreadyPast { now: @clock } }
+  while @clock < time { @step_to(min(@next_event() else time, time)) }
+}
+
+// Runs the day until every lift that wasn't refused is done, and every crane is parked.
+export fn Day.finish(edit self) {
+  while not @is_finished() {
+    @step_to(@next_event() else panic("cranes never wait in a ring"))
+  }
+}
+
+export fn Day.is_finished(self) -> Bool {
+  @backlogs.all(backlog => backlog.is_empty()) and @fleet.progress.all(progress => progress is none)
+}
+
+export fn Day.now(self) -> Int { @clock }
+
+// Returns where each crane is now.
+export fn Day.positions(self) -> List<Position> {
+  spec plan = @fleet.plan
+
+  claim result.size == plan.cranes.size
+
+  // A sector belongs to at most one crane, and no crane works in one that isn't its own.
+  claim every crane, position in result {
+    every other in 0..crane {
+      every sector in position.holds { not result[other].holds.has(sector) }
+    }
+  }
+
+  claim every position in result {
+    every sector in position.inside { position.holds.has(sector) }
+  }
+
+  // No crane ever has more on its hook than it may at that radius.
+  claim every crane, position in result {
+    if position.work is some(work) and work.phase is :rigging | :carrying | :unrigging {
+      is_rated(plan.cranes[crane].reach, plan.lifts[work.lift].load.weight, position.pose.radius)
+    }
+  }
+
+  List.filled_by(@fleet.plan.cranes.size, crane => @fleet.position(crane))
+}
+
+// Returns what has become of each lift so far.
+export fn Day.lifts(self) -> List<LiftReport> { @reports }
+
+// Lifts that could start together go in the order that they became ready, and then the plan's.
+fn turn_order(reports: [LiftReport], lift: Size) -> (Int, Int) { (reports[lift].ready_at, lift) }
+
+// The next time at which a crane may start to do something else.
+fn Day.next_event(self) -> Int? {
+  var times = List<Int>()
+  for crane, backlog in @backlogs {
+    if @fleet.seconds_left_in_stage(crane) is some(left) {
+      times.push(@clock + left)
+    } else if backlog.first() is some(lift) and @reports[lift].ready_at > @clock {
+      times.push(@reports[lift].ready_at)
+    }
+  }
+
+  times.min()
+}
+
+// The time mustn't be later than the next event.
+fn Day.step_to(edit self, time: Int) {
+  for crane in 0..@backlogs.size {
+    work = @fleet.work(crane) else continue
+    @fleet.move(crane, time - @clock)
+    @reports[work.lift].record(@fleet.work(crane)?.phase, time)
+  }
+
+  @clock = time
+  @start_lifts()
+}
+
+fn Day.start_lifts(edit self) {
+  for lift in @waiting_lifts() {
+    if not @fleet.try_start(lift) { continue }
+    crane = @fleet.plan.lifts[lift].crane
+    _ = @backlogs[crane].pop_front()
+    @reports[lift].record(@fleet.work(crane)?.phase, @clock)
+  }
+}
+
+// The next lift of each parked crane, if it's ready.
+fn Day.waiting_lifts(self) -> List<Size> {
+  var waiting = List<Size>()
+  for crane, backlog in @backlogs {
+    lift = backlog.first() else continue
+    if @fleet.progress[crane] is none and @reports[lift].ready_at <= @clock { waiting.push(lift) }
+  }
+
+  waiting.sorted_by(lift => turn_order(@reports, lift))
+}

@@ -33,6 +33,7 @@ pub type Fleet {
   // For each crane. It's none for one that's parked.
   pub readonly progress: List<Progress?>,
 }
+  claim every method { @plan == old @plan }
   claim are_safe(@plan, @routes)
   // A crane works on its own lift, and holds every sector on the rest of its route.
   claim every crane, entry in @progress {

@@ -1,0 +1,74 @@
+import ./src/fixtures { bay, bay_cranes, crane_at, lift_between, plan_of, point }
+import ./src/plan { Lift }
+
+// For cranes 0 and 1, the hook reaches the bay after 237 s, and the load leaves it at 297. The jib
+// is out of the shared air at 507, the load is unrigged at 577, and the crane is parked at 634.
+fn from_bay(crane: Size, not_before: Int = 0) -> Lift {
+  landing = [point(-60, 0), point(60, 0), point(0, 80)][crane]
+  Lift { ..lift_between(crane, bay, landing), not_before }
+}
+
+fn rehearsed(plan: Plan) -> Day {
+  var day = Day.new(plan)
+  day.finish()
+  day
+}
+
+fn Day.starts(self) -> List<Int?> { @lifts().map(lift => lift.started_at) }
+
+test "a day with nothing to do is finished, though its clock still runs" {
+  var day = Day.new(plan_of([]))
+  expect day.is_finished()
+  day.advance_to(Int.max_value())
+  expect day.now() == Int.max_value()
+}
+
+test "the clock can't be turned back" {
+  var day = Day.new(plan_of(bay_cranes))
+  day.advance_to(10)
+  day.advance_to(10)
+  expect day.advance_to(9) fails AlreadyPast { now: 10 }
+}
+
+test "a lift's times are reported as they come" {
+  var day = Day.new(plan_of(bay_cranes, [from_bay(0, 1000)]))
+  day.advance_to(1296)
+  so_far = LiftReport { refusal: none, ready_at: 1000, started_at: 1000, hooked_at: 1237 }
+  expect day.lifts() == [so_far]
+
+  day.finish()
+  expect day.lifts()
+    == [LiftReport { ..so_far, lifted_at: 1297, completed_at: 1577, parked_at: 1634 }]
+  expect day.now() == 1634
+}
+
+test "a lift that needs no movement still has all of its times" {
+  var lift = lift_between(0, point(0, 3), point(0, 3))
+  (lift.pickup.height, lift.landing.height) = (30_000, 30_000)
+  report = rehearsed(plan_of([crane_at(0, 0)], [lift])).lifts()[0]
+  expect report.hooked_at == 0 and report.lifted_at == 60
+  expect report.completed_at == 100 and report.parked_at == 100
+}
+
+test "three cranes get the bay in the order that they asked" {
+  day = rehearsed(plan_of(bay_cranes, [from_bay(2, 20), from_bay(0, 10), from_bay(1, 0)]))
+  expect day.starts() == [1014, 507, 0]
+}
+
+test "a tie goes to the lift that's first in the plan, and a busy crane can't keep the bay" {
+  day = rehearsed(plan_of(bay_cranes, [from_bay(1), from_bay(1), from_bay(0)]))
+  expect day.starts() == [0, 1014, 507]
+}
+
+test "a crane on its own side works while another has the bay" {
+  own_side = lift_between(0, point(-50, 10), point(-50, 0))
+  expect rehearsed(plan_of(bay_cranes, [from_bay(1), own_side])).starts() == [0, 0]
+}
+
+test "a refused lift holds nobody up" {
+  var heavy = from_bay(0)
+  heavy.load.weight = 3001
+  day = rehearsed(plan_of(bay_cranes, [heavy, from_bay(0)]))
+  expect day.lifts()[0] == LiftReport { refusal: :too_heavy(30_000), ready_at: 0 }
+  expect day.starts() == [none, 0]
+}
