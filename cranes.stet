@@ -4,6 +4,7 @@ import ./src/fleet { Fleet, Position }
 import ./src/plan { BadPlan, Plan }
 import ./src/reach { is_rated }
 import ./src/reports { LiftReport }
+import ./src/weather
 
 // A rehearsal in progress. Its clock starts at 0, and counts seconds.
 pub type Day {
@@ -40,8 +41,23 @@ export fn Day.new(plan: Plan) -> Day fails BadPlan {
 
 // Runs the day up to a time. The outcome is the same whether that's done in one call or in many.
 export fn Day.advance_to(edit self, time: Int) fails AlreadyPast {
+  claim fails == (time < old @clock)
+  claim if succeeds { @clock == time }
+
+  // Nothing moves, starts or changes hands during a stoppage.
+  claim every stoppage in (old @fleet).plan.weather {
+    if stoppage.from <= old @clock and time < stoppage.until { identical(@fleet, old @fleet) }
+  }
+
   if time < @clock { fail AlreadyPast { now: @clock } }
-  while @clock < time { @step_to(min(@next_event() else time, time)) }
+  while @clock < time {
+    invariant old @clock <= @clock <= time
+    invariant every stoppage in (old @fleet).plan.weather {
+      if stoppage.from <= old @clock and time < stoppage.until { identical(@fleet, old @fleet) }
+    }
+
+    @step_to(min(@next_event() else time, time))
+  }
 }
 
 // Runs the day until every lift that wasn't refused is done, and every crane is parked.
@@ -56,6 +72,9 @@ export fn Day.is_finished(self) -> Bool {
 }
 
 export fn Day.now(self) -> Int { @clock }
+
+// Whether work is stopped for weather now.
+export fn Day.is_paused(self) -> Bool { weather.is_stopped(@fleet.plan.weather, @clock) }
 
 // Returns where each crane is now.
 export fn Day.positions(self) -> List<Position> {
@@ -93,6 +112,7 @@ fn turn_order(reports: [LiftReport], lift: Size) -> (Int, Int) { (reports[lift].
 // The next time at which a crane may start to do something else.
 fn Day.next_event(self) -> Int? {
   var times = List<Int>()
+  if weather.next_change(@fleet.plan.weather, @clock) is some(time) { times.push(time) }
   for crane, backlog in @backlogs {
     if @fleet.seconds_left_in_stage(crane) is some(left) {
       times.push(@clock + left)
@@ -106,17 +126,28 @@ fn Day.next_event(self) -> Int? {
 
 // The time mustn't be later than the next event.
 fn Day.step_to(edit self, time: Int) {
+  require time > @clock
+
+  claim @clock == time
+  claim if (old self).is_paused() and weather.is_stopped((old @fleet).plan.weather, time) {
+    identical(@fleet, old @fleet)
+  }
+
+  if not @is_paused() { @move_cranes(time) }
+  @clock = time
+  @start_lifts()
+}
+
+fn Day.move_cranes(edit self, time: Int) {
   for crane in 0..@backlogs.size {
     work = @fleet.work(crane) else continue
     @fleet.move(crane, time - @clock)
     @reports[work.lift].record(@fleet.work(crane)?.phase, time)
   }
-
-  @clock = time
-  @start_lifts()
 }
 
 fn Day.start_lifts(edit self) {
+  if @is_paused() { return }
   for lift in @waiting_lifts() {
     if not @fleet.try_start(lift) { continue }
     crane = @fleet.plan.lifts[lift].crane

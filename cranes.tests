@@ -1,5 +1,6 @@
 import ./src/fixtures { bay, bay_cranes, crane_at, lift_between, plan_of, point }
 import ./src/plan { Lift }
+import ./src/weather { Stoppage }
 
 // For cranes 0 and 1, the hook reaches the bay after 237 s, and the load leaves it at 297. The jib
 // is out of the shared air at 507, the load is unrigged at 577, and the crane is parked at 634.
@@ -71,4 +72,36 @@ test "a refused lift holds nobody up" {
   day = rehearsed(plan_of(bay_cranes, [heavy, from_bay(0)]))
   expect day.lifts()[0] == LiftReport { refusal: :too_heavy(30_000), ready_at: 0 }
   expect day.starts() == [none, 0]
+}
+
+fn stormy(lifts: [Lift], spans: [(Int, Int)]) -> Plan {
+  Plan {
+    ..plan_of(bay_cranes, lifts),
+    weather: spans.map(((from, until)) => Stoppage { from, until }),
+  }
+}
+
+test "weather stops a crane where it is, and it keeps its sectors" {
+  var day = Day.new(stormy([from_bay(0), from_bay(1)], [(400, 900)]))
+  day.advance_to(400)
+  stopped = day.positions()
+  expect day.is_paused() and stopped[0].holds.size == 2
+
+  day.advance_to(900)
+  expect not day.is_paused() and day.positions() == stopped
+
+  day.finish()
+  expect day.lifts()[0].completed_at == 577 + 500 and day.starts() == [0, 507 + 500]
+}
+
+test "stoppages that overlap or touch count once, and one after the work doesn't count" {
+  day = rehearsed(
+    stormy([from_bay(0)], [(5000, 6000), (150, 300), (100, 200), (300, 310), (50, 50)])
+  )
+  expect day.now() == 634 + 210
+}
+
+test "after a stoppage, the lift that was ready first goes first" {
+  day = rehearsed(stormy([from_bay(0, 60), from_bay(1, 0)], [(0, 100)]))
+  expect day.starts() == [607, 100]
 }

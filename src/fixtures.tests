@@ -46,7 +46,7 @@ pub fn lift_between(crane: Size, from: Point, to: Point) -> Lift {
 
 pub fn plan_of(cranes: [Crane], lifts: [Lift] = []) -> Plan {
   clearance = Clearance { horizontal: 2000, vertical: 3000 }
-  Plan { cranes, clearance, forbidden_areas: [], lifts }
+  Plan { cranes, clearance, forbidden_areas: [], lifts, weather: [] }
 }
 
 // Three cranes that all reach one unloading bay, and park facing away from it.

@@ -4,6 +4,7 @@ import ./crane { Crane, Leg }
 import ./geometry { Point }
 import ./sweep { fouls_parked, no_load }
 import ./units { Height, Kilograms, Length, Seconds, Time }
+import ./weather { Stoppage }
 
 pub data Plan {
   cranes: List<Crane>,
@@ -11,6 +12,8 @@ pub data Plan {
   // No part of a suspended load may pass over these. A jib or an empty hook may.
   forbidden_areas: List<Area>,
   lifts: List<Lift>,
+  // These may overlap, and be in any order.
+  weather: List<Stoppage>,
 }
 
 // Two cranes always stay more than this many millimetres apart, one way or the other. Masts, jibs
@@ -51,6 +54,7 @@ pub type BadPlan =
   | parked_too_close(CranePair)
   | too_few_corners(Size)
   | unknown_crane(Size)
+  | backwards_stoppage(Size)
 
 pub data CranePair { first: Size, second: Size }
 
@@ -62,6 +66,7 @@ BadPlan is Shown {
       :parked_too_close(pair) => "cranes {pair.first} and {pair.second} are too close when parked"
       :too_few_corners(area) => "forbidden area {area} has fewer than three corners"
       :unknown_crane(lift) => "lift {lift} names a crane that isn't in the plan"
+      :backwards_stoppage(stoppage) => "stoppage {stoppage} ends before it begins"
     }
   }
 }
@@ -79,6 +84,10 @@ pub fn Plan.validate(self) fails BadPlan {
 
   for id, lift in @lifts {
     if lift.crane >= @cranes.size { fail :unknown_crane(id) }
+  }
+
+  for id, stoppage in @weather {
+    if stoppage.until < stoppage.from { fail :backwards_stoppage(id) }
   }
 }
 

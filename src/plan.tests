@@ -36,3 +36,8 @@ test "a parked jib may be over a lower crane, but not through a mast or a level 
 
   expect plan_of(cranes).validate() fails :parked_too_close(CranePair { first: 0, second: 1 })
 }
+
+test "a stoppage may be empty, but can't end before it begins" {
+  weather = [Stoppage { from: 5, until: 5 }, Stoppage { from: 5, until: 4 }]
+  expect Plan { ..plan_of([]), weather }.validate() fails :backwards_stoppage(1)
+}
