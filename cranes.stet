@@ -4,6 +4,7 @@ import ./src/fleet { Fleet, Position }
 import ./src/plan { BadPlan, Plan }
 import ./src/reach { is_rated }
 import ./src/reports { LiftReport }
+import ./src/waits { Cause, Wait, WaitLog, cranes_in_the_way }
 import ./src/weather
 
 // A rehearsal in progress. Its clock starts at 0, and counts seconds.
@@ -13,6 +14,7 @@ pub type Day {
   // For each crane, the lifts that it hasn't started, in the order that it will take them.
   backlogs: List<Deque<Size>>,
   reports: List<LiftReport>,
+  log: WaitLog,
 }
 
 // The clock can't be turned back.
@@ -34,7 +36,7 @@ export fn Day.new(plan: Plan) -> Day fails BadPlan {
     if reports[lift].refusal is none { backlogs[plan.lifts[lift].crane].push_back(lift) }
   }
 
-  var day = Day { fleet, clock: 0, backlogs, reports }
+  var day = Day { fleet, clock: 0, backlogs, reports, log: WaitLog.new() }
   day.start_lifts()
   day
 }
@@ -106,6 +108,9 @@ export fn Day.positions(self) -> List<Position> {
 // Returns what has become of each lift so far.
 export fn Day.lifts(self) -> List<LiftReport> { @reports }
 
+// Returns who has waited for whom, in order. A wait that's still going on is reported up to now.
+export fn Day.waits(self) -> List<Wait> { @log.waits }
+
 // Lifts that could start together go in the order that they became ready, and then the plan's.
 fn turn_order(reports: [LiftReport], lift: Size) -> (Int, Int) { (reports[lift].ready_at, lift) }
 
@@ -133,9 +138,27 @@ fn Day.step_to(edit self, time: Int) {
     identical(@fleet, old @fleet)
   }
 
+  for wait in @waits_until(time) { @log.add(wait) }
   if not @is_paused() { @move_cranes(time) }
   @clock = time
   @start_lifts()
+}
+
+fn Day.waits_until(self, until: Int) -> List<Wait> {
+  is_paused = @is_paused()
+  var waits = List<Wait>()
+  for crane in 0..@backlogs.size {
+    if is_paused {
+      lift = (@fleet.work(crane)?.lift else @waiting_lift(crane)) else continue
+      waits.push(Wait { crane, lift, cause: :weather, from: @clock, until })
+    } else if @waiting_lift(crane) is some(lift) {
+      for cause in cranes_in_the_way(@fleet, lift) {
+        waits.push(Wait { crane, lift, cause, from: @clock, until })
+      }
+    }
+  }
+
+  waits
 }
 
 fn Day.move_cranes(edit self, time: Int) {
@@ -148,7 +171,12 @@ fn Day.move_cranes(edit self, time: Int) {
 
 fn Day.start_lifts(edit self) {
   if @is_paused() { return }
-  for lift in @waiting_lifts() {
+  var waiting = List<Size>()
+  for crane in 0..@backlogs.size {
+    if @waiting_lift(crane) is some(lift) { waiting.push(lift) }
+  }
+
+  for lift in waiting.sorted_by(lift => turn_order(@reports, lift)) {
     if not @fleet.try_start(lift) { continue }
     crane = @fleet.plan.lifts[lift].crane
     _ = @backlogs[crane].pop_front()
@@ -156,13 +184,8 @@ fn Day.start_lifts(edit self) {
   }
 }
 
-// The next lift of each parked crane, if it's ready.
-fn Day.waiting_lifts(self) -> List<Size> {
-  var waiting = List<Size>()
-  for crane, backlog in @backlogs {
-    lift = backlog.first() else continue
-    if @fleet.progress[crane] is none and @reports[lift].ready_at <= @clock { waiting.push(lift) }
-  }
-
-  waiting.sorted_by(lift => turn_order(@reports, lift))
+// The crane's next lift, if that's ready and the crane is parked.
+fn Day.waiting_lift(self, crane: Size) -> Size? {
+  lift = try @backlogs[crane].first()
+  if @fleet.progress[crane] is none and @reports[lift].ready_at <= @clock { lift } else { none }
 }

@@ -105,3 +105,26 @@ test "after a stoppage, the lift that was ready first goes first" {
   day = rehearsed(stormy([from_bay(0, 60), from_bay(1, 0)], [(0, 100)]))
   expect day.starts() == [607, 100]
 }
+
+test "waits say who waited for whom, up to now" {
+  var day = Day.new(plan_of(bay_cranes, [from_bay(0), from_bay(1, 10), from_bay(2, 20)]))
+  day.advance_to(15)
+  expect day.waits() == [Wait { crane: 1, lift: 1, cause: :held_by(0), from: 10, until: 15 }]
+
+  day.finish()
+  expect day.waits() == [
+    Wait { crane: 1, lift: 1, cause: :held_by(0), from: 10, until: 507 },
+    Wait { crane: 2, lift: 2, cause: :held_by(0), from: 20, until: 507 },
+    Wait { crane: 2, lift: 2, cause: :queued_behind(1), from: 20, until: 507 },
+    Wait { crane: 2, lift: 2, cause: :held_by(1), from: 507, until: 1014 },
+  ]
+}
+
+test "time that's lost to weather isn't blamed on another crane" {
+  expect rehearsed(stormy([from_bay(0), from_bay(1)], [(400, 900)])).waits() == [
+    Wait { crane: 1, lift: 1, cause: :held_by(0), from: 0, until: 400 },
+    Wait { crane: 0, lift: 0, cause: :weather, from: 400, until: 900 },
+    Wait { crane: 1, lift: 1, cause: :weather, from: 400, until: 900 },
+    Wait { crane: 1, lift: 1, cause: :held_by(0), from: 900, until: 1007 },
+  ]
+}
