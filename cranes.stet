@@ -3,7 +3,7 @@
 import ./src/fleet { Fleet, Position }
 import ./src/plan { BadPlan, Plan }
 import ./src/reach { is_rated }
-import ./src/reports { LiftReport }
+import ./src/reports { LiftReport, TruckReport, truck_reports }
 import ./src/waits { Cause, Wait, WaitLog, cranes_in_the_way }
 import ./src/weather
 
@@ -11,6 +11,7 @@ import ./src/weather
 pub type Day {
   fleet: Fleet,
   clock: Int,
+  last_arrival: Int,
   // For each crane, the lifts that it hasn't started, in the order that it will take them.
   backlogs: List<Deque<Size>>,
   reports: List<LiftReport>,
@@ -26,7 +27,7 @@ export fn Day.new(plan: Plan) -> Day fails BadPlan {
 
   fleet = Fleet.new(plan)
   reports = List.filled_by(plan.lifts.size, lift => {
-    LiftReport { refusal: fleet.routes[lift].refusal, ready_at: plan.lifts[lift].not_before }
+    LiftReport { refusal: fleet.routes[lift].refusal, ready_at: plan.ready_at(plan.lifts[lift]) }
   })
 
   var backlogs = List.filled(plan.cranes.size, Deque<Size>())
@@ -36,7 +37,8 @@ export fn Day.new(plan: Plan) -> Day fails BadPlan {
     if reports[lift].refusal is none { backlogs[plan.lifts[lift].crane].push_back(lift) }
   }
 
-  var day = Day { fleet, clock: 0, backlogs, reports, log: WaitLog.new() }
+  last_arrival = plan.trucks.map(truck => truck.arrives_at).max() else 0
+  var day = Day { fleet, clock: 0, last_arrival, backlogs, reports, log: WaitLog.new() }
   day.start_lifts()
   day
 }
@@ -62,7 +64,8 @@ export fn Day.advance_to(edit self, time: Int) fails AlreadyPast {
   }
 }
 
-// Runs the day until every lift that wasn't refused is done, and every crane is parked.
+// Runs the day until every truck has come and gone, every lift that wasn't refused is done, and
+// every crane is parked.
 export fn Day.finish(edit self) {
   while not @is_finished() {
     @step_to(@next_event() else panic("cranes never wait in a ring"))
@@ -70,7 +73,9 @@ export fn Day.finish(edit self) {
 }
 
 export fn Day.is_finished(self) -> Bool {
-  @backlogs.all(backlog => backlog.is_empty()) and @fleet.progress.all(progress => progress is none)
+  @clock >= @last_arrival
+    and @backlogs.all(backlog => backlog.is_empty())
+    and @fleet.progress.all(progress => progress is none)
 }
 
 export fn Day.now(self) -> Int { @clock }
@@ -108,15 +113,19 @@ export fn Day.positions(self) -> List<Position> {
 // Returns what has become of each lift so far.
 export fn Day.lifts(self) -> List<LiftReport> { @reports }
 
+// Returns how long each truck has waited so far.
+export fn Day.trucks(self) -> List<TruckReport> { truck_reports(@fleet.plan, @reports, @clock) }
+
 // Returns who has waited for whom, in order. A wait that's still going on is reported up to now.
 export fn Day.waits(self) -> List<Wait> { @log.waits }
 
 // Lifts that could start together go in the order that they became ready, and then the plan's.
 fn turn_order(reports: [LiftReport], lift: Size) -> (Int, Int) { (reports[lift].ready_at, lift) }
 
-// The next time at which a crane may start to do something else.
+// The next time at which a crane may start to do something else, or the day may end.
 fn Day.next_event(self) -> Int? {
   var times = List<Int>()
+  if @last_arrival > @clock { times.push(@last_arrival) }
   if weather.next_change(@fleet.plan.weather, @clock) is some(time) { times.push(time) }
   for crane, backlog in @backlogs {
     if @fleet.seconds_left_in_stage(crane) is some(left) {

@@ -1,5 +1,5 @@
 import ./src/fixtures { bay, bay_cranes, crane_at, lift_between, plan_of, point }
-import ./src/plan { Lift }
+import ./src/plan { Lift, Truck }
 import ./src/weather { Stoppage }
 
 // For cranes 0 and 1, the hook reaches the bay after 237 s, and the load leaves it at 297. The jib
@@ -127,4 +127,35 @@ test "time that's lost to weather isn't blamed on another crane" {
     Wait { crane: 1, lift: 1, cause: :weather, from: 400, until: 900 },
     Wait { crane: 1, lift: 1, cause: :held_by(0), from: 900, until: 1007 },
   ]
+}
+
+fn delivery(lifts: [Lift]) -> Plan {
+  on_truck = lifts.map(lift => Lift { ..lift, truck: 0 })
+  Plan { ..plan_of(bay_cranes, on_truck), trucks: [Truck { arrives_at: 1000 }] }
+}
+
+test "a truck waits from its arrival until its last load is lifted off" {
+  var day = Day.new(delivery([from_bay(1, 1001), from_bay(0)]))
+  not_here = TruckReport { waited: 0, first_hooked_at: none, left_at: none, refused_loads: 0 }
+  day.advance_to(999)
+  expect day.trucks() == [not_here] and day.starts() == [none, none]
+
+  day.advance_to(1400)
+  expect day.trucks() == [TruckReport { ..not_here, waited: 400, first_hooked_at: 1237 }]
+
+  day.finish()
+  expect day.starts() == [1507, 1000]
+  expect day.trucks()
+    == [TruckReport { ..not_here, waited: 804, first_hooked_at: 1237, left_at: 1804 }]
+}
+
+test "a truck doesn't stay for a load that's refused" {
+  var heavy = from_bay(0)
+  heavy.load.weight = 3001
+  expect rehearsed(delivery([heavy, from_bay(0)])).trucks()
+    is [TruckReport { waited: 297, refused_loads: 1, .. }]
+
+  // The day isn't finished until even a truck that's turned away has come.
+  turned_away = TruckReport { waited: 0, first_hooked_at: none, left_at: 1000, refused_loads: 1 }
+  expect rehearsed(delivery([heavy])).trucks() == [turned_away]
 }

@@ -41,12 +41,13 @@ pub fn lift_between(crane: Size, from: Point, to: Point) -> Lift {
     rigging_seconds: 60,
     unrigging_seconds: 40,
     not_before: 0,
+    truck: none,
   }
 }
 
 pub fn plan_of(cranes: [Crane], lifts: [Lift] = []) -> Plan {
   clearance = Clearance { horizontal: 2000, vertical: 3000 }
-  Plan { cranes, clearance, forbidden_areas: [], lifts, weather: [] }
+  Plan { cranes, clearance, forbidden_areas: [], trucks: [], lifts, weather: [] }
 }
 
 // Three cranes that all reach one unloading bay, and park facing away from it.

@@ -11,6 +11,7 @@ pub data Plan {
   clearance: Clearance,
   // No part of a suspended load may pass over these. A jib or an empty hook may.
   forbidden_areas: List<Area>,
+  trucks: List<Truck>,
   lifts: List<Lift>,
   // These may overlap, and be in any order.
   weather: List<Stoppage>,
@@ -23,6 +24,9 @@ pub data Clearance { horizontal: Length, vertical: Length }
 // A polygon, with its corners in order, either way round.
 pub data Area { corners: List<Point> }
 
+// A delivery, which may bring the loads of several lifts.
+pub data Truck { arrives_at: Time }
+
 // A request for a crane to move one load.
 pub data Lift {
   crane: Size,
@@ -34,6 +38,8 @@ pub data Lift {
   unrigging_seconds: Seconds,
   // The crane doesn't start on the lift before this time.
   not_before: Time,
+  // The truck that brings the load, or none if it's already on the site.
+  truck: Size?,
 }
 
 pub data Load {
@@ -54,6 +60,7 @@ pub type BadPlan =
   | parked_too_close(CranePair)
   | too_few_corners(Size)
   | unknown_crane(Size)
+  | unknown_truck(Size)
   | backwards_stoppage(Size)
 
 pub data CranePair { first: Size, second: Size }
@@ -66,9 +73,16 @@ BadPlan is Shown {
       :parked_too_close(pair) => "cranes {pair.first} and {pair.second} are too close when parked"
       :too_few_corners(area) => "forbidden area {area} has fewer than three corners"
       :unknown_crane(lift) => "lift {lift} names a crane that isn't in the plan"
+      :unknown_truck(lift) => "lift {lift} names a truck that isn't in the plan"
       :backwards_stoppage(stoppage) => "stoppage {stoppage} ends before it begins"
     }
   }
+}
+
+// The earliest that the lift can start.
+pub fn Plan.ready_at(self, lift: Lift) -> Time {
+  truck = lift.truck else return lift.not_before
+  max(lift.not_before, @trucks[truck].arrives_at)
 }
 
 pub fn Plan.validate(self) fails BadPlan {
@@ -84,6 +98,7 @@ pub fn Plan.validate(self) fails BadPlan {
 
   for id, lift in @lifts {
     if lift.crane >= @cranes.size { fail :unknown_crane(id) }
+    if lift.truck is some(truck) and truck >= @trucks.size { fail :unknown_truck(id) }
   }
 
   for id, stoppage in @weather {

@@ -41,3 +41,8 @@ test "a stoppage may be empty, but can't end before it begins" {
   weather = [Stoppage { from: 5, until: 5 }, Stoppage { from: 5, until: 4 }]
   expect Plan { ..plan_of([]), weather }.validate() fails :backwards_stoppage(1)
 }
+
+test "a lift's truck has to be in the plan" {
+  lift = Lift { ..lift_between(0, point(0, 10), point(10, 0)), truck: 0 }
+  expect plan_of([crane_at(0, 0)], [lift]).validate() fails :unknown_truck(0)
+}

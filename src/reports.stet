@@ -1,6 +1,7 @@
 // What a rehearsal tells the planner. A time is none until it has come.
 
 import ./crane { Phase }
+import ./plan { Plan }
 import ./route { Refusal }
 import ./units { Time }
 
@@ -34,4 +35,42 @@ pub fn LiftReport.record(edit self, phase: Phase?, now: Int) {
 fn is_past(phase: Phase?, earlier: Phase) -> Bool {
   current = phase else return true
   Int(current) > Int(earlier)
+}
+
+pub data TruckReport {
+  // The seconds from its arrival until it left, or until now if it's still on the site.
+  waited: Int,
+  // When a hook first reached one of its loads.
+  first_hooked_at: Int?,
+  // When its last load was lifted off. It doesn't stay for a load whose lift was refused.
+  left_at: Int?,
+  // How many loads it has to take away again.
+  refused_loads: Size,
+}
+
+pub fn truck_reports(plan: Plan, lifts: [LiftReport], now: Int) -> List<TruckReport> {
+  var loads = List.filled(plan.trucks.size, List<LiftReport>())
+  for id, lift in plan.lifts {
+    if lift.truck is some(truck) { loads[truck].push(lifts[id]) }
+  }
+
+  List.filled_by(
+    loads.size,
+    truck => truck_report(plan.trucks[truck].arrives_at, loads[truck], now),
+  )
+}
+
+fn truck_report(arrives_at: Time, loads: [LiftReport], now: Int) -> TruckReport {
+  is_unloaded = loads.all(load => load.refusal is not none or load.lifted_at is not none)
+  var left_at: Int? = none
+  if now >= arrives_at and is_unloaded {
+    left_at = loads.filter_map(load => load.lifted_at).max() else arrives_at
+  }
+
+  TruckReport {
+    waited: if now < arrives_at { 0 } else { (left_at else now) - arrives_at },
+    first_hooked_at: loads.filter_map(load => load.hooked_at).min(),
+    left_at,
+    refused_loads: loads.count(load => load.refusal is not none),
+  }
 }
