@@ -1,0 +1,90 @@
+// Crowded sites with busy days, made from a seed.
+
+import random
+import /src/crane { Crane }
+import /src/geometry { Point }
+import /src/plan { Area, Clearance, Lift, Load, Place, Plan, Truck }
+import /src/reach { ReachRow }
+import /src/weather { Stoppage }
+
+pub fn random_plan(seed: u32) -> Plan {
+  var rng = random.new(seed)
+  loop {
+    cranes = List.filled_by(between(edit rng, 2, 5), _ => random_crane(edit rng))
+    plan = Plan {
+      cranes,
+      clearance: Clearance { horizontal: between(edit rng, 0, 3000), vertical: 2000 },
+      forbidden_areas: List.filled_by(3, _ => random_triangle(edit rng)),
+      trucks: List.filled_by(4, _ => Truck { arrives_at: random_time(edit rng) }),
+      lifts: List.filled_by(20, _ => random_lift(edit rng, cranes)),
+      weather: List.filled_by(between(edit rng, 0, 3), _ => random_stoppage(edit rng)),
+    }
+
+    plan.validate() catch _ { continue }  // Two cranes were parked too close.
+    return plan
+  }
+}
+
+// It's quick, to keep the days short. Its capacity doesn't always fall with the radius.
+fn random_crane(edit rng: random.Rng) -> Crane {
+  jib = between(edit rng, 30_000, 45_000)
+  Crane {
+    mast: near(edit rng, Point { x: 0, y: 0 }, 65_000),
+    height: between(edit rng, 20_000, 35_000),
+    jib,
+    counter_jib: between(edit rng, 0, 15_000),
+    min_radius: between(edit rng, 0, 4000),
+    reach: List.filled_by(5, row => ReachRow {
+      radius: jib * (row + 1) / 5,
+      capacity: between(edit rng, 2000, 8000),
+    }),
+    hoist_speed: between(edit rng, 3000, 9000),
+    trolley_speed: between(edit rng, 1000, 4000),
+    slew_speed: between(edit rng, 2000, 6000),
+    parking_bearing: between(edit rng, 0, 359_999),
+  }
+}
+
+fn random_triangle(edit rng: random.Rng) -> Area {
+  middle = near(edit rng, Point { x: 0, y: 0 }, 65_000)
+  Area { corners: List.filled_by(3, _ => near(edit rng, middle, 25_000)) }
+}
+
+fn random_lift(edit rng: random.Rng, cranes: [Crane]) -> Lift {
+  crane = rng.below(cranes.size)
+  Lift {
+    crane,
+    load: Load {
+      weight: between(edit rng, 0, 3500),
+      radius: between(edit rng, 0, 5000),
+      depth: between(edit rng, 0, 6000),
+    },
+    pickup: random_place(edit rng, cranes[crane]),
+    landing: random_place(edit rng, cranes[crane]),
+    rigging_seconds: between(edit rng, 1, 30),
+    unrigging_seconds: between(edit rng, 1, 30),
+    not_before: random_time(edit rng),
+    truck: if rng.below(2) == 0 { rng.below(4) } else { none },
+  }
+}
+
+fn random_place(edit rng: random.Rng, crane: Crane) -> Place {
+  Place { point: near(edit rng, crane.mast, 30_000), height: between(edit rng, -5000, 16_000) }
+}
+
+fn random_stoppage(edit rng: random.Rng) -> Stoppage {
+  from = random_time(edit rng)
+  Stoppage { from, until: from + 50 * rng.below(5) }
+}
+
+// There are few, so that ties are common.
+fn random_time(edit rng: random.Rng) -> Int { 100 * rng.below(10) }
+
+fn near(edit rng: random.Rng, point: Point, spread: Int) -> Point {
+  Point {
+    x: point.x + between(edit rng, -spread, spread),
+    y: point.y + between(edit rng, -spread, spread),
+  }
+}
+
+fn between(edit rng: random.Rng, low: Int, high: Int) -> Int { low + rng.below(high - low + 1) }
