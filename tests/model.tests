@@ -1,0 +1,142 @@
+// Compares the schedule with a slow, plain model that ticks once a second. The model is given the
+// library's routes, which safety.tests checks, and shares nothing else with it.
+
+import /cranes { Day }
+import /src/airspace { Sector }
+import /src/crane { Phase }
+import /src/plan { Plan }
+import /src/sectors { Route, route_all }
+import /src/waits { Cause }
+import ./random_sites { random_plan }
+
+// A lift that isn't over, with an entry for each second of work that's left.
+data Job { lift: Size, crane: Size, ready_at: Int, left: List<Tick> }
+data Tick { phase: Phase, sectors: List<Sector> }
+
+type Model {
+  // In order of readiness.
+  jobs: List<Job>,
+  // The lifts that have asked for airspace, oldest first.
+  queue: List<Size> = [],
+  now: Int = 0,
+  started: Map<Size, Int> = Map(),
+  completed: Map<Size, Int> = Map(),
+  // Each second of waiting, with its lift and cause.
+  waits: Set<(Int, Size, Cause)> = Set(),
+  truck_seconds: List<Int>,
+}
+
+fn modelled(plan: Plan, routes: [Route]) -> Model {
+  var jobs = List<Job>()
+  for id, lift in plan.lifts {
+    arrival = if lift.truck is some(truck) { plan.trucks[truck].arrives_at } else { 0 }
+    left = routes[id].stages.flat_map(stage => {
+      List.filled(stage.leg.seconds, Tick { phase: stage.leg.phase, sectors: stage.sectors })
+    })
+
+    if left.is_empty() { continue }
+    jobs.push(Job { lift: id, crane: lift.crane, ready_at: max(arrival, lift.not_before), left })
+  }
+
+  var model = Model {
+    jobs: jobs.sorted_by(job => job.ready_at),
+    truck_seconds: List.filled(plan.trucks.size, 0),
+  }
+
+  while not model.jobs.is_empty() { model.tick(plan) }
+  model
+}
+
+fn Model.tick(edit self, plan: Plan) {
+  for id, truck in plan.trucks {
+    has_load = @jobs.any(
+      job => plan.lifts[job.lift].truck == id and job.left.any(tick => tick.phase is :rigging)
+    )
+    if has_load and truck.arrives_at <= @now { @truck_seconds[id] += 1 }
+  }
+
+  var current = List<Size>()
+  for at, job in @jobs {
+    is_next = @jobs[..at].all(earlier => earlier.crane != job.crane)
+    if is_next and job.ready_at <= @now { current.push(job.lift) }
+  }
+
+  if plan.weather.any(stoppage => stoppage.from <= @now < stoppage.until) {
+    for lift in current { @waits.add((@now, lift, :weather)) }
+  } else {
+    for lift in current {
+      if not @started.has(lift) { @queue.push_unique(lift) }
+    }
+
+    @grant()
+    @work()
+  }
+
+  @now += 1
+}
+
+fn Model.grant(edit self) {
+  var taken = Map<Sector, Cause>()
+  for job in @jobs {
+    if not @started.has(job.lift) { continue }
+    for sector in job.sectors() { taken[sector] = :held_by(job.crane) }
+  }
+
+  for lift in replace(edit @queue, []) {
+    job = @jobs.first_where(other => other.lift == lift) else panic("it hasn't started")
+    causes = job.sectors().filter_map(sector => taken.get(sector))
+    if causes.is_empty() { @started[lift] = @now } else { @queue.push(lift) }
+    for cause in causes { @waits.add((@now, lift, cause)) }
+
+    own: Cause = if causes.is_empty() { :held_by(job.crane) } else { :queued_behind(job.crane) }
+    for sector in job.sectors() {
+      if not taken.has(sector) { taken[sector] = own }
+    }
+  }
+}
+
+fn Model.work(edit self) {
+  for edit job in @jobs {
+    if not @started.has(job.lift) { continue }
+    tick = job.left.remove(0)
+    if tick.phase is :unrigging { @completed[job.lift] = @now + 1 }
+  }
+
+  @jobs.retain(job => not job.left.is_empty())
+}
+
+fn Job.sectors(self) -> List<Sector> { Set.of(@left.flat_map(tick => tick.sectors)).keys() }
+
+test "starts, completions and waits agree with the model" (seed: u32) {
+  set_time_limit(120s)
+  plan = random_plan(seed)
+  model = modelled(plan, route_all(plan))
+  var day = Day.new(plan)
+  day.finish()
+
+  for id, lift in day.lifts() {
+    expect lift.started_at == model.started.get(id)
+    expect lift.completed_at == model.completed.get(id)
+  }
+
+  expect day.trucks().map(truck => truck.waited) == model.truck_seconds
+
+  var seconds = List<(Int, Size, Cause)>()
+  for wait in day.waits() {
+    expect wait.crane == plan.lifts[wait.lift].crane
+    for second in wait.from..wait.until { seconds.push((second, wait.lift, wait.cause)) }
+  }
+
+  expect Set.of(seconds) == model.waits and seconds.size == model.waits.size
+}
+
+test "the size of the planner's steps makes no difference" (seed: u32, steps: List<u8>) {
+  set_time_limit(120s)
+  var stepped = Day.new(random_plan(seed))
+  var jumped = copy stepped
+  for step in steps { stepped.advance_to(stepped.now() + step) }
+  jumped.advance_to(stepped.now())
+
+  expect stepped.positions() == jumped.positions() and stepped.lifts() == jumped.lifts()
+  expect stepped.waits() == jumped.waits() and stepped.trucks() == jumped.trucks()
+}
