@@ -79,6 +79,9 @@ BadPlan is Shown {
   }
 }
 
+// Says what's wrong, in words.
+export fn BadPlan.message(self) -> Text { "{self}" }
+
 // The earliest that the lift can start.
 pub fn Plan.ready_at(self, lift: Lift) -> Time {
   truck = lift.truck else return lift.not_before

@@ -1,0 +1,138 @@
+// Tests the built library through cranes.hpp.
+
+#include <cstdio>
+#include <cstdlib>
+#include <utility>
+
+#include "cranes.hpp"
+
+#define EXPECT(...) expect((__VA_ARGS__), #__VA_ARGS__, __LINE__)
+
+namespace {
+
+using cranes::Borrow;
+
+void expect(bool holds, const char *what, int line) {
+  if (holds) return;
+  std::fprintf(stderr, "tests.cpp:%d: expected %s\n", line, what);
+  std::exit(1);
+}
+
+bool is(cranes_IntOrNone time, int64_t expected) { return time.is_some && time.value == expected; }
+
+// Three cranes round a bay at the origin, which move a metre or a degree in a second.
+struct Site {
+  std::vector<cranes_ReachRow> reach{{20'000, 8000}, {40'000, 3000}};
+  std::vector<cranes_Crane> cranes{crane({-30'000, 0}, 270'000), crane({30'000, 0}, 90'000),
+                                   crane({0, 40'000}, 0)};
+  std::vector<cranes_Area> areas;
+  std::vector<cranes_Truck> trucks;
+  std::vector<cranes_Lift> lifts;
+  std::vector<cranes_Stoppage> weather;
+
+  cranes_Crane crane(cranes_Point mast, int64_t parking_bearing) const {
+    return {.mast = mast, .height = 30'000, .jib = 40'000, .counter_jib = 10'000,
+            .min_radius = 3000, .reach = Borrow(reach), .hoist_speed = 1000, .trolley_speed = 1000,
+            .slew_speed = 1000, .parking_bearing = parking_bearing};
+  }
+
+  void deliver(int64_t crane, int64_t arrives_at, int64_t weight = 1000) {
+    const cranes_Point landings[] = {{-60'000, 0}, {60'000, 0}, {0, 80'000}};
+    lifts.push_back({.crane = crane, .load = {.weight = weight, .radius = 0, .depth = 0},
+                     .pickup = {{0, 0}, 0}, .landing = {landings[crane], 0}, .rigging_seconds = 60,
+                     .unrigging_seconds = 40, .not_before = 0,
+                     .truck = {true, int64_t(trucks.size())}});
+    trucks.push_back({arrives_at});
+  }
+
+  cranes::Day day() const {
+    return cranes::Day({.cranes = Borrow(cranes), .clearance = {2000, 3000},
+                        .forbidden_areas = Borrow(areas), .trucks = Borrow(trucks),
+                        .lifts = Borrow(lifts), .weather = Borrow(weather)});
+  }
+
+  std::string complaint() const {
+    try {
+      day();
+    } catch (const cranes::BadPlan &error) {
+      return error.what();
+    }
+    return "";
+  }
+};
+
+void cranes_take_turns_and_pause_for_weather() {
+  Site site;
+  site.deliver(0, 0);
+  site.deliver(1, 10);
+  site.weather = {{.from = 700, .until = 800}};
+  cranes::Day day = site.day();
+
+  day.advance_to(240);
+  auto positions = day.positions();
+  EXPECT(positions[0].hook_x == 0 && positions[0].hook_y == 0 && positions[0].pose.height == 0);
+  EXPECT(positions[0].work && positions[0].work->phase == cranes_Phase_rigging);
+  EXPECT(positions[0].holds.size() == 2 && positions[0].inside.size() == 2);
+  EXPECT(!positions[1].work && positions[1].holds.empty() && positions[1].hook_x == 33'000);
+
+  day.advance_to(700);
+  EXPECT(day.is_paused() && !day.is_finished());
+
+  day.finish();
+  EXPECT(is(day.lifts()[0].completed_at, 577) && is(day.lifts()[1].completed_at, 507 + 577 + 100));
+  EXPECT(day.trucks()[0].waited == 297 && day.trucks()[1].waited == 497 + 297 + 100);
+  auto waits = day.waits();
+  EXPECT(waits.size() == 2 && waits[0].crane == 1 && waits[0].from == 10 && waits[0].until == 507);
+  EXPECT(waits[0].cause.kind == cranes_Cause_held_by && waits[0].cause.held_by == 0);
+  EXPECT(waits[1].cause.kind == cranes_Cause_weather);
+}
+
+void refusals_say_why() {
+  Site site;
+  std::vector<cranes_Point> road{{55'000, -9000}, {65'000, -9000}, {60'000, 9000}};
+  site.areas = {{.corners = Borrow(road)}};
+  site.deliver(0, 0, 3001);
+  site.deliver(1, 0);
+  auto lifts = site.day().lifts();
+  EXPECT(lifts[0].refusal.is_some && lifts[0].refusal.value.kind == cranes_Refusal_too_heavy);
+  EXPECT(lifts[0].refusal.value.too_heavy == 30'000);
+  EXPECT(lifts[1].refusal.is_some && lifts[1].refusal.value.kind == cranes_Refusal_forbidden_area);
+}
+
+void a_bad_plan_throws() {
+  Site site;
+  site.deliver(0, 0);
+  site.lifts[0].crane = 3;
+  EXPECT(site.complaint() == "lift 0 names a crane that isn't in the plan");
+
+  site.lifts[0].crane = 0;
+  site.cranes[1].slew_speed = 0;
+  EXPECT(site.complaint().find("isn't a valid Speed") != std::string::npos);
+}
+
+void a_day_outlives_its_plan_and_a_bad_call() {
+  auto site = std::make_unique<Site>();
+  site->deliver(0, 0);
+  cranes::Day first = site->day();
+  site.reset();
+
+  cranes::Day day = std::move(first);
+  day.advance_to(10);
+  try {
+    day.advance_to(9);
+    EXPECT(false);
+  } catch (const std::invalid_argument &) {
+  }
+
+  day.finish();
+  EXPECT(day.now() == 634);
+}
+
+}  // namespace
+
+int main() {
+  cranes_take_turns_and_pause_for_weather();
+  refusals_say_why();
+  a_bad_plan_throws();
+  a_day_outlives_its_plan_and_a_bad_call();
+}
