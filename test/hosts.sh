@@ -12,3 +12,7 @@ build() {
 
 build tests
 dist/tests
+
+build demo
+dist/demo > dist/demo.out
+diff hosts/cpp/demo.expected dist/demo.out

@@ -1,0 +1,28 @@
+At 08:12:00
+  TC1 hook at (-55.0, -5.0), 21.0 m up, unrigging the rebar, sectors held: 0
+  TC2 hook at (0.0, 0.0), 6.5 m up, rigging the wall panel, sectors held: 2
+  TC3 hook at (0.0, 37.0), 58.0 m up, parked
+Lifts
+  TC1 rebar         done at 08:13:47
+  TC1 formwork      done at 08:39:53
+  TC2 wall panel    done at 08:22:09
+  TC3 bathroom pod  done at 08:31:34
+  TC2 staircase     refused: too heavy at 36000 mm
+  TC2 scaffold      refused: would pass over the MRT viaduct
+  TC3 ducts         done at 09:19:13
+Waits
+  08:02:00 to 08:08:05 TC2 waited for TC1
+  08:05:00 to 08:08:05 TC3 waited for TC1
+  08:05:00 to 08:08:05 TC3 queued behind TC2
+  08:08:05 to 08:16:39 TC3 waited for TC2
+  08:14:59 to 08:16:39 TC1 waited for TC2
+  08:14:59 to 08:16:39 TC1 queued behind TC3
+  08:16:39 to 08:25:54 TC1 waited for TC3
+  08:32:49 to 08:34:23 TC3 waited for TC1
+  08:40:00 to 09:10:00 TC1 paused for weather
+  08:40:00 to 09:10:00 TC3 paused for weather
+Trucks
+  arrived 08:00:00, waited 32.3 min, loads refused: 0
+  arrived 08:02:00, waited 12.6 min, loads refused: 0
+  arrived 08:05:00, waited 18.6 min, loads refused: 0
+  arrived 08:30:00, waited 41.3 min, loads refused: 2
