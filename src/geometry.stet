@@ -49,7 +49,7 @@ pub fn Fan.is_near_line(
     end: middle.plus(polar(bearing, ahead)),
   }
 
-  is_within(@distance_to_segment(line), margin)
+  @is_near_segment(line, margin)
 }
 
 pub fn Fan.is_near_polygon(self, corners: [Point], margin: Int) -> Bool {
@@ -59,11 +59,18 @@ pub fn Fan.is_near_polygon(self, corners: [Point], margin: Int) -> Bool {
   for at, corner in corners {
     next = corners[(at + 1) % corners.size]
     edge = Segment { start: @centre.offset_to(corner), end: @centre.offset_to(next) }
-    if is_within(@distance_to_segment(edge), margin) { return true }
+    if @is_near_segment(edge, margin) { return true }
     winding += edge.winding_around(probe)
   }
 
   winding != 0
+}
+
+// Most segments miss the whole ring that the fan is part of, which is much cheaper to see.
+fn Fan.is_near_segment(self, segment: Segment, margin: Int) -> Bool {
+  is_within(segment.distance_to(origin) - F64(@outer), margin)
+    and is_within(F64(@inner) - max(segment.start.length(), segment.end.length()), margin)
+    and is_within(@distance_to_segment(segment), margin)
 }
 
 fn is_within(distance: F64, margin: Int) -> Bool { distance <= F64(margin) + tolerance }

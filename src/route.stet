@@ -107,14 +107,24 @@ fn quickest_safe(plan: Plan, lift: Lift, take choices: List<List<Leg>>) -> List<
     every leg in result { is_safe(plan, lift, leg) }
   }
 
-  var first_refusal: Refusal? = none
+  var refusals = List<Refusal>()
   choices.sort_by_int(legs => legs.sum(leg => leg.seconds))
   for legs in choices {
+    if refusals.any(known => crosses_same_area(plan, lift, legs, known)) { continue }
     refusal = first_hazard(plan, lift, legs) else return legs
-    if first_refusal is none { first_refusal = refusal }
+    refusals.push_unique(refusal)
   }
 
-  fail first_refusal else panic("there's always a choice to try")
+  fail refusals.first() else panic("there's always a choice to try")
+}
+
+// An area that ruled out one choice usually rules out many, so it's tried before the whole site is.
+fn crosses_same_area(plan: Plan, lift: Lift, legs: [Leg], known: Refusal) -> Bool {
+  :forbidden_area(id) = known else return false
+  legs.any(
+    leg => leg.phase.is_loaded
+      and passes_over(plan.cranes[lift.crane], lift.load, leg, plan.forbidden_areas[id])
+  )
 }
 
 fn first_hazard(plan: Plan, lift: Lift, legs: [Leg]) -> Refusal? {

@@ -16,3 +16,6 @@ dist/tests
 build demo
 dist/demo > dist/demo.out
 diff hosts/cpp/demo.expected dist/demo.out
+
+build large_site
+dist/large_site
