@@ -1,0 +1,74 @@
+// Plans at the ends of what the types allow.
+
+import /cranes { Day }
+import /src/crane { Crane }
+import /src/fixtures { lift_between, plan_of }
+import /src/geometry { Point }
+import /src/plan { Area, Lift, Plan }
+import /src/reach { ReachRow }
+import /src/weather { Stoppage }
+import ./random_sites { random_plan }
+
+const far = 10_000_000_000
+
+test "any plan is either rejected or rehearsed to its end" (plan: Plan) {
+  var day = Day.new(plan) catch _ { return }
+  day.finish()
+  expect day.lifts().all(lift => (lift.refusal is none) != (lift.completed_at is none))
+}
+
+test "the largest and slowest crane works at the edge of the drawing, at the latest time" {
+  crane = Crane {
+    mast: Point { x: far, y: far },
+    height: 1_000_000,
+    jib: 1_000_000,
+    counter_jib: 1_000_000,
+    min_radius: 1,
+    reach: [ReachRow { radius: 1_000_000, capacity: Int.max_value() }],
+    hoist_speed: 1,
+    trolley_speed: 1,
+    slew_speed: 1,
+    parking_bearing: 0,
+  }
+
+  (west, south) = (Point { x: far - 1_000_000, y: far }, Point { x: far, y: far - 1_000_000 })
+  var lift = Lift { ..lift_between(0, west, south), rigging_seconds: far, not_before: far }
+  lift.load.weight = Int.max_value()
+  lift.pickup.height = -1_000_000
+  half_the_world = Area {
+    corners: [Point { x: -far, y: far }, Point { x: -far, y: -far }, Point { x: far, y: -far }],
+  }
+
+  weather = [Stoppage { from: 0, until: far }]
+  var day = Day.new(Plan { ..plan_of([crane], [lift]), forbidden_areas: [half_the_world], weather })
+
+  day.advance_to(2 * far)
+  expect day.positions()[0].hook_x == west.x
+  day.finish()
+  expect day.lifts()[0].lifted_at == 2 * far + 90_000 + 999_999 + 2_000_000
+  expect day.positions()[0].hook_y == far + 1
+}
+
+fn shift(edit point: Point) {
+  point.x += far - 1_000_000
+  point.y -= far - 1_000_000
+}
+
+test "a site's day is the same wherever it is on the drawing" (seed: u32) {
+  var plan = random_plan(seed)
+  var here = Day.new(plan)
+  for edit crane in plan.cranes { shift(edit crane.mast) }
+  for edit area in plan.forbidden_areas {
+    for edit corner in area.corners { shift(edit corner) }
+  }
+
+  for edit lift in plan.lifts {
+    shift(edit lift.pickup.point)
+    shift(edit lift.landing.point)
+  }
+
+  var there = Day.new(plan)
+  here.finish()
+  there.finish()
+  expect here.lifts() == there.lifts()
+}
