@@ -17,6 +17,8 @@ pub type Day {
   reports: List<LiftReport>,
   log: WaitLog,
 }
+  // So the rules below are about the plan that the planner gave.
+  claim every method { @fleet.plan == (old @fleet).plan }
 
 // The clock can't be turned back.
 pub data AlreadyPast { now: Int }
