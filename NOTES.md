@@ -21,3 +21,28 @@
 5. No crane hits another, whether that one is working or parked.
 6. Nobody jumps the queue for a sector, and every lift that isn't refused gets done.
 7. Nothing moves while work is stopped for weather.
+
+## Other rules
+- A crane makes one movement at a time, at a steady speed, rounded up to whole seconds. The hook
+  goes up to its full height before the trolley or the jib moves.
+- A parked crane has its hook up and its trolley in. An empty hook is slewed with the trolley in.
+- A load is slewed once, either way round, at one radius. The quickest safe choice is taken, from the
+  pickup's radius, the landing's, and one every 250 mm along the jib. A lift that would need two
+  slews, or a narrower gap, is refused, and the planner can split it in two.
+- A refusal names a fault at the pickup or the landing if there is one, and otherwise what's wrong
+  with the quickest route.
+- A radius between two rows of a reach table gets the farther row's capacity.
+- A load is a disc around the hook, from the start of rigging to the end of unrigging. Coming within
+  a millimetre of a forbidden area counts as passing over it. Jibs and empty hooks may cross one.
+- A lift needs a sector if its jib, counter-jib or load comes within the horizontal clearance of the
+  other crane's circle, at any height. The circle includes loads that stick out past the jib's tip.
+- Heights decide whether a jib or a load may pass over or under a parked crane.
+- Sectors are reserved before the crane leaves its parking place. Each is freed at the end of the
+  last movement that's in it.
+- A lift is ready once its truck has arrived and its `not_before` has come. A crane takes its lifts
+  in the order that they become ready, and asks for sectors once it's parked.
+- Sectors go to cranes in the order that they asked. In the same second, the lift that was ready
+  first goes first, and then the one that's first in the plan. Nobody asks during a stoppage.
+- Time in a stoppage is a wait for weather, and never for another crane. A lift whose own crane is
+  busy isn't listed as waiting, though its truck's wait includes that time.
+- A truck doesn't stay for a refused load, and the bay has room for any number of trucks.
