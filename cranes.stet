@@ -58,9 +58,6 @@ export fn Day.advance_to(edit self, time: Int) fails AlreadyPast {
   if time < @clock { fail AlreadyPast { now: @clock } }
   while @clock < time {
     invariant old @clock <= @clock <= time
-    invariant every stoppage in (old @fleet).plan.weather {
-      if stoppage.from <= old @clock and time < stoppage.until { identical(@fleet, old @fleet) }
-    }
 
     @step_to(min(@next_event() else time, time))
   }

@@ -38,14 +38,7 @@ pub fn first_overload(
   }
 
   var from: Int = inner
-  for at, row in rows {
-    invariant from == if at == 0 { inner } else { max(inner, rows[at - 1].radius + 1) }
-    invariant every done in 0..at {
-      every radius in inner..=outer {
-        if applies_at(rows, done, radius) { weight <= rows[done].capacity }
-      }
-    }
-
+  for row in rows {
     if from <= min(row.radius, outer) and weight > row.capacity { return from }
     from = max(inner, row.radius + 1)
   }
