@@ -126,9 +126,12 @@ fn Day.next_event(self) -> Int? {
   var times = List<Int>()
   if @last_arrival > @clock { times.push(@last_arrival) }
   if weather.next_change(@fleet.plan.weather, @clock) is some(time) { times.push(time) }
+
+  // A paused crane gets no nearer to the end of its stage, so that isn't an event.
+  is_paused = @is_paused()
   for crane, backlog in @backlogs {
     if @fleet.seconds_left_in_stage(crane) is some(left) {
-      times.push(@clock + left)
+      if not is_paused { times.push(@clock + left) }
     } else if backlog.first() is some(lift) and @reports[lift].ready_at > @clock {
       times.push(@reports[lift].ready_at)
     }

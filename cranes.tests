@@ -101,6 +101,11 @@ test "stoppages that overlap or touch count once, and one after the work doesn't
   expect day.now() == 634 + 210
 }
 
+test "the longest stoppage is passed at once, though a movement had only a second left" {
+  day = rehearsed(stormy([from_bay(0)], [(296, 10_000_000_000)]))
+  expect day.lifts()[0].lifted_at == 10_000_000_001
+}
+
 test "after a stoppage, the lift that was ready first goes first" {
   day = rehearsed(stormy([from_bay(0, 60), from_bay(1, 0)], [(0, 100)]))
   expect day.starts() == [607, 100]
