@@ -16,9 +16,10 @@ pub type Day {
   backlogs: List<Deque<Size>>,
   reports: List<LiftReport>,
   log: WaitLog,
+  given_plan: ProofOnly<Plan>,
 }
   // So the rules below are about the plan that the planner gave.
-  claim every method { @fleet.plan == (old @fleet).plan }
+  claim @fleet.plan == @given_plan
 
 // The clock can't be turned back.
 pub data AlreadyPast { now: Int }
@@ -40,7 +41,16 @@ export fn Day.new(plan: Plan) -> Day fails BadPlan {
   }
 
   last_arrival = plan.trucks.map(truck => truck.arrives_at).max() else 0
-  var day = Day { fleet, clock: 0, last_arrival, backlogs, reports, log: WaitLog.new() }
+  var day = Day {
+    fleet,
+    clock: 0,
+    last_arrival,
+    backlogs,
+    reports,
+    log: WaitLog.new(),
+    given_plan: proof_only(plan),
+  }
+
   day.start_lifts()
   day
 }
@@ -49,6 +59,7 @@ export fn Day.new(plan: Plan) -> Day fails BadPlan {
 export fn Day.advance_to(edit self, time: Int) fails AlreadyPast {
   claim fails == (time < old @clock)
   claim if succeeds { @clock == time }
+  claim @fleet.plan == (old @fleet).plan
 
   // Nothing moves, starts or changes hands during a stoppage.
   claim every stoppage in (old @fleet).plan.weather {
@@ -66,6 +77,8 @@ export fn Day.advance_to(edit self, time: Int) fails AlreadyPast {
 // Runs the day until every truck has come and gone, every lift that wasn't refused is done, and
 // every crane is parked.
 export fn Day.finish(edit self) {
+  claim @fleet.plan == (old @fleet).plan
+
   while not @is_finished() {
     @step_to(@next_event() else panic("cranes never wait in a ring"))
   }
