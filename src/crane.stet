@@ -50,10 +50,49 @@ pub fn Crane.parked(self) -> Pose {
   Pose { bearing: @parking_bearing, radius: @min_radius, height: @height }
 }
 
+// Each leg starts where the one before it ended.
+pub spec fn leads(legs: [Leg], from: Pose, to: Pose) -> Bool {
+  if legs.size == 0 { return from == to }
+  legs[0].start == from
+    and legs[legs.size - 1].end == to
+    and every at in 1..legs.size { legs[at - 1].end == legs[at].start }
+}
+
+// The leg is within the crane's travel and speeds, and its turn brings the jib to where it ends.
+pub spec fn Crane.can_make(self, leg: Leg) -> Bool {
+  @can_reach(leg.start) and @can_reach(leg.end) and @is_fast_enough(leg) and leg.turns_to_end()
+}
+
+pub spec fn Crane.can_reach(self, pose: Pose) -> Bool {
+  pose.height <= @height and @has_radius(pose.radius)
+}
+
+pub spec fn Crane.has_radius(self, radius: Int) -> Bool {
+  @reach.size > 0 and @min_radius <= radius <= @reach[@reach.size - 1].radius
+}
+
+spec fn Crane.is_fast_enough(self, leg: Leg) -> Bool {
+  leg.turn.abs() <= @slew_speed * leg.seconds
+    and (leg.end.radius - leg.start.radius).abs() <= @trolley_speed * leg.seconds
+    and (leg.end.height - leg.start.height).abs() <= @hoist_speed * leg.seconds
+}
+
+spec fn Leg.turns_to_end(self) -> Bool {
+  (@start.bearing + @turn).floor_mod(full_turn) == @end.bearing
+}
+
 // Returns a leg from each pose to the next one that differs from it.
 pub fn Crane.legs_through(self, poses: [Pose], phase: Phase, direction: Direction) -> List<Leg> {
+  claim if poses.size > 0 { leads(result, poses[0], poses[poses.size - 1]) }
+  claim every leg in result { leg.phase == phase }
+  claim if poses.all(pose => @can_reach(pose)) { result.all(leg => @can_make(leg)) }
+
   var legs = List<Leg>()
   for at in 1..poses.size {
+    invariant if poses.size > 0 { leads(legs, poses[0], poses[at - 1]) }
+    invariant every leg in legs { leg.phase == phase }
+    invariant if poses.all(pose => @can_reach(pose)) { legs.all(leg => @can_make(leg)) }
+
     (start, end) = (poses[at - 1], poses[at])
     if start == end { continue }
 

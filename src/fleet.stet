@@ -5,7 +5,7 @@ import ./airspace { Airspace, Sector }
 import ./crane { Phase, Pose }
 import ./plan { BadPlan, Plan }
 import ./reach { is_rated }
-import ./sectors { Route, Stage, are_safe, route_all }
+import ./sectors { Route, Stage, are_safe, are_whole, route_all }
 
 // How far a crane has got with a lift.
 pub data Progress { lift: Size, stage: Size, elapsed: Size }
@@ -35,6 +35,7 @@ pub type Fleet {
 }
   claim every method { @plan == old @plan }
   claim are_safe(@plan, @routes)
+  claim are_whole(@plan, @routes)
   // A crane works on its own lift, and holds every sector on the rest of its route.
   claim every crane, entry in @progress {
     if entry is some(progress) {

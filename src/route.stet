@@ -1,6 +1,7 @@
 // Finds the quickest safe route for a lift, from the crane's parking place and back to it.
 
 import ./crane { Crane, Direction, Leg, Phase, Pose }
+import ./journey { is_journey, is_way, parts_make_journey }
 import ./plan { Lift, Place, Plan }
 import ./reach { first_overload, is_rated }
 import ./sweep { fouls_parked, passes_over }
@@ -46,6 +47,10 @@ pub fn find_route(plan: Plan, lift: Lift) -> List<Leg> fails Refusal {
     every leg in result { is_safe(plan, lift, leg) }
   }
 
+  claim if succeeds {
+    lift.crane < plan.cranes.size and is_journey(plan.cranes[lift.crane], lift, result)
+  }
+
   crane = plan.cranes[lift.crane]
   pickup = hook_pose(crane, lift.pickup, lift.load.depth)
   landing = hook_pose(crane, lift.landing, lift.load.depth)
@@ -61,11 +66,16 @@ pub fn find_route(plan: Plan, lift: Lift) -> List<Leg> fails Refusal {
   fetching = quickest_safe(plan, lift, ways(crane, :fetching, crane.parked(), pickup, trolley_in))
   returning =
     quickest_safe(plan, lift, ways(crane, :returning, landing, crane.parked(), trolley_in))
+
+  proof parts_make_journey(crane, lift, fetching, rigging[0], carrying, unrigging[0], returning)
+  prove rigging == [rigging[0]] and unrigging == [unrigging[0]]
   fetching + rigging + carrying + unrigging + returning
 }
 
 // Where the hook is when a load of this depth rests at the place.
 fn hook_pose(crane: Crane, place: Place, depth: Length) -> Pose fails Refusal {
+  claim if succeeds { crane.can_reach(result) }
+
   radius = crane.mast.distance_to(place.point)
   if not crane.min_radius <= radius <= crane.max_radius() { fail :out_of_reach }
   if place.height + depth > crane.height { fail :too_high }
@@ -81,24 +91,44 @@ fn slewing_radii(crane: Crane, pickup: Pose, landing: Pose) -> List<Length> {
 }
 
 // The ways to get a hook from one pose to another, slewing either way round at any of the radii.
-// The hook travels at its full height, since the library doesn't know what stands on the site.
 fn ways(crane: Crane, phase: Phase, from: Pose, to: Pose, radii: [Length]) -> List<List<Leg>> {
-  var found = List<List<Leg>>()
-  height = crane.height
-  for radius in radii {
-    poses = [
-      from,
-      Pose { ..from, height },
-      Pose { ..from, height, radius },
-      Pose { ..to, height, radius },
-      Pose { ..to, height },
-      to,
-    ]
+  proved require crane.can_reach(from), crane.can_reach(to)
+  proved require every radius in radii { crane.has_radius(radius) }
 
-    for direction in Direction.all { found.push(crane.legs_through(poses, phase, direction)) }
+  claim every legs in result { is_way(crane, phase, from, to, legs) }
+
+  var found = List<List<Leg>>()
+  for radius in radii {
+    for direction in Direction.all { found.push(way(crane, phase, from, to, radius, direction)) }
   }
 
   found
+}
+
+// The hook travels at its full height, since the library doesn't know what stands on the site.
+fn way(
+  crane: Crane,
+  phase: Phase,
+  from: Pose,
+  to: Pose,
+  radius: Length,
+  direction: Direction,
+) -> List<Leg> {
+  claim if crane.can_reach(from) and crane.can_reach(to) and crane.has_radius(radius) {
+    is_way(crane, phase, from, to, result)
+  }
+
+  height = crane.height
+  poses = [
+    from,
+    Pose { ..from, height },
+    Pose { ..from, height, radius },
+    Pose { ..to, height, radius },
+    Pose { ..to, height },
+    to,
+  ]
+
+  crane.legs_through(poses, phase, direction)
 }
 
 // If no choice is safe, this fails with what's wrong with the quickest.
@@ -106,6 +136,8 @@ fn quickest_safe(plan: Plan, lift: Lift, take choices: List<List<Leg>>) -> List<
   claim if succeeds {
     every leg in result { is_safe(plan, lift, leg) }
   }
+
+  claim if succeeds { choices.has(result) }
 
   var refusals = List<Refusal>()
   choices.sort_by_int(legs => legs.sum(leg => leg.seconds))

@@ -2,6 +2,7 @@
 
 import ./airspace { Sector }
 import ./crane { Leg }
+import ./journey { is_journey }
 import ./plan { BadPlan, Lift, Plan }
 import ./route { Refusal, find_route, is_safe }
 import ./sweep { enters_circle, swept_radius }
@@ -18,9 +19,23 @@ pub spec fn are_safe(plan: Plan, routes: [Route]) -> Bool {
   }
 }
 
+pub spec fn are_whole(plan: Plan, routes: [Route]) -> Bool {
+  routes.size == plan.lifts.size
+    and every lift, route in routes { is_whole(plan, plan.lifts[lift], route) }
+}
+
+// A lift is either refused and given no stages, or carried out from end to end.
+spec fn is_whole(plan: Plan, lift: Lift, route: Route) -> Bool {
+  if route.refusal is not none { return route.stages.size == 0 }
+  lift.crane < plan.cranes.size and is_journey(plan.cranes[lift.crane], lift, route.legs())
+}
+
+spec fn Route.legs(self) -> [Leg] { @stages.map(stage => stage.leg) }
+
 // Returns a route for each lift.
 pub fn route_all(plan: Plan) -> List<Route> fails BadPlan {
   claim if succeeds { are_safe(plan, result) }
+  claim if succeeds { are_whole(plan, result) }
 
   plan.validate()
   routes = plan.lifts.map(lift => route_without_sectors(plan, lift))
@@ -44,6 +59,7 @@ pub fn Route.sectors_from(self, first: Size) -> List<Sector> {
 
 fn route_without_sectors(plan: Plan, lift: Lift) -> Route {
   claim every stage in result.stages { is_safe(plan, lift, stage.leg) }
+  claim is_whole(plan, lift, result)
 
   legs = find_route(plan, lift) catch refusal { return Route { stages: [], refusal } }
   Route { stages: legs.map(leg => Stage { leg, sectors: [] }), refusal: none }
@@ -65,6 +81,7 @@ fn circle_radii(plan: Plan, routes: [Route]) -> List<Int> {
 fn with_sectors(plan: Plan, lift: Lift, route: Route, circles: [Int]) -> Route {
   claim result.stages.size == route.stages.size
   claim every at, stage in result.stages { stage.leg == route.stages[at].leg }
+  claim result.legs() == route.legs() and result.refusal == route.refusal
 
   stages = route.stages.map(stage => Stage {
     ..stage,
