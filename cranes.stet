@@ -26,6 +26,7 @@ pub data AlreadyPast { now: Int }
 
 // Routes or refuses each of the plan's lifts, and starts those that are ready at time 0.
 export fn Day.new(plan: Plan) -> Day fails BadPlan {
+  claim succeeds == plan.is_valid()
   claim if succeeds { result.fleet.plan == plan }
 
   fleet = Fleet.new(plan)

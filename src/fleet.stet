@@ -34,6 +34,7 @@ pub type Fleet {
   pub readonly progress: List<Progress?>,
 }
   claim every method { @plan == old @plan }
+  claim @plan.is_valid()
   claim are_safe(@plan, @routes)
   claim are_whole(@plan, @routes)
   // A crane works on its own lift, and holds every sector on the rest of its route.
@@ -54,6 +55,7 @@ spec fn holds_rest(airspace: Airspace, crane: Int, route: Route, first: Size) ->
 }
 
 pub fn Fleet.new(plan: Plan) -> Fleet fails BadPlan {
+  claim succeeds == plan.is_valid()
   claim if succeeds { result.plan == plan }
 
   progress = List<Progress?>.filled(plan.cranes.size, none)

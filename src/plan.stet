@@ -88,7 +88,24 @@ pub fn Plan.ready_at(self, lift: Lift) -> Time {
   max(lift.not_before, @trucks[truck].arrives_at)
 }
 
+pub spec fn Plan.is_valid(self) -> Bool {
+  @cranes.all(crane => has_usable_reach(crane))
+    and @are_parked_apart()
+    and @forbidden_areas.all(area => area.corners.size >= 3)
+    and @lifts.all(lift => lift.crane < @cranes.size)
+    and @lifts.all(lift => if lift.truck is some(truck) { truck < @trucks.size })
+    and @weather.all(stoppage => stoppage.from <= stoppage.until)
+}
+
+spec fn Plan.are_parked_apart(self) -> Bool {
+  every id, crane in @cranes {
+    every other in 0..id { not are_parked_too_close(crane, @cranes[other], @clearance) }
+  }
+}
+
 pub fn Plan.validate(self) fails BadPlan {
+  claim succeeds == @is_valid()
+
   for id, crane in @cranes {
     if not has_usable_reach(crane) { fail :bad_reach_table(id) }
     clash = @cranes[..id].find_where(other => are_parked_too_close(crane, other, @clearance))
@@ -119,7 +136,7 @@ fn has_usable_reach(crane: Crane) -> Bool {
 }
 
 // The lower jib is the one that could touch the other crane.
-fn are_parked_too_close(a: Crane, b: Crane, clearance: Clearance) -> Bool {
+pub fn are_parked_too_close(a: Crane, b: Crane, clearance: Clearance) -> Bool {
   (lower, higher) = if a.height <= b.height { (a, b) } else { (b, a) }
   fouls_parked(lower, no_load, Leg.stop(:fetching, lower.parked(), 1), higher, clearance)
 }

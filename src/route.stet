@@ -36,10 +36,21 @@ pub spec fn avoids_forbidden_areas(plan: Plan, lift: Lift, leg: Leg) -> Bool {
   }
 }
 
-pub spec fn is_safe(plan: Plan, lift: Lift, leg: Leg) -> Bool {
-  if leg.phase.is_loaded {
-    is_within_capacity(plan, lift, leg) and avoids_forbidden_areas(plan, lift, leg)
+// Whether the leg keeps its distance from each other crane's mast, and from its jib when parked.
+pub spec fn clears_parked_cranes(plan: Plan, lift: Lift, leg: Leg) -> Bool {
+  lift.crane < plan.cranes.size and every id, other in plan.cranes {
+    id == lift.crane
+      or not fouls_parked(plan.cranes[lift.crane], lift.load, leg, other, plan.clearance)
   }
+}
+
+pub spec fn is_safe(plan: Plan, lift: Lift, leg: Leg) -> Bool {
+  clears_parked_cranes(plan, lift, leg)
+    and if leg.phase.is_loaded {
+      is_within_capacity(plan, lift, leg)
+        and avoids_forbidden_areas(plan, lift, leg)
+        and lift.load.radius <= leg.inner()
+    }
 }
 
 pub fn find_route(plan: Plan, lift: Lift) -> List<Leg> fails Refusal {

@@ -34,6 +34,7 @@ spec fn Route.legs(self) -> [Leg] { @stages.map(stage => stage.leg) }
 
 // Returns a route for each lift.
 pub fn route_all(plan: Plan) -> List<Route> fails BadPlan {
+  claim succeeds == plan.is_valid()
   claim if succeeds { are_safe(plan, result) }
   claim if succeeds { are_whole(plan, result) }
 
