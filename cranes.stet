@@ -1,6 +1,6 @@
 // Rehearses a day of lifts for tower cranes that share airspace.
 
-import ./src/fleet { Fleet, Position }
+import ./src/fleet { Fleet, Position, cranes_are_apart }
 import ./src/plan { BadPlan, Plan }
 import ./src/reach { is_rated }
 import ./src/reports { LiftReport, TruckReport, truck_reports }
@@ -118,6 +118,18 @@ export fn Day.positions(self) -> List<Position> {
     if position.work is some(work) and work.phase is :rigging | :carrying | :unrigging {
       is_rated(plan.cranes[crane].reach, plan.lifts[work.lift].load.weight, position.pose.radius)
     }
+  }
+
+  // Each crane is parked, or on a leg that passed the check against forbidden areas. Each pair has
+  // passed a check against collisions. The geometry of those checks is only tested.
+  claim every crane, position in result {
+    @fleet.is_at(crane, position) and every other in 0..crane { @fleet.are_apart(crane, other) }
+  }
+
+  prove every crane in 0..plan.cranes.size {
+    every other in 0..crane { @fleet.are_apart(crane, other) }
+  } by {
+    cranes_are_apart(@fleet, crane, other)
   }
 
   List.filled_by(@fleet.plan.cranes.size, crane => @fleet.position(crane))

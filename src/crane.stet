@@ -117,10 +117,21 @@ pub fn Leg.stop(phase: Phase, pose: Pose, seconds: Seconds) -> Leg {
 pub fn Leg.inner(self) -> Length { min(@start.radius, @end.radius) }
 pub fn Leg.outer(self) -> Length { max(@start.radius, @end.radius) }
 
+// Whether the pose is in the air that the leg sweeps, which is what routes are checked by.
+pub spec fn Leg.covers(self, pose: Pose) -> Bool {
+  turned = if @turn < 0 { @start.bearing - pose.bearing } else { pose.bearing - @start.bearing }
+  turned.floor_mod(full_turn) <= @turn.abs()
+    and min(@start.radius, @end.radius) <= pose.radius <= max(@start.radius, @end.radius)
+    and min(@start.height, @end.height) <= pose.height <= max(@start.height, @end.height)
+}
+
 pub fn Leg.pose_after(self, elapsed: Int) -> Pose {
   require 0 <= elapsed <= @seconds
 
   claim @inner() <= result.radius <= @outer()
+  claim @covers(result)
+  claim if elapsed == 0 { result == @start }
+  claim if elapsed == @seconds and @turns_to_end() { result == @end }
 
   Pose {
     bearing: (@start.bearing + share(@turn, elapsed, @seconds)).floor_mod(full_turn),
@@ -133,6 +144,8 @@ fn share(distance: Int, elapsed: Int, seconds: Seconds) -> Int {
   require 0 <= elapsed <= seconds
 
   claim min(distance, 0) <= result <= max(distance, 0)
+  claim if elapsed == 0 { result == 0 }
+  claim if elapsed == seconds { result == distance }
 
   distance * elapsed / seconds
 }

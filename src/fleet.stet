@@ -2,10 +2,15 @@
 // that are claimed here.
 
 import ./airspace { Airspace, Sector }
-import ./crane { Phase, Pose }
-import ./plan { BadPlan, Plan }
+import ./crane { Leg, Phase, Pose }
+import ./plan { BadPlan, Plan, are_parked_too_close }
 import ./reach { is_rated }
-import ./sectors { Route, Stage, are_safe, are_whole, route_all }
+import ./route { is_safe }
+import ./sectors {
+  Route, Stage, are_safe, are_separated, are_whole, is_separated, keeps_out, route_all,
+  shared_sector,
+}
+import ./sweep { fouls_parked }
 
 // How far a crane has got with a lift.
 pub data Progress { lift: Size, stage: Size, elapsed: Size }
@@ -37,11 +42,15 @@ pub type Fleet {
   claim @plan.is_valid()
   claim are_safe(@plan, @routes)
   claim are_whole(@plan, @routes)
+  claim are_separated(@plan, @routes)
+  claim @progress.size == @plan.cranes.size
   // A crane works on its own lift, and holds every sector on the rest of its route.
   claim every crane, entry in @progress {
     if entry is some(progress) {
       progress.lift < @routes.size
         and @plan.lifts[progress.lift].crane == crane
+        and progress.stage < @routes[progress.lift].stages.size
+        and progress.elapsed < @routes[progress.lift].stages[progress.stage].leg.seconds
         and holds_rest(@airspace, crane, @routes[progress.lift], progress.stage)
     }
   }
@@ -51,6 +60,77 @@ spec fn holds_rest(airspace: Airspace, crane: Int, route: Route, first: Size) ->
     every sector in route.stages[at].sectors {
       airspace.holders.get(sector) is some(holder) and holder == crane
     }
+  }
+}
+
+// The lift and the leg that a crane is on, or none if it's parked.
+spec fn Fleet.movement(self, crane: Int) -> (Size, Leg)? {
+  progress = try try @progress.get(crane)
+  (progress.lift, @routes[progress.lift].stages[progress.stage].leg)
+}
+
+// Whether what two cranes are doing now has passed a check against each other.
+pub spec fn Fleet.are_apart(self, a: Int, b: Int) -> Bool {
+  0 <= b < a < @plan.cranes.size and match (@movement(a), @movement(b)) {
+    (none, none) => not are_parked_too_close(@plan.cranes[a], @plan.cranes[b], @plan.clearance)
+    (some((lift, leg)), none) => not fouls_parked(
+      @plan.cranes[a],
+      @plan.lifts[lift].load,
+      leg,
+      @plan.cranes[b],
+      @plan.clearance,
+    )
+    (none, some((lift, leg))) => not fouls_parked(
+      @plan.cranes[b],
+      @plan.lifts[lift].load,
+      leg,
+      @plan.cranes[a],
+      @plan.clearance,
+    )
+    (some((lift, leg)), some((other, other_leg))) => keeps_out(
+      @plan,
+      @plan.lifts[lift],
+      leg,
+      @plan.lifts[other],
+      other_leg,
+    ) or keeps_out(@plan, @plan.lifts[other], other_leg, @plan.lifts[lift], leg)
+  }
+}
+
+// Two working cranes can't both hold the sector that they share, so one of them is keeping out.
+pub proof fn cranes_are_apart(fleet: Fleet, a: Int, b: Int) {
+  require 0 <= b < a < fleet.plan.cranes.size
+
+  claim fleet.are_apart(a, b)
+
+  spec plan = fleet.plan
+  if fleet.progress[a] is some(one) and fleet.progress[b] is some(other) {
+    prove is_separated(
+      plan,
+      plan.lifts[one.lift],
+      fleet.routes[one.lift],
+      plan.lifts[other.lift],
+      fleet.routes[other.lift],
+    )
+    prove is_separated(
+      plan,
+      plan.lifts[other.lift],
+      fleet.routes[other.lift],
+      plan.lifts[one.lift],
+      fleet.routes[one.lift],
+    )
+    prove not (fleet.stage(one).sectors.has(shared_sector(a, b))
+      and fleet.stage(other).sectors.has(shared_sector(b, a)))
+  }
+}
+
+// Whether the position is the crane's parking place, or else is on its present leg, which is safe.
+pub spec fn Fleet.is_at(self, crane: Int, position: Position) -> Bool {
+  0 <= crane < @plan.cranes.size and match @movement(crane) {
+    none => position.work is none and position.pose == @plan.cranes[crane].parked()
+    some((lift, leg)) => position.work == Work { lift, phase: leg.phase }
+      and leg.covers(position.pose)
+      and is_safe(@plan, @plan.lifts[lift], leg)
   }
 }
 
@@ -104,6 +184,7 @@ pub fn Fleet.work(self, crane: Size) -> Work? {
 }
 
 pub fn Fleet.position(self, crane: Size) -> Position {
+  claim @is_at(crane, result)
   claim every sector in result.holds { @airspace.holders.get(sector) == crane }
   claim every sector in result.inside { result.holds.has(sector) }
 

@@ -32,11 +32,60 @@ spec fn is_whole(plan: Plan, lift: Lift, route: Route) -> Bool {
 
 spec fn Route.legs(self) -> [Leg] { @stages.map(stage => stage.leg) }
 
+// Whether a leg stays outside a circle round another crane's mast, which is wider by the clearance
+// than all that the other crane sweeps in its own leg.
+pub spec fn keeps_out(plan: Plan, lift: Lift, leg: Leg, other: Lift, other_leg: Leg) -> Bool {
+  any radius: Int {
+    is_inside(plan, other, other_leg, radius) and is_outside(plan, lift, leg, other.crane, radius)
+  }
+}
+
+spec fn is_inside(plan: Plan, lift: Lift, leg: Leg, radius: Int) -> Bool {
+  lift.crane < plan.cranes.size
+    and swept_radius(plan.cranes[lift.crane], lift.load, leg) + plan.clearance.horizontal <= radius
+}
+
+spec fn is_outside(plan: Plan, lift: Lift, leg: Leg, other: Int, radius: Int) -> Bool {
+  lift.crane < plan.cranes.size
+    and 0 <= other < plan.cranes.size
+    and Int.min_value() <= radius <= Int.max_value()
+    and not enters_circle(plan.cranes[lift.crane], lift.load, leg, plan.cranes[other].mast, radius)
+}
+
+// Each stage either keeps out of the way of all of another crane's, or needs their shared sector.
+pub spec fn are_separated(plan: Plan, routes: [Route]) -> Bool {
+  routes.size == plan.lifts.size and every id, lift in plan.lifts {
+    every other_id, other in plan.lifts {
+      lift.crane == other.crane or is_separated(plan, lift, routes[id], other, routes[other_id])
+    }
+  }
+}
+
+pub spec fn is_separated(
+  plan: Plan,
+  lift: Lift,
+  route: Route,
+  other: Lift,
+  other_route: Route,
+) -> Bool {
+  every stage in route.stages {
+    stage.sectors.has(shared_sector(lift.crane, other.crane))
+      or every other_stage in other_route.stages {
+        keeps_out(plan, lift, stage.leg, other, other_stage.leg)
+      }
+  }
+}
+
+pub spec fn shared_sector(a: Size, b: Size) -> Sector {
+  if a < b { Sector { first: a, second: b } } else { Sector { first: b, second: a } }
+}
+
 // Returns a route for each lift.
 pub fn route_all(plan: Plan) -> List<Route> fails BadPlan {
   claim succeeds == plan.is_valid()
   claim if succeeds { are_safe(plan, result) }
   claim if succeeds { are_whole(plan, result) }
+  claim if succeeds { are_separated(plan, result) }
 
   plan.validate()
   routes = plan.lifts.map(lift => route_without_sectors(plan, lift))
@@ -68,6 +117,20 @@ fn route_without_sectors(plan: Plan, lift: Lift) -> Route {
 
 // How far each crane reaches today. A wide load can stick out past the tip of the jib.
 fn circle_radii(plan: Plan, routes: [Route]) -> List<Int> {
+  proved require routes.size == plan.lifts.size,
+    plan.lifts.all(lift => lift.crane < plan.cranes.size)
+
+  claim result.size == plan.cranes.size
+  claim every id, crane in plan.cranes {
+    result[id] >= crane.jib and result[id] >= crane.counter_jib
+  }
+
+  claim every id, lift in plan.lifts {
+    every stage in routes[id].stages {
+      is_inside(plan, lift, stage.leg, result[lift.crane] + plan.clearance.horizontal)
+    }
+  }
+
   var radii: List<Int> = plan.cranes.map(crane => max(crane.jib, crane.counter_jib))
   for id, lift in plan.lifts {
     for stage in routes[id].stages {
@@ -83,6 +146,7 @@ fn with_sectors(plan: Plan, lift: Lift, route: Route, circles: [Int]) -> Route {
   claim result.stages.size == route.stages.size
   claim every at, stage in result.stages { stage.leg == route.stages[at].leg }
   claim result.legs() == route.legs() and result.refusal == route.refusal
+  claim every stage in result.stages { has_sectors(plan, lift, stage.leg, circles, stage.sectors) }
 
   stages = route.stages.map(stage => Stage {
     ..stage,
@@ -92,7 +156,18 @@ fn with_sectors(plan: Plan, lift: Lift, route: Route, circles: [Int]) -> Route {
   Route { stages, refusal: route.refusal }
 }
 
+// Whether the sectors include one for each other crane whose circle the leg enters.
+spec fn has_sectors(plan: Plan, lift: Lift, leg: Leg, circles: [Int], sectors: [Sector]) -> Bool {
+  every other in 0..min(circles.size, plan.cranes.size) {
+    other == lift.crane
+      or sectors.has(shared_sector(lift.crane, other))
+      or is_outside(plan, lift, leg, other, circles[other] + plan.clearance.horizontal)
+  }
+}
+
 fn sectors_entered(plan: Plan, lift: Lift, leg: Leg, circles: [Int]) -> List<Sector> {
+  claim has_sectors(plan, lift, leg, circles, result)
+
   crane = plan.cranes[lift.crane]
   var sectors = List<Sector>()
   for id, other in plan.cranes {

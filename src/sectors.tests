@@ -39,3 +39,13 @@ test "a counter-jib that swings into a neighbour's circle needs the sector" {
   lift = lift_between(0, point(-10, 0), point(-20, 0))
   expect route_all(plan_of(cranes, [lift]))[0].sectors_from(0) == [ab]
 }
+
+test "a counter-jib that's longer than the jib sets the circle, even of a crane with no lifts" {
+  lifts = [lift_between(0, point(10, 0), point(0, 10))]
+  var plan = plan_of([crane_at(0, 0), crane_at(92, 0)], lifts)
+  plan.cranes[1].counter_jib = 50_000
+  expect route_all(plan)[0].sectors_from(0) == [ab]
+
+  plan.cranes[1].counter_jib = 49_998
+  expect route_all(plan)[0].sectors_from(0).is_empty()
+}

@@ -45,6 +45,9 @@ pub fn enters_circle(crane: Crane, load: Load, leg: Leg, centre: Point, radius: 
 }
 
 pub fn swept_radius(crane: Crane, load: Load, leg: Leg) -> Int {
+  claim result >= crane.jib and result >= crane.counter_jib
+  claim result >= leg.outer() + if leg.phase.is_loaded { load.radius } else { 0 }
+
   var radius = 0
   for part in moving_parts(crane, load, leg) { radius = max(radius, part.fan.outer + part.margin) }
   radius
