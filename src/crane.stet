@@ -2,7 +2,7 @@
 
 import ./geometry { Point }
 import ./reach { ReachRow }
-import ./units { Bearing, Height, Length, Seconds, Speed, full_turn }
+import ./units { Bearing, Height, Length, Seconds, Speed, Turn, full_turn }
 
 // A crane with a level jib and a trolley. Lengths are in millimetres.
 pub data Crane {
@@ -40,7 +40,7 @@ pub table Phase | is_loaded: Bool {
 pub type Direction = clockwise | anticlockwise
 
 // One steady movement, or a stop. `turn` is how far the jib slews, clockwise if positive.
-pub data Leg { phase: Phase, start: Pose, end: Pose, turn: Int, seconds: Seconds }
+pub data Leg { phase: Phase, start: Pose, end: Pose, turn: Turn, seconds: Seconds }
 
 pub fn Crane.max_radius(self) -> Length {
   @reach.last()?.radius else panic("a valid plan has no empty reach table")

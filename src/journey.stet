@@ -34,9 +34,14 @@ spec fn stops_at(crane: Crane, lift: Lift, leg: Leg, place: Place, seconds: Int)
   leg.start == leg.end
     and leg.turn == 0
     and leg.seconds == seconds
-    and leg.start.bearing == crane.mast.bearing_to(place.point)
-    and leg.start.radius == crane.mast.distance_to(place.point)
-    and leg.start.height - lift.load.depth == place.height
+    and is_over(crane, lift, leg.start, place)
+}
+
+// Whether the load rests at the place when the hook has this pose.
+pub spec fn is_over(crane: Crane, lift: Lift, pose: Pose, place: Place) -> Bool {
+  pose.bearing == crane.mast.bearing_to(place.point)
+    and pose.radius == crane.mast.distance_to(place.point)
+    and pose.height - lift.load.depth == place.height
 }
 
 // The legs take the hook from one pose to another, within one phase.

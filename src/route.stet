@@ -1,7 +1,9 @@
 // Finds the quickest safe route for a lift, from the crane's parking place and back to it.
 
+part route_choices
+
 import ./crane { Crane, Direction, Leg, Phase, Pose }
-import ./journey { is_journey, is_way, parts_make_journey }
+import ./journey { is_journey, is_over, is_way, parts_make_journey }
 import ./plan { Lift, Place, Plan }
 import ./reach { first_overload, is_rated }
 import ./sweep { fouls_parked, passes_over }
@@ -53,6 +55,12 @@ pub spec fn is_safe(plan: Plan, lift: Lift, leg: Leg) -> Bool {
     }
 }
 
+spec fn are_all_safe(plan: Plan, lift: Lift, legs: [Leg]) -> Bool {
+  every leg in legs { is_safe(plan, lift, leg) }
+}
+
+pub spec fn duration(legs: [Leg]) -> Int { legs.sum(leg => leg.seconds) }
+
 pub fn find_route(plan: Plan, lift: Lift) -> List<Leg> fails Refusal {
   claim if succeeds {
     every leg in result { is_safe(plan, lift, leg) }
@@ -60,6 +68,11 @@ pub fn find_route(plan: Plan, lift: Lift) -> List<Leg> fails Refusal {
 
   claim if succeeds {
     lift.crane < plan.cranes.size and is_journey(plan.cranes[lift.crane], lift, result)
+  }
+
+  // A lift is only refused if no choice is safe, and no safe choice is quicker than the one taken.
+  claim every choice: Choice {
+    if choice.safe_seconds(plan, lift) is some(seconds) { succeeds and duration(result) <= seconds }
   }
 
   crane = plan.cranes[lift.crane]
@@ -71,12 +84,11 @@ pub fn find_route(plan: Plan, lift: Lift) -> List<Leg> fails Refusal {
   unrigging = quickest_safe(plan, lift, [[Leg.stop(:unrigging, landing, lift.unrigging_seconds)]])
 
   radii = slewing_radii(crane, pickup, landing)
-  carrying = quickest_safe(plan, lift, ways(crane, :carrying, pickup, landing, radii))
+  carrying = quickest_way(plan, lift, :carrying, pickup, landing, radii)
 
   trolley_in = [crane.min_radius]
-  fetching = quickest_safe(plan, lift, ways(crane, :fetching, crane.parked(), pickup, trolley_in))
-  returning =
-    quickest_safe(plan, lift, ways(crane, :returning, landing, crane.parked(), trolley_in))
+  fetching = quickest_way(plan, lift, :fetching, crane.parked(), pickup, trolley_in)
+  returning = quickest_way(plan, lift, :returning, landing, crane.parked(), trolley_in)
 
   proof parts_make_journey(crane, lift, fetching, rigging[0], carrying, unrigging[0], returning)
   prove rigging == [rigging[0]] and unrigging == [unrigging[0]]
@@ -95,25 +107,58 @@ fn hook_pose(crane: Crane, place: Place, depth: Length) -> Pose fails Refusal {
 
 // The radii at which a load might be slewed. Of two that are as quick, the earlier is used.
 fn slewing_radii(crane: Crane, pickup: Pose, landing: Pose) -> List<Length> {
+  proved require crane.can_reach(pickup)
+
+  claim every radius: Length {
+    result.has(radius) == is_slewing_radius(crane, pickup, landing, radius)
+  }
+
   var radii: List<Length> = [min(pickup.radius, landing.radius), max(pickup.radius, landing.radius)]
   for radius in crane.min_radius..crane.max_radius() by detour_spacing { radii.push(radius) }
   radii.push(crane.max_radius())
   radii
 }
 
-// The ways to get a hook from one pose to another, slewing either way round at any of the radii.
-fn ways(crane: Crane, phase: Phase, from: Pose, to: Pose, radii: [Length]) -> List<List<Leg>> {
-  proved require crane.can_reach(from), crane.can_reach(to)
-  proved require every radius in radii { crane.has_radius(radius) }
+// Gets a hook from one pose to another, slewing either way round at any of the radii.
+fn quickest_way(
+  plan: Plan,
+  lift: Lift,
+  phase: Phase,
+  from: Pose,
+  to: Pose,
+  radii: [Length],
+) -> List<Leg> fails Refusal {
+  proved require lift.crane < plan.cranes.size
 
-  claim every legs in result { is_way(crane, phase, from, to, legs) }
+  spec own = plan.cranes[lift.crane]
 
-  var found = List<List<Leg>>()
-  for radius in radii {
-    for direction in Direction.all { found.push(way(crane, phase, from, to, radius, direction)) }
+  proved require own.can_reach(from), own.can_reach(to), radii.all(radius => own.has_radius(radius))
+
+  claim if succeeds {
+    is_way(own, phase, from, to, result) and are_all_safe(plan, lift, result)
   }
 
-  found
+  claim every radius in radii {
+    every direction: Direction {
+      if seconds_if_safe(plan, lift, way(own, phase, from, to, radius, direction))
+          is some(seconds) {
+        succeeds and duration(result) <= seconds
+      }
+    }
+  }
+
+  crane = plan.cranes[lift.crane]
+  var ways = List<List<Leg>>()
+  for radius in radii {
+    for direction in Direction.all { ways.push(way(crane, phase, from, to, radius, direction)) }
+  }
+
+  prove every legs in ways { is_way(crane, phase, from, to, legs) }
+  prove every radius in radii {
+    every direction: Direction { ways.has(way(crane, phase, from, to, radius, direction)) }
+  }
+
+  quickest_safe(plan, lift, ways)
 }
 
 // The hook travels at its full height, since the library doesn't know what stands on the site.
@@ -125,6 +170,7 @@ fn way(
   radius: Length,
   direction: Direction,
 ) -> List<Leg> {
+  claim never panics
   claim if crane.can_reach(from) and crane.can_reach(to) and crane.has_radius(radius) {
     is_way(crane, phase, from, to, result)
   }
@@ -144,15 +190,33 @@ fn way(
 
 // If no choice is safe, this fails with what's wrong with the quickest.
 fn quickest_safe(plan: Plan, lift: Lift, take choices: List<List<Leg>>) -> List<Leg> fails Refusal {
-  claim if succeeds {
-    every leg in result { is_safe(plan, lift, leg) }
+  claim if succeeds { choices.has(result) and are_all_safe(plan, lift, result) }
+  claim every legs in choices {
+    if seconds_if_safe(plan, lift, legs) is some(seconds) {
+      succeeds and duration(result) <= seconds
+    }
   }
 
-  claim if succeeds { choices.has(result) }
+  spec given = choices
+  var timed = List<(Int, List<Leg>)>()
+  for at, legs in take choices {
+    invariant timed.size == at
+    invariant every done in 0..at {
+      timed[done].0 == duration(given[done]) and identical(timed[done].1, given[done])
+    }
+
+    timed.push((legs.sum(leg => leg.seconds), legs))
+  }
+
+  timed.sort_by_int(((seconds, _)) => seconds)
+  prove every legs in given {
+    any entry in timed { entry.0 == duration(legs) and identical(entry.1, legs) }
+  }
 
   var refusals = List<Refusal>()
-  choices.sort_by_int(legs => legs.sum(leg => leg.seconds))
-  for legs in choices {
+  for at, (_, legs) in timed {
+    invariant every earlier in 0..at { seconds_if_safe(plan, lift, timed[earlier].1) is none }
+
     if refusals.any(known => crosses_same_area(plan, lift, legs, known)) { continue }
     refusal = first_hazard(plan, lift, legs) else return legs
     refusals.push_unique(refusal)
@@ -163,6 +227,8 @@ fn quickest_safe(plan: Plan, lift: Lift, take choices: List<List<Leg>>) -> List<
 
 // An area that ruled out one choice usually rules out many, so it's tried before the whole site is.
 fn crosses_same_area(plan: Plan, lift: Lift, legs: [Leg], known: Refusal) -> Bool {
+  claim if result { not are_all_safe(plan, lift, legs) }
+
   :forbidden_area(id) = known else return false
   legs.any(
     leg => leg.phase.is_loaded
@@ -171,9 +237,7 @@ fn crosses_same_area(plan: Plan, lift: Lift, legs: [Leg], known: Refusal) -> Boo
 }
 
 fn first_hazard(plan: Plan, lift: Lift, legs: [Leg]) -> Refusal? {
-  claim if result is none {
-    every leg in legs { is_safe(plan, lift, leg) }
-  }
+  claim (result is none) == are_all_safe(plan, lift, legs)
 
   for leg in legs {
     if hazard(plan, lift, leg) is some(refusal) { return refusal }
@@ -183,7 +247,7 @@ fn first_hazard(plan: Plan, lift: Lift, legs: [Leg]) -> Refusal? {
 }
 
 fn hazard(plan: Plan, lift: Lift, leg: Leg) -> Refusal? {
-  claim if result is none { is_safe(plan, lift, leg) }
+  claim (result is none) == is_safe(plan, lift, leg)
 
   crane = plan.cranes[lift.crane]
   if leg.phase.is_loaded {

@@ -85,6 +85,22 @@ test "a detour isn't taken where the load would be too heavy" {
   expect loaded_slew(find_route(plan, lift)) == (18_000, -270_000)
 }
 
+test "a load is slewed at either limit of the trolley, if that's the only way through" {
+  // The outer limit isn't a whole number of 250 mm steps from the inner one.
+  var plan = open_site
+  plan.cranes[0].min_radius = 3100
+  var lift = north_to_east
+  lift.load.radius = 990
+
+  // The first ends 38.90 m from the mast, and the second shuts the long way round.
+  plan.forbidden_areas = [rectangle(2, 2, 27, 28), rectangle(-60, -60, 0, 0)]
+  expect loaded_slew(find_route(plan, lift)) == (40_000, 90_000)
+
+  // This begins 4.24 m from the mast.
+  plan.forbidden_areas[0] = rectangle(3, 3, 60, 60)
+  expect loaded_slew(find_route(plan, lift)) == (3100, 90_000)
+}
+
 test "a lift is refused if it starts or ends in a forbidden area, or can't get round one" {
   area = each(rectangle(-1, 29, 1, 31), rectangle(29, -1, 31, 1), rectangle(-60, 10, 60, 11))
   plan = Plan { ..open_site, forbidden_areas: [rectangle(90, 90, 99, 99), area] }

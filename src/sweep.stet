@@ -11,6 +11,8 @@ data Part { fan: Fan, margin: Int, bottom: Int }
 pub const no_load = Load { weight: 0, radius: 0, depth: 0 }
 
 pub fn passes_over(crane: Crane, load: Load, leg: Leg, area: Area) -> Bool {
+  claim never panics
+
   hook_path(crane, leg).is_near_polygon(area.corners, load.radius)
 }
 
@@ -22,6 +24,8 @@ pub fn fouls_parked(
   other: Crane,
   clearance: Clearance,
 ) -> Bool {
+  claim never panics
+
   is_under_jib = other.height - crane.height > clearance.vertical
   for part in moving_parts(crane, load, leg) {
     if part.bottom - other.height > clearance.vertical { continue }

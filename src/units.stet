@@ -15,6 +15,9 @@ pub type Kilograms = Int where 0 <= it
 // Thousandths of a degree, clockwise from north.
 pub type Bearing = Int where 0 <= it < full_turn
 
+// Thousandths of a degree, clockwise if positive.
+pub type Turn = Int where -full_turn < it < full_turn
+
 pub const full_turn = 360_000
 
 // Millimetres, or thousandths of a degree, in a second.
