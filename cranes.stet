@@ -20,6 +20,7 @@ pub type Day {
 }
   // So the rules below are about the plan that the planner gave.
   claim @fleet.plan == @given_plan
+  claim @backlogs.size == @fleet.plan.cranes.size and @reports.size == @fleet.plan.lifts.size
 
 // The clock can't be turned back.
 pub data AlreadyPast { now: Int }
@@ -147,8 +148,22 @@ export fn Day.waits(self) -> List<Wait> { @log.waits }
 // Lifts that could start together go in the order that they became ready, and then the plan's.
 fn turn_order(reports: [LiftReport], lift: Size) -> (Int, Int) { (reports[lift].ready_at, lift) }
 
+// Whether the weather stays as it is until this time, and no crane passes the end of its stage.
+spec fn Day.can_step_to(self, time: Int) -> Bool {
+  time > @clock
+    and weather.is_steady(@fleet.plan.weather, @clock, time)
+    and every crane in 0..@fleet.progress.size {
+      if not @is_paused() and @fleet.seconds_left_in_stage(crane) is some(left) {
+        time <= @clock + left
+      }
+    }
+}
+
 // The next time at which a crane may start to do something else, or the day may end.
 fn Day.next_event(self) -> Int? {
+  claim if result is some(time) { @can_step_to(time) }
+  claim if result is none and @clock < Int.max_value() { @can_step_to(Int.max_value()) }
+
   var times = List<Int>()
   if @last_arrival > @clock { times.push(@last_arrival) }
   if weather.next_change(@fleet.plan.weather, @clock) is some(time) { times.push(time) }
@@ -156,6 +171,17 @@ fn Day.next_event(self) -> Int? {
   // A paused crane gets no nearer to the end of its stage, so that isn't an event.
   is_paused = @is_paused()
   for crane, backlog in @backlogs {
+    invariant every time in times { time > @clock }
+    invariant if weather.next_change(@fleet.plan.weather, @clock) is some(change) {
+      times.has(change)
+    }
+
+    invariant every done in 0..crane {
+      if not is_paused and @fleet.seconds_left_in_stage(done) is some(seconds) {
+        any time in times { time == @clock + seconds }
+      }
+    }
+
     if @fleet.seconds_left_in_stage(crane) is some(left) {
       if not is_paused { times.push(@clock + left) }
     } else if backlog.first() is some(lift) and @reports[lift].ready_at > @clock {
@@ -166,9 +192,9 @@ fn Day.next_event(self) -> Int? {
   times.min()
 }
 
-// The time mustn't be later than the next event.
 fn Day.step_to(edit self, time: Int) {
   require time > @clock
+  proved require @can_step_to(time)
 
   claim @clock == time
   claim if (old self).is_paused() and weather.is_stopped((old @fleet).plan.weather, time) {
@@ -199,6 +225,8 @@ fn Day.waits_until(self, until: Int) -> List<Wait> {
 }
 
 fn Day.move_cranes(edit self, time: Int) {
+  proved require @can_step_to(time), not @is_paused()
+
   for crane in 0..@backlogs.size {
     work = @fleet.work(crane) else continue
     @fleet.move(crane, time - @clock)

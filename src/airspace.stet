@@ -13,6 +13,11 @@ pub type Airspace {
 
 pub fn Airspace.new() -> Airspace { Airspace { holders: Map(), queue: [] } }
 
+pub spec fn Airspace.is_open_to(self, crane: Size, sector: Sector) -> Bool {
+  not @holders.has(sector)
+    and every earlier in @requests_before(crane) { not earlier.sectors.has(sector) }
+}
+
 // Gives the crane all of the sectors, or else returns false and keeps its place in the queue until
 // it asks again. A waiting crane takes nothing, so two can never be waiting for each other.
 pub fn Airspace.reserve(edit self, crane: Size, sectors: [Sector]) -> Bool {
@@ -26,10 +31,7 @@ pub fn Airspace.reserve(edit self, crane: Size, sectors: [Sector]) -> Bool {
   claim every sector, holder in old @holders { @holders.get(sector) == holder }
 
   // It's granted exactly when each sector is free, and nobody who asked earlier is waiting for it.
-  claim result == every sector in sectors {
-    not (old @holders).has(sector)
-      and every earlier in (old self).requests_before(crane) { not earlier.sectors.has(sector) }
-  }
+  claim result == every sector in sectors { (old self).is_open_to(crane, sector) }
 
   // The queue is joined at the back, and left only by the crane whose request is granted.
   claim @queue == match (old @queue).find_where(request => request.crane == crane) {

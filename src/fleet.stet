@@ -38,7 +38,7 @@ pub type Fleet {
   // For each crane. It's none for one that's parked.
   pub readonly progress: List<Progress?>,
 }
-  claim every method { @plan == old @plan }
+  claim every method { @plan == old @plan and @routes == old @routes }
   claim @plan.is_valid()
   claim are_safe(@plan, @routes)
   claim are_whole(@plan, @routes)
@@ -61,6 +61,12 @@ spec fn holds_rest(airspace: Airspace, crane: Int, route: Route, first: Size) ->
       airspace.holders.get(sector) is some(holder) and holder == crane
     }
   }
+}
+
+// How many seconds of its route a crane has done.
+pub spec fn seconds_done(routes: [Route], progress: Progress) -> Int {
+  if progress.lift >= routes.size { return 0 }
+  routes[progress.lift].seconds_before(progress.stage) + progress.elapsed
 }
 
 // The lift and the leg that a crane is on, or none if it's parked.
@@ -147,6 +153,17 @@ pub fn Fleet.new(plan: Plan) -> Fleet fails BadPlan {
 pub fn Fleet.try_start(edit self, lift: Size) -> Bool {
   require @progress[@plan.lifts[lift].crane] is none, @routes[lift].refusal is none
 
+  spec own = (old @plan).lifts[lift].crane
+
+  // It starts exactly when all of its sectors are free, and it's this crane's turn for them.
+  claim result == every stage in @routes[lift].stages {
+    every sector in stage.sectors { (old @airspace).is_open_to(own, sector) }
+  }
+
+  claim if result {
+    @progress == (old @progress).with_item_at(own, Progress { lift, stage: 0, elapsed: 0 })
+  }
+
   claim if not result {
     @progress == old @progress and every sector: Sector {
       @airspace.holders.get(sector) == (old @airspace).holders.get(sector)
@@ -161,6 +178,21 @@ pub fn Fleet.try_start(edit self, lift: Size) -> Bool {
 
 // Moves a working crane on, at most to the end of its stage.
 pub fn Fleet.move(edit self, crane: Size, seconds: Size) {
+  proved require crane < @progress.size
+    and @seconds_left_in_stage(crane) is some(left)
+    and seconds <= left
+
+  claim every other in 0..@progress.size {
+    other == crane or @progress[other] == (old @progress)[other]
+  }
+
+  // It does just that many seconds of its lift, and only parks at the end of it.
+  claim (old @progress)[crane] is some(was) and match @progress[crane] {
+    some(now) =>
+      now.lift == was.lift and seconds_done(@routes, now) == seconds_done(@routes, was) + seconds
+    none => @routes[was.lift].seconds() == seconds_done(@routes, was) + seconds
+  }
+
   progress = @progress[crane] else panic("only a working crane is moved")
   if progress.elapsed + seconds < @stage(progress).leg.seconds {
     @progress[crane] = Progress { ..progress, elapsed: progress.elapsed + seconds }
@@ -185,7 +217,11 @@ pub fn Fleet.work(self, crane: Size) -> Work? {
 
 pub fn Fleet.position(self, crane: Size) -> Position {
   claim @is_at(crane, result)
-  claim every sector in result.holds { @airspace.holders.get(sector) == crane }
+  claim every sector: Sector {
+    result.holds.has(sector) == (@airspace.holders.get(sector) == crane)
+  }
+
+  claim if @progress[crane] is some(progress) { result.inside == @stage(progress).sectors }
   claim every sector in result.inside { result.holds.has(sector) }
 
   claim if result.work is some(work) and work.phase.is_loaded {

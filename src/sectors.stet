@@ -30,6 +30,12 @@ spec fn is_whole(plan: Plan, lift: Lift, route: Route) -> Bool {
   lift.crane < plan.cranes.size and is_journey(plan.cranes[lift.crane], lift, route.legs())
 }
 
+pub spec fn Route.seconds(self) -> Int { @seconds_before(@stages.size) }
+
+pub spec fn Route.seconds_before(self, stage: Int) -> Int {
+  @stages[..stage.clamp(0, @stages.size)].sum(earlier => earlier.leg.seconds)
+}
+
 spec fn Route.legs(self) -> [Leg] { @stages.map(stage => stage.leg) }
 
 // Whether a leg stays outside a circle round another crane's mast, which is wider by the clearance
@@ -97,6 +103,10 @@ pub fn route_all(plan: Plan) -> List<Route> fails BadPlan {
 pub fn Route.sectors_from(self, first: Size) -> List<Sector> {
   claim every at in first..@stages.size {
     every sector in @stages[at].sectors { result.has(sector) }
+  }
+
+  claim every sector in result {
+    any at in first..@stages.size { @stages[at].sectors.has(sector) }
   }
 
   var needed = List<Sector>()

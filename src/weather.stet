@@ -5,12 +5,30 @@ import ./units { Time }
 // Lightning or high wind stops all work at `from`, and work resumes at `until`.
 pub data Stoppage { from: Time, until: Time }
 
+pub spec fn is_in_stoppage(weather: [Stoppage], time: Int) -> Bool {
+  any stoppage in weather { stoppage.from <= time < stoppage.until }
+}
+
+// No stoppage begins or ends after `from` and before `until`.
+pub spec fn is_steady(weather: [Stoppage], from: Int, until: Int) -> Bool {
+  every stoppage in weather {
+    not from < stoppage.from < until and not from < stoppage.until < until
+  }
+}
+
 pub fn is_stopped(weather: [Stoppage], time: Int) -> Bool {
+  claim result == is_in_stoppage(weather, time)
+
   weather.any(stoppage => stoppage.from <= time < stoppage.until)
 }
 
 // The first time after `now` at which a stoppage begins or ends.
 pub fn next_change(weather: [Stoppage], now: Int) -> Time? {
+  proved require every stoppage in weather { stoppage.from <= stoppage.until }
+
+  claim if result is some(time) { time > now }
+  claim is_steady(weather, now, if result is some(time) { time } else { Int.max_value() })
+
   weather
     .filter(stoppage => stoppage.until > now)
     .map(stoppage => if stoppage.from > now { stoppage.from } else { stoppage.until })
