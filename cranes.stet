@@ -4,8 +4,9 @@ import ./src/fleet { Fleet, Position, cranes_are_apart }
 import ./src/plan { BadPlan, Plan }
 import ./src/reach { is_rated }
 import ./src/reports { LiftReport, TruckReport, truck_reports }
+import ./src/timekeeping { is_accounted_for, is_backlog, is_on_time, is_true_report }
 import ./src/waits { Cause, Wait, WaitLog, cranes_in_the_way }
-import ./src/weather
+import ./src/weather { steady_weather_adds_up, working_seconds }
 
 // A rehearsal in progress. Its clock starts at 0, and counts seconds.
 pub type Day {
@@ -21,6 +22,12 @@ pub type Day {
   // So the rules below are about the plan that the planner gave.
   claim @fleet.plan == @given_plan
   claim @backlogs.size == @fleet.plan.cranes.size and @reports.size == @fleet.plan.lifts.size
+  // Cranes work through each second of good weather, and no other, however the clock is stepped.
+  claim every crane in 0..@backlogs.size { is_on_time(@fleet, @reports, crane, @clock) }
+  claim every lift, report in @reports { is_true_report(@fleet, lift, report) }
+  // No lift is lost, or started twice.
+  claim every lift, report in @reports { is_accounted_for(@fleet, @backlogs, lift, report) }
+  claim every crane, backlog in @backlogs { is_backlog(@fleet, @reports, crane, backlog.items()) }
 
 // The clock can't be turned back.
 pub data AlreadyPast { now: Int }
@@ -35,13 +42,7 @@ export fn Day.new(plan: Plan) -> Day fails BadPlan {
     LiftReport { refusal: fleet.routes[lift].refusal, ready_at: plan.ready_at(plan.lifts[lift]) }
   })
 
-  var backlogs = List.filled(plan.cranes.size, Deque<Size>())
-  for lift in List
-      .filled_by(reports.size, lift => lift)
-      .sorted_by(lift => turn_order(reports, lift)) {
-    if reports[lift].refusal is none { backlogs[plan.lifts[lift].crane].push_back(lift) }
-  }
-
+  backlogs = backlogs_of(fleet, reports)
   last_arrival = plan.trucks.map(truck => truck.arrives_at).max() else 0
   var day = Day {
     fleet,
@@ -80,6 +81,9 @@ export fn Day.advance_to(edit self, time: Int) fails AlreadyPast {
 // every crane is parked.
 export fn Day.finish(edit self) {
   claim @fleet.plan == (old @fleet).plan
+  claim every report in @lifts() {
+    report.refusal is not none or report.completed_at is not none
+  }
 
   while not @is_finished() {
     @step_to(@next_event() else panic("cranes never wait in a ring"))
@@ -145,6 +149,46 @@ export fn Day.trucks(self) -> List<TruckReport> { truck_reports(@fleet.plan, @re
 // Returns who has waited for whom, in order. A wait that's still going on is reported up to now.
 export fn Day.waits(self) -> List<Wait> { @log.waits }
 
+// Returns each crane's lifts that weren't refused, in the order that it will take them.
+fn backlogs_of(fleet: Fleet, reports: [LiftReport]) -> List<Deque<Size>> {
+  proved require reports.size == fleet.plan.lifts.size,
+    reports.all(report => report.started_at is none)
+
+  claim result.size == fleet.plan.cranes.size
+  claim every lift, report in reports { is_accounted_for(fleet, result, lift, report) }
+  claim every crane, backlog in result { is_backlog(fleet, reports, crane, backlog.items()) }
+
+  var in_turn = List<Size>.filled_by(reports.size, lift => lift)
+  prove every lift in 0..reports.size { in_turn[lift] == lift and in_turn.has(lift) }
+  in_turn.sort_by(lift => turn_order(reports, lift))
+  prove every lift in 0..reports.size { in_turn.has(lift) }
+  prove every at, lift in in_turn {
+    lift < reports.size and every earlier in 0..at { in_turn[earlier] != lift }
+  }
+
+  var backlogs = List.filled(fleet.plan.cranes.size, Deque<Size>())
+  for at, lift in in_turn {
+    invariant backlogs.size == fleet.plan.cranes.size
+    invariant every done in 0..at {
+      is_accounted_for(fleet, backlogs, in_turn[done], reports[in_turn[done]])
+    }
+
+    invariant every crane, backlog in backlogs {
+      is_backlog(fleet, reports, crane, backlog.items())
+    }
+
+    invariant every backlog in backlogs {
+      every added in backlog.items() {
+        every later in at..in_turn.size { in_turn[later] != added }
+      }
+    }
+
+    if reports[lift].refusal is none { backlogs[fleet.plan.lifts[lift].crane].push_back(lift) }
+  }
+
+  backlogs
+}
+
 // Lifts that could start together go in the order that they became ready, and then the plan's.
 fn turn_order(reports: [LiftReport], lift: Size) -> (Int, Int) { (reports[lift].ready_at, lift) }
 
@@ -202,8 +246,7 @@ fn Day.step_to(edit self, time: Int) {
   }
 
   for wait in @waits_until(time) { @log.add(wait) }
-  if not @is_paused() { @move_cranes(time) }
-  @clock = time
+  if @is_paused() { @pause_until(time) } else { @work_until(time) }
   @start_lifts()
 }
 
@@ -224,29 +267,93 @@ fn Day.waits_until(self, until: Int) -> List<Wait> {
   waits
 }
 
-fn Day.move_cranes(edit self, time: Int) {
+fn Day.pause_until(edit self, time: Int) {
+  proved require @can_step_to(time), @is_paused()
+
+  claim @clock == time and identical(@fleet, old @fleet)
+
+  spec stoppages = @fleet.plan.weather
+  prove every start: Int {
+    if start <= @clock {
+      working_seconds(stoppages, start, time) == working_seconds(stoppages, start, @clock)
+    }
+  } by {
+    steady_weather_adds_up(stoppages, start, @clock, time)
+  }
+
+  @clock = time
+}
+
+fn Day.work_until(edit self, time: Int) {
   proved require @can_step_to(time), not @is_paused()
 
+  claim @clock == time
+
   for crane in 0..@backlogs.size {
+    invariant identical(@fleet.plan, (old @fleet).plan)
+      and identical(@fleet.routes, (old @fleet).routes)
+    invariant @reports.size == old @reports.size
+    invariant every done in 0..crane { is_on_time(@fleet, @reports, done, time) }
+    invariant every later in crane..@backlogs.size { is_on_time(@fleet, @reports, later, @clock) }
+    invariant every later in crane..@backlogs.size {
+      @fleet.progress[later] == (old @fleet).progress[later]
+    }
+
+    invariant every lift, report in @reports { is_true_report(@fleet, lift, report) }
+    invariant every lift, report in @reports { is_accounted_for(@fleet, @backlogs, lift, report) }
+    invariant every id, backlog in @backlogs { is_backlog(@fleet, @reports, id, backlog.items()) }
+
     work = @fleet.work(crane) else continue
+    proof steady_weather_adds_up(
+      @fleet.plan.weather,
+      @reports[work.lift].started_at else @clock,
+      @clock,
+      time,
+    )
     @fleet.move(crane, time - @clock)
     @reports[work.lift].record(@fleet.work(crane)?.phase, time)
   }
+
+  @clock = time
 }
 
 fn Day.start_lifts(edit self) {
+  claim if (old self).is_paused() { identical(@fleet, old @fleet) }
+
   if @is_paused() { return }
   var waiting = List<Size>()
   for crane in 0..@backlogs.size {
+    invariant every lift in waiting { @is_next_if_parked(lift) }
+
     if @waiting_lift(crane) is some(lift) { waiting.push(lift) }
   }
 
-  for lift in waiting.sorted_by(lift => turn_order(@reports, lift)) {
-    if not @fleet.try_start(lift) { continue }
-    crane = @fleet.plan.lifts[lift].crane
-    _ = @backlogs[crane].pop_front()
-    @reports[lift].record(@fleet.work(crane)?.phase, @clock)
+  waiting.sort_by(lift => turn_order(@reports, lift))
+  for lift in waiting {
+    invariant every other in waiting { @is_next_if_parked(other) }
+
+    @try_start(lift)
   }
+}
+
+spec fn Day.is_next_if_parked(self, lift: Size) -> Bool {
+  if lift >= @reports.size { return false }
+  crane = @fleet.plan.lifts[lift].crane
+  @fleet.progress[crane] is not none or @waiting_lift(crane) == lift
+}
+
+fn Day.try_start(edit self, lift: Size) {
+  proved require @is_next_if_parked(lift), not @is_paused()
+
+  claim not @is_paused()
+  claim every other: Size {
+    if (old self).is_next_if_parked(other) { @is_next_if_parked(other) }
+  }
+
+  if not @fleet.try_start(lift) { return }
+  crane = @fleet.plan.lifts[lift].crane
+  _ = @backlogs[crane].pop_front()
+  @reports[lift].record(@fleet.work(crane)?.phase, @clock)
 }
 
 // The crane's next lift, if that's ready and the crane is parked.

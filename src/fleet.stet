@@ -38,7 +38,9 @@ pub type Fleet {
   // For each crane. It's none for one that's parked.
   pub readonly progress: List<Progress?>,
 }
-  claim every method { @plan == old @plan and @routes == old @routes }
+  claim every method {
+    identical(@plan, old @plan) and identical(@routes, old @routes)
+  }
   claim @plan.is_valid()
   claim are_safe(@plan, @routes)
   claim are_whole(@plan, @routes)

@@ -25,6 +25,14 @@ pub data LiftReport {
 // Records that the lift is in this phase, or is over if there's none. A phase that needs no
 // movement is skipped, so several times may be recorded at once.
 pub fn LiftReport.record(edit self, phase: Phase?, now: Int) {
+  claim @refusal == old @refusal and @ready_at == old @ready_at
+  claim @started_at == ((old @started_at) else now)
+  claim if phase is none {
+    @parked_at == now and @completed_at is not none
+  } else {
+    @parked_at == old @parked_at
+  }
+
   @started_at = @started_at else now
   if is_past(phase, :fetching) { @hooked_at = @hooked_at else now }
   if is_past(phase, :rigging) { @lifted_at = @lifted_at else now }

@@ -16,6 +16,28 @@ pub spec fn is_steady(weather: [Stoppage], from: Int, until: Int) -> Bool {
   }
 }
 
+// How many of the seconds from one time to another are in no stoppage.
+pub spec fn working_seconds(weather: [Stoppage], from: Int, until: Int) -> Int {
+  decreases max(until - from, 0)
+
+  if until <= from { return 0 }
+  working_seconds(weather, from, until - 1) + if is_in_stoppage(weather, until - 1) { 0 } else { 1 }
+}
+
+pub proof fn steady_weather_adds_up(weather: [Stoppage], start: Int, now: Int, until: Int) {
+  require start <= now <= until, is_steady(weather, now, until)
+  decreases until - now
+
+  claim working_seconds(weather, start, until)
+    == working_seconds(weather, start, now)
+      + if is_in_stoppage(weather, now) { 0 } else { until - now }
+
+  if now < until {
+    steady_weather_adds_up(weather, start, now, until - 1)
+    prove is_in_stoppage(weather, until - 1) == is_in_stoppage(weather, now)
+  }
+}
+
 pub fn is_stopped(weather: [Stoppage], time: Int) -> Bool {
   claim result == is_in_stoppage(weather, time)
 

@@ -1,0 +1,57 @@
+// What a day's reports have to say about its cranes, and its backlogs about its lifts.
+
+import ./fleet { Fleet, seconds_done }
+import ./reports { LiftReport }
+import ./weather { is_in_stoppage, working_seconds }
+
+// A working crane has done a second of its lift for each second of good weather since it started.
+pub spec fn is_on_time(fleet: Fleet, reports: [LiftReport], crane: Int, now: Int) -> Bool {
+  if 0 <= crane < fleet.progress.size and fleet.progress[crane] is some(progress) {
+    progress.lift < reports.size
+      and reports[progress.lift].parked_at is none
+      and reports[progress.lift].started_at is some(start)
+      and start <= now
+      and seconds_done(fleet.routes, progress) == working_seconds(fleet.plan.weather, start, now)
+  }
+}
+
+// A lift only starts once it's ready, and in good weather. It then takes as long as its route does,
+// not counting stoppages.
+pub spec fn is_true_report(fleet: Fleet, lift: Int, report: LiftReport) -> Bool {
+  if not 0 <= lift < fleet.routes.size or report.refusal != fleet.routes[lift].refusal {
+    return false
+  }
+
+  start = report.started_at else return report.parked_at is none
+  if start < report.ready_at or is_in_stoppage(fleet.plan.weather, start) { return false }
+  end = report.parked_at else return true
+  report.completed_at is not none
+    and working_seconds(fleet.plan.weather, start, end) == fleet.routes[lift].seconds()
+}
+
+// A backlog has only the crane's own lifts that haven't started, and has none twice.
+pub spec fn is_backlog(fleet: Fleet, reports: [LiftReport], crane: Int, lifts: [Size]) -> Bool {
+  every at, lift in lifts {
+    lift < reports.size
+      and lift < fleet.plan.lifts.size
+      and fleet.plan.lifts[lift].crane == crane
+      and reports[lift].started_at is none
+      and every earlier in 0..at { lifts[earlier] != lift }
+  }
+}
+
+// A lift is refused, over, under way or in its crane's backlog.
+pub spec fn is_accounted_for(
+  fleet: Fleet,
+  backlogs: [Deque<Size>],
+  lift: Int,
+  report: LiftReport,
+) -> Bool {
+  if report.refusal is not none or report.parked_at is not none { return true }
+  if not 0 <= lift < fleet.plan.lifts.size { return false }
+  crane = fleet.plan.lifts[lift].crane
+  (crane < fleet.progress.size
+      and fleet.progress[crane] is some(progress)
+      and progress.lift == lift)
+    or (crane < backlogs.size and any waiting in backlogs[crane].items() { waiting == lift })
+}
