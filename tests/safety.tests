@@ -1,86 +1,38 @@
-// Watches random days a second at a time, as a banksman would. It sees only what the planner does,
-// and has its own geometry, so that it doesn't share the library's mistakes.
+// Watches random days, as a banksman would. It sees only the positions that the planner does, and
+// follows each crane from one second to the next with the tests' own geometry.
 
 import /cranes { Day }
-import /src/crane { Crane }
+import /src/airspace { Sector }
 import /src/fleet { Position }
-import /src/plan { Area, Load, Plan }
+import /src/plan { Load, Plan }
+import ./measures { Motion, gap, spot }
 import ./random_sites { random_plan }
 
-data Spot { x: F64, y: F64 }
-
-// A jib, a mast, or a rope and its load: what's within `radius` of a line, between two heights.
-data Body { from: Spot, to: Spot, radius: Int, bottom: Int, top: Int }
-
-fn spot(x: Int, y: Int) -> Spot { Spot { x: F64(x), y: F64(y) } }
-
-fn side(a: Spot, b: Spot, c: Spot) -> F64 { (b.x - a.x) * (c.y - a.y) - (b.y - a.y) * (c.x - a.x) }
-
-fn gap(a: Spot, b: Spot) -> F64 { (a.x - b.x).hypot(a.y - b.y) }
-
-fn gap_to_line(point: Spot, from: Spot, to: Spot) -> F64 {
-  (a, b, length) = (gap(point, from), gap(point, to), gap(from, to))
-  is_beside = (a * a - b * b).abs() < length * length
-  if is_beside { side(from, to, point).abs() / length } else { min(a, b) }
-}
-
-fn gap_between(a: Body, b: Body) -> F64 {
-  a_is_cut = side(b.from, b.to, a.from) * side(b.from, b.to, a.to) < 0.0
-  b_is_cut = side(a.from, a.to, b.from) * side(a.from, a.to, b.to) < 0.0
-  if a_is_cut and b_is_cut { return 0.0 }
-  from_a = min(gap_to_line(a.from, b.from, b.to), gap_to_line(a.to, b.from, b.to))
-  from_b = min(gap_to_line(b.from, a.from, a.to), gap_to_line(b.to, a.from, a.to))
-  min(from_a, from_b) - F64(a.radius + b.radius)
-}
-
-fn gap_to_triangle(point: Spot, area: Area) -> F64 {
-  corners = area.corners.map(corner => spot(corner.x, corner.y))
-  [a, b, c] = corners else panic("not a triangle")
-  sides = [side(a, b, point), side(b, c, point), side(c, a, point)]
-  if sides.all(s => s > 0.0) or sides.all(s => s < 0.0) { return 0.0 }
-  min(gap_to_line(point, a, b), min(gap_to_line(point, b, c), gap_to_line(point, c, a)))
-}
+// The library leaves a millimetre to spare, which covers the rounding of a hook's place.
+const spare = 0.99
 
 fn on_hook(plan: Plan, position: Position) -> Load? {
   work = try position.work
   if work.phase is :fetching | :returning { none } else { plan.lifts[work.lift].load }
 }
 
-fn along_jib(crane: Crane, position: Position, distance: Int) -> Spot {
-  angle = (90.0 - F64(position.pose.bearing) / 1000.0).to_radians()
-  Spot {
-    x: F64(crane.mast.x) + F64(distance) * angle.cos(),
-    y: F64(crane.mast.y) + F64(distance) * angle.sin(),
+// What a crane did in one second. None of these cranes can slew half a turn in that time.
+fn motion_between(plan: Plan, crane: Size, before: Position, after: Position) -> Motion {
+  Motion {
+    crane: plan.cranes[crane],
+    load: on_hook(plan, before),
+    start: before.pose,
+    end: after.pose,
+    turn: (after.pose.bearing - before.pose.bearing + 180_000).floor_mod(360_000) - 180_000,
   }
 }
 
-fn bodies(plan: Plan, crane: Crane, position: Position) -> [Body; 3] {
-  mast = spot(crane.mast.x, crane.mast.y)
-  tail = along_jib(crane, position, -crane.counter_jib)
-  tip = along_jib(crane, position, crane.jib)
-  hook = spot(position.hook_x, position.hook_y)
-  load = on_hook(plan, position) else Load { weight: 0, radius: 0, depth: 0 }
-  top = crane.height
-  [
-    Body { from: mast, to: mast, radius: 0, bottom: -1_000_000, top },
-    Body { from: tail, to: tip, radius: 0, bottom: top, top },
-    Body {
-      from: hook,
-      to: hook,
-      radius: load.radius,
-      bottom: position.pose.height - load.depth,
-      top,
-    },
-  ]
-}
-
-fn expect_safe_load(plan: Plan, crane: Crane, position: Position) {
-  load = on_hook(plan, position) else return
-  row = crane.reach.first_where(row => row.radius >= position.pose.radius)
+fn expect_safe_load(plan: Plan, motion: Motion) {
+  load = motion.load else return
+  row = motion.crane.reach.first_where(row => row.radius >= motion.start.radius)
   expect row is some(limit) and load.weight <= limit.capacity
-  for area in plan.forbidden_areas {
-    expect gap_to_triangle(spot(position.hook_x, position.hook_y), area) > F64(load.radius)
-  }
+  expect load.radius <= motion.start.radius
+  for area in plan.forbidden_areas { expect motion.avoids(area, spare) }
 }
 
 fn expect_right_place(plan: Plan, position: Position) {
@@ -96,49 +48,65 @@ fn expect_right_place(plan: Plan, position: Position) {
   expect position.pose.height - lift.load.depth == place.height
 }
 
-fn expect_no_jump(crane: Crane, before: Position, after: Position) {
-  slewed = (after.pose.bearing - before.pose.bearing).abs()
-  expect min(slewed, 360_000 - slewed) <= crane.slew_speed
-  expect (after.pose.radius - before.pose.radius).abs() <= crane.trolley_speed
-  expect (after.pose.height - before.pose.height).abs() <= crane.hoist_speed
+fn expect_one_steady_movement(motion: Motion) {
+  trolleyed = motion.end.radius - motion.start.radius
+  hoisted = motion.end.height - motion.start.height
+  expect motion.turn.abs() <= motion.crane.slew_speed
+  expect trolleyed.abs() <= motion.crane.trolley_speed
+  expect hoisted.abs() <= motion.crane.hoist_speed
+
+  expect [motion.turn, trolleyed, hoisted].count(distance => distance != 0) <= 1
+  if motion.turn != 0 or trolleyed != 0 { expect motion.start.height == motion.crane.height }
 }
 
-fn expect_apart(plan: Plan, positions: [Position], one: Size, other: Size) {
+fn expect_own_air(plan: Plan, positions: [Position], motion: Motion, one: Size, other: Size) {
   expect not positions[one].holds.any(sector => positions[other].holds.has(sector))
+  if positions[one].work is none {
+    expect positions[one].holds.is_empty()
+    return
+  }
 
-  holds_overlap =
-    positions[one].holds.any(sector => sector.first == other or sector.second == other)
-  others = bodies(plan, plan.cranes[other], positions[other])
-  for a in bodies(plan, plan.cranes[one], positions[one]) {
-    is_in_circle = gap_between(a, others[0]) <= F64(plan.cranes[other].jib)
-    if is_in_circle and positions[one].work is not none { expect holds_overlap }
+  neighbour = plan.cranes[other]
+  radius = max(neighbour.jib, neighbour.counter_jib) + plan.clearance.horizontal
+  if not motion.stays_outside(spot(neighbour.mast.x, neighbour.mast.y), F64(radius) + spare) {
+    sector = Sector { first: min(one, other), second: max(one, other) }
+    expect positions[one].inside.has(sector) and positions[one].holds.has(sector)
+  }
+}
 
-    for b in others {
-      is_above_or_below = max(a.bottom - b.top, b.bottom - a.top) > plan.clearance.vertical
-      expect is_above_or_below or gap_between(a, b) > F64(plan.clearance.horizontal)
+fn watch_one_second(plan: Plan, edit day: Day) {
+  is_stopped = plan.weather.any(stoppage => stoppage.from <= day.now() < stoppage.until)
+  expect day.is_paused() == is_stopped
+
+  before = day.positions()
+  day.advance_to(day.now() + 1)
+  after = day.positions()
+  for id, position in before {
+    motion = motion_between(plan, id, position, after[id])
+    if is_stopped { expect motion.start == motion.end }
+    expect gap(spot(position.hook_x, position.hook_y), motion.hook(0.0)) < 0.71
+    expect_safe_load(plan, motion)
+    expect_right_place(plan, position)
+    expect_one_steady_movement(motion)
+    for other in 0..before.size {
+      if other != id { expect_own_air(plan, before, motion, id, other) }
+    }
+
+    for other in 0..id {
+      other_motion = motion_between(plan, other, before[other], after[other])
+      expect motion.clears(other_motion, plan.clearance, spare)
     }
   }
 }
 
-test "every second of a random day is safe" {
+test "every moment of a random day is safe" {
   set_time_limit(120s)
   var done = 0, refused = 0, waits = 0
   for seed in 0..150 {
     plan = random_plan(u32(seed))
     var day = Day.new(plan)
-    while not day.is_finished() {
-      before = day.positions()
-      day.advance_to(day.now() + 1)
-      positions = day.positions()
-      for id, crane in plan.cranes {
-        expect_safe_load(plan, crane, positions[id])
-        expect_right_place(plan, positions[id])
-        expect_no_jump(crane, before[id], positions[id])
-        for other in 0..plan.cranes.size {
-          if other != id { expect_apart(plan, positions, id, other) }
-        }
-      }
-    }
+    while not day.is_finished() { watch_one_second(plan, edit day) }
+    watch_one_second(plan, edit day)
 
     done += day.lifts().count(lift => lift.completed_at is not none)
     refused += day.lifts().count(lift => lift.refusal is not none)
