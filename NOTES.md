@@ -34,6 +34,9 @@
 - A radius between two rows of a reach table gets the farther row's capacity.
 - A load is a disc around the hook, from the start of rigging to the end of unrigging. Coming within
   a millimetre of a forbidden area counts as passing over it. Jibs and empty hooks may cross one.
+- A forbidden area is its outline, however thin, and all that the outline goes round, once or more.
+  So both loops of a figure of eight are forbidden, and so is an overlap. Ground that it goes round
+  equally often each way isn't, which is how to draw a ring with a hole.
 - A lift needs a sector if its jib, counter-jib or load comes within the horizontal clearance of the
   other crane's circle, at any height. The circle includes loads that stick out past the jib's tip.
 - Heights decide whether a jib or a load may pass over or under a parked crane.

@@ -39,6 +39,41 @@ test "either shape may lie wholly inside the other" {
   expect not arc(0, 90_000).is_near_polygon(square(4000, 4000, 10), 0)
 }
 
+test "the yard of a concave area isn't part of it" {
+  corners = [(-12, 12), (-12, -12), (12, -12), (12, 12), (11, 12), (11, -11), (-11, -11), (-11, 12)]
+  building = corners.map(((x, y)) => point(x * 1000, y * 1000))
+  expect not arc(0, 359_999).is_near_polygon(building, 998)
+  expect arc(0, 359_999).is_near_polygon(building, 1000)
+}
+
+test "an outline covers what it goes round twice, but not what it goes round and back" {
+  (outer, inner) = (square(0, 0, 50_000), square(0, 0, 20_000))
+  lap = outer + [outer[0]]
+  second_lap = inner + [inner[0]]
+  expect arc(0, 90_000).is_near_polygon(lap + second_lap, 0)
+  expect arc(0, 90_000).is_near_polygon((lap + second_lap).reversed(), 0)
+  expect not arc(0, 90_000).is_near_polygon(lap + second_lap.reversed(), 0)
+}
+
+test "a figure of eight covers both of its loops" {
+  eight = [
+    point(-20_000, 20_000),
+    point(20_000, 20_000),
+    point(-20_000, -20_000),
+    point(20_000, -20_000),
+  ]
+  expect arc(each(0, 180_000), 0).is_near_polygon(eight, 0)
+  expect not arc(each(90_000, 270_000), 0).is_near_polygon(eight, 0)
+}
+
+test "a corner that's exactly east or west of the hook isn't miscounted" {
+  (east, north) = (each(-5000, 0, 5000), each(-1000, 0, 1000))
+  (x, y) = (east, 10_000 + north)
+  diamond = [point(x - 1000, y), point(x, y - 1000), point(x + 1000, y), point(x, y + 1000)]
+  expect arc(0, 0).is_near_polygon(diamond, 0) == (east == 0)
+  expect arc(0, 0).is_near_polygon(diamond.reversed(), 0) == (east == 0)
+}
+
 test "touching the margin counts as near" {
   expect arc(45_000, 90_000).is_near_polygon(square(13_000, 0, 1000), 2000)
   expect not arc(45_000, 90_000).is_near_polygon(square(13_000, 0, 1000), 1998)

@@ -21,7 +21,8 @@ pub data Plan {
 // and ropes are taken to be lines, so allow for their thickness here.
 pub data Clearance { horizontal: Length, vertical: Length }
 
-// A polygon, with its corners in order, either way round.
+// A polygon, with its corners in order, either way round. It may be concave or cross itself, and
+// covers each point that it goes round more often one way than the other.
 pub data Area { corners: List<Point> }
 
 // A delivery, which may bring the loads of several lifts.

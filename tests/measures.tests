@@ -15,8 +15,16 @@ data Body { from: Spot, to: Spot, radius: F64, bottom: F64, top: F64 }
 
 pub fn spot(x: Int, y: Int) -> Spot { Spot { x: F64(x), y: F64(y) } }
 
+pub fn nearest(value: F64) -> Int { value.round().to_int() else panic("sites are small") }
+
 pub fn gap(a: Spot, b: Spot) -> F64 {
   ((a.x - b.x) * (a.x - b.x) + (a.y - b.y) * (a.y - b.y)).sqrt()
+}
+
+// A crane that stays at its parking place.
+pub fn standing(crane: Crane) -> Motion {
+  pose = Pose { bearing: crane.parking_bearing, radius: crane.min_radius, height: crane.height }
+  Motion { crane, load: none, start: pose, end: pose, turn: 0 }
 }
 
 pub fn Motion.hook(self, fraction: F64) -> Spot {

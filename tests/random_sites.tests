@@ -6,6 +6,7 @@ import /src/geometry { Point }
 import /src/plan { Area, Clearance, Lift, Load, Place, Plan, Truck }
 import /src/reach { ReachRow }
 import /src/weather { Stoppage }
+import ./measures { nearest }
 
 pub fn random_plan(seed: u32) -> Plan {
   var rng = random.new(seed)
@@ -13,8 +14,11 @@ pub fn random_plan(seed: u32) -> Plan {
     cranes = List.filled_by(between(edit rng, 2, 5), _ => random_crane(edit rng))
     plan = Plan {
       cranes,
-      clearance: Clearance { horizontal: between(edit rng, 0, 3000), vertical: 2000 },
-      forbidden_areas: List.filled_by(3, _ => random_triangle(edit rng)),
+      clearance: Clearance {
+        horizontal: between(edit rng, 0, 3000),
+        vertical: between(edit rng, 0, 4000),
+      },
+      forbidden_areas: List.filled_by(3, _ => random_area(edit rng, 65_000)),
       trucks: List.filled_by(4, _ => Truck { arrives_at: random_time(edit rng) }),
       lifts: List.filled_by(20, _ => random_lift(edit rng, cranes)),
       weather: List.filled_by(between(edit rng, 0, 3), _ => random_stoppage(edit rng)),
@@ -25,17 +29,19 @@ pub fn random_plan(seed: u32) -> Plan {
   }
 }
 
-// It's quick, to keep the days short. Its capacity doesn't always fall with the radius.
+// It's quick, to keep the days short. Its capacity doesn't always fall with the radius, its trolley
+// may stop short of the tip, and now and then its counter-jib is the longer arm.
 fn random_crane(edit rng: random.Rng) -> Crane {
   jib = between(edit rng, 30_000, 45_000)
+  max_radius = jib - if rng.below(2) == 0 { 0 } else { rng.below(3000) }
   Crane {
     mast: near(edit rng, Point { x: 0, y: 0 }, 65_000),
     height: between(edit rng, 20_000, 35_000),
     jib,
-    counter_jib: between(edit rng, 0, 15_000),
+    counter_jib: between(edit rng, 0, 15_000) + if rng.below(10) == 0 { jib } else { 0 },
     min_radius: between(edit rng, 0, 4000),
     reach: List.filled_by(5, row => ReachRow {
-      radius: jib * (row + 1) / 5,
+      radius: max_radius * (row + 1) / 5,
       capacity: between(edit rng, 2000, 8000),
     }),
     hoist_speed: between(edit rng, 3000, 9000),
@@ -45,9 +51,54 @@ fn random_crane(edit rng: random.Rng) -> Crane {
   }
 }
 
-fn random_triangle(edit rng: random.Rng) -> Area {
-  middle = near(edit rng, Point { x: 0, y: 0 }, 65_000)
-  Area { corners: List.filled_by(3, _ => near(edit rng, middle, 25_000)) }
+type Shape = triangle | courtyard | strip | star | tangle
+
+// Its middle is within `spread` of the origin, and its corners go either way round.
+pub fn random_area(edit rng: random.Rng, spread: Int) -> Area {
+  middle = near(edit rng, Point { x: 0, y: 0 }, spread)
+  angle = (rng.float() * 360.0).to_radians()
+  corners = random_outline(edit rng).map(((x, y)) => Point {
+    x: middle.x + nearest(F64(x) * angle.cos() - F64(y) * angle.sin()),
+    y: middle.y + nearest(F64(x) * angle.sin() + F64(y) * angle.cos()),
+  })
+
+  Area { corners: if rng.below(2) == 0 { corners } else { corners.reversed() } }
+}
+
+fn random_outline(edit rng: random.Rng) -> List<(Int, Int)> {
+  size = between(edit rng, 5000, 25_000)
+  match Shape.all[rng.below(Shape.all.size)] {
+    :triangle => scattered(edit rng, 3, 25_000)
+    // A building round three sides of a yard.
+    :courtyard => {
+      yard = size - between(edit rng, 1, 4000)
+      [
+        (-size, size),
+        (-size, -size),
+        (size, -size),
+        (size, size),
+        (yard, size),
+        (yard, -yard),
+        (-yard, -yard),
+        (-yard, size),
+      ]
+    }
+    // Anything from a cable with no width to a road.
+    :strip => {
+      width = [0, 1, 100, 4000][rng.below(4)]
+      [(-2 * size, 0), (2 * size, 0), (2 * size, width), (-2 * size, width)]
+    }
+    // Its outline goes round the middle twice.
+    :star => [(0, size), (size / 2, -size), (-size, size / 3), (size, size / 3), (-size / 2, -size)]
+    :tangle => scattered(edit rng, 9, size)
+  }
+}
+
+fn scattered(edit rng: random.Rng, count: Size, spread: Int) -> List<(Int, Int)> {
+  List.filled_by(
+    count,
+    _ => (between(edit rng, -spread, spread), between(edit rng, -spread, spread)),
+  )
 }
 
 fn random_lift(edit rng: random.Rng, cranes: [Crane]) -> Lift {
