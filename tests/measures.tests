@@ -2,7 +2,7 @@
 // cranes where they stand, and creeps along a movement in steps too short to pass through anything.
 
 import math { pi }
-import /src/crane { Crane, Pose }
+import /src/crane { Crane, Leg, Pose }
 import /src/plan { Area, Clearance, Load }
 
 pub data Spot { x: F64, y: F64 }
@@ -19,6 +19,11 @@ pub fn nearest(value: F64) -> Int { value.round().to_int() else panic("sites are
 
 pub fn gap(a: Spot, b: Spot) -> F64 {
   ((a.x - b.x) * (a.x - b.x) + (a.y - b.y) * (a.y - b.y)).sqrt()
+}
+
+pub fn motion_of(crane: Crane, load: Load, leg: Leg) -> Motion {
+  on_hook: Load? = if leg.phase is :fetching | :returning { none } else { load }
+  Motion { crane, load: on_hook, start: leg.start, end: leg.end, turn: leg.turn }
 }
 
 // A crane that stays at its parking place.

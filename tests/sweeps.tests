@@ -5,7 +5,7 @@ import random
 import /src/crane { Crane, Leg, Phase, Pose }
 import /src/plan { Load }
 import /src/sweep { enters_circle, fouls_parked, passes_over }
-import ./measures { Motion, spot, standing }
+import ./measures { motion_of, spot, standing }
 import ./random_sites { random_area, random_plan }
 
 const trials = 4000
@@ -28,11 +28,6 @@ fn random_leg(edit rng: random.Rng, crane: Crane, phase: Phase) -> Leg {
 
   leg.end.bearing = (start.bearing + leg.turn).floor_mod(360_000)
   leg
-}
-
-fn motion_of(crane: Crane, load: Load, leg: Leg) -> Motion {
-  on_hook: Load? = if leg.phase is :fetching | :returning { none } else { load }
-  Motion { crane, load: on_hook, start: leg.start, end: leg.end, turn: leg.turn }
 }
 
 test "a load passes over an area exactly when it comes within a millimetre of it" {
