@@ -142,6 +142,8 @@ test "the counter-jib needs room too" {
 
 test "a load has to clear its own mast" {
   var lift = lift_between(0, point(0, 30), point(5, 0))
-  lift.load.radius = 6000
+  lift.load.radius = 5000
+  _ = find_route(open_site, lift)
+  lift.load.radius = each(5001, 6000)
   expect find_route(open_site, lift) fails :obstructed(0)
 }

@@ -1,6 +1,7 @@
 // What a day's reports have to say about its cranes, and its backlogs about its lifts.
 
 import ./fleet { Fleet, seconds_done }
+import ./plan { Plan }
 import ./reports { LiftReport }
 import ./weather { is_in_stoppage, working_seconds }
 
@@ -22,11 +23,20 @@ pub spec fn is_true_report(fleet: Fleet, lift: Int, report: LiftReport) -> Bool 
     return false
   }
 
+  if not is_ready(fleet.plan, lift, report.ready_at) { return false }
   start = report.started_at else return report.parked_at is none
   if start < report.ready_at or is_in_stoppage(fleet.plan.weather, start) { return false }
   end = report.parked_at else return true
   report.completed_at is not none
     and working_seconds(fleet.plan.weather, start, end) == fleet.routes[lift].seconds()
+}
+
+// Whether the lift's time has come, and so has any truck that brings its load.
+spec fn is_ready(plan: Plan, lift: Int, time: Int) -> Bool {
+  request = plan.lifts.get(lift) else return false
+  request.not_before <= time and every id, truck in plan.trucks {
+    if request.truck is some(own) and own == id { truck.arrives_at <= time }
+  }
 }
 
 // A backlog has only the crane's own lifts that haven't started, and has none twice.
