@@ -6,7 +6,7 @@ import ./src/reach { is_rated }
 import ./src/reports { LiftReport, TruckReport, truck_reports }
 import ./src/timekeeping { is_accounted_for, is_backlog, is_on_time, is_true_report }
 import ./src/waits { Cause, Wait, WaitLog, cranes_in_the_way }
-import ./src/weather { steady_weather_adds_up, working_seconds }
+import ./src/weather { steady_weather_adds_up }
 
 // A rehearsal in progress. Its clock starts at 0, and counts seconds.
 pub type Day {
@@ -161,20 +161,11 @@ fn backlogs_of(fleet: Fleet, reports: [LiftReport]) -> List<Deque<Size>> {
   var in_turn = List<Size>.filled_by(reports.size, lift => lift)
   prove every lift in 0..reports.size { in_turn[lift] == lift and in_turn.has(lift) }
   in_turn.sort_by(lift => turn_order(reports, lift))
-  prove every lift in 0..reports.size { in_turn.has(lift) }
-  prove every at, lift in in_turn {
-    lift < reports.size and every earlier in 0..at { in_turn[earlier] != lift }
-  }
 
   var backlogs = List.filled(fleet.plan.cranes.size, Deque<Size>())
   for at, lift in in_turn {
-    invariant backlogs.size == fleet.plan.cranes.size
     invariant every done in 0..at {
       is_accounted_for(fleet, backlogs, in_turn[done], reports[in_turn[done]])
-    }
-
-    invariant every crane, backlog in backlogs {
-      is_backlog(fleet, reports, crane, backlog.items())
     }
 
     invariant every backlog in backlogs {
@@ -272,15 +263,6 @@ fn Day.pause_until(edit self, time: Int) {
 
   claim @clock == time and identical(@fleet, old @fleet)
 
-  spec stoppages = @fleet.plan.weather
-  prove every start: Int {
-    if start <= @clock {
-      working_seconds(stoppages, start, time) == working_seconds(stoppages, start, @clock)
-    }
-  } by {
-    steady_weather_adds_up(stoppages, start, @clock, time)
-  }
-
   @clock = time
 }
 
@@ -323,8 +305,6 @@ fn Day.start_lifts(edit self) {
   if @is_paused() { return }
   var waiting = List<Size>()
   for crane in 0..@backlogs.size {
-    invariant every lift in waiting { @is_next_if_parked(lift) }
-
     if @waiting_lift(crane) is some(lift) { waiting.push(lift) }
   }
 

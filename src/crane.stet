@@ -89,10 +89,6 @@ pub fn Crane.legs_through(self, poses: [Pose], phase: Phase, direction: Directio
 
   var legs = List<Leg>()
   for at in 1..poses.size {
-    invariant if poses.size > 0 { leads(legs, poses[0], poses[at - 1]) }
-    invariant every leg in legs { leg.phase == phase }
-    invariant if poses.all(pose => @can_reach(pose)) { legs.all(leg => @can_make(leg)) }
-
     (start, end) = (poses[at - 1], poses[at])
     if start == end { continue }
 

@@ -7,8 +7,7 @@ import ./plan { BadPlan, Plan, are_parked_too_close }
 import ./reach { is_rated }
 import ./route { is_safe }
 import ./sectors {
-  Route, Stage, are_safe, are_separated, are_whole, is_separated, keeps_out, route_all,
-  shared_sector,
+  Route, Stage, are_safe, are_separated, are_whole, keeps_out, route_all, shared_sector,
 }
 import ./sweep { fouls_parked }
 
@@ -111,22 +110,7 @@ pub proof fn cranes_are_apart(fleet: Fleet, a: Int, b: Int) {
 
   claim fleet.are_apart(a, b)
 
-  spec plan = fleet.plan
   if fleet.progress[a] is some(one) and fleet.progress[b] is some(other) {
-    prove is_separated(
-      plan,
-      plan.lifts[one.lift],
-      fleet.routes[one.lift],
-      plan.lifts[other.lift],
-      fleet.routes[other.lift],
-    )
-    prove is_separated(
-      plan,
-      plan.lifts[other.lift],
-      fleet.routes[other.lift],
-      plan.lifts[one.lift],
-      fleet.routes[one.lift],
-    )
     prove not (fleet.stage(one).sectors.has(shared_sector(a, b))
       and fleet.stage(other).sectors.has(shared_sector(b, a)))
   }

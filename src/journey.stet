@@ -70,6 +70,5 @@ pub proof fn parts_make_journey(
 
   claim is_journey(crane, lift, legs)
 
-  prove leads(legs, crane.parked(), crane.parked())
   prove is_loaded_during(crane, lift, legs, fetching.size, fetching.size + 1 + carrying.size)
 }

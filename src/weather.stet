@@ -32,10 +32,7 @@ pub proof fn steady_weather_adds_up(weather: [Stoppage], start: Int, now: Int, u
     == working_seconds(weather, start, now)
       + if is_in_stoppage(weather, now) { 0 } else { until - now }
 
-  if now < until {
-    steady_weather_adds_up(weather, start, now, until - 1)
-    prove is_in_stoppage(weather, until - 1) == is_in_stoppage(weather, now)
-  }
+  if now < until { steady_weather_adds_up(weather, start, now, until - 1) }
 }
 
 pub fn is_stopped(weather: [Stoppage], time: Int) -> Bool {
