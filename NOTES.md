@@ -12,6 +12,8 @@
   planner says when work stops, for the whole site.
 - **When does a truck stop waiting?** When its last load is lifted off. The time at which the first
   hook reached it is reported too.
+- **Can a forbidden area have a hole?** Yes, if its outline goes round the hole the other way. An
+  outline that does so by mistake isn't rejected, and loads may then use the hole.
 
 ## Rules that always hold
 1. No two cranes hold the same shared sector, and a crane never works in one that it doesn't hold.
@@ -31,6 +33,8 @@
   slews, or a narrower gap, is refused, and the planner can split it in two.
 - A refusal names a fault at the pickup or the landing if there is one, and otherwise what's wrong
   with the quickest route.
+- A hook goes to the nearest millimetre of radius, and thousandth of a degree, to its place.
+- A load may touch its own crane's mast, but not overlap it. The clearance doesn't apply there.
 - A radius between two rows of a reach table gets the farther row's capacity.
 - A load is a disc around the hook, from the start of rigging to the end of unrigging. Coming within
   a millimetre of a forbidden area counts as passing over it. Jibs and empty hooks may cross one.

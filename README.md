@@ -75,24 +75,49 @@ its position in its list. The generated dist/c/cranes.h describes the structs an
 
 ## What's proved
 
-These hold for every plan, in each call that returns:
+These hold for every plan, in each call that returns. No proof says that the floating-point geometry
+is right. So "passes the check" means that the check was made and said yes, and the distance and
+bearing of a place are whatever the library measured.
 
-- No two cranes hold the same sector, and a working crane holds every sector that was found on the
-  rest of its route. Finding those sectors is only tested.
-- A lift gets all of its sectors or none. It gets them exactly when they're free and no earlier
-  request is waiting for one. That each crane asks as soon as it's ready is only tested.
-- A crane that's reported with a load on its hook is within its reach table at that radius.
-- Every loaded movement of an accepted lift has passed the check against every forbidden area. The
-  geometry of that check is only tested.
-- Advancing the clock within a weather stoppage moves no crane, and no sector changes hands.
+- **Sectors.** No two cranes hold the same sector, and a working crane holds every sector that was
+  found on the rest of its route. A lift that asks gets all of its sectors or none, exactly when
+  they're free and no earlier request is waiting for one. When each crane asks is only tested.
+- **Whole routes.** An accepted lift's movements join up, from the parking place and back to it, and
+  each is within the crane's travel and given enough time for its speeds. The load is rigged at its
+  pickup, unrigged at its landing, and counts as on the hook all the way between.
+- **Weight.** The reach table allows the load at every radius on that way. A crane that's reported
+  with a load on its hook is within its reach table at that radius.
+- **Forbidden areas.** Every loaded movement passes the check against every forbidden area. A crane's
+  reported bearing, radius and height lie within its present movement, or are its parking place.
+- **Collisions.** Every movement passes the check against each other crane's mast and parked jib, and
+  each pair of parked cranes passes a check too. Of any two working cranes, one passes the check that
+  it's outside a circle round the other, which allows for that one's jibs, load and clearance.
+- **Refusals.** A lift is only refused if none of the routes that NOTES.md describes passes the
+  checks, and no such route that passes is quicker than the one it's given.
+- **Weather.** However the clock is stepped, a crane has done one second of its lift for each second
+  outside a stoppage since it started, and it parks when that adds up to its route's time. No lift
+  starts in a stoppage, before its `not_before` or before its truck has come. Within a stoppage, no
+  sector changes hands.
+- **No lost lifts.** When `finish()` returns, every lift is done or refused. That it does return is
+  only tested.
+- **The plan** never changes once the `Day` is made.
+
+The cranes.h that `stet release` writes lists the exports' claims as proved, which slow/header.sh
+checks. The one from `stet build`, which test/hosts.sh leaves in dist/c, lists them all as not
+proved, since a plain build doesn't try them.
 
 ## What's only tested
 
-- Random days are watched each second, with separate geometry. No load is over a forbidden area, the
-  cranes keep their clearance and speeds, and each load is picked up and landed in the right place.
+- The checks on forbidden areas, parked cranes and circles agree with separate geometry, on thousands
+  of random movements. The areas include concave ones, ones with no width and ones that cross themselves.
+- Random days are watched with that geometry, at each second and between seconds. No load is over a
+  forbidden area, the cranes keep their clearance and speeds and make one movement at a time, each
+  hook's x and y are right, and each load is picked up and landed in the right place.
+- Routes' times, the reasons for refusals and the sectors that each movement needs match a plain
+  search that uses that geometry.
 - Start and completion times, waits and truck waits match a plain second-by-second model, in which
-  every lift that isn't refused gets done.
-- The choice of route, the reasons for refusals and the C++ wrapper are tested by examples.
+  sectors are freed as soon as they're left behind, and every lift that isn't refused gets done.
+- The C++ wrapper, and the reasons for rejecting a plan, are tested by examples.
 - A site with 25 cranes, 2,500 lifts and 55 forbidden areas is routed in about 2 s. Reading its
   positions for every second of 24 hours takes under 1 s.
 
