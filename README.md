@@ -76,7 +76,7 @@ its position in its list. The generated dist/c/cranes.h describes the structs an
 ## What's proved
 
 These hold for every plan, in each call that returns. No proof says that the floating-point geometry
-is right. So "passes the check" means that the check was made and said yes, and the distance and
+is right. So "passes the check" means that the library's own check says yes, and the distance and
 bearing of a place are whatever the library measured.
 
 - **Sectors.** No two cranes hold the same sector, and a working crane holds every sector that was
@@ -92,8 +92,9 @@ bearing of a place are whatever the library measured.
 - **Collisions.** Every movement passes the check against each other crane's mast and parked jib, and
   each pair of parked cranes passes a check too. Of any two working cranes, one passes the check that
   it's outside a circle round the other, which allows for that one's jibs, load and clearance.
-- **Refusals.** A lift is only refused if none of the routes that NOTES.md describes passes the
-  checks, and no such route that passes is quicker than the one it's given.
+- **Refusals.** A lift is only refused if no route passes the checks, at any of the radii that
+  NOTES.md lists and either way round. None that passes is quicker than the one it's given. Which
+  movements a radius and a direction lead to is only tested.
 - **Weather.** However the clock is stepped, a crane has done one second of its lift for each second
   outside a stoppage since it started, and it parks when that adds up to its route's time. No lift
   starts in a stoppage, before its `not_before` or before its truck has come. Within a stoppage, no

@@ -7,7 +7,7 @@ import ./plan { BadPlan, Plan, are_parked_too_close }
 import ./reach { is_rated }
 import ./route { is_safe }
 import ./sectors {
-  Route, Stage, are_safe, are_separated, are_whole, keeps_out, route_all, shared_sector,
+  Route, Stage, are_best, are_safe, are_separated, are_whole, keeps_out, route_all, shared_sector,
 }
 import ./sweep { fouls_parked }
 
@@ -43,6 +43,7 @@ pub type Fleet {
   claim @plan.is_valid()
   claim are_safe(@plan, @routes)
   claim are_whole(@plan, @routes)
+  claim are_best(@plan, @routes)
   claim are_separated(@plan, @routes)
   claim @progress.size == @plan.cranes.size
   // A crane works on its own lift, and holds every sector on the rest of its route.

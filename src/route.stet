@@ -71,9 +71,8 @@ pub fn find_route(plan: Plan, lift: Lift) -> List<Leg> fails Refusal {
   }
 
   // A lift is only refused if no choice is safe, and no safe choice is quicker than the one taken.
-  claim every choice: Choice {
-    if choice.safe_seconds(plan, lift) is some(seconds) { succeeds and duration(result) <= seconds }
-  }
+  claim if fails { has_no_safe_choice(plan, lift) }
+  claim if succeeds { has_no_quicker_choice(plan, lift, duration(result)) }
 
   crane = plan.cranes[lift.crane]
   pickup = hook_pose(crane, lift.pickup, lift.load.depth)
@@ -92,6 +91,18 @@ pub fn find_route(plan: Plan, lift: Lift) -> List<Leg> fails Refusal {
 
   proof parts_make_journey(crane, lift, fetching, rigging[0], carrying, unrigging[0], returning)
   prove rigging == [rigging[0]] and unrigging == [unrigging[0]]
+
+  // The parts don't affect each other, so the quickest of each makes the quickest whole.
+  spec total = duration(fetching)
+    + lift.rigging_seconds
+    + duration(carrying)
+    + lift.unrigging_seconds
+    + duration(returning)
+  prove duration(fetching + rigging + carrying + unrigging + returning) == total
+  prove every choice: Choice {
+    if choice.safe_seconds(plan, lift) is some(seconds) { total <= seconds }
+  }
+
   fetching + rigging + carrying + unrigging + returning
 }
 

@@ -12,6 +12,20 @@ data Choice {
   returning: Direction,
 }
 
+pub spec fn has_no_safe_choice(plan: Plan, lift: Lift) -> Bool {
+  opaque
+
+  every choice: Choice { choice.safe_seconds(plan, lift) is none }
+}
+
+pub spec fn has_no_quicker_choice(plan: Plan, lift: Lift, taken: Int) -> Bool {
+  opaque
+
+  every choice: Choice {
+    if choice.safe_seconds(plan, lift) is some(seconds) { taken <= seconds }
+  }
+}
+
 // How long the whole lift would take, or none if the choice isn't a safe one for it.
 spec fn Choice.safe_seconds(self, plan: Plan, lift: Lift) -> Int? {
   if lift.crane >= plan.cranes.size { return none }

@@ -4,7 +4,7 @@ import ./airspace { Sector }
 import ./crane { Leg }
 import ./journey { is_journey }
 import ./plan { BadPlan, Lift, Plan }
-import ./route { Refusal, find_route, is_safe }
+import ./route { Refusal, duration, find_route, has_no_quicker_choice, has_no_safe_choice, is_safe }
 import ./sweep { enters_circle, swept_radius }
 
 // A leg, and the sectors that any part of the crane or its load is in at some time during it.
@@ -28,6 +28,17 @@ pub spec fn are_whole(plan: Plan, routes: [Route]) -> Bool {
 spec fn is_whole(plan: Plan, lift: Lift, route: Route) -> Bool {
   if route.refusal is not none { return route.stages.size == 0 }
   lift.crane < plan.cranes.size and is_journey(plan.cranes[lift.crane], lift, route.legs())
+}
+
+pub spec fn are_best(plan: Plan, routes: [Route]) -> Bool {
+  routes.size == plan.lifts.size
+    and every lift, route in routes { is_best(plan, plan.lifts[lift], route) }
+}
+
+// A lift is only refused if no choice is safe, and otherwise gets the quickest that is.
+spec fn is_best(plan: Plan, lift: Lift, route: Route) -> Bool {
+  if route.refusal is not none { return has_no_safe_choice(plan, lift) }
+  has_no_quicker_choice(plan, lift, duration(route.legs()))
 }
 
 pub spec fn Route.seconds(self) -> Int { @seconds_before(@stages.size) }
@@ -91,6 +102,7 @@ pub fn route_all(plan: Plan) -> List<Route> fails BadPlan {
   claim succeeds == plan.is_valid()
   claim if succeeds { are_safe(plan, result) }
   claim if succeeds { are_whole(plan, result) }
+  claim if succeeds { are_best(plan, result) }
   claim if succeeds { are_separated(plan, result) }
 
   plan.validate()
@@ -120,9 +132,13 @@ pub fn Route.sectors_from(self, first: Size) -> List<Sector> {
 fn route_without_sectors(plan: Plan, lift: Lift) -> Route {
   claim every stage in result.stages { is_safe(plan, lift, stage.leg) }
   claim is_whole(plan, lift, result)
+  claim is_best(plan, lift, result)
 
   legs = find_route(plan, lift) catch refusal { return Route { stages: [], refusal } }
-  Route { stages: legs.map(leg => Stage { leg, sectors: [] }), refusal: none }
+  route = Route { stages: legs.map(leg => Stage { leg, sectors: [] }), refusal: none }
+  prove route.legs() == legs
+  prove duration(route.legs()) == duration(legs)
+  route
 }
 
 // How far each crane reaches today. A wide load can stick out past the tip of the jib.
