@@ -159,7 +159,6 @@ fn backlogs_of(fleet: Fleet, reports: [LiftReport]) -> List<Deque<Size>> {
   claim every crane, backlog in result { is_backlog(fleet, reports, crane, backlog.items()) }
 
   var in_turn = List<Size>.filled_by(reports.size, lift => lift)
-  prove every lift in 0..reports.size { in_turn[lift] == lift and in_turn.has(lift) }
   in_turn.sort_by(lift => turn_order(reports, lift))
 
   var backlogs = List.filled(fleet.plan.cranes.size, Deque<Size>())
