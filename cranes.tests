@@ -154,6 +154,17 @@ test "a truck waits from its arrival until its last load is lifted off" {
     == [TruckReport { ..not_here, waited: 804, first_hooked_at: 1237, left_at: 1804 }]
 }
 
+test "a truck waits out a stoppage that begins just as its load has been rigged" {
+  weather = [Stoppage { from: 1297, until: 3097 }]
+  var day = Day.new(Plan { ..delivery([from_bay(0)]), weather })
+  day.advance_to(3096)
+  expect day.positions()[0].pose.height == 0
+  expect day.trucks()[0].left_at is none and day.lifts()[0].lifted_at is none
+
+  day.finish()
+  expect day.trucks()[0].waited == 297 + 1800 and day.lifts()[0].lifted_at == 3097
+}
+
 test "a truck doesn't stay for a load that's refused" {
   var heavy = from_bay(0)
   heavy.load.weight = 3001
