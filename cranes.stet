@@ -4,7 +4,9 @@ import ./src/fleet { Fleet, Position, cranes_are_apart }
 import ./src/plan { BadPlan, Plan }
 import ./src/reach { is_rated }
 import ./src/reports { LiftReport, TruckReport, truck_reports }
-import ./src/timekeeping { is_accounted_for, is_backlog, is_on_time, is_true_report }
+import ./src/timekeeping {
+  has_true_times, is_accounted_for, is_backlog, is_on_time, is_true_report, is_up_to_date,
+}
 import ./src/waits { Cause, Wait, WaitLog, cranes_in_the_way }
 import ./src/weather { steady_weather_adds_up }
 
@@ -25,6 +27,9 @@ pub type Day {
   // Cranes work through each second of good weather, and no other, however the clock is stepped.
   claim every crane in 0..@backlogs.size { is_on_time(@fleet, @reports, crane, @clock) }
   claim every lift, report in @reports { is_true_report(@fleet, lift, report) }
+  // Each of a lift's times is right, and is reported once it has come.
+  claim every lift, report in @reports { has_true_times(@fleet, lift, report) }
+  claim every crane in 0..@backlogs.size { is_up_to_date(@fleet, @reports, crane, @clock) }
   // No lift is lost, or started twice.
   claim every lift, report in @reports { is_accounted_for(@fleet, @backlogs, lift, report) }
   claim every crane, backlog in @backlogs { is_backlog(@fleet, @reports, crane, backlog.items()) }
@@ -280,6 +285,12 @@ fn Day.work_until(edit self, time: Int) {
       @fleet.progress[later] == (old @fleet).progress[later]
     }
 
+    invariant every done in 0..crane { is_up_to_date(@fleet, @reports, done, time) }
+    invariant every later in crane..@backlogs.size {
+      is_up_to_date(@fleet, @reports, later, @clock)
+    }
+
+    invariant every lift, report in @reports { has_true_times(@fleet, lift, report) }
     invariant every lift, report in @reports { is_true_report(@fleet, lift, report) }
     invariant every lift, report in @reports { is_accounted_for(@fleet, @backlogs, lift, report) }
     invariant every id, backlog in @backlogs { is_backlog(@fleet, @reports, id, backlog.items()) }

@@ -1,7 +1,7 @@
 // Routes all of a plan's lifts, and finds the shared sectors that each passes through.
 
 import ./airspace { Sector }
-import ./crane { Leg }
+import ./crane { Leg, Phase }
 import ./journey { is_journey }
 import ./plan { BadPlan, Lift, Plan }
 import ./route { Refusal, duration, find_route, has_no_quicker_choice, has_no_safe_choice, is_safe }
@@ -45,6 +45,22 @@ pub spec fn Route.seconds(self) -> Int { @seconds_before(@stages.size) }
 
 pub spec fn Route.seconds_before(self, stage: Int) -> Int {
   @stages[..stage.clamp(0, @stages.size)].sum(earlier => earlier.leg.seconds)
+}
+
+// The first stage that belongs to a later phase.
+pub spec fn Route.stage_after(self, phase: Phase) -> Int {
+  opaque
+
+  claim 0 <= result <= @stages.size
+  claim every at in 0..result { Int(@stages[at].leg.phase) <= Int(phase) }
+  claim result == @stages.size or Int(@stages[result].leg.phase) > Int(phase)
+
+  @stages.find_where(stage => Int(stage.leg.phase) > Int(phase)) else @stages.size
+}
+
+// How many seconds of work it takes to get to the end of the phase.
+pub spec fn Route.seconds_through(self, phase: Phase) -> Int {
+  @seconds_before(@stage_after(phase))
 }
 
 spec fn Route.legs(self) -> [Leg] { @stages.map(stage => stage.leg) }

@@ -3,7 +3,7 @@
 import ./fleet { Fleet, seconds_done }
 import ./plan { Plan }
 import ./reports { LiftReport }
-import ./weather { is_in_stoppage, working_seconds }
+import ./weather { Stoppage, is_in_stoppage, working_seconds }
 
 // A working crane has done a second of its lift for each second of good weather since it started.
 pub spec fn is_on_time(fleet: Fleet, reports: [LiftReport], crane: Int, now: Int) -> Bool {
@@ -29,6 +29,61 @@ pub spec fn is_true_report(fleet: Fleet, lift: Int, report: LiftReport) -> Bool 
   end = report.parked_at else return true
   report.completed_at is not none
     and working_seconds(fleet.plan.weather, start, end) == fleet.routes[lift].seconds()
+}
+
+// The hook reaches a load, and the lift is done, just when the work up to then has been. The load
+// leaves its pickup with the first second of work after rigging, so never during a stoppage.
+pub spec fn has_true_times(fleet: Fleet, lift: Int, report: LiftReport) -> Bool {
+  opaque
+
+  route = fleet.routes.get(lift) else return false
+  start = report.started_at
+    else return report.hooked_at is none
+      and report.lifted_at is none
+      and report.completed_at is none
+
+  stoppages = fleet.plan.weather
+  (if report.hooked_at is some(time) {
+    ends_at(stoppages, start, route.seconds_through(:fetching), time)
+  })
+    and (if report.lifted_at is some(time) {
+      goes_on_at(stoppages, start, route.seconds_through(:rigging), time)
+    })
+    and (if report.completed_at is some(time) {
+      ends_at(stoppages, start, route.seconds_through(:unrigging), time)
+    })
+    and if report.parked_at is some(time) {
+      ends_at(stoppages, start, route.seconds(), time)
+        and report.hooked_at is not none
+        and report.lifted_at is not none
+    }
+}
+
+// Whether this many seconds of work, from `start`, end at the time.
+spec fn ends_at(stoppages: [Stoppage], start: Int, seconds: Int, time: Int) -> Bool {
+  start <= time
+    and working_seconds(stoppages, start, time) == seconds
+    and (time == start or not is_in_stoppage(stoppages, time - 1))
+}
+
+// Whether the next second of work after those begins at the time.
+spec fn goes_on_at(stoppages: [Stoppage], start: Int, seconds: Int, time: Int) -> Bool {
+  start <= time
+    and working_seconds(stoppages, start, time) == seconds
+    and not is_in_stoppage(stoppages, time)
+}
+
+// The lift that a crane is on has reported just the times that have come.
+pub spec fn is_up_to_date(fleet: Fleet, reports: [LiftReport], crane: Int, now: Int) -> Bool {
+  some(some(progress)) = fleet.progress.get(crane) else return true
+  route = fleet.routes.get(progress.lift) else return false
+  report = reports.get(progress.lift) else return false
+  hoist = route.stage_after(:rigging)
+  has_begun_stage = progress.elapsed > 0 or not is_in_stoppage(fleet.plan.weather, now)
+  (report.hooked_at is not none) == (progress.stage >= route.stage_after(:fetching))
+    and (report.lifted_at is not none)
+      == (progress.stage > hoist or (progress.stage == hoist and has_begun_stage))
+    and (report.completed_at is not none) == (progress.stage >= route.stage_after(:unrigging))
 }
 
 // Whether the lift's time has come, and so has any truck that brings its load.

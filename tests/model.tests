@@ -7,6 +7,7 @@ import /src/crane { Phase }
 import /src/plan { Plan }
 import /src/sectors { Route, route_all }
 import /src/waits { Cause }
+import /src/weather { Stoppage }
 import ./random_sites { random_plan }
 
 // A lift that isn't over, with an entry for each second of work that's left.
@@ -20,7 +21,10 @@ type Model {
   queue: List<Size> = [],
   now: Int = 0,
   started: Map<Size, Int> = Map(),
+  hooked: Map<Size, Int> = Map(),
+  lifted: Map<Size, Int> = Map(),
   completed: Map<Size, Int> = Map(),
+  parked: Map<Size, Int> = Map(),
   // Each second of waiting, with its lift and cause.
   waits: Set<(Int, Size, Cause)> = Set(),
   truck_seconds: List<Int>,
@@ -48,13 +52,6 @@ fn modelled(plan: Plan, routes: [Route]) -> Model {
 }
 
 fn Model.tick(edit self, plan: Plan) {
-  for id, truck in plan.trucks {
-    has_load = @jobs.any(
-      job => plan.lifts[job.lift].truck == id and job.left.any(tick => tick.phase is :rigging)
-    )
-    if has_load and truck.arrives_at <= @now { @truck_seconds[id] += 1 }
-  }
-
   var current = List<Size>()
   for at, job in @jobs {
     is_next = @jobs[..at].all(earlier => earlier.crane != job.crane)
@@ -70,6 +67,11 @@ fn Model.tick(edit self, plan: Plan) {
 
     @grant()
     @work()
+  }
+
+  for id, truck in plan.trucks {
+    has_load = @jobs.any(job => plan.lifts[job.lift].truck == id and not @lifted.has(job.lift))
+    if has_load and truck.arrives_at <= @now { @truck_seconds[id] += 1 }
   }
 
   @now += 1
@@ -99,7 +101,14 @@ fn Model.work(edit self) {
   for edit job in @jobs {
     if not @started.has(job.lift) { continue }
     tick = job.left.remove(0)
+    if not @hooked.has(job.lift) { @hooked[job.lift] = @now }
+    if tick.phase is :fetching { @hooked[job.lift] = @now + 1 }
+    if tick.phase is :carrying | :unrigging and not @lifted.has(job.lift) {
+      @lifted[job.lift] = @now
+    }
+
     if tick.phase is :unrigging { @completed[job.lift] = @now + 1 }
+    if job.left.is_empty() { @parked[job.lift] = @now + 1 }
   }
 
   @jobs.retain(job => not job.left.is_empty())
@@ -107,16 +116,17 @@ fn Model.work(edit self) {
 
 fn Job.sectors(self) -> List<Sector> { Set.of(@left.flat_map(tick => tick.sectors)).keys() }
 
-test "starts, completions and waits agree with the model" (seed: u32) {
-  set_time_limit(120s)
-  plan = random_plan(seed)
+fn expect_agreement(plan: Plan) {
   model = modelled(plan, route_all(plan))
   var day = Day.new(plan)
   day.finish()
 
   for id, lift in day.lifts() {
     expect lift.started_at == model.started.get(id)
+    expect lift.hooked_at == model.hooked.get(id)
+    expect lift.lifted_at == model.lifted.get(id)
     expect lift.completed_at == model.completed.get(id)
+    expect lift.parked_at == model.parked.get(id)
   }
 
   expect day.trucks().map(truck => truck.waited) == model.truck_seconds
@@ -128,6 +138,40 @@ test "starts, completions and waits agree with the model" (seed: u32) {
   }
 
   expect Set.of(seconds) == model.waits and seconds.size == model.waits.size
+}
+
+test "each lift's times, and the waits, agree with the model" (seed: u32) {
+  set_time_limit(120s)
+  expect_agreement(random_plan(seed))
+}
+
+test "they agree when stoppages begin just as one phase of a lift gives way to the next" (
+  seed: u32,
+) {
+  set_time_limit(120s)
+  var plan = Plan { ..random_plan(seed), weather: [] }
+  var fine = Day.new(plan)
+  fine.finish()
+
+  var times = Set<Int>()
+  for lift in fine.lifts() {
+    for time in [
+      lift.started_at,
+      lift.hooked_at,
+      lift.lifted_at,
+      lift.completed_at,
+      lift.parked_at,
+    ] {
+      if time is some(second) { times.add(second) }
+    }
+  }
+
+  // Each stoppage delays what follows it by its two seconds.
+  for earlier, time in times.keys().sorted() {
+    plan.weather.push(Stoppage { from: time + 2 * earlier, until: time + 2 * earlier + 2 })
+  }
+
+  expect_agreement(plan)
 }
 
 test "the size of the planner's steps makes no difference" (seed: u32, steps: List<u8>) {
