@@ -52,4 +52,5 @@
   first goes first, and then the one that's first in the plan. Nobody asks during a stoppage.
 - Time in a stoppage is a wait for weather, and never for another crane. A lift whose own crane is
   busy isn't listed as waiting, though its truck's wait includes that time.
+- A load is lifted off as soon as it's rigged, or when work resumes if a stoppage begins just then.
 - A truck doesn't stay for a refused load, and the bay has room for any number of trucks.

@@ -241,7 +241,7 @@ fn Day.step_to(edit self, time: Int) {
   }
 
   for wait in @waits_until(time) { @log.add(wait) }
-  if @is_paused() { @pause_until(time) } else { @work_until(time) }
+  @run_until(time)
   @start_lifts()
 }
 
@@ -262,20 +262,17 @@ fn Day.waits_until(self, until: Int) -> List<Wait> {
   waits
 }
 
-fn Day.pause_until(edit self, time: Int) {
-  proved require @can_step_to(time), @is_paused()
-
-  claim @clock == time and identical(@fleet, old @fleet)
-
-  @clock = time
-}
-
-fn Day.work_until(edit self, time: Int) {
-  proved require @can_step_to(time), not @is_paused()
+// Moves the working cranes, unless they're paused, and brings their lifts' reports up to the time.
+fn Day.run_until(edit self, time: Int) {
+  proved require @can_step_to(time)
 
   claim @clock == time
+  claim if (old self).is_paused() { identical(@fleet, old @fleet) }
 
+  is_paused = @is_paused()
+  ends_paused = weather.is_stopped(@fleet.plan.weather, time)
   for crane in 0..@backlogs.size {
+    invariant if is_paused { identical(@fleet, old @fleet) }
     invariant identical(@fleet.plan, (old @fleet).plan)
       and identical(@fleet.routes, (old @fleet).routes)
     invariant @reports.size == old @reports.size
@@ -302,8 +299,13 @@ fn Day.work_until(edit self, time: Int) {
       @clock,
       time,
     )
-    @fleet.move(crane, time - @clock)
-    @reports[work.lift].record(@fleet.work(crane)?.phase, time)
+    spec route = @fleet.routes[work.lift]
+    prove route.stage_after(:rigging) < route.stages.size
+    prove is_paused == weather.is_in_stoppage(@fleet.plan.weather, time - 1)
+
+    if not is_paused { @fleet.move(crane, time - @clock) }
+    @reports[work.lift].record(@fleet.work(crane)?.phase, time, is_paused: ends_paused)
+    prove has_true_times(@fleet, work.lift, @reports[work.lift])
   }
 
   @clock = time
@@ -343,7 +345,7 @@ fn Day.try_start(edit self, lift: Size) {
   if not @fleet.try_start(lift) { return }
   crane = @fleet.plan.lifts[lift].crane
   _ = @backlogs[crane].pop_front()
-  @reports[lift].record(@fleet.work(crane)?.phase, @clock)
+  @reports[lift].record(@fleet.work(crane)?.phase, @clock, is_paused: false)
 }
 
 // The crane's next lift, if that's ready and the crane is parked.

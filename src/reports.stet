@@ -23,8 +23,9 @@ pub data LiftReport {
 }
 
 // Records that the lift is in this phase, or is over if there's none. A phase that needs no
-// movement is skipped, so several times may be recorded at once.
-pub fn LiftReport.record(edit self, phase: Phase?, now: Int) {
+// movement is skipped, so several times may be recorded at once. A rigged load stays where it
+// is while work is paused.
+pub fn LiftReport.record(edit self, phase: Phase?, now: Int, is_paused: Bool) {
   claim @refusal == old @refusal and @ready_at == old @ready_at
   claim @started_at == ((old @started_at) else now)
   claim if phase is none {
@@ -35,7 +36,7 @@ pub fn LiftReport.record(edit self, phase: Phase?, now: Int) {
 
   @started_at = @started_at else now
   if is_past(phase, :fetching) { @hooked_at = @hooked_at else now }
-  if is_past(phase, :rigging) { @lifted_at = @lifted_at else now }
+  if is_past(phase, :rigging) and not is_paused { @lifted_at = @lifted_at else now }
   if is_past(phase, :unrigging) { @completed_at = @completed_at else now }
   if is_past(phase, :returning) { @parked_at = now }
 }
