@@ -99,8 +99,13 @@ bearing of a place are whatever the library measured.
   outside a stoppage since it started, and it parks when that adds up to its route's time. No lift
   starts in a stoppage, before its `not_before` or before its truck has come. Within a stoppage, no
   sector changes hands.
-- **No lost lifts.** When `finish()` returns, every lift is done or refused. That it does return is
-  only tested.
+- **Times.** Counting from its start, a lift is reported as hooked, done and parked at just the second
+  when the work up to there ends, and as lifted off when the first second of work after rigging
+  begins. That it starts as soon as it can is only tested.
+- **Trucks.** A truck waits from its arrival until the last of its loads that wasn't refused is
+  lifted off, or until now if one is still aboard.
+- **No lost lifts.** When `finish()` returns, every lift is done or refused, and every truck has
+  left. That it does return is only tested.
 - **The plan** never changes once the `Day` is made.
 
 The cranes.h that `stet release` writes lists the exports' claims as proved, which slow/header.sh
@@ -116,8 +121,9 @@ proved, since a plain build doesn't try them.
   hook's x and y are right, and each load is picked up and landed in the right place.
 - Routes' times, the reasons for refusals and the sectors that each movement needs match a plain
   search that uses that geometry.
-- Start and completion times, waits and truck waits match a plain second-by-second model, in which
-  sectors are freed as soon as they're left behind, and every lift that isn't refused gets done.
+- Lifts' times, waits and truck waits match a plain second-by-second model, in which sectors are
+  freed as soon as they're left behind, and every lift that isn't refused gets done. They also do
+  when a stoppage begins at every change of phase.
 - The C++ wrapper, and the reasons for rejecting a plan, are tested by examples.
 - A site with 25 cranes, 2,500 lifts and 55 forbidden areas is routed in about 2 s. Reading its
   positions for every second of 24 hours takes under 1 s.

@@ -3,7 +3,7 @@
 import ./src/fleet { Fleet, Position, cranes_are_apart }
 import ./src/plan { BadPlan, Plan }
 import ./src/reach { is_rated }
-import ./src/reports { LiftReport, TruckReport, truck_reports }
+import ./src/reports { LiftReport, TruckReport, is_true_stay, truck_reports }
 import ./src/timekeeping {
   has_true_times, is_accounted_for, is_backlog, is_on_time, is_true_report, is_up_to_date,
 }
@@ -24,6 +24,7 @@ pub type Day {
   // So the rules below are about the plan that the planner gave.
   claim @fleet.plan == @given_plan
   claim @backlogs.size == @fleet.plan.cranes.size and @reports.size == @fleet.plan.lifts.size
+  claim every truck in @fleet.plan.trucks { truck.arrives_at <= @last_arrival }
   // Cranes work through each second of good weather, and no other, however the clock is stepped.
   claim every crane in 0..@backlogs.size { is_on_time(@fleet, @reports, crane, @clock) }
   claim every lift, report in @reports { is_true_report(@fleet, lift, report) }
@@ -90,6 +91,8 @@ export fn Day.finish(edit self) {
     report.refusal is not none or report.completed_at is not none
   }
 
+  claim every truck in @trucks() { truck.left_at is not none }
+
   while not @is_finished() {
     @step_to(@next_event() else panic("cranes never wait in a ring"))
   }
@@ -149,7 +152,12 @@ export fn Day.positions(self) -> List<Position> {
 export fn Day.lifts(self) -> List<LiftReport> { @reports }
 
 // Returns how long each truck has waited so far.
-export fn Day.trucks(self) -> List<TruckReport> { truck_reports(@fleet.plan, @reports, @clock) }
+export fn Day.trucks(self) -> List<TruckReport> {
+  claim result.size == @fleet.plan.trucks.size
+  claim every truck, report in result { is_true_stay(@fleet.plan, @lifts(), truck, report, @clock) }
+
+  truck_reports(@fleet.plan, @reports, @clock)
+}
 
 // Returns who has waited for whom, in order. A wait that's still going on is reported up to now.
 export fn Day.waits(self) -> List<Wait> { @log.waits }

@@ -57,9 +57,58 @@ pub data TruckReport {
   refused_loads: Size,
 }
 
+// A truck stays until each of its loads is lifted off or refused, and no longer. It waits for all
+// of its stay.
+pub spec fn is_true_stay(
+  plan: Plan,
+  lifts: [LiftReport],
+  truck: Int,
+  report: TruckReport,
+  now: Int,
+) -> Bool {
+  arrival = plan.trucks.get(truck)?.arrives_at else return false
+  match report.left_at {
+    none => report.waited == max(now - arrival, 0)
+      and (now < arrival or any id, lift in lifts { brings(plan, truck, id) and is_aboard(lift) })
+    some(departure) => now >= arrival
+      and report.waited == departure - arrival
+      and (departure == arrival
+        or any id, lift in lifts { brings(plan, truck, id) and lift.lifted_at == departure })
+      and every id, lift in lifts {
+        if brings(plan, truck, id) {
+          not is_aboard(lift) and (lift.lifted_at else departure) <= departure
+        }
+      }
+  }
+}
+
+spec fn brings(plan: Plan, truck: Int, lift: Int) -> Bool {
+  0 <= lift < plan.lifts.size and plan.lifts[lift].truck is some(own) and own == truck
+}
+
+spec fn is_aboard(load: LiftReport) -> Bool { load.refusal is none and load.lifted_at is none }
+
 pub fn truck_reports(plan: Plan, lifts: [LiftReport], now: Int) -> List<TruckReport> {
+  proved require lifts.size == plan.lifts.size
+
+  claim result.size == plan.trucks.size
+  claim every truck, report in result { is_true_stay(plan, lifts, truck, report, now) }
+
   var loads = List.filled(plan.trucks.size, List<LiftReport>())
   for id, lift in plan.lifts {
+    invariant loads.size == plan.trucks.size
+    invariant every truck, own in loads {
+      every done in 0..id {
+        if brings(plan, truck, done) { own.has(lifts[done]) }
+      }
+    }
+
+    invariant every truck, own in loads {
+      every load in own {
+        any done in 0..id { brings(plan, truck, done) and lifts[done] == load }
+      }
+    }
+
     if lift.truck is some(truck) { loads[truck].push(lifts[id]) }
   }
 
