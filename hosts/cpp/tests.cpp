@@ -128,6 +128,24 @@ void a_day_outlives_its_plan_and_a_bad_call() {
   EXPECT(day.now() == 634);
 }
 
+template <class Call> bool says_it_was_moved(Call call) {
+  try {
+    call();
+  } catch (const std::logic_error &error) {
+    return std::string(error.what()) == "this day has been moved from";
+  }
+  return false;
+}
+
+void a_day_that_was_moved_from_throws() {
+  Site site;
+  site.deliver(0, 0);
+  site.deliver(1, 0);
+  cranes::Day from = site.day();
+  cranes::Day to = std::move(from);
+  EXPECT(says_it_was_moved([&] { from.finish(); }));
+}
+
 }  // namespace
 
 int main() {
@@ -135,4 +153,5 @@ int main() {
   refusals_say_why();
   a_bad_plan_throws();
   a_day_outlives_its_plan_and_a_bad_call();
+  a_day_that_was_moved_from_throws();
 }
