@@ -137,13 +137,39 @@ template <class Call> bool says_it_was_moved(Call call) {
   return false;
 }
 
-void a_day_that_was_moved_from_throws() {
+void expect_every_call_to_throw(cranes::Day &day) {
+  EXPECT(says_it_was_moved([&] { day.now(); }));
+  EXPECT(says_it_was_moved([&] { day.is_finished(); }));
+  EXPECT(says_it_was_moved([&] { day.is_paused(); }));
+  EXPECT(says_it_was_moved([&] { day.positions(); }));
+  EXPECT(says_it_was_moved([&] { day.lifts(); }));
+  EXPECT(says_it_was_moved([&] { day.trucks(); }));
+  EXPECT(says_it_was_moved([&] { day.waits(); }));
+  EXPECT(says_it_was_moved([&] { day.advance_to(600); }));
+  EXPECT(says_it_was_moved([&] { day.finish(); }));
+}
+
+static_assert(!std::is_copy_constructible_v<cranes::Day>);
+static_assert(!std::is_copy_assignable_v<cranes::Day>);
+
+void only_its_latest_owner_can_reach_a_day() {
   Site site;
   site.deliver(0, 0);
   site.deliver(1, 0);
   cranes::Day from = site.day();
   cranes::Day to = std::move(from);
-  EXPECT(says_it_was_moved([&] { from.finish(); }));
+  expect_every_call_to_throw(from);
+
+  to.advance_to(10);
+  cranes::Day replaced = site.day();
+  replaced = std::move(to);
+  expect_every_call_to_throw(to);
+
+  std::swap(from, replaced);
+  expect_every_call_to_throw(replaced);
+  EXPECT(from.now() == 10);
+  from.finish();
+  EXPECT(from.now() == 507 + 634);
 }
 
 }  // namespace
@@ -153,5 +179,5 @@ int main() {
   refusals_say_why();
   a_bad_plan_throws();
   a_day_outlives_its_plan_and_a_bad_call();
-  a_day_that_was_moved_from_throws();
+  only_its_latest_owner_can_reach_a_day();
 }
