@@ -47,17 +47,18 @@ struct Position {
   std::vector<cranes_Sector> inside, holds;
 };
 
-// A rehearsal, with its own copy of the plan. Only one thread may use a Day at a time.
+// A rehearsal, with its own copy of the plan. Only one thread may use a Day at a time. One that
+// has been moved from throws std::logic_error, until another is assigned to it.
 class Day {
 public:
   explicit Day(const cranes_Plan &plan) {
     cranes_DayOrBadPlan result;
-    cranes_TryStatus status = cranes_try_Day_new(heap_.get(), &plan, &result);
+    cranes_TryStatus status = cranes_try_Day_new(heap(), &plan, &result);
     if (status == cranes_PANICKED) throw BadPlan(cranes_stopped());  // A range was broken.
     check(status);
     if (result.kind == cranes_DayOrBadPlan_failed) {
       cranes_Text message;
-      check(cranes_try_BadPlan_message(heap_.get(), &result.failed, &message));
+      check(cranes_try_BadPlan_message(heap(), &result.failed, &message));
       throw BadPlan(std::string(message.data, message.size));
     }
     day_ = result.ok;
@@ -66,13 +67,13 @@ public:
   // Throws std::invalid_argument if the time has already passed.
   void advance_to(int64_t time) {
     cranes_NothingOrAlreadyPast result;
-    check(cranes_try_Day_advance_to(heap_.get(), &day_, time, &result));
+    check(cranes_try_Day_advance_to(heap(), &day_, time, &result));
     if (result.kind == cranes_NothingOrAlreadyPast_failed) {
       throw std::invalid_argument("the day is already at " + std::to_string(result.failed.now));
     }
   }
 
-  void finish() { check(cranes_try_Day_finish(heap_.get(), &day_)); }
+  void finish() { check(cranes_try_Day_finish(heap(), &day_)); }
 
   int64_t now() const { return read(cranes_try_Day_now); }
   bool is_finished() const { return read(cranes_try_Day_is_finished); }
@@ -86,7 +87,7 @@ public:
       positions.push_back(
           {each.pose, each.hook_x, each.hook_y, work, copied(each.inside), copied(each.holds)});
     }
-    check(cranes_try_drop_PositionList(heap_.get(), &list));
+    check(cranes_try_drop_PositionList(heap(), &list));
     return positions;
   }
 
@@ -113,6 +114,13 @@ private:
     }
   };
 
+  // A move takes the heap, and leaves day_ pointing into it. The library would take a null heap
+  // to mean malloc's, and carry on.
+  cranes_Heap *heap() const {
+    if (!heap_) throw std::logic_error("this day has been moved from");
+    return heap_.get();
+  }
+
   static void check(cranes_TryStatus status) {
     if (status == cranes_OUT_OF_MEMORY) throw std::bad_alloc();
     if (status == cranes_HEAP_LOST) throw std::runtime_error("an earlier error ended this day");
@@ -122,7 +130,7 @@ private:
   template <class Result>
   Result read(cranes_TryStatus (*call)(cranes_Heap *, const cranes_Day *, Result *)) const {
     Result result;
-    check(call(heap_.get(), &day_, &result));
+    check(call(heap(), &day_, &result));
     return result;
   }
 
@@ -133,7 +141,7 @@ private:
   template <class List>
   VectorOf<List> taken(List list, cranes_TryStatus (*drop)(cranes_Heap *, List *)) const {
     VectorOf<List> items = copied(list);
-    check(drop(heap_.get(), &list));
+    check(drop(heap(), &list));
     return items;
   }
 
