@@ -13,7 +13,12 @@
 - **When does a truck stop waiting?** When its last load is lifted off. The time at which the first
   hook reached it is reported too.
 - **Can a forbidden area have a hole?** Yes, if its outline goes round the hole the other way. An
-  outline that does so by mistake isn't rejected, and loads may then use the hole.
+  outline that does so by mistake isn't rejected, and loads may then use the hole. Nor is a
+  rectangle with two corners swapped, which forbids only half of its ground. The alternative is to
+  reject every outline that crosses itself.
+- **Can one lift depend on another?** Not yet. A load that's handed from one crane to another may be
+  picked up before it has been landed, unless the planner sets a late enough `not_before`. The
+  alternative is for a lift to name the one that it follows.
 
 ## Rules that always hold
 1. No two cranes hold the same shared sector, and a crane never works in one that it doesn't hold.
@@ -30,10 +35,12 @@
 - A parked crane has its hook up and its trolley in. An empty hook is slewed with the trolley in.
 - A load is slewed once, either way round, at one radius. The quickest safe choice is taken, from the
   pickup's radius, the landing's, and one every 250 mm along the jib. A lift that would need two
-  slews, or a narrower gap, is refused, and the planner can split it in two.
+  slews, or a narrower gap, is refused, and the planner can split it in two. The second half has to
+  be later in the plan, with no truck, and a `not_before` no earlier than the first half is ready.
 - A refusal names a fault at the pickup or the landing if there is one, and otherwise what's wrong
   with the quickest route.
-- A hook goes to the nearest millimetre of radius, and thousandth of a degree, to its place.
+- A hook goes to the nearest millimetre of radius, and thousandth of a degree, to its place. A place
+  at the very centre of the mast counts as north of it.
 - A load may touch its own crane's mast, but not overlap it. The clearance doesn't apply there.
 - A radius between two rows of a reach table gets the farther row's capacity.
 - A load is a disc around the hook, from the start of rigging to the end of unrigging. Coming within

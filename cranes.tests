@@ -165,6 +165,13 @@ test "a truck waits out a stoppage that begins just as its load has been rigged"
   expect day.trucks()[0].waited == 297 + 1800 and day.lifts()[0].lifted_at == 3097
 }
 
+test "the halves of a split lift stay in order if the second isn't ready before the first" {
+  var plan = delivery([from_bay(0)])
+  plan.lifts.push(Lift { ..lift_between(0, point(-60, 0), point(-30, -20)), not_before: 1000 })
+  day = rehearsed(plan)
+  expect day.starts() == [1000, 1634] and day.trucks()[0].waited == 297
+}
+
 test "a truck doesn't stay for a load that's refused" {
   var heavy = from_bay(0)
   heavy.load.weight = 3001
