@@ -43,31 +43,26 @@ pub spec fn has_true_times(fleet: Fleet, lift: Int, report: LiftReport) -> Bool 
       and report.completed_at is none
 
   stoppages = fleet.plan.weather
-  (if report.hooked_at is some(time) {
-    ends_at(stoppages, start, route.seconds_through(:fetching), time)
-  })
-    and (if report.lifted_at is some(time) {
-      goes_on_at(stoppages, start, route.seconds_through(:rigging), time)
-    })
-    and (if report.completed_at is some(time) {
-      ends_at(stoppages, start, route.seconds_through(:unrigging), time)
-    })
-    and if report.parked_at is some(time) {
-      ends_at(stoppages, start, route.seconds(), time)
-        and report.hooked_at is not none
-        and report.lifted_at is not none
+  ends_at(stoppages, start, route.seconds_through(:fetching), report.hooked_at)
+    and goes_on_at(stoppages, start, route.seconds_through(:rigging), report.lifted_at)
+    and ends_at(stoppages, start, route.seconds_through(:unrigging), report.completed_at)
+    and ends_at(stoppages, start, route.seconds(), report.parked_at)
+    and if report.parked_at is not none {
+      report.hooked_at is not none and report.lifted_at is not none
     }
 }
 
-// Whether this many seconds of work, from `start`, end at the time.
-spec fn ends_at(stoppages: [Stoppage], start: Int, seconds: Int, time: Int) -> Bool {
+// Whether this many seconds of work, from `start`, end at the reported time, if there is one.
+spec fn ends_at(stoppages: [Stoppage], start: Int, seconds: Int, reported: Int?) -> Bool {
+  time = reported else return true
   start <= time
     and working_seconds(stoppages, start, time) == seconds
     and (time == start or not is_in_stoppage(stoppages, time - 1))
 }
 
-// Whether the next second of work after those begins at the time.
-spec fn goes_on_at(stoppages: [Stoppage], start: Int, seconds: Int, time: Int) -> Bool {
+// Whether the next second of work after those begins then.
+spec fn goes_on_at(stoppages: [Stoppage], start: Int, seconds: Int, reported: Int?) -> Bool {
+  time = reported else return true
   start <= time
     and working_seconds(stoppages, start, time) == seconds
     and not is_in_stoppage(stoppages, time)
