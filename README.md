@@ -121,8 +121,8 @@ proved, since a plain build doesn't try them.
   hook's x and y are right, and each load is picked up and landed in the right place.
 - Routes' times, the reasons for refusals and the sectors that each movement needs match a plain
   search that uses that geometry.
-- Lifts' times, waits and truck waits match a plain second-by-second model, in which sectors are
-  freed as soon as they're left behind, and every lift that isn't refused gets done. They also do
+- Lifts' times, waits and trucks' reports match a plain second-by-second model, in which sectors
+  are freed as soon as they're left behind, and every lift that isn't refused gets done. They also do
   when a stoppage begins at every change of phase.
 - The C++ wrapper, and the reasons for rejecting a plan, are tested by examples.
 - A site with 25 cranes, 2,500 lifts and 55 forbidden areas is routed in about 2 s. Reading its

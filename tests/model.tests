@@ -130,6 +130,13 @@ fn expect_agreement(plan: Plan) {
   }
 
   expect day.trucks().map(truck => truck.waited) == model.truck_seconds
+  for id, truck in day.trucks() {
+    loads = List<Size>
+      .filled_by(plan.lifts.size, lift => lift)
+      .filter(lift => plan.lifts[lift].truck == id)
+    expect truck.first_hooked_at == loads.filter_map(lift => model.hooked.get(lift)).min()
+    expect truck.refused_loads == loads.count(lift => not model.started.has(lift))
+  }
 
   var seconds = List<(Int, Size, Cause)>()
   for wait in day.waits() {
