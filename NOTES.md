@@ -1,24 +1,7 @@
 # Notes
 
 ## Open questions
-- **Who draws the shared sectors?** SPEC.md doesn't list them among the planner's inputs, so the
-  library works them out: one for each pair of cranes, where their circles overlap. That's cautious,
-  since two cranes take turns even at opposite ends of their overlap.
-- **Where does an idle crane stand?** Each lift starts and ends at the crane's parking bearing. On a
-  tight site that may lie inside a neighbour's circle. The parked crane then holds no sector, but
-  the air around it is its own, and a lift that can't keep clear of it is refused.
-- **What happens to a load that's in the air when the weather turns?** "Pauses" is taken literally:
-  the crane stops where it is and keeps its sectors. A real crew would land the load first. The
-  planner says when work stops, for the whole site.
-- **When does a truck stop waiting?** When its last load is lifted off. The time at which the first
-  hook reached it is reported too.
-- **Can a forbidden area have a hole?** Yes, if its outline goes round the hole the other way. An
-  outline that does so by mistake isn't rejected, and loads may then use the hole. Nor is a
-  rectangle with two corners swapped, which forbids only half of its ground. The alternative is to
-  reject every outline that crosses itself.
-- **Can one lift depend on another?** Not yet. A load that's handed from one crane to another may be
-  picked up before it has been landed, unless the planner sets a late enough `not_before`. The
-  alternative is for a lift to name the one that it follows.
+None.
 
 ## Rules that always hold
 1. No two cranes hold the same shared sector, and a crane never works in one that it doesn't hold.
@@ -32,6 +15,8 @@
 ## Other rules
 - A crane makes one movement at a time, at a steady speed, rounded up to whole seconds. The hook
   goes up to its full height before the trolley or the jib moves.
+- Each lift starts and ends at the crane's parking bearing, and an idle crane doesn't move aside,
+  even inside a neighbour's circle. It holds no sector, and a lift that can't clear it is refused.
 - A parked crane has its hook up and its trolley in. An empty hook is slewed with the trolley in.
 - A load is slewed once, either way round, at one radius. The quickest safe choice is taken, from the
   pickup's radius, the landing's, and one every 250 mm along the jib. A lift that would need two
@@ -48,6 +33,8 @@
 - A forbidden area is its outline, however thin, and all that the outline goes round, once or more.
   So both loops of a figure of eight are forbidden, and so is an overlap. Ground that it goes round
   equally often each way isn't, which is how to draw a ring with a hole.
+- The library works out one sector for each pair of cranes, where their circles overlap. So two
+  cranes take turns even at opposite ends of their overlap.
 - A lift needs a sector if its jib, counter-jib or load comes within the horizontal clearance of the
   other crane's circle, at any height. The circle includes loads that stick out past the jib's tip.
 - Heights decide whether a jib or a load may pass over or under a parked crane.
@@ -55,9 +42,13 @@
   last movement that's in it.
 - A lift is ready once its truck has arrived and its `not_before` has come. A crane takes its lifts
   in the order that they become ready, and asks for sectors once it's parked.
+- A lift doesn't name one that it follows. A load that's handed from one crane to another may be
+  picked up before it has been landed, unless the planner sets a late enough `not_before`.
 - Sectors go to cranes in the order that they asked. In the same second, the lift that was ready
   first goes first, and then the one that's first in the plan. Nobody asks during a stoppage.
+- A stoppage halts every crane where it is, even with a load in the air, and each keeps its sectors.
 - Time in a stoppage is a wait for weather, and never for another crane. A lift whose own crane is
   busy isn't listed as waiting, though its truck's wait includes that time.
 - A load is lifted off as soon as it's rigged, or when work resumes if a stoppage begins just then.
-- A truck doesn't stay for a refused load, and the bay has room for any number of trucks.
+- A truck waits until its last load is lifted off. It doesn't stay for a refused load, and the bay
+  has room for any number of trucks.

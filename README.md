@@ -71,6 +71,9 @@ its position in its list. The generated dist/c/cranes.h describes the structs an
 | `trucks()` | Gives each truck's wait. |
 | `waits()` | Gives who waited for whom, or for the weather. |
 
+Merge a second-by-second wind log into whole stoppages first. Tens of thousands of stoppages are
+slow: `finish()` takes about 0.01 s with 1,000 of them, and 8 s with 40,000.
+
 [NOTES.md](NOTES.md) has the rules for routes, sectors and turns.
 
 ## What's proved
