@@ -2,6 +2,7 @@
 
 import ./crane { Crane, Leg }
 import ./geometry { Point }
+import ./outline { is_tangled }
 import ./sweep { fouls_parked, no_load }
 import ./units { Height, Kilograms, Length, Seconds, Time }
 import ./weather { Stoppage }
@@ -92,7 +93,7 @@ pub fn Plan.ready_at(self, lift: Lift) -> Time {
 pub spec fn Plan.is_valid(self) -> Bool {
   @cranes.all(crane => has_usable_reach(crane))
     and @are_parked_apart()
-    and @forbidden_areas.all(area => area.corners.size >= 3)
+    and @forbidden_areas.all(area => area.corners.size >= 3 and not is_tangled(area.corners))
     and @lifts.all(lift => lift.crane < @cranes.size)
     and @lifts.all(lift => if lift.truck is some(truck) { truck < @trucks.size })
     and @weather.all(stoppage => stoppage.from <= stoppage.until)

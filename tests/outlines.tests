@@ -1,8 +1,10 @@
 // Which outlines a plan may have, and what the planner is told about the others.
 
+import random
 import /cranes { Day }
 import /src/crane { Crane }
 import /src/fixtures { crane_at, plan_of, point, rectangle }
+import /src/geometry { Point }
 import /src/plan { Area, Lift, Load, Place, Plan, Truck }
 
 // Takes metres.
@@ -84,4 +86,93 @@ test "that millimetre counts in an outline as large as the drawing" {
 test "separate areas may touch or overlap" {
   areas = [rectangle(50, 0, 60, 10), rectangle(60, 10, 70, 20), rectangle(55, 5, 65, 15)]
   expect complaint(areas) is none
+}
+
+// A plain model, for small coordinates. It solves for where two edges meet, which the library never
+// does.
+data Side { number: Size, from: Point, to: Point }
+
+type Contact = apart | at_a_point | along_a_stretch
+
+fn way(from: Point, to: Point) -> Point { Point { x: to.x - from.x, y: to.y - from.y } }
+fn cross(a: Point, b: Point) -> Int { a.x * b.y - a.y * b.x }
+fn dot(a: Point, b: Point) -> Int { a.x * b.x + a.y * b.y }
+
+fn contact(a: Side, b: Side) -> Contact {
+  (along_a, along_b, between) = (way(a.from, a.to), way(b.from, b.to), way(a.from, b.from))
+  whole = cross(along_a, along_b)
+  if whole != 0 {
+    parts = [cross(between, along_a), cross(between, along_b)]
+    is_on_both = parts.all(part => 0 <= part * whole.sign() <= whole.abs())
+    return if is_on_both { :at_a_point } else { :apart }
+  }
+
+  if cross(between, along_a) != 0 { return :apart }
+  (from, to) = (dot(between, along_a), dot(way(a.from, b.to), along_a))
+  overlap = min(max(from, to), dot(along_a, along_a)) - max(min(from, to), 0)
+  if overlap > 0 { :along_a_stretch } else if overlap == 0 { :at_a_point } else { :apart }
+}
+
+fn model_complaint(corners: [Point]) -> Text? {
+  var sides = List<Side>()
+  for number, from in corners {
+    to = corners[(number + 1) % corners.size]
+    if from != to { sides.push(Side { number, from, to }) }
+  }
+
+  line = try sides.first()
+  if sides.all(side => cross(way(line.from, line.to), way(side.from, side.to)) == 0) { return none }
+  for at, side in sides {
+    for later in at + 1..sides.size {
+      are_neighbours = later == at + 1 or (at == 0 and later == sides.size - 1)
+      allowed: Contact = if are_neighbours { :at_a_point } else { :apart }
+      if contact(side, sides[later]) != allowed {
+        return tangled(0, side.number, sides[later].number)
+      }
+    }
+  }
+
+  none
+}
+
+fn complaint_of_outline(corners: [Point]) -> Text? {
+  plan = Plan { ..plan_of([]), forbidden_areas: [Area { corners }] }
+  plan.validate() catch problem { return problem.message() }
+  none
+}
+
+test "every outline of up to five corners, on a grid of nine points, agrees with the model" {
+  for count in 3..=5 {
+    for choice in 0..9.pow(count) {
+      digits = List.filled_by(count, at => choice / 9.pow(at) % 9)
+      corners = digits.map(digit => Point { x: digit % 3, y: digit / 3 })
+      expect complaint_of_outline(corners) == model_complaint(corners)
+    }
+  }
+}
+
+// Draws a small grid out across most of the drawing, without changing its area or what touches
+// what. Edges that miss each other then do so by less than a millionth of a millimetre.
+fn stretched(corner: Point) -> Point {
+  Point {
+    x: corner.x * 1_836_311_903 + corner.y * 1_134_903_170,
+    y: corner.x * 1_134_903_170 + corner.y * 701_408_733,
+  }
+}
+
+fn enlarged(corner: Point) -> Point {
+  Point { x: corner.x * 3_333_333_333, y: corner.y * 3_333_333_333 }
+}
+
+test "an outline that grows a corner at a time agrees with the model, at any scale" (seed: u32) {
+  var rng = random.new(seed), good = List.filled(2, point(0, 0))
+  for _ in 0..100 {
+    var corners = copy good
+    corners.insert(rng.below(good.size + 1), Point { x: rng.below(7) - 3, y: rng.below(7) - 3 })
+    expected = model_complaint(corners)
+    expect complaint_of_outline(corners) == expected
+    expect complaint_of_outline(corners.map(stretched)) == expected
+    expect complaint_of_outline(corners.map(enlarged)) == expected
+    if expected is none { good = corners }
+  }
 }
