@@ -11,6 +11,8 @@ None.
 5. No crane hits another, whether that one is working or parked.
 6. Nobody jumps the queue for a sector, and every lift that isn't refused gets done.
 7. Nothing moves while work is stopped for weather.
+8. No plan is accepted with an outline that crosses or touches itself, but for one that's all on a
+   line. No other outline is rejected for that.
 
 ## Other rules
 - A crane makes one movement at a time, at a steady speed, rounded up to whole seconds. The hook
@@ -30,9 +32,7 @@ None.
 - A radius between two rows of a reach table gets the farther row's capacity.
 - A load is a disc around the hook, from the start of rigging to the end of unrigging. Coming within
   a millimetre of a forbidden area counts as passing over it. Jibs and empty hooks may cross one.
-- A forbidden area is its outline, however thin, and all that the outline goes round, once or more.
-  So both loops of a figure of eight are forbidden, and so is an overlap. Ground that it goes round
-  equally often each way isn't, which is how to draw a ring with a hole.
+- A forbidden area is its outline, however thin, and all that the outline goes round.
 - The library works out one sector for each pair of cranes, where their circles overlap. So two
   cranes take turns even at opposite ends of their overlap.
 - A lift needs a sector if its jib, counter-jib or load comes within the horizontal clearance of the

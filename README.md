@@ -76,6 +76,21 @@ slow: `finish()` takes about 0.01 s with 1,000 of them, and 8 s with 40,000.
 
 [NOTES.md](NOTES.md) has the rules for routes, sectors and turns.
 
+## Bad plans
+
+A forbidden area's outline may be concave, and go either way round, but it may not cross or touch
+itself, even where no crane can reach it. Separate areas may touch or overlap, so draw a ring or a
+figure of eight as several areas.
+
+- Edge n runs from corner n to the next, and the last returns to corner 0. An edge of no length is
+  skipped, and the others keep their numbers. So a corner may be given twice running, and the first
+  may be repeated at the end.
+- Neighbouring edges may share only the corner between them, and other edges no point at all. Edges
+  that miss each other, however narrowly, don't touch.
+- An outline whose corners are all on one line or one point is allowed, and forbids just that.
+- The message names the first such area, and its lowest pair of edges: "forbidden area 0 crosses or
+  touches itself, at edges 0 and 2".
+
 ## What's proved
 
 These hold for every plan, in each call that returns. No proof says that the floating-point geometry
@@ -92,6 +107,9 @@ bearing of a place are whatever the library measured.
   with a load on its hook is within its reach table at that radius.
 - **Forbidden areas.** Every loaded movement passes the check against every forbidden area. A crane's
   reported bearing, radius and height lie within its present movement, or are its parking place.
+- **Outlines.** No plan is accepted with an outline that crosses or touches itself, unless it's all
+  on one line. No other outline is rejected for that, and the first such area and pair of edges are
+  the ones found. This uses no floats, so here the geometry is proved too.
 - **Collisions.** Every movement passes the check against each other crane's mast and parked jib, and
   each pair of parked cranes passes a check too. Of any two working cranes, one passes the check that
   it's outside a circle round the other, which allows for that one's jibs, load and clearance.
@@ -127,7 +145,9 @@ proved, since a plain build doesn't try them.
 - Lifts' times, waits and trucks' reports match a plain second-by-second model, in which sectors
   are freed as soon as they're left behind, and every lift that isn't refused gets done. They also do
   when a stoppage begins at every change of phase.
-- The C++ wrapper, and the reasons for rejecting a plan, are tested by examples.
+- The messages about outlines match a plain model, on every small outline and on random ones that
+  span the drawing.
+- The C++ wrapper, and the other reasons for rejecting a plan, are tested by examples.
 - A site with 25 cranes, 2,500 lifts and 55 forbidden areas is routed in about 2 s. Reading its
   positions for every second of 24 hours takes under 1 s.
 

@@ -3,6 +3,9 @@
 import ./edge { Edge, are_in_line, share_a_point, share_more_than_a_corner }
 import ./geometry { Point }
 
+// Edge n runs from corner n to the next, and the last edge returns to corner 0.
+pub data EdgePair { first: Size, second: Size }
+
 pub spec fn is_tangled(corners: [Point]) -> Bool {
   not lies_on_one_line(corners) and any first in 0..corners.size {
     any second in 0..corners.size { offends(corners, first, second) }
@@ -10,7 +13,11 @@ pub spec fn is_tangled(corners: [Point]) -> Bool {
 }
 
 spec fn lies_on_one_line(corners: [Point]) -> Bool {
-  every a in corners { every b in corners { every c in corners { are_in_line(a, b, c) } } }
+  every a in corners {
+    every b in corners {
+      every c in corners { are_in_line(a, b, c) }
+    }
+  }
 }
 
 // Edges of no length are skipped. Of the rest, neighbours may share only the corner between them,
@@ -26,4 +33,60 @@ spec fn offends(corners: [Point], first: Int, second: Int) -> Bool {
   if b_follows_a { return share_more_than_a_corner(a, b) }
   if a_follows_b { return share_more_than_a_corner(b, a) }
   share_a_point(a, b)
+}
+
+// Of the pairs that offend, it has the lowest first edge, and then the lowest second.
+pub spec fn is_first_offence(corners: [Point], pair: EdgePair) -> Bool {
+  offends(corners, pair.first, pair.second)
+    and every second in 0..pair.second { not offends(corners, pair.first, second) }
+    and every first in 0..pair.first {
+      every second in 0..corners.size { not offends(corners, first, second) }
+    }
+}
+
+pub fn first_tangle(corners: [Point]) -> EdgePair? {
+  claim never panics
+  claim (result is not none) == is_tangled(corners)
+  claim if result is some(pair) { is_first_offence(corners, pair) }
+
+  if is_straight(corners) { return none }
+  for first in 0..corners.size {
+    for second in first + 1..corners.size {
+      if clash(corners, first, second) { return EdgePair { first, second } }
+    }
+  }
+
+  none
+}
+
+fn is_straight(corners: [Point]) -> Bool {
+  claim result == lies_on_one_line(corners)
+
+  start = corners.first() else return true
+  end = corners.first_where(corner => corner != start) else return true
+  corners.all(corner => Edge { start, end }.is_in_line_with(corner))
+}
+
+fn clash(corners: [Point], first: Size, second: Size) -> Bool {
+  require first < second < corners.size
+
+  claim result == offends(corners, first, second)
+
+  (a, b) = (edge_of(corners, first), edge_of(corners, second))
+  if not (a.has_length() and b.has_length() and a.meets(b)) { return false }
+  if are_all(corners[first + 1..second], b.start) { return a.is_retraced_by(b) }
+  if are_all(corners[second + 1..], a.start) and are_all(corners[..first], a.start) {
+    return b.is_retraced_by(a)
+  }
+
+  true
+}
+
+fn are_all(corners: [Point], point: Point) -> Bool { corners.all(corner => corner == point) }
+
+fn edge_of(corners: [Point], number: Size) -> Edge {
+  Edge {
+    start: corners[number],
+    end: corners[if number + 1 < corners.size { number + 1 } else { 0 }],
+  }
 }

@@ -2,7 +2,7 @@
 
 import ./crane { Crane, Leg }
 import ./geometry { Point }
-import ./outline { is_tangled }
+import ./outline { EdgePair, first_tangle, is_first_offence, is_tangled }
 import ./sweep { fouls_parked, no_load }
 import ./units { Height, Kilograms, Length, Seconds, Time }
 import ./weather { Stoppage }
@@ -22,8 +22,8 @@ pub data Plan {
 // and ropes are taken to be lines, so allow for their thickness here.
 pub data Clearance { horizontal: Length, vertical: Length }
 
-// A polygon, with its corners in order, either way round. It may be concave or cross itself, and
-// covers each point that it goes round more often one way than the other.
+// A polygon, with its corners in order, either way round. It may be concave. It may not cross or
+// touch itself, unless its corners are all on one line.
 pub data Area { corners: List<Point> }
 
 // A delivery, which may bring the loads of several lifts.
@@ -64,8 +64,11 @@ pub type BadPlan =
   | unknown_crane(Size)
   | unknown_truck(Size)
   | backwards_stoppage(Size)
+  | tangled_outline(Tangle)
 
 pub data CranePair { first: Size, second: Size }
+
+pub data Tangle { area: Size, edges: EdgePair }
 
 BadPlan is Shown {
   fn text(self) -> Text {
@@ -77,6 +80,8 @@ BadPlan is Shown {
       :unknown_crane(lift) => "lift {lift} names a crane that isn't in the plan"
       :unknown_truck(lift) => "lift {lift} names a truck that isn't in the plan"
       :backwards_stoppage(stoppage) => "stoppage {stoppage} ends before it begins"
+      :tangled_outline(Tangle { area, edges }) =>
+        "forbidden area {area} crosses or touches itself, at edges {edges.first} and {edges.second}"
     }
   }
 }
@@ -105,8 +110,16 @@ spec fn Plan.are_parked_apart(self) -> Bool {
   }
 }
 
+spec fn is_first_tangle(areas: [Area], tangle: Tangle) -> Bool {
+  areas.get(tangle.area) is some(area)
+    and is_tangled(area.corners)
+    and is_first_offence(area.corners, tangle.edges)
+    and every earlier in 0..tangle.area { not is_tangled(areas[earlier].corners) }
+}
+
 pub fn Plan.validate(self) fails BadPlan {
   claim succeeds == @is_valid()
+  claim if fails :tangled_outline(tangle) { is_first_tangle(@forbidden_areas, tangle) }
 
   for id, crane in @cranes {
     if not has_usable_reach(crane) { fail :bad_reach_table(id) }
@@ -116,6 +129,9 @@ pub fn Plan.validate(self) fails BadPlan {
 
   for id, area in @forbidden_areas {
     if area.corners.size < 3 { fail :too_few_corners(id) }
+    if first_tangle(area.corners) is some(edges) {
+      fail :tangled_outline(Tangle { area: id, edges })
+    }
   }
 
   for id, lift in @lifts {

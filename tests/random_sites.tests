@@ -18,13 +18,14 @@ pub fn random_plan(seed: u32) -> Plan {
         horizontal: between(edit rng, 0, 3000),
         vertical: between(edit rng, 0, 4000),
       },
-      forbidden_areas: List.filled_by(3, _ => random_area(edit rng, 65_000)),
+      forbidden_areas: List.filled_by(3, _ => random_area(edit rng, 65_000, plannable_shapes)),
       trucks: List.filled_by(4, _ => Truck { arrives_at: random_time(edit rng) }),
       lifts: List.filled_by(20, _ => random_lift(edit rng, cranes)),
       weather: List.filled_by(between(edit rng, 0, 3), _ => random_stoppage(edit rng)),
     }
 
-    plan.validate() catch _ { continue }  // Two cranes were parked too close.
+    // Two cranes may be parked too close, or rounding may have made a thin outline touch itself.
+    plan.validate() catch _ { continue }
     return plan
   }
 }
@@ -51,13 +52,16 @@ fn random_crane(edit rng: random.Rng) -> Crane {
   }
 }
 
-type Shape = triangle | courtyard | strip | star | tangle
+pub type Shape = triangle | courtyard | strip | saw | star | tangle
+
+// The others cross themselves, so they're only for testing the geometry.
+const plannable_shapes: List<Shape> = [:triangle, :courtyard, :strip, :saw]
 
 // Its middle is within `spread` of the origin, and its corners go either way round.
-pub fn random_area(edit rng: random.Rng, spread: Int) -> Area {
+pub fn random_area(edit rng: random.Rng, spread: Int, shapes: [Shape] = Shape.all) -> Area {
   middle = near(edit rng, Point { x: 0, y: 0 }, spread)
   angle = (rng.float() * 360.0).to_radians()
-  corners = random_outline(edit rng).map(((x, y)) => Point {
+  corners = random_outline(edit rng, shapes).map(((x, y)) => Point {
     x: middle.x + nearest(F64(x) * angle.cos() - F64(y) * angle.sin()),
     y: middle.y + nearest(F64(x) * angle.sin() + F64(y) * angle.cos()),
   })
@@ -65,9 +69,9 @@ pub fn random_area(edit rng: random.Rng, spread: Int) -> Area {
   Area { corners: if rng.below(2) == 0 { corners } else { corners.reversed() } }
 }
 
-fn random_outline(edit rng: random.Rng) -> List<(Int, Int)> {
+fn random_outline(edit rng: random.Rng, shapes: [Shape]) -> List<(Int, Int)> {
   size = between(edit rng, 5000, 25_000)
-  match Shape.all[rng.below(Shape.all.size)] {
+  match shapes[rng.below(shapes.size)] {
     :triangle => scattered(edit rng, 3, 25_000)
     // A building round three sides of a yard.
     :courtyard => {
@@ -87,6 +91,10 @@ fn random_outline(edit rng: random.Rng) -> List<(Int, Int)> {
     :strip => {
       width = [0, 1, 100, 4000][rng.below(4)]
       [(-2 * size, 0), (2 * size, 0), (2 * size, width), (-2 * size, width)]
+    }
+    :saw => {
+      teeth = List.filled_by(7, at => (size * (at - 3) / 3, between(edit rng, 1 - size, size)))
+      teeth + [(size, -size), (-size, -size)]
     }
     // Its outline goes round the middle twice.
     :star => [(0, size), (size / 2, -size), (-size, size / 3), (size, size / 3), (-size / 2, -size)]

@@ -110,6 +110,17 @@ void a_bad_plan_throws() {
   EXPECT(site.complaint().find("isn't a valid Speed") != std::string::npos);
 }
 
+void a_tangled_outline_throws() {
+  Site site;
+  std::vector<cranes_Point> corners{
+      {-10'000, 13'000}, {10'000, 33'000}, {10'000, 13'000}, {-10'000, 33'000}};
+  site.areas = {{.corners = Borrow(corners)}};
+  EXPECT(site.complaint() == "forbidden area 0 crosses or touches itself, at edges 0 and 2");
+
+  std::swap(corners[1], corners[2]);
+  EXPECT(site.complaint() == "");
+}
+
 void a_day_outlives_its_plan_and_a_bad_call() {
   auto site = std::make_unique<Site>();
   site->deliver(0, 0);
@@ -178,6 +189,7 @@ int main() {
   cranes_take_turns_and_pause_for_weather();
   refusals_say_why();
   a_bad_plan_throws();
+  a_tangled_outline_throws();
   a_day_outlives_its_plan_and_a_bad_call();
   only_its_latest_owner_can_reach_a_day();
 }
