@@ -107,7 +107,26 @@ void a_bad_plan_throws() {
 
   site.lifts[0].crane = 0;
   site.cranes[1].slew_speed = 0;
-  EXPECT(site.complaint().find("isn't a valid Speed") != std::string::npos);
+  EXPECT(site.complaint() == "crane 1's slew_speed is 0, and has to be from 1 to 1000000");
+}
+
+void a_number_out_of_range_can_be_found() {
+  Site site;
+  site.cranes.resize(1);
+  for (int lift = 0; lift < 3; lift++) site.deliver(0, 0);
+  site.lifts[2].rigging_seconds = 0;
+  EXPECT(site.complaint() == "lift 2's rigging_seconds is 0, and has to be from 1 to 10000000000");
+  site.lifts[2].rigging_seconds = 1;
+  EXPECT(site.complaint() == "");
+
+  site.reach[1].capacity = -1;
+  EXPECT(site.complaint() == "crane 0's reach row 1's capacity is -1, and has to be at least 0");
+  site.reach[1].capacity = 0;
+
+  site.lifts[0].crane = -1;
+  EXPECT(site.complaint() == "lift 0's crane is -1, and has to be from 0 to 72057594037927936");
+  site.lifts[0].crane = 1;
+  EXPECT(site.complaint() == "lift 0 names a crane that isn't in the plan");
 }
 
 void a_tangled_outline_throws() {
@@ -189,6 +208,7 @@ int main() {
   cranes_take_turns_and_pause_for_weather();
   refusals_say_why();
   a_bad_plan_throws();
+  a_number_out_of_range_can_be_found();
   a_tangled_outline_throws();
   a_day_outlives_its_plan_and_a_bad_call();
   only_its_latest_owner_can_reach_a_day();
