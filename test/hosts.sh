@@ -13,6 +13,9 @@ build() {
 build tests
 dist/tests
 
+build range_tests
+dist/range_tests
+
 build demo
 dist/demo > dist/demo.out
 diff hosts/cpp/demo.expected dist/demo.out

@@ -1,0 +1,164 @@
+// Tries every number in a plan at both ends of its range, and beyond them. A field's name is taken
+// from the C++ that sets it, so a message has to spell it as the planner does.
+
+#include <cstdlib>
+#include <iostream>
+
+#include "cranes.hpp"
+
+#define TRY_FIELD(item, field, range) try_number(name + "'s " #field, (item).field, range)
+
+namespace {
+
+using cranes::Borrow;
+using std::to_string;
+
+struct Range {
+  int64_t least, most;
+};
+
+constexpr Range coordinates{-10'000'000'000, 10'000'000'000}, lengths{0, 1'000'000},
+    heights{-1'000'000, 1'000'000}, weights{0, INT64_MAX}, bearings{0, 359'999},
+    speeds{1, 1'000'000}, durations{1, 10'000'000'000}, times{0, 10'000'000'000},
+    positions{0, int64_t(1) << 56};
+
+// A good plan, with at least two of everything.
+class Site {
+public:
+  void try_every_number() {
+    for (size_t id = 0; id < 2; id++) {
+      try_crane("crane " + to_string(id), cranes_[id], reaches_[id]);
+      try_area("forbidden area " + to_string(id), outlines_[id]);
+      try_truck("truck " + to_string(id), trucks_[id]);
+      try_lift("lift " + to_string(id), lifts_[id]);
+      try_stoppage("stoppage " + to_string(id), weather_[id]);
+    }
+    try_clearance("the clearance");
+  }
+
+  void a_lift_with_no_truck_may_leave_anything_in_its_value() {
+    lifts_[1].truck = {.is_some = false, .value = -1};
+    expect_complaint("");
+  }
+
+private:
+  void try_crane(std::string name, cranes_Crane &crane, std::vector<cranes_ReachRow> &reach) {
+    TRY_FIELD(crane, mast.x, coordinates);
+    TRY_FIELD(crane, mast.y, coordinates);
+    TRY_FIELD(crane, height, heights);
+    TRY_FIELD(crane, jib, lengths);
+    TRY_FIELD(crane, counter_jib, lengths);
+    TRY_FIELD(crane, min_radius, lengths);
+    TRY_FIELD(crane, hoist_speed, speeds);
+    TRY_FIELD(crane, trolley_speed, speeds);
+    TRY_FIELD(crane, slew_speed, speeds);
+    TRY_FIELD(crane, parking_bearing, bearings);
+    for (int at = 0; auto &row : reach) try_row(name + "'s reach row " + to_string(at++), row);
+  }
+
+  void try_row(std::string name, cranes_ReachRow &row) {
+    TRY_FIELD(row, radius, lengths);
+    TRY_FIELD(row, capacity, weights);
+  }
+
+  void try_area(std::string area, std::vector<cranes_Point> &corners) {
+    for (int at = 0; auto &corner : corners) {
+      std::string name = area + "'s corner " + to_string(at++);
+      TRY_FIELD(corner, x, coordinates);
+      TRY_FIELD(corner, y, coordinates);
+    }
+  }
+
+  void try_truck(std::string name, cranes_Truck &truck) { TRY_FIELD(truck, arrives_at, times); }
+
+  void try_lift(std::string name, cranes_Lift &lift) {
+    TRY_FIELD(lift, crane, positions);
+    TRY_FIELD(lift, load.weight, weights);
+    TRY_FIELD(lift, load.radius, lengths);
+    TRY_FIELD(lift, load.depth, lengths);
+    TRY_FIELD(lift, pickup.point.x, coordinates);
+    TRY_FIELD(lift, pickup.point.y, coordinates);
+    TRY_FIELD(lift, pickup.height, heights);
+    TRY_FIELD(lift, landing.point.x, coordinates);
+    TRY_FIELD(lift, landing.point.y, coordinates);
+    TRY_FIELD(lift, landing.height, heights);
+    TRY_FIELD(lift, rigging_seconds, durations);
+    TRY_FIELD(lift, unrigging_seconds, durations);
+    TRY_FIELD(lift, not_before, times);
+    TRY_FIELD(lift, truck.value, positions);
+  }
+
+  void try_stoppage(std::string name, cranes_Stoppage &stoppage) {
+    TRY_FIELD(stoppage, from, times);
+    TRY_FIELD(stoppage, until, times);
+  }
+
+  void try_clearance(std::string name) {
+    TRY_FIELD(clearance_, horizontal, lengths);
+    TRY_FIELD(clearance_, vertical, lengths);
+  }
+
+  void try_number(std::string name, int64_t &number, Range range) {
+    const int64_t original = number;
+    std::string allowed = "at least " + to_string(range.least);
+    std::vector<int64_t> values{INT64_MIN, range.least - 1, range.least, range.most};
+    if (range.most < INT64_MAX) {
+      allowed = "from " + to_string(range.least) + " to " + to_string(range.most);
+      values.push_back(range.most + 1);
+      values.push_back(INT64_MAX);
+    }
+
+    for (int64_t value : values) {
+      number = value;
+      std::string complaint = name + " is " + to_string(value) + ", and has to be " + allowed;
+      expect_complaint(range.least <= value && value <= range.most ? "" : complaint);
+    }
+    number = original;
+  }
+
+  // With "", the plan may still be bad as a whole, as it is with a jib of no length.
+  void expect_complaint(std::string expected) const {
+    std::string said;
+    try {
+      cranes::Day({.cranes = Borrow(cranes_), .clearance = clearance_,
+                   .forbidden_areas = Borrow(areas_), .trucks = Borrow(trucks_),
+                   .lifts = Borrow(lifts_), .weather = Borrow(weather_)});
+    } catch (const cranes::BadPlan &error) {
+      said = error.what();
+    }
+
+    if (expected.empty() ? said.find(", and has to be ") == said.npos : said == expected) return;
+    std::cerr << "expected \"" << expected << "\", but was told \"" << said << "\"\n";
+    std::exit(1);
+  }
+
+  cranes_Crane crane(int64_t id) const {
+    return {.mast = {id * 100'000, 0}, .height = 30'000, .jib = 40'000, .counter_jib = 10'000,
+            .min_radius = 3000, .reach = Borrow(reaches_[id]), .hoist_speed = 1000,
+            .trolley_speed = 1000, .slew_speed = 3000, .parking_bearing = 0};
+  }
+
+  static cranes_Lift lift(int64_t truck) {
+    return {.crane = 0, .load = {2500, 1500, 3000}, .pickup = {{25'000, 0}, 1000},
+            .landing = {{0, 15'000}, 12'000}, .rigging_seconds = 120, .unrigging_seconds = 90,
+            .not_before = 0, .truck = {true, truck}};
+  }
+
+  std::vector<cranes_ReachRow> reaches_[2]{{{20'000, 8000}, {40'000, 3000}},
+                                           {{10'000, 9000}, {20'000, 8000}, {40'000, 3000}}};
+  std::vector<cranes_Point> outlines_[2]{{{50'000, 0}, {60'000, 0}, {60'000, 9000}},
+                                         {{0, 50'000}, {0, 60'000}, {9000, 60'000}}};
+  std::vector<cranes_Crane> cranes_{crane(0), crane(1)};
+  cranes_Clearance clearance_{2000, 3000};
+  std::vector<cranes_Area> areas_{{Borrow(outlines_[0])}, {Borrow(outlines_[1])}};
+  std::vector<cranes_Truck> trucks_{{.arrives_at = 100}, {.arrives_at = 200}};
+  std::vector<cranes_Lift> lifts_{lift(0), lift(1)};
+  std::vector<cranes_Stoppage> weather_{{300, 400}, {500, 600}};
+};
+
+}  // namespace
+
+int main() {
+  Site().try_every_number();
+  Site().a_lift_with_no_truck_may_leave_anything_in_its_value();
+}
