@@ -13,8 +13,11 @@ None.
 7. Nothing moves while work is stopped for weather.
 8. No plan is accepted with an outline that crosses or touches itself, but for one that's all on a
    line. No other outline is rejected for that.
+9. A number is reported as out of range exactly when it is, and the message points to it.
 
 ## Other rules
+- A lift's `crane` and `truck.value` range from 0 to 2^56. Within that, one that's past the end of
+  its list "isn't in the plan". `truck.value` is ignored unless `truck.is_some`.
 - A crane makes one movement at a time, at a steady speed, rounded up to whole seconds. The hook
   goes up to its full height before the trolley or the jib moves.
 - Each lift starts and ends at the crane's parking bearing, and an idle crane doesn't move aside,

@@ -78,6 +78,14 @@ slow: `finish()` takes about 0.01 s with 1,000 of them, and 8 s with 40,000.
 
 ## Bad plans
 
+A `BadPlan` tells of one mistake, even if there are several. For a number that's out of range, it
+gives the item, the field, the value and the range:
+
+```text
+lift 2's rigging_seconds is 0, and has to be from 1 to 10000000000
+crane 0's reach row 1's capacity is -1, and has to be at least 0
+```
+
 A forbidden area's outline may be concave, and go either way round, but it may not cross or touch
 itself, even where no crane can reach it. Separate areas may touch or overlap, so draw a ring or a
 figure of eight as several areas.
@@ -127,6 +135,9 @@ bearing of a place are whatever the library measured.
   lifted off, or until now if one is still aboard.
 - **No lost lifts.** When `finish()` returns, every lift is done or refused, and every truck has
   left. That it does return is only tested.
+- **Ranges.** A plan is rejected for a number out of range exactly when it has one, and the value
+  that's reported is outside the range that's reported. Which item and field are named is only
+  tested. An accepted plan has just the numbers that the planner gave, each in its own place.
 - **The plan** never changes once the `Day` is made.
 
 The cranes.h that `stet release` writes lists the exports' claims as proved, which slow/header.sh
@@ -147,8 +158,10 @@ proved, since a plain build doesn't try them.
   when a stoppage begins at every change of phase.
 - The messages about outlines match a plain model, on every small outline and on random ones that
   span the drawing.
+- Every field that has a range is tried from C++, at both ends and beyond them. The message has the
+  right item, field, value and range.
 - The C++ wrapper, and the other reasons for rejecting a plan, are tested by examples.
 - A site with 25 cranes, 2,500 lifts and 55 forbidden areas is routed in about 2 s. Reading its
   positions for every second of 24 hours takes under 1 s.
 
-A plan's ranges and references are checked at run time, when the `Day` is made.
+A plan's ranges, outlines and references are checked at run time, when the `Day` is made.

@@ -1,5 +1,6 @@
 // Rehearses a day of lifts for tower cranes that share airspace.
 
+import ./src/draft
 import ./src/fleet { Fleet, Position, cranes_are_apart }
 import ./src/plan { BadPlan, Plan }
 import ./src/reach { is_rated }
@@ -38,9 +39,23 @@ pub type Day {
 // The clock can't be turned back.
 pub data AlreadyPast { now: Int }
 
-// Routes or refuses each of the plan's lifts, and starts those that are ready at time 0.
-export fn Day.new(plan: Plan) -> Day fails BadPlan {
+// Checks the plan, routes or refuses each of its lifts, and starts those that are ready at time 0.
+export fn Day.new(plan: draft.Plan) -> Day fails BadPlan {
+  // It's accepted exactly when its numbers are in range, and it makes sense as a whole.
+  claim if succeeds {
+    plan.matches(result.fleet.plan) and result.fleet.plan.is_valid()
+  }
+
+  claim succeeds == (plan.checked() returns checked and checked.is_valid())
+  claim fails :out_of_range(_) == plan.checked() fails
+
+  checked = plan.checked() catch number { fail :out_of_range(number) }
+  Day.of(checked)
+}
+
+pub fn Day.of(plan: Plan) -> Day fails BadPlan {
   claim succeeds == plan.is_valid()
+  claim if fails problem { plan.validate() fails problem }
   claim if succeeds { result.fleet.plan == plan }
 
   fleet = Fleet.new(plan)

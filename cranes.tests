@@ -10,7 +10,7 @@ fn from_bay(crane: Size, not_before: Int = 0) -> Lift {
 }
 
 fn rehearsed(plan: Plan) -> Day {
-  var day = Day.new(plan)
+  var day = Day.of(plan)
   day.finish()
   day
 }
@@ -18,21 +18,21 @@ fn rehearsed(plan: Plan) -> Day {
 fn Day.starts(self) -> List<Int?> { @lifts().map(lift => lift.started_at) }
 
 test "a day with nothing to do is finished, though its clock still runs" {
-  var day = Day.new(plan_of([]))
+  var day = Day.of(plan_of([]))
   expect day.is_finished()
   day.advance_to(Int.max_value())
   expect day.now() == Int.max_value()
 }
 
 test "the clock can't be turned back" {
-  var day = Day.new(plan_of(bay_cranes))
+  var day = Day.of(plan_of(bay_cranes))
   day.advance_to(10)
   day.advance_to(10)
   expect day.advance_to(9) fails AlreadyPast { now: 10 }
 }
 
 test "a lift's times are reported as they come" {
-  var day = Day.new(plan_of(bay_cranes, [from_bay(0, 1000)]))
+  var day = Day.of(plan_of(bay_cranes, [from_bay(0, 1000)]))
   day.advance_to(1296)
   so_far = LiftReport { refusal: none, ready_at: 1000, started_at: 1000, hooked_at: 1237 }
   expect day.lifts() == [so_far]
@@ -82,7 +82,7 @@ fn stormy(lifts: [Lift], spans: [(Int, Int)]) -> Plan {
 }
 
 test "weather stops a crane where it is, and it keeps its sectors" {
-  var day = Day.new(stormy([from_bay(0), from_bay(1)], [(400, 900)]))
+  var day = Day.of(stormy([from_bay(0), from_bay(1)], [(400, 900)]))
   day.advance_to(400)
   stopped = day.positions()
   expect day.is_paused() and stopped[0].holds.size == 2
@@ -112,7 +112,7 @@ test "after a stoppage, the lift that was ready first goes first" {
 }
 
 test "waits say who waited for whom, up to now" {
-  var day = Day.new(plan_of(bay_cranes, [from_bay(0), from_bay(1, 10), from_bay(2, 20)]))
+  var day = Day.of(plan_of(bay_cranes, [from_bay(0), from_bay(1, 10), from_bay(2, 20)]))
   day.advance_to(15)
   expect day.waits() == [Wait { crane: 1, lift: 1, cause: :held_by(0), from: 10, until: 15 }]
 
@@ -140,7 +140,7 @@ fn delivery(lifts: [Lift]) -> Plan {
 }
 
 test "a truck waits from its arrival until its last load is lifted off" {
-  var day = Day.new(delivery([from_bay(1, 1001), from_bay(0)]))
+  var day = Day.of(delivery([from_bay(1, 1001), from_bay(0)]))
   not_here = TruckReport { waited: 0, first_hooked_at: none, left_at: none, refused_loads: 0 }
   day.advance_to(999)
   expect day.trucks() == [not_here] and day.starts() == [none, none]
@@ -156,7 +156,7 @@ test "a truck waits from its arrival until its last load is lifted off" {
 
 test "a truck waits out a stoppage that begins just as its load has been rigged" {
   weather = [Stoppage { from: 1297, until: 3097 }]
-  var day = Day.new(Plan { ..delivery([from_bay(0)]), weather })
+  var day = Day.of(Plan { ..delivery([from_bay(0)]), weather })
   day.advance_to(3096)
   expect day.positions()[0].pose.height == 0
   expect day.trucks()[0].left_at is none and day.lifts()[0].lifted_at is none

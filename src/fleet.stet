@@ -129,6 +129,7 @@ pub spec fn Fleet.is_at(self, crane: Int, position: Position) -> Bool {
 
 pub fn Fleet.new(plan: Plan) -> Fleet fails BadPlan {
   claim succeeds == plan.is_valid()
+  claim if fails problem { plan.validate() fails problem }
   claim if succeeds { result.plan == plan }
 
   progress = List<Progress?>.filled(plan.cranes.size, none)

@@ -1,8 +1,9 @@
-// What the planner supplies. Everything in a plan is known by its position in its list.
+// A plan whose numbers are all in range. Everything in it is known by its position in its list.
 
 import ./crane { Crane, Leg }
 import ./geometry { Point }
 import ./outline { EdgePair, first_tangle, is_first_offence, is_tangled }
+import ./ranges { OutOfRange }
 import ./sweep { fouls_parked, no_load }
 import ./units { Height, Kilograms, Length, Seconds, Time }
 import ./weather { Stoppage }
@@ -56,7 +57,7 @@ pub data Load {
 // Somewhere that a load rests, with the height of the surface in millimetres.
 pub data Place { point: Point, height: Height }
 
-// Why a plan makes no sense as a whole.
+// Why a plan is rejected.
 pub type BadPlan =
   | bad_reach_table(Size)
   | parked_too_close(CranePair)
@@ -65,6 +66,7 @@ pub type BadPlan =
   | unknown_truck(Size)
   | backwards_stoppage(Size)
   | tangled_outline(Tangle)
+  | out_of_range(OutOfRange)
 
 pub data CranePair { first: Size, second: Size }
 
@@ -82,6 +84,7 @@ BadPlan is Shown {
       :backwards_stoppage(stoppage) => "stoppage {stoppage} ends before it begins"
       :tangled_outline(Tangle { area, edges }) =>
         "forbidden area {area} crosses or touches itself, at edges {edges.first} and {edges.second}"
+      :out_of_range(number) => "{number}"
     }
   }
 }
@@ -119,6 +122,7 @@ spec fn is_first_tangle(areas: [Area], tangle: Tangle) -> Bool {
 
 pub fn Plan.validate(self) fails BadPlan {
   claim succeeds == @is_valid()
+  claim never fails :out_of_range(_)
   claim if fails :tangled_outline(tangle) { is_first_tangle(@forbidden_areas, tangle) }
 
   for id, crane in @cranes {

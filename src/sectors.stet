@@ -116,6 +116,7 @@ pub spec fn shared_sector(a: Size, b: Size) -> Sector {
 // Returns a route for each lift.
 pub fn route_all(plan: Plan) -> List<Route> fails BadPlan {
   claim succeeds == plan.is_valid()
+  claim if fails problem { plan.validate() fails problem }
   claim if succeeds { are_safe(plan, result) }
   claim if succeeds { are_whole(plan, result) }
   claim if succeeds { are_best(plan, result) }

@@ -12,7 +12,7 @@ import ./random_sites { random_plan }
 const far = 10_000_000_000
 
 test "any plan is either rejected or rehearsed to its end" (plan: Plan) {
-  var day = Day.new(plan) catch _ { return }
+  var day = Day.of(plan) catch _ { return }
   day.finish()
   expect day.lifts().all(lift => (lift.refusal is none) != (lift.completed_at is none))
 }
@@ -40,7 +40,7 @@ test "the largest and slowest crane works at the edge of the drawing, at the lat
   }
 
   weather = [Stoppage { from: 0, until: far }]
-  var day = Day.new(Plan { ..plan_of([crane], [lift]), forbidden_areas: [half_the_world], weather })
+  var day = Day.of(Plan { ..plan_of([crane], [lift]), forbidden_areas: [half_the_world], weather })
 
   day.advance_to(2 * far)
   expect day.positions()[0].hook_x == west.x
@@ -56,7 +56,7 @@ fn shift(edit point: Point) {
 
 test "a site's day is the same wherever it is on the drawing" (seed: u32) {
   var plan = random_plan(seed)
-  var here = Day.new(plan)
+  var here = Day.of(plan)
   for edit crane in plan.cranes { shift(edit crane.mast) }
   for edit area in plan.forbidden_areas {
     for edit corner in area.corners { shift(edit corner) }
@@ -67,7 +67,7 @@ test "a site's day is the same wherever it is on the drawing" (seed: u32) {
     shift(edit lift.landing.point)
   }
 
-  var there = Day.new(plan)
+  var there = Day.of(plan)
   here.finish()
   there.finish()
   expect here.lifts() == there.lifts()

@@ -118,7 +118,7 @@ fn Job.sectors(self) -> List<Sector> { Set.of(@left.flat_map(tick => tick.sector
 
 fn expect_agreement(plan: Plan) {
   model = modelled(plan, route_all(plan))
-  var day = Day.new(plan)
+  var day = Day.of(plan)
   day.finish()
 
   for id, lift in day.lifts() {
@@ -157,7 +157,7 @@ test "they agree when stoppages begin just as one phase of a lift gives way to t
 ) {
   set_time_limit(120s)
   var plan = Plan { ..random_plan(seed), weather: [] }
-  var fine = Day.new(plan)
+  var fine = Day.of(plan)
   fine.finish()
 
   var times = Set<Int>()
@@ -183,7 +183,7 @@ test "they agree when stoppages begin just as one phase of a lift gives way to t
 
 test "the size of the planner's steps makes no difference" (seed: u32, steps: List<u8>) {
   set_time_limit(120s)
-  var stepped = Day.new(random_plan(seed))
+  var stepped = Day.of(random_plan(seed))
   var jumped = copy stepped
   for step in steps { stepped.advance_to(stepped.now() + step) }
   jumped.advance_to(stepped.now())

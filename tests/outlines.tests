@@ -31,7 +31,7 @@ fn forbidding(areas: [Area]) -> Plan {
 }
 
 fn complaint(areas: [Area]) -> Text? {
-  _ = Day.new(forbidding(areas)) catch problem { return problem.message() }
+  _ = Day.of(forbidding(areas)) catch problem { return problem.message() }
   none
 }
 
@@ -40,7 +40,7 @@ fn tangled(area: Size, first: Size, second: Size) -> Text {
 }
 
 fn expect_refusal(area: Area) {
-  expect Day.new(forbidding([area])).lifts()[0].refusal == :forbidden_area(0)
+  expect Day.of(forbidding([area])).lifts()[0].refusal == :forbidden_area(0)
 }
 
 test "a rectangle with two corners exchanged is a bad plan" {
@@ -69,7 +69,7 @@ test "a corner may be a millimetre from an edge but not on it, even out of every
   expect complaint([area]) == tangled(0, 0, 2)
 
   area.corners[3].y += 1
-  var day = Day.new(forbidding([area]))
+  var day = Day.of(forbidding([area]))
   day.finish()
   expect day.trucks()[0].waited == 198
 }

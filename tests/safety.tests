@@ -104,7 +104,7 @@ test "every moment of a random day is safe" {
   var done = 0, refused = 0, waits = 0
   for seed in 0..150 {
     plan = random_plan(u32(seed))
-    var day = Day.new(plan)
+    var day = Day.of(plan)
     while not day.is_finished() { watch_one_second(plan, edit day) }
     watch_one_second(plan, edit day)
 

@@ -3,7 +3,6 @@
 #pragma once
 
 #include <cstdint>
-#include <cstring>
 #include <memory>
 #include <new>
 #include <optional>
@@ -54,12 +53,7 @@ class Day {
 public:
   explicit Day(const cranes_Plan &plan) {
     cranes_DayOrBadPlan result;
-    cranes_TryStatus status = cranes_try_Day_new(heap(), &plan, &result);
-    // A number that's out of its range causes a panic. Any other panic is the library's fault.
-    if (status == cranes_PANICKED && std::strstr(cranes_stopped(), "the host's value")) {
-      throw BadPlan(cranes_stopped());
-    }
-    check(status);
+    check(cranes_try_Day_new(heap(), &plan, &result));
     if (result.kind == cranes_DayOrBadPlan_failed) {
       cranes_Text message;
       check(cranes_try_BadPlan_message(heap(), &result.failed, &message));
