@@ -44,9 +44,9 @@ pub fn Edge.meets(self, other: Edge) -> Bool {
   @passes_sides_test(other)
 }
 
-// The boxes tell apart two edges that lie along one line, and are the cheapest thing to compare.
+// The bounds tell apart two edges that lie along one line, and are the cheapest thing to compare.
 fn Edge.passes_sides_test(self, other: Edge) -> Bool {
-  @box_overlaps(other) and @reaches_line_of(other) and other.reaches_line_of(self)
+  @bounds().overlap(other.bounds()) and @reaches_line_of(other) and other.reaches_line_of(self)
 }
 
 // Whether the next edge runs back along this one.
@@ -66,10 +66,6 @@ fn Edge.is_opposite_to(self, next: Edge) -> Bool {
 
 pub fn Edge.is_in_line_with(self, point: Point) -> Bool { @leftness(point) == 0 }
 
-spec fn Edge.has(self, point: Point) -> Bool {
-  @is_in_line_with(point) and @box_overlaps(Edge { start: point, end: point })
-}
-
 // Positive for a point to the left of the edge's line, and negative for one to the right.
 fn Edge.leftness(self, point: Point) -> i128 {
   i128(@end.x - @start.x) * (point.y - @start.y) - i128(@end.y - @start.y) * (point.x - @start.x)
@@ -80,16 +76,32 @@ fn Edge.reaches_line_of(self, other: Edge) -> Bool {
   min(before, after) <= 0 <= max(before, after)
 }
 
-fn Edge.box_overlaps(self, other: Edge) -> Bool {
-  spans_overlap(@start.x, @end.x, other.start.x, other.end.x)
-    and spans_overlap(@start.y, @end.y, other.start.y, other.end.y)
+pub data Bounds { west: Int, south: Int, east: Int, north: Int }
+
+pub fn Edge.bounds(self) -> Bounds {
+  Bounds { west: @start.x, south: @start.y, east: @start.x, north: @start.y }.including(@end)
 }
 
-fn spans_overlap(a: Int, b: Int, c: Int, d: Int) -> Bool {
-  min(a, b) <= max(c, d) and min(c, d) <= max(a, b)
+pub fn Bounds.including(self, point: Point) -> Bounds {
+  Bounds {
+    west: min(@west, point.x),
+    south: min(@south, point.y),
+    east: max(@east, point.x),
+    north: max(@north, point.y),
+  }
+}
+
+pub fn Bounds.overlap(self, other: Bounds) -> Bool {
+  @west <= other.east and other.west <= @east and @south <= other.north and other.south <= @north
+}
+
+pub spec fn Bounds.hold(self, point: Point) -> Bool {
+  @west <= point.x <= @east and @south <= point.y <= @north
 }
 
 // The rest of this file shows that those tests agree with the definitions at the top.
+
+spec fn Edge.has(self, point: Point) -> Bool { @is_in_line_with(point) and @bounds().hold(point) }
 
 // How far a point is from the edge's start, going only east or west, and north or south.
 spec fn Edge.steps_to(self, point: Point) -> Int {

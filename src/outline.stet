@@ -1,6 +1,6 @@
 // Whether an outline crosses or touches itself, so that nobody can tell which ground it means.
 
-import ./edge { Edge, are_in_line, share_a_point, share_more_than_a_corner }
+import ./edge { Bounds, Edge, are_in_line, share_a_point, share_more_than_a_corner }
 import ./geometry { Point }
 
 // Edge n runs from corner n to the next, and the last edge returns to corner 0.
@@ -39,10 +39,16 @@ spec fn offends(corners: [Point], first: Int, second: Int) -> Bool {
 pub spec fn is_first_offence(corners: [Point], pair: EdgePair) -> Bool {
   offends(corners, pair.first, pair.second)
     and every second in 0..pair.second { not offends(corners, pair.first, second) }
-    and every first in 0..pair.first {
-      every second in 0..corners.size { not offends(corners, first, second) }
-    }
+    and none_offend_before(corners, pair.first)
 }
+
+spec fn none_offend_before(corners: [Point], until: Int) -> Bool {
+  every first in 0..until {
+    every second in 0..corners.size { not offends(corners, first, second) }
+  }
+}
+
+const batch_size = 256
 
 pub fn first_tangle(corners: [Point]) -> EdgePair? {
   claim never panics
@@ -50,13 +56,70 @@ pub fn first_tangle(corners: [Point]) -> EdgePair? {
   claim if result is some(pair) { is_first_offence(corners, pair) }
 
   if is_straight(corners) { return none }
-  for first in 0..corners.size {
-    for second in first + 1..corners.size {
-      if clash(corners, first, second) { return EdgePair { first, second } }
+  var from = 0
+  while from < corners.size {
+    invariant none_offend_before(corners, from)
+
+    until = min(from + batch_size, corners.size)
+    nearby = edges_near(corners, from, until)
+    for first in from..until {
+      invariant none_offend_before(corners, first)
+
+      for second in nearby {
+        if first < second and clash(corners, first, second) { return EdgePair { first, second } }
+      }
     }
+
+    from = until
   }
 
   none
+}
+
+// Returns the edges from `from` on that come near a batch of edges. In a long outline few do, which
+// saves comparing every pair.
+fn edges_near(corners: [Point], from: Size, until: Size) -> List<Size> {
+  require from < until <= corners.size
+
+  claim every at, second in result {
+    second < corners.size and every earlier in 0..at { result[earlier] < second }
+  }
+
+  claim every first in from..until {
+    every second in 0..corners.size {
+      if offends(corners, first, second) { result.has(second) }
+    }
+  }
+
+  bounds = bounds_of(corners, from, until)
+  var nearby = List<Size>()
+  for second in from..corners.size {
+    invariant every first in from..until {
+      every done in 0..second {
+        if offends(corners, first, done) { nearby.has(done) }
+      }
+    }
+
+    prove every first in from..until {
+      if offends(corners, first, second) { edge_of(corners, first).meets(edge_of(corners, second)) }
+    }
+
+    if bounds.overlap(edge_of(corners, second).bounds()) { nearby.push(second) }
+  }
+
+  nearby
+}
+
+fn bounds_of(corners: [Point], from: Size, until: Size) -> Bounds {
+  require from < until <= corners.size
+
+  claim every number in from..until {
+    result.hold(edge_of(corners, number).start) and result.hold(edge_of(corners, number).end)
+  }
+
+  var bounds = edge_of(corners, from).bounds()
+  for number in from + 1..until { bounds = bounds.including(edge_of(corners, number).end) }
+  bounds
 }
 
 fn is_straight(corners: [Point]) -> Bool {

@@ -176,3 +176,16 @@ test "an outline that grows a corner at a time agrees with the model, at any sca
     if expected is none { good = corners }
   }
 }
+
+// The library takes a long outline 256 edges at a time, so this moves corners on both sides of
+// that.
+test "a long outline with one corner out of place agrees with the model" {
+  var corners = List.filled_by(515, at => Point { x: at * 2, y: 2 + at % 2 * 2 })
+  corners += [Point { x: 1028, y: 0 }, Point { x: 0, y: 0 }]
+  expect complaint_of_outline(corners) is none
+
+  moved = each(1, 255, 256, 257, 511, 512)
+  (east, y) = each((0, 0), (5, 2), (-5, 2), (600, 3), (-600, 3))
+  corners[moved] = Point { x: corners[moved].x + east, y }
+  expect complaint_of_outline(corners) == model_complaint(corners)
+}

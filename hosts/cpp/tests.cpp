@@ -140,6 +140,17 @@ void a_tangled_outline_throws() {
   EXPECT(site.complaint() == "");
 }
 
+void a_very_long_outline_is_checked_to_its_end() {
+  Site site;
+  std::vector<cranes_Point> corners{{199'999, -1}, {0, -1}};
+  for (int x = 0; x < 200'000; x++) corners.push_back({x, x % 2});
+  site.areas = {{.corners = Borrow(corners)}};
+  EXPECT(site.complaint() == "");
+
+  corners[200'000] = corners[199'998];
+  EXPECT(site.complaint().ends_with("at edges 199997 and 199999"));
+}
+
 void a_day_outlives_its_plan_and_a_bad_call() {
   auto site = std::make_unique<Site>();
   site->deliver(0, 0);
@@ -210,6 +221,7 @@ int main() {
   a_bad_plan_throws();
   a_number_out_of_range_can_be_found();
   a_tangled_outline_throws();
+  a_very_long_outline_is_checked_to_its_end();
   a_day_outlives_its_plan_and_a_bad_call();
   only_its_latest_owner_can_reach_a_day();
 }
