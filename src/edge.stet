@@ -117,11 +117,13 @@ proof fn shared_point_is_found(a: Edge, b: Edge, at: Fractions) {
 
   claim a.passes_sides_test(b)
 
+  // The shared point is on a's line, so b's ends can't both be on one side of that.
   prove blend(a.leftness(b.start), a.leftness(b.end), at.second, at.whole) == 0
-  prove blend(b.leftness(a.start), b.leftness(a.end), at.first, at.whole) == 0
 
   zero_is_between(a.leftness(b.start), a.leftness(b.end), at.second, at.whole)
-  zero_is_between(b.leftness(a.start), b.leftness(a.end), at.first, at.whole)
+
+  prove blend(b.leftness(a.start), b.leftness(a.end), at.first, at.whole) == 0
+  zero_is_between(b.leftness(a.start), b.leftness(a.end), at.first, at.whole)  // Nor can a's.
 }
 
 proof fn zero_is_between(from: Int, to: Int, part: Int, whole: Int) {
@@ -164,7 +166,6 @@ proof fn parallel_edges_meet_at_an_end(a: Edge, b: Edge) {
 
   claim share_a_point(a, b)
 
-  prove a.leftness(b.start) == 0, b.leftness(a.start) == 0
   prove a.has(b.start) or a.has(b.end) or b.has(a.start)
 
   whole = a.steps_to(a.end)
@@ -202,9 +203,10 @@ proof fn headings_decide(a: Edge, b: Edge) {
 
 proof fn overlap_is_found(a: Edge, b: Edge, at: Fractions) {
   require a.end == b.start, a.has_length(), coincide(a, b, at), at.first < at.whole
+
   claim a.is_opposite_to(b)
+
   prove (a.start.x - a.end.x) * (at.whole - at.first) == (b.end.x - a.end.x) * at.second
   prove (a.start.y - a.end.y) * (at.whole - at.first) == (b.end.y - a.end.y) * at.second
   prove at.second > 0
-  prove a.leftness(b.end) * at.second == 0
 }

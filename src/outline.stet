@@ -58,8 +58,6 @@ pub fn first_tangle(corners: [Point]) -> EdgePair? {
   if is_straight(corners) { return none }
   var from = 0
   while from < corners.size {
-    invariant none_offend_before(corners, from)
-
     until = min(from + batch_size, corners.size)
     nearby = edges_near(corners, from, until)
     for first in from..until {
