@@ -164,6 +164,6 @@ proved, since a plain build doesn't try them.
 - A site with 25 cranes, 2,500 lifts and 55 forbidden areas is routed in about 2 s. Reading its
   positions for every second of 24 hours takes under 1 s.
 - A round outline of 100,000 corners is checked in about 0.1 s. Long slanting edges that lie side by
-  side are slower: a star takes 0.2 s with 10,000 corners, and about 20 s with 100,000.
+  side are slower: a star takes 0.1 s with 10,000 corners, and about 15 s with 100,000.
 
 A plan's ranges, outlines and references are checked at run time, when the `Day` is made.
