@@ -1,7 +1,9 @@
 # Notes
 
 ## Open questions
-None.
+- Should a truck's delay be split each time that its berth changes hands? An entry names one truck,
+  so it is. But then n trucks that all queue at once for one berth have about n²/2 entries, which is
+  50 million for 10,000. They're only worked out when `delays()` is called.
 
 ## Rules that always hold
 1. No two cranes hold the same shared sector, and a crane never works in one that it doesn't hold.
@@ -14,10 +16,14 @@ None.
 8. No plan is accepted with an outline that crosses or touches itself, but for one that's all on a
    line. No other outline is rejected for that.
 9. A number is reported as out of range exactly when it is, and the message points to it.
+10. No berth, nor the lane, ever holds two trucks, and no lift starts before its truck is berthed. No
+    truck drives out with an accepted load aboard.
+11. Nobody jumps the queue for a berth, and every truck leaves.
+12. Berths and gate closures make no difference to a day in which no truck names a berth.
 
 ## Other rules
-- A lift's `crane` and `truck.value` range from 0 to 2^56. Within that, one that's past the end of
-  its list "isn't in the plan". `truck.value` is ignored unless `truck.is_some`.
+- A lift's `crane` and `truck.value`, and a truck's `berth.value`, range from 0 to 2^56. Within that,
+  one that's past the end of its list "isn't in the plan". A `value` is ignored unless `is_some`.
 - A crane makes one movement at a time, at a steady speed, rounded up to whole seconds. The hook
   goes up to its full height before the trolley or the jib moves.
 - Each lift starts and ends at the crane's parking bearing, and an idle crane doesn't move aside,
@@ -27,6 +33,7 @@ None.
   pickup's radius, the landing's, and one every 250 mm along the jib. A lift that would need two
   slews, or a narrower gap, is refused, and the planner can split it in two. The second half has to
   be later in the plan, with no truck, and a `not_before` no earlier than the first half is ready.
+  If that's on a truck with a berth, it takes a rehearsal to find out when it's ready.
 - A refusal names a fault at the pickup or the landing if there is one, and otherwise what's wrong
   with the quickest route.
 - A hook goes to the nearest millimetre of radius, and thousandth of a degree, to its place. A place
@@ -43,8 +50,10 @@ None.
 - Heights decide whether a jib or a load may pass over or under a parked crane.
 - Sectors are reserved before the crane leaves its parking place. Each is freed at the end of the
   last movement that's in it.
-- A lift is ready once its truck has arrived and its `not_before` has come. A crane takes its lifts
-  in the order that they become ready, and asks for sectors once it's parked.
+- A lift is ready once its `not_before` has come, and its truck is berthed or has arrived at the kerb.
+  A crane takes its lifts in the order that they become ready, and asks for sectors once it's parked.
+- Until its truck is berthed, and always if it's refused, a lift's `ready_at` is the later of its
+  `not_before` and its truck's arrival.
 - A lift doesn't name one that it follows. A load that's handed from one crane to another may be
   picked up before it has been landed, unless the planner sets a late enough `not_before`.
 - Sectors go to cranes in the order that they asked. In the same second, the lift that was ready
@@ -53,5 +62,19 @@ None.
 - Time in a stoppage is a wait for weather, and never for another crane. A lift whose own crane is
   busy isn't listed as waiting, though its truck's wait includes that time.
 - A load is lifted off as soon as it's rigged, or when work resumes if a stoppage begins just then.
-- A truck waits until its last load is lifted off. It doesn't stay for a refused load, and the bay
-  has room for any number of trucks.
+- A truck at the kerb waits until its last load is lifted off, and the kerb has room for any number.
+  No truck stays for a refused load, and one with no accepted load leaves on arrival.
+- A truck at the kerb, or with no accepted load, has no delays, and no times for driving in, being
+  berthed, being emptied or driving out.
+- Any other truck joins the queue once it has arrived and the earliest `not_before` of its accepted
+  lifts has come. It drives in as soon as the gate is open, and its berth and the lane are free.
+- It's emptied when its last accepted load is lifted off, and drives out as soon as the gate is open
+  and the lane is free. It holds its berth from the start of one drive to the end of the other.
+- Of the trucks that could drive, those going out go first, earliest emptied first, and then those
+  going in, earliest queued first. Ties go by the plan's order. What's freed or ready at a second can
+  be taken at that second.
+- The gate is shut at a closure's `from`, and open at its `until`. A drive that's under way finishes.
+  The gate doesn't stop cranes, and weather doesn't stop trucks.
+- Each second that a truck spends queuing, or emptied and not yet driving, has the first cause that
+  applies once that second's drives have begun: the gate, its berth's holder, or the lane's. A delay
+  is listed once its first second has passed.
