@@ -20,6 +20,10 @@ pub data Plan {
   lifts: List<Lift>,
   // These may overlap, and be in any order.
   weather: List<Stoppage>,
+  // They share one lane, behind one gate.
+  berths: List<Berth>,
+  // No truck starts to drive in or out during these. They may overlap, and be in any order.
+  gate_closures: List<Stoppage>,
 }
 
 // A point on the site drawing, in millimetres. x runs east, and y runs north. Each is from
@@ -60,7 +64,14 @@ pub data Clearance { horizontal: Int, vertical: Int }
 pub data Area { corners: List<Point> }
 
 // A delivery, which may bring the loads of several lifts.
-pub data Truck { arrives_at: Int }
+pub data Truck {
+  arrives_at: Int,
+  // The position of its berth, from 0, or none if it's unloaded at the kerb.
+  berth: Int?,
+}
+
+// Room for one truck. Its drive along the lane takes from 1 to 10,000,000,000 seconds each way.
+pub data Berth { drive_in_seconds: Int, drive_out_seconds: Int }
 
 // A request for a crane to move one load.
 pub data Lift {
@@ -91,7 +102,8 @@ pub data Load {
 // Somewhere that a load rests, with the height of the surface in millimetres.
 pub data Place { point: Point, height: Int }
 
-// Lightning or high wind stops all work at the time `from`, and work resumes at `until`.
+// Lightning or high wind stops the cranes at the time `from`, and they resume at `until`. As a gate
+// closure, it shuts the gate for that time instead.
 pub data Stoppage { from: Int, until: Int }
 
 pub fn Plan.checked(self) -> plans.Plan fails OutOfRange {
@@ -112,6 +124,8 @@ pub fn Plan.checked(self) -> plans.Plan fails OutOfRange {
     trucks: check_each(@trucks, (id, truck) => truck.checked(:truck(id))),
     lifts: check_each(@lifts, (id, lift) => lift.checked(:lift(id))),
     weather: check_each(@weather, (id, stoppage) => stoppage.checked(:stoppage(id))),
+    berths: check_each(@berths, (id, berth) => berth.checked(:berth(id))),
+    gate_closures: check_each(@gate_closures, (id, closure) => closure.checked(:gate_closure(id))),
   }
 }
 
@@ -167,7 +181,17 @@ fn Area.checked(self, area: Size) -> plans.Area {
 }
 
 fn Truck.checked(self, item: Item) -> plans.Truck {
-  plans.Truck { arrives_at: item.time("arrives_at", @arrives_at) }
+  plans.Truck {
+    arrives_at: item.time("arrives_at", @arrives_at),
+    berth: if @berth is some(berth) { item.position("berth.value", berth) } else { none },
+  }
+}
+
+fn Berth.checked(self, item: Item) -> plans.Berth {
+  plans.Berth {
+    drive_in_seconds: item.seconds("drive_in_seconds", @drive_in_seconds),
+    drive_out_seconds: item.seconds("drive_out_seconds", @drive_out_seconds),
+  }
 }
 
 fn Lift.checked(self, item: Item) -> plans.Lift {
@@ -211,11 +235,15 @@ pub spec fn Plan.matches(self, plan: plans.Plan) -> Bool {
     and @forbidden_areas.size == plan.forbidden_areas.size
     and every id, area in @forbidden_areas { area.matches(plan.forbidden_areas[id]) }
     and @trucks.size == plan.trucks.size
-    and every id, truck in @trucks { truck.arrives_at == plan.trucks[id].arrives_at }
+    and every id, truck in @trucks { truck.matches(plan.trucks[id]) }
     and @lifts.size == plan.lifts.size
     and every id, lift in @lifts { lift.matches(plan.lifts[id]) }
     and @weather.size == plan.weather.size
     and every id, stoppage in @weather { stoppage.matches(plan.weather[id]) }
+    and @berths.size == plan.berths.size
+    and every id, berth in @berths { berth.matches(plan.berths[id]) }
+    and @gate_closures.size == plan.gate_closures.size
+    and every id, closure in @gate_closures { closure.matches(plan.gate_closures[id]) }
 }
 
 spec fn Crane.matches(self, crane: cranes.Crane) -> Bool {
@@ -233,6 +261,14 @@ spec fn Crane.matches(self, crane: cranes.Crane) -> Bool {
 spec fn Area.matches(self, area: plans.Area) -> Bool {
   @corners.size == area.corners.size
     and every at, corner in @corners { corner.matches(area.corners[at]) }
+}
+
+spec fn Truck.matches(self, truck: plans.Truck) -> Bool {
+  (@arrives_at, @berth) == (truck.arrives_at, truck.berth)
+}
+
+spec fn Berth.matches(self, berth: plans.Berth) -> Bool {
+  @drive_in_seconds == berth.drive_in_seconds and @drive_out_seconds == berth.drive_out_seconds
 }
 
 spec fn Lift.matches(self, lift: plans.Lift) -> Bool {

@@ -17,6 +17,9 @@ pub data Plan {
   lifts: List<Lift>,
   // These may overlap, and be in any order.
   weather: List<Stoppage>,
+  berths: List<Berth> = [],
+  // These may overlap too.
+  gate_closures: List<Stoppage> = [],
 }
 
 // Two cranes always stay more than this many millimetres apart, one way or the other. Masts, jibs
@@ -28,7 +31,14 @@ pub data Clearance { horizontal: Length, vertical: Length }
 pub data Area { corners: List<Point> }
 
 // A delivery, which may bring the loads of several lifts.
-pub data Truck { arrives_at: Time }
+pub data Truck {
+  arrives_at: Time,
+  // None if it's unloaded at the kerb.
+  berth: Size? = none,
+}
+
+// Room for one truck, and how long the drive along the lane takes each way.
+pub data Berth { drive_in_seconds: Seconds, drive_out_seconds: Seconds }
 
 // A request for a crane to move one load.
 pub data Lift {
@@ -67,6 +77,8 @@ pub type BadPlan =
   | backwards_stoppage(Size)
   | tangled_outline(Tangle)
   | out_of_range(OutOfRange)
+  | unknown_berth(Size)
+  | backwards_closure(Size)
 
 pub data CranePair { first: Size, second: Size }
 
@@ -85,6 +97,8 @@ BadPlan is Shown {
       :tangled_outline(Tangle { area, edges }) =>
         "forbidden area {area} crosses or touches itself, at edges {edges.first} and {edges.second}"
       :out_of_range(number) => "{number}"
+      :unknown_berth(truck) => "truck {truck} names a berth that isn't in the plan"
+      :backwards_closure(closure) => "gate closure {closure} ends before it begins"
     }
   }
 }
@@ -105,6 +119,8 @@ pub spec fn Plan.is_valid(self) -> Bool {
     and @lifts.all(lift => lift.crane < @cranes.size)
     and @lifts.all(lift => if lift.truck is some(truck) { truck < @trucks.size })
     and @weather.all(stoppage => stoppage.from <= stoppage.until)
+    and @trucks.all(truck => if truck.berth is some(berth) { berth < @berths.size })
+    and @gate_closures.all(closure => closure.from <= closure.until)
 }
 
 spec fn Plan.are_parked_apart(self) -> Bool {
@@ -145,6 +161,14 @@ pub fn Plan.validate(self) fails BadPlan {
 
   for id, stoppage in @weather {
     if stoppage.until < stoppage.from { fail :backwards_stoppage(id) }
+  }
+
+  for id, truck in @trucks {
+    if truck.berth is some(berth) and berth >= @berths.size { fail :unknown_berth(id) }
+  }
+
+  for id, closure in @gate_closures {
+    if closure.until < closure.from { fail :backwards_closure(id) }
   }
 }
 

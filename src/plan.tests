@@ -46,3 +46,14 @@ test "a lift's truck has to be in the plan" {
   lift = Lift { ..lift_between(0, point(0, 10), point(10, 0)), truck: 0 }
   expect plan_of([crane_at(0, 0)], [lift]).validate() fails :unknown_truck(0)
 }
+
+test "a truck's berth has to be in the plan, even if it brings nothing" {
+  berths = [Berth { drive_in_seconds: 60, drive_out_seconds: 40 }]
+  trucks = [Truck { arrives_at: 0, berth: 0 }, Truck { arrives_at: 0, berth: 1 }]
+  expect Plan { ..plan_of([]), berths, trucks }.validate() fails :unknown_berth(1)
+}
+
+test "a gate closure may be empty, but can't end before it begins" {
+  gate_closures = [Stoppage { from: 5, until: 5 }, Stoppage { from: 5, until: 4 }]
+  expect Plan { ..plan_of([]), gate_closures }.validate() fails :backwards_closure(1)
+}

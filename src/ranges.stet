@@ -21,6 +21,8 @@ pub type Item =
   | truck(Size)
   | lift(Size)
   | stoppage(Size)
+  | berth(Size)
+  | gate_closure(Size)
 
 pub data CraneRow { crane: Size, row: Size }
 pub data AreaCorner { area: Size, corner: Size }
@@ -47,6 +49,8 @@ Item is Shown {
       :truck(truck) => "truck {truck}"
       :lift(lift) => "lift {lift}"
       :stoppage(stoppage) => "stoppage {stoppage}"
+      :berth(berth) => "berth {berth}"
+      :gate_closure(closure) => "gate closure {closure}"
     }
   }
 }

@@ -2,7 +2,8 @@
 
 import ./units { Time }
 
-// Lightning or high wind stops all work at `from`, and work resumes at `until`.
+// Lightning or high wind stops the cranes at `from`, and they resume at `until`. The gate's
+// closures are written in the same way.
 pub data Stoppage { from: Time, until: Time }
 
 pub spec fn is_in_stoppage(weather: [Stoppage], time: Int) -> Bool {

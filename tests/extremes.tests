@@ -2,7 +2,7 @@
 
 import /cranes { Day }
 import /src/crane { Crane }
-import /src/fixtures { lift_between, plan_of }
+import /src/fixtures { crane_at, lift_between, plan_of }
 import /src/geometry { Point }
 import /src/plan { Area, Lift, Plan }
 import /src/reach { ReachRow }
@@ -11,8 +11,31 @@ import ./random_sites { random_plan }
 
 const far = 10_000_000_000
 
+fn forwards(span: Stoppage) -> Stoppage {
+  Stoppage { from: min(span.from, span.until), until: max(span.from, span.until) }
+}
+
+// Hardly any generated plan makes sense, so this mends the commonest mistakes.
+fn mended(take plan: Plan) -> Plan {
+  plan.cranes = [crane_at(0, 0)]
+  plan.forbidden_areas.retain(area => area.corners.size == 3)
+  plan.weather = plan.weather.map(forwards)
+  plan.gate_closures = plan.gate_closures.map(forwards)
+  for edit truck in plan.trucks { truck.berth = one_of(plan.berths.size, truck.berth) }
+  for edit lift in plan.lifts {
+    lift.crane = 0
+    lift.truck = one_of(plan.trucks.size, lift.truck)
+  }
+
+  plan
+}
+
+fn one_of(count: Size, position: Size?) -> Size? {
+  if count == 0 { none } else { (try position) % count }
+}
+
 test "any plan is either rejected or rehearsed to its end" (plan: Plan) {
-  var day = Day.of(plan) catch _ { return }
+  var day = Day.of(each(plan, mended(plan))) catch _ { return }
   day.finish()
   expect day.lifts().all(lift => (lift.refusal is none) != (lift.completed_at is none))
 }

@@ -22,7 +22,8 @@ struct Delivery {
 
 const cranes_Place bay{.point = {0, 0}, .height = 1500};
 const char *const area_names[] = {"the site office", "the MRT viaduct"};
-const std::vector<cranes_Truck> trucks{{at(8, 0)}, {at(8, 2)}, {at(8, 5)}, {at(8, 30)}};
+const std::vector<cranes_Truck> trucks{
+    {at(8, 0), {}}, {at(8, 2), {}}, {at(8, 5), {}}, {at(8, 30), {}}};
 
 const std::vector<Delivery> deliveries{
     {"rebar", 0, 0, {2400, 3000, 3000}, {{-55'000, -5000}, 18'000}},
@@ -61,7 +62,8 @@ cranes::Day plan_the_day() {
 
   return cranes::Day({.cranes = Borrow(fleet), .clearance = {.horizontal = 2000, .vertical = 3000},
                       .forbidden_areas = Borrow(areas), .trucks = Borrow(trucks),
-                      .lifts = Borrow(lifts), .weather = Borrow(lightning)});
+                      .lifts = Borrow(lifts), .weather = Borrow(lightning), .berths = {},
+                      .gate_closures = {}});
 }
 
 std::string clock_time(int64_t time) {

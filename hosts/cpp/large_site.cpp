@@ -50,7 +50,7 @@ int main() {
       double radius = 5000 + random() % 55'000;
       return cranes_Place{around(fleet[id % 25].mast, radius, random() % 360), 0};
     };
-    trucks.push_back({.arrives_at = id * 20});
+    trucks.push_back({.arrives_at = id * 20, .berth = {}});
     lifts.push_back({.crane = id % 25, .load = {2000, 1500, 3000}, .pickup = place(),
                      .landing = place(), .rigging_seconds = 60, .unrigging_seconds = 60,
                      .not_before = 0, .truck = {true, id}});
@@ -67,7 +67,8 @@ int main() {
 
   cranes::Day day({.cranes = Borrow(fleet), .clearance = {2000, 3000},
                    .forbidden_areas = Borrow(areas), .trucks = Borrow(trucks),
-                   .lifts = Borrow(lifts), .weather = Borrow(weather)});
+                   .lifts = Borrow(lifts), .weather = Borrow(weather), .berths = {},
+                   .gate_closures = {}});
   lap("routing");
 
   for (int second = 0; second < 24 * 3600; second++) {

@@ -32,12 +32,19 @@ public:
       try_truck("truck " + to_string(id), trucks_[id]);
       try_lift("lift " + to_string(id), lifts_[id]);
       try_stoppage("stoppage " + to_string(id), weather_[id]);
+      try_berth("berth " + to_string(id), berths_[id]);
+      try_stoppage("gate closure " + to_string(id), closures_[id]);
     }
     try_clearance("the clearance");
   }
 
   void a_lift_with_no_truck_may_leave_anything_in_its_value() {
     lifts_[1].truck = {.is_some = false, .value = -1};
+    expect_complaint("");
+  }
+
+  void a_truck_with_no_berth_may_leave_anything_in_its_value() {
+    trucks_[1].berth = {.is_some = false, .value = -1};
     expect_complaint("");
   }
 
@@ -69,7 +76,15 @@ private:
     }
   }
 
-  void try_truck(std::string name, cranes_Truck &truck) { TRY_FIELD(truck, arrives_at, times); }
+  void try_truck(std::string name, cranes_Truck &truck) {
+    TRY_FIELD(truck, arrives_at, times);
+    TRY_FIELD(truck, berth.value, positions);
+  }
+
+  void try_berth(std::string name, cranes_Berth &berth) {
+    TRY_FIELD(berth, drive_in_seconds, durations);
+    TRY_FIELD(berth, drive_out_seconds, durations);
+  }
 
   void try_lift(std::string name, cranes_Lift &lift) {
     TRY_FIELD(lift, crane, positions);
@@ -122,7 +137,8 @@ private:
     try {
       cranes::Day({.cranes = Borrow(cranes_), .clearance = clearance_,
                    .forbidden_areas = Borrow(areas_), .trucks = Borrow(trucks_),
-                   .lifts = Borrow(lifts_), .weather = Borrow(weather_)});
+                   .lifts = Borrow(lifts_), .weather = Borrow(weather_),
+                   .berths = Borrow(berths_), .gate_closures = Borrow(closures_)});
     } catch (const cranes::BadPlan &error) {
       said = error.what();
     }
@@ -151,9 +167,11 @@ private:
   std::vector<cranes_Crane> cranes_{crane(0), crane(1)};
   cranes_Clearance clearance_{2000, 3000};
   std::vector<cranes_Area> areas_{{Borrow(outlines_[0])}, {Borrow(outlines_[1])}};
-  std::vector<cranes_Truck> trucks_{{.arrives_at = 100}, {.arrives_at = 200}};
+  std::vector<cranes_Truck> trucks_{{100, {true, 0}}, {200, {true, 1}}};
   std::vector<cranes_Lift> lifts_{lift(0), lift(1)};
   std::vector<cranes_Stoppage> weather_{{300, 400}, {500, 600}};
+  std::vector<cranes_Berth> berths_{{60, 40}, {100, 50}};
+  std::vector<cranes_Stoppage> closures_{{700, 800}, {900, 1000}};
 };
 
 }  // namespace
@@ -161,4 +179,5 @@ private:
 int main() {
   Site().try_every_number();
   Site().a_lift_with_no_truck_may_leave_anything_in_its_value();
+  Site().a_truck_with_no_berth_may_leave_anything_in_its_value();
 }

@@ -29,6 +29,8 @@ struct Site {
   std::vector<cranes_Truck> trucks;
   std::vector<cranes_Lift> lifts;
   std::vector<cranes_Stoppage> weather;
+  std::vector<cranes_Berth> berths;
+  std::vector<cranes_Stoppage> gate_closures;
 
   cranes_Crane crane(cranes_Point mast, int64_t parking_bearing) const {
     return {.mast = mast, .height = 30'000, .jib = 40'000, .counter_jib = 10'000,
@@ -42,13 +44,14 @@ struct Site {
                      .pickup = {{0, 0}, 0}, .landing = {landings[crane], 0}, .rigging_seconds = 60,
                      .unrigging_seconds = 40, .not_before = 0,
                      .truck = {true, int64_t(trucks.size())}});
-    trucks.push_back({arrives_at});
+    trucks.push_back({.arrives_at = arrives_at, .berth = {}});
   }
 
   cranes::Day day() const {
     return cranes::Day({.cranes = Borrow(cranes), .clearance = {2000, 3000},
                         .forbidden_areas = Borrow(areas), .trucks = Borrow(trucks),
-                        .lifts = Borrow(lifts), .weather = Borrow(weather)});
+                        .lifts = Borrow(lifts), .weather = Borrow(weather),
+                        .berths = Borrow(berths), .gate_closures = Borrow(gate_closures)});
   }
 
   std::string complaint() const {
@@ -127,6 +130,24 @@ void a_number_out_of_range_can_be_found() {
   EXPECT(site.complaint() == "lift 0's crane is -1, and has to be from 0 to 72057594037927936");
   site.lifts[0].crane = 1;
   EXPECT(site.complaint() == "lift 0 names a crane that isn't in the plan");
+}
+
+void a_bad_berth_or_closure_throws() {
+  Site site;
+  site.deliver(0, 1000);
+  site.berths = {{60, 40}, {100, 50}};
+  site.trucks[0].berth = {true, 2};
+  EXPECT(site.complaint() == "truck 0 names a berth that isn't in the plan");
+  site.trucks[0].berth = {true, 1};
+  EXPECT(site.complaint() == "");
+
+  site.gate_closures = {{.from = 5, .until = 4}};
+  EXPECT(site.complaint() == "gate closure 0 ends before it begins");
+  site.gate_closures = {};
+
+  site.berths[1].drive_out_seconds = 0;
+  EXPECT(site.complaint() ==
+         "berth 1's drive_out_seconds is 0, and has to be from 1 to 10000000000");
 }
 
 void a_tangled_outline_throws() {
@@ -220,6 +241,7 @@ int main() {
   refusals_say_why();
   a_bad_plan_throws();
   a_number_out_of_range_can_be_found();
+  a_bad_berth_or_closure_throws();
   a_tangled_outline_throws();
   a_very_long_outline_is_checked_to_its_end();
   a_day_outlives_its_plan_and_a_bad_call();
