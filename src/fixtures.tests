@@ -2,7 +2,7 @@
 
 import ./crane { Crane }
 import ./geometry { Point }
-import ./plan { Area, Clearance, Lift, Load, Place, Plan }
+import ./plan { Area, Berth, Clearance, Lift, Load, Place, Plan }
 import ./reach { ReachRow }
 
 // Takes metres.
@@ -53,3 +53,8 @@ pub fn plan_of(cranes: [Crane], lifts: [Lift] = []) -> Plan {
 // Three cranes that all reach one unloading bay, and park facing away from it.
 pub const bay = point(0, 0)
 pub const bay_cranes: List<Crane> = [crane_at(-30, 0, 270), crane_at(30, 0, 90), crane_at(0, 40, 0)]
+
+pub const two_berths: List<Berth> = [
+  Berth { drive_in_seconds: 60, drive_out_seconds: 40 },
+  Berth { drive_in_seconds: 100, drive_out_seconds: 50 },
+]
