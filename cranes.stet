@@ -1,5 +1,7 @@
 // Rehearses a day of lifts for tower cranes that share airspace.
 
+import ./src/bay { Bay }
+import ./src/bookings { bookings_of }
 import ./src/draft
 import ./src/fleet { Fleet, Position, cranes_are_apart }
 import ./src/plan { BadPlan, Plan }
@@ -14,9 +16,11 @@ import ./src/weather { steady_weather_adds_up }
 // A rehearsal in progress. Its clock starts at 0, and counts seconds.
 pub type Day {
   fleet: Fleet,
+  bay: Bay,
   clock: Int,
   last_arrival: Int,
-  // For each crane, the lifts that it hasn't started, in the order that it will take them.
+  // For each crane, the lifts that it hasn't started, in the order that it will take them. One
+  // whose truck needs a berth is only added once that's berthed.
   backlogs: List<Deque<Size>>,
   reports: List<LiftReport>,
   log: WaitLog,
@@ -63,10 +67,12 @@ pub fn Day.of(plan: Plan) -> Day fails BadPlan {
     LiftReport { refusal: fleet.routes[lift].refusal, ready_at: plan.ready_at(plan.lifts[lift]) }
   })
 
+  bay = Bay.new(plan.berths, plan.gate_closures, bookings_of(plan, fleet.routes))
   backlogs = backlogs_of(fleet, reports)
   last_arrival = plan.trucks.map(truck => truck.arrives_at).max() else 0
   var day = Day {
     fleet,
+    bay,
     clock: 0,
     last_arrival,
     backlogs,
@@ -75,6 +81,7 @@ pub fn Day.of(plan: Plan) -> Day fails BadPlan {
     given_plan: proof_only(plan),
   }
 
+  day.move_trucks()
   day.start_lifts()
   day
 }
@@ -115,6 +122,7 @@ export fn Day.finish(edit self) {
 
 export fn Day.is_finished(self) -> Bool {
   @clock >= @last_arrival
+    and @bay.is_finished()
     and @backlogs.all(backlog => backlog.is_empty())
     and @fleet.progress.all(progress => progress is none)
 }
@@ -171,13 +179,13 @@ export fn Day.trucks(self) -> List<TruckReport> {
   claim result.size == @fleet.plan.trucks.size
   claim every truck, report in result { is_true_stay(@fleet.plan, @lifts(), truck, report, @clock) }
 
-  truck_reports(@fleet.plan, @reports, @clock)
+  truck_reports(@fleet.plan, @reports, @bay, @clock)
 }
 
 // Returns who has waited for whom, in order. A wait that's still going on is reported up to now.
 export fn Day.waits(self) -> List<Wait> { @log.waits }
 
-// Returns each crane's lifts that weren't refused, in the order that it will take them.
+// Returns each crane's accepted lifts that need no berth, in the order that it will take them.
 fn backlogs_of(fleet: Fleet, reports: [LiftReport]) -> List<Deque<Size>> {
   proved require reports.size == fleet.plan.lifts.size,
     reports.all(report => report.started_at is none)
@@ -201,10 +209,18 @@ fn backlogs_of(fleet: Fleet, reports: [LiftReport]) -> List<Deque<Size>> {
       }
     }
 
-    if reports[lift].refusal is none { backlogs[fleet.plan.lifts[lift].crane].push_back(lift) }
+    request = fleet.plan.lifts[lift]
+    if reports[lift].refusal is none and not fleet.plan.needs_berth(request) {
+      backlogs[request.crane].push_back(lift)
+    }
   }
 
   backlogs
+}
+
+fn insert_in_turn(edit backlog: Deque<Size>, reports: [LiftReport], lift: Size) {
+  ahead = backlog.count(other => turn_order(reports, other) < turn_order(reports, lift))
+  backlog.insert(ahead, lift)
 }
 
 // Lifts that could start together go in the order that they became ready, and then the plan's.
@@ -221,7 +237,7 @@ spec fn Day.can_step_to(self, time: Int) -> Bool {
     }
 }
 
-// The next time at which a crane may start to do something else, or the day may end.
+// The next time at which a crane or a truck may start to do something else, or the day may end.
 fn Day.next_event(self) -> Int? {
   claim if result is some(time) { @can_step_to(time) }
   claim if result is none and @clock < Int.max_value() { @can_step_to(Int.max_value()) }
@@ -229,6 +245,7 @@ fn Day.next_event(self) -> Int? {
   var times = List<Int>()
   if @last_arrival > @clock { times.push(@last_arrival) }
   if weather.next_change(@fleet.plan.weather, @clock) is some(time) { times.push(time) }
+  if @bay.next_event(@clock) is some(time) { times.push(time) }
 
   // A paused crane gets no nearer to the end of its stage, so that isn't an event.
   is_paused = @is_paused()
@@ -265,6 +282,7 @@ fn Day.step_to(edit self, time: Int) {
 
   for wait in @waits_until(time) { @log.add(wait) }
   @run_until(time)
+  @move_trucks()
   @start_lifts()
 }
 
@@ -332,6 +350,34 @@ fn Day.run_until(edit self, time: Int) {
   }
 
   @clock = time
+}
+
+// The lane is given out last, since what's freed or ready in a second can be taken in that second.
+fn Day.move_trucks(edit self) {
+  for crane in 0..@backlogs.size {
+    if @truck_just_emptied_by(crane) is some(truck) { @bay.mark_emptied(truck, @clock) }
+  }
+
+  @end_drive()
+  @bay.start_drive(@clock)
+}
+
+fn Day.truck_just_emptied_by(self, crane: Size) -> Size? {
+  lift = try @fleet.progress[crane]?.lift
+  if @reports[lift].lifted_at != @clock { return none }
+  truck = try @fleet.plan.lifts[lift].truck
+  booking = try @bay.bookings[truck]
+  if booking.loads.all(load => @reports[load].lifted_at is not none) { truck } else { none }
+}
+
+// Ends a drive whose time is up. If that berths a truck, its lifts join their cranes' backlogs.
+fn Day.end_drive(edit self) {
+  truck = @bay.end_drive(@clock) else return
+  booking = @bay.bookings[truck] else panic("only a truck with a booking drives in")
+  for lift in booking.loads {
+    @reports[lift].ready_at = max(@reports[lift].ready_at, @clock)
+    insert_in_turn(edit @backlogs[@fleet.plan.lifts[lift].crane], @reports, lift)
+  }
 }
 
 fn Day.start_lifts(edit self) {

@@ -2,7 +2,7 @@
 
 import ./crane { Crane }
 import ./geometry { Point }
-import ./plan { Area, Berth, Clearance, Lift, Load, Place, Plan }
+import ./plan { Area, Berth, Clearance, Lift, Load, Place, Plan, Truck }
 import ./reach { ReachRow }
 
 // Takes metres.
@@ -48,6 +48,25 @@ pub fn lift_between(crane: Size, from: Point, to: Point) -> Lift {
 pub fn plan_of(cranes: [Crane], lifts: [Lift] = []) -> Plan {
   clearance = Clearance { horizontal: 2000, vertical: 3000 }
   Plan { cranes, clearance, forbidden_areas: [], trucks: [], lifts, weather: [] }
+}
+
+// From its start, its lift is lifted off after 198 s, done after 369 s and parked after 396 s.
+pub fn readme_plan() -> Plan {
+  lift = Lift {
+    crane: 0,
+    load: Load { weight: 2500, radius: 1500, depth: 3000 },
+    pickup: Place { point: point(25, 0), height: 1000 },
+    landing: Place { point: point(0, 15), height: 12_000 },
+    rigging_seconds: 120,
+    unrigging_seconds: 90,
+    not_before: 0,
+    truck: 0,
+  }
+
+  Plan {
+    ..plan_of([Crane { ..crane_at(0, 0), slew_speed: 3000 }], [lift]),
+    trucks: [Truck { arrives_at: 8 * 3600 }],
+  }
 }
 
 // Three cranes that all reach one unloading bay, and park facing away from it.

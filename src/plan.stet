@@ -106,10 +106,14 @@ BadPlan is Shown {
 // Says what's wrong, in words.
 export fn BadPlan.message(self) -> Text { "{self}" }
 
-// The earliest that the lift can start.
+// The earliest that the lift can start, if it doesn't have to wait for its truck to be berthed.
 pub fn Plan.ready_at(self, lift: Lift) -> Time {
   truck = lift.truck else return lift.not_before
   max(lift.not_before, @trucks[truck].arrives_at)
+}
+
+pub fn Plan.needs_berth(self, lift: Lift) -> Bool {
+  lift.truck is some(truck) and @trucks[truck].berth is not none
 }
 
 pub spec fn Plan.is_valid(self) -> Bool {

@@ -1,5 +1,6 @@
 // What a rehearsal tells the planner. A time is none until it has come.
 
+import ./bay { Bay, Visit }
 import ./crane { Phase }
 import ./plan { Plan }
 import ./route { Refusal }
@@ -8,8 +9,8 @@ import ./units { Time }
 pub data LiftReport {
   // A refused lift is never started.
   refusal: Refusal?,
-  // The earliest that it could start.
-  ready_at: Time,
+  // The earliest that it could start. Unless it's refused, that may move when its truck is berthed.
+  ready_at: Int,
   // When it was granted its sectors, and the crane left its parking place.
   started_at: Int? = none,
   // When the hook reached the load.
@@ -51,10 +52,18 @@ pub data TruckReport {
   waited: Int,
   // When a hook first reached one of its loads.
   first_hooked_at: Int?,
-  // When its last load was lifted off. It doesn't stay for a load whose lift was refused.
+  // When its drive out ended or, at the kerb, when its last load was lifted off. It doesn't stay
+  // for a load whose lift was refused.
   left_at: Int?,
   // How many loads it has to take away again.
   refused_loads: Size,
+  // When it began to drive in. This time and those below stay none for a truck that uses no berth.
+  drive_in_at: Int? = none,
+  berthed_at: Int? = none,
+  // When its last accepted load was lifted off.
+  emptied_at: Int? = none,
+  // When it began to drive out.
+  drive_out_at: Int? = none,
 }
 
 // A truck stays until each of its loads is lifted off or refused, and no longer. It waits for all
@@ -88,7 +97,7 @@ spec fn brings(plan: Plan, truck: Int, lift: Int) -> Bool {
 
 spec fn is_aboard(load: LiftReport) -> Bool { load.refusal is none and load.lifted_at is none }
 
-pub fn truck_reports(plan: Plan, lifts: [LiftReport], now: Int) -> List<TruckReport> {
+pub fn truck_reports(plan: Plan, lifts: [LiftReport], bay: Bay, now: Int) -> List<TruckReport> {
   proved require lifts.size == plan.lifts.size
 
   claim result.size == plan.trucks.size
@@ -112,23 +121,33 @@ pub fn truck_reports(plan: Plan, lifts: [LiftReport], now: Int) -> List<TruckRep
     if lift.truck is some(truck) { loads[truck].push(lifts[id]) }
   }
 
-  List.filled_by(
-    loads.size,
-    truck => truck_report(plan.trucks[truck].arrives_at, loads[truck], now),
-  )
+  List.filled_by(loads.size, truck => {
+    arrives_at = plan.trucks[truck].arrives_at
+    visit = if bay.bookings[truck] is none {
+      Visit { left_at: left_kerb_at(arrives_at, loads[truck], now) }
+    } else {
+      bay.visits[truck]
+    }
+
+    truck_report(arrives_at, loads[truck], visit, now)
+  })
 }
 
-fn truck_report(arrives_at: Time, loads: [LiftReport], now: Int) -> TruckReport {
+fn left_kerb_at(arrives_at: Time, loads: [LiftReport], now: Int) -> Int? {
   is_unloaded = loads.all(load => load.refusal is not none or load.lifted_at is not none)
-  var left_at: Int? = none
-  if now >= arrives_at and is_unloaded {
-    left_at = loads.filter_map(load => load.lifted_at).max() else arrives_at
-  }
+  if now < arrives_at or not is_unloaded { return none }
+  loads.filter_map(load => load.lifted_at).max() else arrives_at
+}
 
+fn truck_report(arrives_at: Time, loads: [LiftReport], visit: Visit, now: Int) -> TruckReport {
   TruckReport {
-    waited: if now < arrives_at { 0 } else { (left_at else now) - arrives_at },
+    waited: if now < arrives_at { 0 } else { (visit.left_at else now) - arrives_at },
     first_hooked_at: loads.filter_map(load => load.hooked_at).min(),
-    left_at,
+    left_at: visit.left_at,
     refused_loads: loads.count(load => load.refusal is not none),
+    drive_in_at: visit.drive_in_at,
+    berthed_at: visit.berthed_at,
+    emptied_at: visit.emptied_at,
+    drive_out_at: visit.drive_out_at,
   }
 }

@@ -2,33 +2,14 @@
 
 import random
 import /cranes { Day }
-import /src/crane { Crane }
-import /src/fixtures { crane_at, plan_of, point, rectangle }
+import /src/fixtures { plan_of, point, readme_plan, rectangle }
 import /src/geometry { Point }
-import /src/plan { Area, Lift, Load, Place, Plan, Truck }
+import /src/plan { Area, Plan }
 
 // Takes metres.
 fn outline(corners: [(Int, Int)]) -> Area { Area { corners: corners.map(((x, y)) => point(x, y)) } }
 
-// The plan in README.md, with these areas forbidden.
-fn forbidding(areas: [Area]) -> Plan {
-  lift = Lift {
-    crane: 0,
-    load: Load { weight: 2500, radius: 1500, depth: 3000 },
-    pickup: Place { point: point(25, 0), height: 1000 },
-    landing: Place { point: point(0, 15), height: 12_000 },
-    rigging_seconds: 120,
-    unrigging_seconds: 90,
-    not_before: 0,
-    truck: 0,
-  }
-
-  Plan {
-    ..plan_of([Crane { ..crane_at(0, 0), slew_speed: 3000 }], [lift]),
-    forbidden_areas: areas,
-    trucks: [Truck { arrives_at: 8 * 3600 }],
-  }
-}
+fn forbidding(areas: [Area]) -> Plan { Plan { ..readme_plan(), forbidden_areas: areas } }
 
 fn complaint(areas: [Area]) -> Text? {
   _ = Day.of(forbidding(areas)) catch problem { return problem.message() }
