@@ -5,6 +5,7 @@ import /src/fixtures { readme_plan, two_berths }
 import /src/plan { Lift, Plan, Truck }
 import /src/reports { TruckReport }
 import /src/weather { Stoppage }
+import ./random_sites { random_plan, random_plan_with_berths }
 
 // Takes each truck's arrival and berth. Truck n brings lift n, which is the one in README.md.
 fn deliveries(trucks: [(Int, Size)]) -> Plan {
@@ -107,4 +108,13 @@ test "a truck may be berthed long after the latest time that a plan can give" {
   (plan.berths[0].drive_in_seconds, plan.berths[0].drive_out_seconds) = (far, far)
   day = rehearsed(plan)
   expect ready_times(day) == [2 * far, 4 * far + 198] and day.now() == 5 * far + 2 * 198
+}
+
+test "berths and closures make no difference unless a truck names a berth" (seed: u32) {
+  set_time_limit(120s)
+  plan = random_plan(seed)
+  Plan { berths, gate_closures, .. } = random_plan_with_berths(seed)
+  (plain, gated) = (rehearsed(plan), rehearsed(Plan { ..plan, berths, gate_closures }))
+  expect gated.lifts() == plain.lifts() and gated.trucks() == plain.trucks()
+  expect gated.waits() == plain.waits() and gated.now() == plain.now()
 }

@@ -8,15 +8,20 @@ import /src/plan { Plan }
 import /src/sectors { Route, route_all }
 import /src/waits { Cause }
 import /src/weather { Stoppage }
-import ./random_sites { random_plan }
+import ./bay_model { BayModel }
+import ./random_sites { random_plan, random_plan_with_berths }
 
 // A lift that isn't over, with an entry for each second of work that's left.
-data Job { lift: Size, crane: Size, ready_at: Int, left: List<Tick> }
+data Job { lift: Size, crane: Size, left: List<Tick> }
 data Tick { phase: Phase, sectors: List<Sector> }
 
 type Model {
   // In order of readiness.
   jobs: List<Job>,
+  // The jobs whose trucks have yet to be berthed.
+  unberthed: List<Job>,
+  ready_at: List<Int>,
+  bay: BayModel,
   // The lifts that have asked for airspace, oldest first.
   queue: List<Size> = [],
   now: Int = 0,
@@ -31,31 +36,43 @@ type Model {
 }
 
 fn modelled(plan: Plan, routes: [Route]) -> Model {
-  var jobs = List<Job>()
+  var jobs = List<Job>(), unberthed = List<Job>(), ready_at = List<Int>()
   for id, lift in plan.lifts {
     arrival = if lift.truck is some(truck) { plan.trucks[truck].arrives_at } else { 0 }
+    ready_at.push(max(arrival, lift.not_before))
     left = routes[id].stages.flat_map(stage => {
       List.filled(stage.leg.seconds, Tick { phase: stage.leg.phase, sectors: stage.sectors })
     })
 
     if left.is_empty() { continue }
-    jobs.push(Job { lift: id, crane: lift.crane, ready_at: max(arrival, lift.not_before), left })
+    job = Job { lift: id, crane: lift.crane, left }
+    has_berth = lift.truck is some(truck) and plan.trucks[truck].berth is not none
+    if has_berth { unberthed.push(job) } else { jobs.push(job) }
   }
 
   var model = Model {
-    jobs: jobs.sorted_by(job => job.ready_at),
+    jobs: jobs.sorted_by(job => ready_at[job.lift]),
+    unberthed,
+    ready_at,
+    bay: BayModel.new(plan),
     truck_seconds: List.filled(plan.trucks.size, 0),
   }
 
-  while not model.jobs.is_empty() { model.tick(plan) }
+  while not (model.jobs.is_empty() and model.unberthed.is_empty() and model.bay.is_empty()) {
+    model.tick(plan)
+  }
+
   model
 }
 
 fn Model.tick(edit self, plan: Plan) {
+  @bay.end_drives(@now)
+  @add_berthed_jobs(plan)
+
   var current = List<Size>()
   for at, job in @jobs {
     is_next = @jobs[..at].all(earlier => earlier.crane != job.crane)
-    if is_next and job.ready_at <= @now { current.push(job.lift) }
+    if is_next and @ready_at[job.lift] <= @now { current.push(job.lift) }
   }
 
   if plan.weather.any(stoppage => stoppage.from <= @now < stoppage.until) {
@@ -69,12 +86,26 @@ fn Model.tick(edit self, plan: Plan) {
     @work()
   }
 
+  unfinished = @jobs.map(job => job.lift) + @unberthed.map(job => job.lift)
+  unlifted = unfinished.filter(lift => not @lifted.has(lift))
+  @bay.tick(@now, unlifted)
   for id, truck in plan.trucks {
-    has_load = @jobs.any(job => plan.lifts[job.lift].truck == id and not @lifted.has(job.lift))
-    if has_load and truck.arrives_at <= @now { @truck_seconds[id] += 1 }
+    has_load = unlifted.any(lift => plan.lifts[lift].truck == id)
+    if (has_load and truck.arrives_at <= @now) or @bay.is_visiting(id) { @truck_seconds[id] += 1 }
   }
 
   @now += 1
+}
+
+fn Model.add_berthed_jobs(edit self, plan: Plan) {
+  truck = @bay.steps.find_where(taken => taken.get(:berthed) == @now) else return
+  for job in @unberthed.filter(job => plan.lifts[job.lift].truck == truck) {
+    @ready_at[job.lift] = max(@now, plan.lifts[job.lift].not_before)
+    @jobs.push(job)
+  }
+
+  @unberthed.retain(job => plan.lifts[job.lift].truck != truck)
+  @jobs.sort_by(job => (@ready_at[job.lift], job.lift))
 }
 
 fn Model.grant(edit self) {
@@ -122,6 +153,7 @@ fn expect_agreement(plan: Plan) {
   day.finish()
 
   for id, lift in day.lifts() {
+    expect lift.ready_at == model.ready_at[id]
     expect lift.started_at == model.started.get(id)
     expect lift.hooked_at == model.hooked.get(id)
     expect lift.lifted_at == model.lifted.get(id)
@@ -136,6 +168,11 @@ fn expect_agreement(plan: Plan) {
       .filter(lift => plan.lifts[lift].truck == id)
     expect truck.first_hooked_at == loads.filter_map(lift => model.hooked.get(lift)).min()
     expect truck.refused_loads == loads.count(lift => not model.started.has(lift))
+
+    steps = model.bay.steps[id]
+    expect truck.drive_in_at == steps.get(:driving_in) and truck.berthed_at == steps.get(:berthed)
+    expect truck.emptied_at == steps.get(:emptied) and truck.drive_out_at == steps.get(:driving_out)
+    expect truck.left_at == plan.trucks[id].arrives_at + model.truck_seconds[id]
   }
 
   var seconds = List<(Int, Size, Cause)>()
@@ -150,13 +187,11 @@ fn expect_agreement(plan: Plan) {
 test "each lift's times, and the waits, agree with the model" (seed: u32) {
   set_time_limit(120s)
   expect_agreement(random_plan(seed))
+  expect_agreement(random_plan_with_berths(seed))
 }
 
-test "they agree when stoppages begin just as one phase of a lift gives way to the next" (
-  seed: u32,
-) {
-  set_time_limit(120s)
-  var plan = Plan { ..random_plan(seed), weather: [] }
+fn stopped_at_each_phase(take plan: Plan) -> Plan {
+  plan.weather = []
   var fine = Day.of(plan)
   fine.finish()
 
@@ -178,16 +213,29 @@ test "they agree when stoppages begin just as one phase of a lift gives way to t
     plan.weather.push(Stoppage { from: time + 2 * earlier, until: time + 2 * earlier + 2 })
   }
 
-  expect_agreement(plan)
+  plan
 }
 
-test "the size of the planner's steps makes no difference" (seed: u32, steps: List<u8>) {
+test "they agree when stoppages begin just as one phase of a lift gives way to the next" (
+  seed: u32,
+) {
   set_time_limit(120s)
-  var stepped = Day.of(random_plan(seed))
+  expect_agreement(stopped_at_each_phase(random_plan(seed)))
+  expect_agreement(stopped_at_each_phase(random_plan_with_berths(seed)))
+}
+
+fn expect_same_in_one_step(plan: Plan, steps: [u8]) {
+  var stepped = Day.of(plan)
   var jumped = copy stepped
   for step in steps { stepped.advance_to(stepped.now() + step) }
   jumped.advance_to(stepped.now())
 
   expect stepped.positions() == jumped.positions() and stepped.lifts() == jumped.lifts()
   expect stepped.waits() == jumped.waits() and stepped.trucks() == jumped.trucks()
+}
+
+test "the size of the planner's steps makes no difference" (seed: u32, steps: List<u8>) {
+  set_time_limit(120s)
+  expect_same_in_one_step(random_plan(seed), steps)
+  expect_same_in_one_step(random_plan_with_berths(seed), steps)
 }

@@ -3,7 +3,7 @@
 import random
 import /src/crane { Crane }
 import /src/geometry { Point }
-import /src/plan { Area, Clearance, Lift, Load, Place, Plan, Truck }
+import /src/plan { Area, Berth, Clearance, Lift, Load, Place, Plan, Truck }
 import /src/reach { ReachRow }
 import /src/weather { Stoppage }
 import ./measures { nearest }
@@ -29,6 +29,30 @@ pub fn random_plan(seed: u32) -> Plan {
     return plan
   }
 }
+
+// The same site with more trucks, most of which need a berth.
+pub fn random_plan_with_berths(seed: u32) -> Plan {
+  var plan = random_plan(seed), rng = random.new(~seed)
+  plan.berths = List.filled_by(between(edit rng, 1, 3), _ => Berth {
+    drive_in_seconds: random_drive(edit rng),
+    drive_out_seconds: random_drive(edit rng),
+  })
+
+  plan.gate_closures = List.filled_by(between(edit rng, 0, 4), _ => random_stoppage(edit rng))
+  plan.trucks = List.filled_by(10, _ => Truck {
+    arrives_at: random_time(edit rng),
+    berth: if rng.below(5) == 0 { none } else { rng.below(plan.berths.size) },
+  })
+
+  for edit lift in plan.lifts {
+    if rng.below(5) != 0 { lift.truck = rng.below(10) }
+  }
+
+  plan
+}
+
+// Most are round numbers, so that drives often end just as something else happens.
+fn random_drive(edit rng: random.Rng) -> Int { [1, 25, 50, 100][rng.below(4)] }
 
 // It's quick, to keep the days short. Its capacity doesn't always fall with the radius, its trolley
 // may stop short of the tip, and now and then its counter-jib is the longer arm.
