@@ -1,6 +1,6 @@
 // Rehearses a day of lifts for tower cranes that share airspace.
 
-import ./src/bay { Bay }
+import ./src/bay { Bay, BayReport }
 import ./src/bookings { bookings_of }
 import ./src/draft
 import ./src/fleet { Fleet, Position, cranes_are_apart }
@@ -181,6 +181,9 @@ export fn Day.trucks(self) -> List<TruckReport> {
 
   truck_reports(@fleet.plan, @reports, @bay, @clock)
 }
+
+// Returns which truck holds each berth and the lane now, and the queue to go in.
+export fn Day.bay(self) -> BayReport { @bay.report(@clock) }
 
 // Returns who has waited for whom, in order. A wait that's still going on is reported up to now.
 export fn Day.waits(self) -> List<Wait> { @log.waits }

@@ -15,6 +15,16 @@ pub data Visit {
 
 pub data Drive { truck: Size, berth: Size, ends_at: Int }
 
+// Which trucks are in the bay, and which are waiting to go in.
+pub data BayReport {
+  // For each berth, the truck that holds it, from the start of its drive in until it has left.
+  berths: List<Size?>,
+  // The truck that's driving in or out.
+  lane: Size?,
+  // Earliest queued first, and then in the plan's order. A truck may pass one whose berth is taken.
+  queue: List<Size>,
+}
+
 // A truck's place in the order for the lane. The least goes first.
 data Turn { is_going_in: Bool, since: Int, truck: Size, berth: Size }
 
@@ -94,6 +104,19 @@ pub fn Bay.next_event(self, now: Int) -> Int? {
 
 pub fn Bay.is_finished(self) -> Bool {
   @holders.all(holder => holder is none) and @expected.all(turns => turns.is_empty())
+}
+
+pub fn Bay.report(self, now: Int) -> BayReport {
+  var queue = List<Turn>()
+  for turns in @expected {
+    for turn in turns {
+      if turn.since > now { break }
+      queue.push(turn)
+    }
+  }
+
+  queue.sort()
+  BayReport { berths: @holders, lane: @lane?.truck, queue: queue.map(turn => turn.truck) }
 }
 
 // Each berth has at most one truck that could be the next to use the free lane.

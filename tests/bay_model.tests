@@ -1,5 +1,6 @@
 // A slow, plain model of the bay, which looks at every truck in every second.
 
+import /src/bay { BayReport }
 import /src/plan { Plan }
 
 pub type Step = queued | driving_in | berthed | emptied | driving_out | left
@@ -8,6 +9,8 @@ pub type BayModel {
   plan: Plan,
   // For each truck, when it took each step so far.
   pub readonly steps: List<Map<Step, Int>>,
+  // One for each second.
+  pub readonly reports: List<BayReport> = [],
 }
 
 pub fn BayModel.new(plan: Plan) -> BayModel {
@@ -65,6 +68,9 @@ pub fn BayModel.tick(edit self, now: Int, unlifted: [Size]) {
 
   is_shut = @plan.gate_closures.any(closure => closure.from <= now < closure.until)
   if not is_shut { @start_drives(now) }
+
+  berths = List.filled_by(@plan.berths.size, berth => @holder(berth))
+  @reports.push(BayReport { berths, lane: @lane(), queue: @trucks_at(:queued) })
 }
 
 fn BayModel.start_drives(edit self, now: Int) {

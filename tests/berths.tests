@@ -1,6 +1,7 @@
 // Days on which trucks queue for berths.
 
 import /cranes { Day }
+import /src/bay { BayReport }
 import /src/fixtures { readme_plan, two_berths }
 import /src/plan { Lift, Plan, Truck }
 import /src/reports { TruckReport }
@@ -34,6 +35,7 @@ test "two trucks take turns at one berth" {
   queuing = TruckReport { waited: 30, first_hooked_at: none, left_at: none, refused_loads: 0 }
   expect day.trucks() == [TruckReport { ..queuing, drive_in_at: 1000 }, queuing]
   expect ready_times(day) == [1000, 1000]
+  expect day.bay() == BayReport { berths: [0, none], lane: 0, queue: [1] }
 
   day.finish()
   [first, second] = day.trucks() else panic("there are two trucks")

@@ -190,6 +190,16 @@ test "each lift's times, and the waits, agree with the model" (seed: u32) {
   expect_agreement(random_plan_with_berths(seed))
 }
 
+test "in each second, the berths, the lane and the queue agree with the model" (seed: u32) {
+  set_time_limit(120s)
+  plan = random_plan_with_berths(seed)
+  var day = Day.of(plan)
+  for second, report in modelled(plan, route_all(plan)).bay.reports {
+    day.advance_to(second)
+    expect day.bay() == report
+  }
+}
+
 fn stopped_at_each_phase(take plan: Plan) -> Plan {
   plan.weather = []
   var fine = Day.of(plan)
@@ -232,6 +242,7 @@ fn expect_same_in_one_step(plan: Plan, steps: [u8]) {
 
   expect stepped.positions() == jumped.positions() and stepped.lifts() == jumped.lifts()
   expect stepped.waits() == jumped.waits() and stepped.trucks() == jumped.trucks()
+  expect stepped.bay() == jumped.bay()
 }
 
 test "the size of the planner's steps makes no difference" (seed: u32, steps: List<u8>) {

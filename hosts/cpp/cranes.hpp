@@ -47,6 +47,13 @@ struct Position {
   std::vector<cranes_Sector> inside, holds;
 };
 
+// A cranes_BayReport that owns its lists. Each number is a truck.
+struct BayReport {
+  std::vector<std::optional<int64_t>> berths;
+  std::optional<int64_t> lane;
+  std::vector<int64_t> queue;
+};
+
 // A rehearsal, with its own copy of the plan. Only one thread may use a Day at a time. One that
 // has been moved from throws std::logic_error, until another is assigned to it.
 class Day {
@@ -81,7 +88,7 @@ public:
     cranes_PositionList list = read(cranes_try_Day_positions);
     std::vector<Position> positions;
     for (const cranes_Position &each : copied(list)) {
-      auto work = each.work.is_some ? std::optional(each.work.value) : std::nullopt;
+      auto work = as_optional(each.work);
       positions.push_back(
           {each.pose, each.hook_x, each.hook_y, work, copied(each.inside), copied(each.holds)});
     }
@@ -95,6 +102,14 @@ public:
 
   std::vector<cranes_TruckReport> trucks() const {
     return taken(read(cranes_try_Day_trucks), cranes_try_drop_TruckReportList);
+  }
+
+  BayReport bay() const {
+    cranes_BayReport report = read(cranes_try_Day_bay);
+    BayReport bay{{}, as_optional(report.lane), copied(report.queue)};
+    for (const auto &holder : copied(report.berths)) bay.berths.push_back(as_optional(holder));
+    check(cranes_try_drop_BayReport(heap(), &report));
+    return bay;
   }
 
   std::vector<cranes_Wait> waits() const {
@@ -130,6 +145,11 @@ private:
     Result result;
     check(call(heap(), &day_, &result));
     return result;
+  }
+
+  template <class OrNone>
+  static std::optional<decltype(OrNone::value)> as_optional(const OrNone &given) {
+    return given.is_some ? std::optional(given.value) : std::nullopt;
   }
 
   template <class List> static VectorOf<List> copied(const List &list) {

@@ -90,6 +90,28 @@ void cranes_take_turns_and_pause_for_weather() {
   EXPECT(waits[1].cause.kind == cranes_Cause_weather);
 }
 
+void trucks_take_turns_at_a_berth() {
+  Site site;
+  site.berths = {{60, 40}, {100, 50}};
+  for (int truck = 0; truck < 2; truck++) {
+    site.deliver(0, 1000);
+    site.trucks[truck].berth = {true, 0};
+  }
+  site.gate_closures = {{.from = 1300, .until = 1400}};
+  cranes::Day day = site.day();
+
+  day.advance_to(1030);
+  cranes::BayReport bay = day.bay();
+  EXPECT(bay.berths.size() == 2 && bay.berths[0] == 0 && !bay.berths[1]);
+  EXPECT(bay.lane == 0 && bay.queue == std::vector<int64_t>{1});
+
+  day.finish();
+  EXPECT(!day.bay().berths[0] && !day.bay().lane && day.bay().queue.empty());
+  cranes_TruckReport first = day.trucks()[0];
+  EXPECT(is(first.drive_in_at, 1000) && is(first.berthed_at, 1060) && is(first.emptied_at, 1357));
+  EXPECT(is(first.drive_out_at, 1400) && is(first.left_at, 1440) && first.waited == 440);
+}
+
 void refusals_say_why() {
   Site site;
   std::vector<cranes_Point> road{{55'000, -9000}, {65'000, -9000}, {60'000, 9000}};
@@ -238,6 +260,7 @@ void only_its_latest_owner_can_reach_a_day() {
 
 int main() {
   cranes_take_turns_and_pause_for_weather();
+  trucks_take_turns_at_a_berth();
   refusals_say_why();
   a_bad_plan_throws();
   a_number_out_of_range_can_be_found();
