@@ -2,6 +2,7 @@
 
 import ./src/bay { Bay, BayReport }
 import ./src/bookings { bookings_of }
+import ./src/delays { Delay, delays_in }
 import ./src/draft
 import ./src/fleet { Fleet, Position, cranes_are_apart }
 import ./src/plan { BadPlan, Plan }
@@ -187,6 +188,10 @@ export fn Day.bay(self) -> BayReport { @bay.report(@clock) }
 
 // Returns who has waited for whom, in order. A wait that's still going on is reported up to now.
 export fn Day.waits(self) -> List<Wait> { @log.waits }
+
+// Returns what has held trucks up, by start and then by truck. A delay that's still going on is
+// reported up to now.
+export fn Day.delays(self) -> List<Delay> { delays_in(@bay, @clock) }
 
 // Returns each crane's accepted lifts that need no berth, in the order that it will take them.
 fn backlogs_of(fleet: Fleet, reports: [LiftReport]) -> List<Deque<Size>> {

@@ -1,6 +1,7 @@
 // A slow, plain model of the bay, which looks at every truck in every second.
 
 import /src/bay { BayReport }
+import /src/delays { Delay, DelayCause }
 import /src/plan { Plan }
 
 pub type Step = queued | driving_in | berthed | emptied | driving_out | left
@@ -11,6 +12,7 @@ pub type BayModel {
   pub readonly steps: List<Map<Step, Int>>,
   // One for each second.
   pub readonly reports: List<BayReport> = [],
+  pub readonly delays: List<Delay> = [],
 }
 
 pub fn BayModel.new(plan: Plan) -> BayModel {
@@ -68,6 +70,9 @@ pub fn BayModel.tick(edit self, now: Int, unlifted: [Size]) {
 
   is_shut = @plan.gate_closures.any(closure => closure.from <= now < closure.until)
   if not is_shut { @start_drives(now) }
+  for truck in (@trucks_at(:queued) + @trucks_at(:emptied)).sorted() {
+    @add_second(truck, @cause(truck, is_shut), now)
+  }
 
   berths = List.filled_by(@plan.berths.size, berth => @holder(berth))
   @reports.push(BayReport { berths, lane: @lane(), queue: @trucks_at(:queued) })
@@ -80,6 +85,25 @@ fn BayModel.start_drives(edit self, now: Int) {
 
   for truck in @trucks_at(:queued) {
     if @lane() is none and @holder(@berth_of(truck)) is none { @steps[truck][:driving_in] = now }
+  }
+}
+
+fn BayModel.cause(self, truck: Size, is_shut: Bool) -> DelayCause {
+  match (is_shut, @holder(@berth_of(truck)), @lane()) {
+    (true, _, _) => :gate_shut
+    (_, some(holder), _) if holder != truck => :berth_held_by(holder)
+    (_, _, some(driver)) => :lane_held_by(driver)
+    else => panic("it would have driven")
+  }
+}
+
+fn BayModel.add_second(edit self, truck: Size, cause: DelayCause, now: Int) {
+  run = @delays.find_last_where(
+    delay => (delay.truck, delay.cause, delay.until) == (truck, cause, now)
+  )
+  match run {
+    some(at) => @delays[at].until += 1
+    none => @delays.push(Delay { truck, cause, from: now, until: now + 1 })
   }
 }
 

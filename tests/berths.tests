@@ -2,6 +2,7 @@
 
 import /cranes { Day }
 import /src/bay { BayReport }
+import /src/delays { Delay }
 import /src/fixtures { readme_plan, two_berths }
 import /src/plan { Lift, Plan, Truck }
 import /src/reports { TruckReport }
@@ -36,6 +37,7 @@ test "two trucks take turns at one berth" {
   expect day.trucks() == [TruckReport { ..queuing, drive_in_at: 1000 }, queuing]
   expect ready_times(day) == [1000, 1000]
   expect day.bay() == BayReport { berths: [0, none], lane: 0, queue: [1] }
+  expect day.delays() == [Delay { truck: 1, cause: :berth_held_by(0), from: 1000, until: 1030 }]
 
   day.finish()
   [first, second] = day.trucks() else panic("there are two trucks")
@@ -44,17 +46,23 @@ test "two trucks take turns at one berth" {
   expect second.drive_in_at == 1298 and second.berthed_at == 1358 and second.left_at == 1694
   expect ready_times(day) == [1060, 1358] and starts(day) == [1060, 1456]
   expect waited(day) == [298, 694]
+  expect day.delays() == [Delay { truck: 1, cause: :berth_held_by(0), from: 1000, until: 1298 }]
 }
 
 test "a truck passes one whose berth is taken" {
   day = rehearsed(deliveries([(1000, 0), (1010, 0), (1200, 1)]))
   expect day.trucks()[2].drive_in_at == 1200 and day.trucks()[2].berthed_at == 1300
   expect starts(day) == [1060, 1852, 1456] and waited(day) == [340, 1080, 504]
+  expect day.delays() == [
+    Delay { truck: 1, cause: :berth_held_by(0), from: 1010, until: 1340 },
+    Delay { truck: 0, cause: :lane_held_by(2), from: 1258, until: 1300 },
+  ]
 }
 
 test "a truck that's emptied just as another arrives gets the lane first" {
   day = rehearsed(deliveries([(1000, 0), (1258, 1)]))
   expect day.trucks()[1].berthed_at == 1398 and waited(day) == [298, 446]
+  expect day.delays() == [Delay { truck: 1, cause: :lane_held_by(0), from: 1258, until: 1298 }]
 }
 
 const shut_until_2000 = Stoppage { from: 1030, until: 2000 }
@@ -63,6 +71,11 @@ test "a shut gate stops neither a crane nor a drive that's under way" {
   day = rehearsed(Plan { ..deliveries([(1000, 0), (1100, 0)]), gate_closures: [shut_until_2000] })
   expect day.trucks()[0].berthed_at == 1060 and day.lifts()[0].completed_at == 1429
   expect waited(day) == [1040, 1238]
+  expect day.delays() == [
+    Delay { truck: 1, cause: :gate_shut, from: 1100, until: 2000 },
+    Delay { truck: 0, cause: :gate_shut, from: 1258, until: 2000 },
+    Delay { truck: 1, cause: :berth_held_by(0), from: 2000, until: 2040 },
+  ]
 }
 
 test "the day finishes when the last truck has left, whatever the gate does later" {
@@ -75,7 +88,7 @@ test "weather keeps a load on its truck, but stops no drive" {
   day = rehearsed(Plan { ..deliveries([(1000, 0), (1300, 1)]), weather })
   expect day.trucks()[1].berthed_at == 1400
   expect day.trucks()[0].emptied_at == 1500 and day.trucks()[0].left_at == 1540
-  expect waited(day) == [540, 646]
+  expect waited(day) == [540, 646] and day.delays().is_empty()
 }
 
 test "neither an early truck nor one with no accepted load blocks anybody" {
@@ -88,6 +101,7 @@ test "neither an early truck nor one with no accepted load blocks anybody" {
     == TruckReport { waited: 0, first_hooked_at: none, left_at: 950, refused_loads: 1 }
   expect day.trucks()[2].drive_in_at == 1000 and day.trucks()[0].drive_in_at == 2000
   expect waited(day) == [1398, 0, 298] and ready_times(day) == [2060, 950, 1060, 900]
+  expect day.delays().is_empty()
 }
 
 test "a truck at the kerb ignores the gate, and its lift doesn't wait for one that's driving in" {
@@ -97,7 +111,7 @@ test "a truck at the kerb ignores the gate, and its lift doesn't wait for one th
   plan.gate_closures = [Stoppage { from: 1020, until: 1040 }]
   day = rehearsed(plan)
   expect starts(day) == [1426, 1030, 1822] and waited(day) == [1060, 198]
-  expect day.trucks().map(truck => truck.emptied_at) == [2020, none]
+  expect day.trucks().map(truck => truck.emptied_at) == [2020, none] and day.delays().is_empty()
 }
 
 test "a truck that's there at time 0 drives in at once" {
@@ -119,4 +133,5 @@ test "berths and closures make no difference unless a truck names a berth" (seed
   (plain, gated) = (rehearsed(plan), rehearsed(Plan { ..plan, berths, gate_closures }))
   expect gated.lifts() == plain.lifts() and gated.trucks() == plain.trucks()
   expect gated.waits() == plain.waits() and gated.now() == plain.now()
+  expect gated.delays().is_empty()
 }

@@ -4,6 +4,7 @@
 import /cranes { Day }
 import /src/airspace { Sector }
 import /src/crane { Phase }
+import /src/delays { Delay }
 import /src/plan { Plan }
 import /src/sectors { Route, route_all }
 import /src/waits { Cause }
@@ -182,6 +183,7 @@ fn expect_agreement(plan: Plan) {
   }
 
   expect Set.of(seconds) == model.waits and seconds.size == model.waits.size
+  expect day.delays() == model.bay.delays
 }
 
 test "each lift's times, and the waits, agree with the model" (seed: u32) {
@@ -190,13 +192,17 @@ test "each lift's times, and the waits, agree with the model" (seed: u32) {
   expect_agreement(random_plan_with_berths(seed))
 }
 
-test "in each second, the berths, the lane and the queue agree with the model" (seed: u32) {
+test "in each second, the bay and the trucks' delays agree with the model" (seed: u32) {
   set_time_limit(120s)
   plan = random_plan_with_berths(seed)
   var day = Day.of(plan)
-  for second, report in modelled(plan, route_all(plan)).bay.reports {
+  model = modelled(plan, route_all(plan)).bay
+  for second, report in model.reports {
     day.advance_to(second)
     expect day.bay() == report
+
+    begun = model.delays.filter(delay => delay.from < second)
+    expect day.delays() == begun.map(delay => Delay { ..delay, until: min(delay.until, second) })
   }
 }
 
@@ -242,7 +248,7 @@ fn expect_same_in_one_step(plan: Plan, steps: [u8]) {
 
   expect stepped.positions() == jumped.positions() and stepped.lifts() == jumped.lifts()
   expect stepped.waits() == jumped.waits() and stepped.trucks() == jumped.trucks()
-  expect stepped.bay() == jumped.bay()
+  expect stepped.bay() == jumped.bay() and stepped.delays() == jumped.delays()
 }
 
 test "the size of the planner's steps makes no difference" (seed: u32, steps: List<u8>) {

@@ -116,6 +116,10 @@ public:
     return taken(read(cranes_try_Day_waits), cranes_try_drop_WaitList);
   }
 
+  std::vector<cranes_Delay> delays() const {
+    return taken(read(cranes_try_Day_delays), cranes_try_drop_DelayList);
+  }
+
 private:
   template <class List> using VectorOf = std::vector<std::remove_pointer_t<decltype(List::data)>>;
 

@@ -110,6 +110,12 @@ void trucks_take_turns_at_a_berth() {
   cranes_TruckReport first = day.trucks()[0];
   EXPECT(is(first.drive_in_at, 1000) && is(first.berthed_at, 1060) && is(first.emptied_at, 1357));
   EXPECT(is(first.drive_out_at, 1400) && is(first.left_at, 1440) && first.waited == 440);
+
+  auto delays = day.delays();
+  EXPECT(delays.size() == 4 && delays[0].truck == 1);
+  EXPECT(delays[0].from == 1000 && delays[0].until == 1300);
+  EXPECT(delays[0].cause.kind == cranes_DelayCause_berth_held_by);
+  EXPECT(delays[0].cause.berth_held_by == 0 && delays[1].cause.kind == cranes_DelayCause_gate_shut);
 }
 
 void refusals_say_why() {
@@ -229,6 +235,8 @@ void expect_every_call_to_throw(cranes::Day &day) {
   EXPECT(says_it_was_moved([&] { day.lifts(); }));
   EXPECT(says_it_was_moved([&] { day.trucks(); }));
   EXPECT(says_it_was_moved([&] { day.waits(); }));
+  EXPECT(says_it_was_moved([&] { day.bay(); }));
+  EXPECT(says_it_was_moved([&] { day.delays(); }));
   EXPECT(says_it_was_moved([&] { day.advance_to(600); }));
   EXPECT(says_it_was_moved([&] { day.finish(); }));
 }
