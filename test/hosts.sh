@@ -22,3 +22,6 @@ diff hosts/cpp/demo.expected dist/demo.out
 
 build large_site
 dist/large_site
+
+build long_queue
+dist/long_queue
