@@ -1,9 +1,10 @@
 # cranes
 
 A library for C++ that rehearses a day of lifts for tower cranes whose reach overlaps. You give it
-the cranes, forbidden areas, trucks, lifts and weather. It routes or refuses each lift, grants shared
-airspace in turn, and tells you where each crane is, when each lift is done, who waited for whom, and
-how long each truck waited. It's a planning aid, and doesn't model sway, acceleration or buildings.
+the cranes, forbidden areas, berths, trucks, lifts and weather. It routes or refuses each lift, grants
+shared airspace and berths in turn, and tells you where each crane is, when each lift is done, who
+waited for whom, and how long each truck waited. It's a planning aid, and doesn't model sway,
+acceleration or buildings.
 
 ## Build it and run the demo
 
@@ -15,8 +16,8 @@ c++ -std=c++20 -O2 -Idist/c -Ihosts/cpp hosts/cpp/demo.cpp \
 dist/demo
 ```
 
-[The demo](hosts/cpp/demo.cpp) has three cranes at one unloading bay. This is part of
-[what it prints](hosts/cpp/demo.expected):
+[The demo](hosts/cpp/demo.cpp) has three cranes at one unloading bay, first with room for every truck
+and then with one berth. This is part of [what it prints](hosts/cpp/demo.expected):
 
 ```text
   TC3 bathroom pod  done at 08:31:34
@@ -24,6 +25,9 @@ dist/demo
   08:02:00 to 08:08:05 TC2 waited for TC1
   08:40:00 to 09:10:00 TC3 paused for weather
   arrived 08:30:00, waited 41.3 min, loads refused: 2
+  truck 3 berthed 09:15:56, emptied 09:29:39, left 09:30:39, waited 60.6 min
+  08:22:52 to 08:25:00 truck 0: the gate was shut
+  08:35:02 to 09:14:26 truck 3: truck 2 held its berth
 ```
 
 ## Call it
@@ -41,7 +45,7 @@ int main() {
       .mast = {0, 0}, .height = 30'000, .jib = 40'000, .counter_jib = 10'000, .min_radius = 3000,
       .reach = Borrow(reach), .hoist_speed = 1000, .trolley_speed = 1000, .slew_speed = 3000,
       .parking_bearing = 0}};
-  std::vector<cranes_Truck> trucks{{.arrives_at = 8 * 3600}};
+  std::vector<cranes_Truck> trucks{{.arrives_at = 8 * 3600, .berth = {}}};
   std::vector<cranes_Lift> lifts{{
       .crane = 0, .load = {.weight = 2500, .radius = 1500, .depth = 3000},
       .pickup = {.point = {25'000, 0}, .height = 1000},
@@ -51,14 +55,14 @@ int main() {
 
   cranes::Day day({.cranes = Borrow(fleet), .clearance = {.horizontal = 2000, .vertical = 3000},
                    .forbidden_areas = {}, .trucks = Borrow(trucks), .lifts = Borrow(lifts),
-                   .weather = {}});
+                   .weather = {}, .berths = {}, .gate_closures = {}});
   day.finish();
   std::cout << "The truck waited " << day.trucks()[0].waited << " s\n";  // 198 s
 }
 ```
 
 Lengths are in millimetres, weights in kilograms, times in seconds, and bearings in thousandths of a
-degree clockwise from north. x runs east and y north. Each crane, area, truck and lift is known by
+degree clockwise from north. x runs east and y north. Everything in a plan is known by
 its position in its list. The generated dist/c/cranes.h describes the structs and their ranges.
 
 | `cranes::Day` | What it does |
@@ -68,13 +72,38 @@ its position in its list. The generated dist/c/cranes.h describes the structs an
 | `now()`, `is_paused()`, `is_finished()` | Say where the day has got to. |
 | `positions()` | Gives each crane's bearing, hook, lift and sectors. |
 | `lifts()` | Gives each lift's times, or why it was refused. |
-| `trucks()` | Gives each truck's wait. |
-| `waits()` | Gives who waited for whom, or for the weather. |
+| `trucks()` | Gives each truck's wait, and the times of its visit. |
+| `waits()` | Gives which crane waited for which, or for the weather. |
+| `bay()` | Gives the truck that holds each berth and the lane, and the queue to go in, in order. |
+| `delays()` | Gives what held each truck up: the gate, or the truck that held its berth or the lane. |
 
 Merge a second-by-second wind log into whole stoppages first. Tens of thousands of stoppages are
 slow: `finish()` takes about 0.01 s with 1,000 of them, and 8 s with 40,000.
 
-[NOTES.md](NOTES.md) has the rules for routes, sectors and turns.
+[NOTES.md](NOTES.md) has the rules for routes, sectors, berths and turns.
+
+## Berths and the gate
+
+A truck that names no berth is unloaded at the kerb, where there's room for any number. To send the
+example's truck to a berth, add this before the `Day` is made, and pass `.berths = Borrow(berths)`
+and `.gate_closures = Borrow(closures)`:
+
+```cpp
+  std::vector<cranes_Berth> berths{{.drive_in_seconds = 60, .drive_out_seconds = 40}};
+  std::vector<cranes_Stoppage> closures{{.from = 0, .until = 8 * 3600 + 600}};
+  trucks[0].berth = {.is_some = true, .value = 0};
+```
+
+It now waits 898 s: 600 for the gate, 60 to drive in, 198 to be emptied and 40 to drive out. A berth
+has no place on the drawing, so its lifts' pickups stay as you gave them.
+
+A truck queues once it has arrived and one of its accepted lifts' `not_before` has come. All berths
+share one lane, which trucks going out get first. A lift isn't ready until its truck is berthed, so
+its crane does other lifts meanwhile.
+
+Ten thousand trucks that all queue at once for one berth are rehearsed in under 1 s. But each of them
+has a delay for every truck ahead of it, so `delays()` then lists 50 million, which takes about 5 s
+and 4 GB. That list is worked out afresh by each call, and costs nothing until you ask for it.
 
 ## Bad plans
 

@@ -1,4 +1,5 @@
-// Rehearses a morning on a site where three cranes share one unloading bay.
+// Rehearses a morning on a site where three cranes share one unloading bay, first with room for
+// every truck, and then with one berth.
 // Lengths are in millimetres, and bearings in thousandths of a degree.
 
 #include <iomanip>
@@ -22,8 +23,7 @@ struct Delivery {
 
 const cranes_Place bay{.point = {0, 0}, .height = 1500};
 const char *const area_names[] = {"the site office", "the MRT viaduct"};
-const std::vector<cranes_Truck> trucks{
-    {at(8, 0), {}}, {at(8, 2), {}}, {at(8, 5), {}}, {at(8, 30), {}}};
+const int64_t arrivals[] = {at(8, 0), at(8, 2), at(8, 5), at(8, 30)};
 
 const std::vector<Delivery> deliveries{
     {"rebar", 0, 0, {2400, 3000, 3000}, {{-55'000, -5000}, 18'000}},
@@ -35,7 +35,9 @@ const std::vector<Delivery> deliveries{
     {"ducts", 3, 2, {600, 1500, 2500}, {{15'000, 58'000}, 30'000}},
 };
 
-cranes::Day plan_the_day() {
+enum class Unloading { at_the_kerb, at_the_berth };
+
+cranes::Day plan_the_day(Unloading unloading) {
   const std::vector<cranes_ReachRow> reach{{20'000, 8000}, {35'000, 5000}, {42'000, 3000}};
   auto crane = [&](cranes_Point mast, int64_t height, int64_t parking_bearing) -> cranes_Crane {
     return {.mast = mast, .height = height, .jib = 43'000, .counter_jib = 12'000,
@@ -52,6 +54,14 @@ cranes::Day plan_the_day() {
       {-90'000, -59'000}, {90'000, -59'000}, {90'000, -47'000}, {-90'000, -47'000}};
   const std::vector<cranes_Area> areas{{.corners = Borrow(office)}, {.corners = Borrow(viaduct)}};
   const std::vector<cranes_Stoppage> lightning{{.from = at(8, 40), .until = at(9, 10)}};
+  const std::vector<cranes_Berth> berths{{.drive_in_seconds = 90, .drive_out_seconds = 60}};
+  const std::vector<cranes_Stoppage> closures{{.from = at(8, 20), .until = at(8, 25)}};
+
+  std::vector<cranes_Truck> trucks;
+  for (int64_t arrival : arrivals) {
+    trucks.push_back({.arrives_at = arrival,
+                      .berth = {.is_some = unloading == Unloading::at_the_berth, .value = 0}});
+  }
 
   std::vector<cranes_Lift> lifts;
   for (const Delivery &delivery : deliveries) {
@@ -62,8 +72,8 @@ cranes::Day plan_the_day() {
 
   return cranes::Day({.cranes = Borrow(fleet), .clearance = {.horizontal = 2000, .vertical = 3000},
                       .forbidden_areas = Borrow(areas), .trucks = Borrow(trucks),
-                      .lifts = Borrow(lifts), .weather = Borrow(lightning), .berths = {},
-                      .gate_closures = {}});
+                      .lifts = Borrow(lifts), .weather = Borrow(lightning),
+                      .berths = Borrow(berths), .gate_closures = Borrow(closures)});
 }
 
 std::string clock_time(int64_t time) {
@@ -74,6 +84,10 @@ std::string clock_time(int64_t time) {
 }
 
 std::string crane_name(int64_t crane) { return "TC" + std::to_string(crane + 1); }
+
+std::string truck_name(std::optional<int64_t> truck) {
+  return truck ? "truck " + std::to_string(*truck) : "nobody";
+}
 
 std::string describe(const cranes_Refusal &refusal) {
   switch (refusal.kind) {
@@ -92,6 +106,15 @@ std::string describe(const cranes_Cause &cause) {
   case cranes_Cause_held_by: return "waited for " + crane_name(cause.held_by);
   case cranes_Cause_queued_behind: return "queued behind " + crane_name(cause.queued_behind);
   case cranes_Cause_weather: return "paused for weather";
+  }
+  throw std::logic_error("unknown cause");
+}
+
+std::string describe(const cranes_DelayCause &cause) {
+  switch (cause.kind) {
+  case cranes_DelayCause_gate_shut: return "the gate was shut";
+  case cranes_DelayCause_berth_held_by: return truck_name(cause.berth_held_by) + " held its berth";
+  case cranes_DelayCause_lane_held_by: return truck_name(cause.lane_held_by) + " had the lane";
   }
   throw std::logic_error("unknown cause");
 }
@@ -129,8 +152,32 @@ void print_outcome(const cranes::Day &day) {
 
   std::cout << "Trucks\n";
   for (int id = 0; const cranes_TruckReport &truck : day.trucks()) {
-    std::cout << "  arrived " << clock_time(trucks[id++].arrives_at) << ", waited "
+    std::cout << "  arrived " << clock_time(arrivals[id++]) << ", waited "
               << truck.waited / 60.0 << " min, loads refused: " << truck.refused_loads << '\n';
+  }
+}
+
+void print_bay(const cranes::Day &day) {
+  const cranes::BayReport report = day.bay();
+  std::cout << "With one berth, at " << clock_time(day.now()) << '\n';
+  std::cout << "  berth: " << truck_name(report.berths[0]) << '\n';
+  std::cout << "  lane: " << truck_name(report.lane) << '\n';
+  for (int64_t truck : report.queue) std::cout << "  queuing: " << truck_name(truck) << '\n';
+}
+
+// Each of these trucks has an accepted load, so once the day is finished it has all of its times.
+void print_visits(const cranes::Day &day) {
+  std::cout << "Visits\n";
+  for (int id = 0; const cranes_TruckReport &truck : day.trucks()) {
+    std::cout << "  " << truck_name(id++) << " berthed " << clock_time(truck.berthed_at.value)
+              << ", emptied " << clock_time(truck.emptied_at.value) << ", left "
+              << clock_time(truck.left_at.value) << ", waited " << truck.waited / 60.0 << " min\n";
+  }
+
+  std::cout << "Delays\n";
+  for (const cranes_Delay &delay : day.delays()) {
+    std::cout << "  " << clock_time(delay.from) << " to " << clock_time(delay.until) << ' '
+              << truck_name(delay.truck) << ": " << describe(delay.cause) << '\n';
   }
 }
 
@@ -138,9 +185,15 @@ void print_outcome(const cranes::Day &day) {
 
 int main() {
   std::cout << std::fixed << std::setprecision(1) << std::left;
-  cranes::Day day = plan_the_day();
+  cranes::Day day = plan_the_day(Unloading::at_the_kerb);
   day.advance_to(at(8, 12));
   print_positions(day);
   day.finish();
   print_outcome(day);
+
+  day = plan_the_day(Unloading::at_the_berth);
+  day.advance_to(at(8, 27));
+  print_bay(day);
+  day.finish();
+  print_visits(day);
 }

@@ -26,3 +26,23 @@ Trucks
   arrived 08:02:00, waited 12.6 min, loads refused: 0
   arrived 08:05:00, waited 18.6 min, loads refused: 0
   arrived 08:30:00, waited 41.3 min, loads refused: 2
+With one berth, at 08:27:00
+  berth: truck 1
+  lane: truck 1
+  queuing: truck 2
+Visits
+  truck 0 berthed 08:01:30, emptied 08:22:52, left 08:26:00, waited 26.0 min
+  truck 1 berthed 08:27:30, emptied 08:34:02, left 08:35:02, waited 33.0 min
+  truck 2 berthed 08:36:32, emptied 09:13:26, left 09:14:26, waited 69.4 min
+  truck 3 berthed 09:15:56, emptied 09:29:39, left 09:30:39, waited 60.6 min
+Delays
+  08:02:00 to 08:20:00 truck 1: truck 0 held its berth
+  08:05:00 to 08:20:00 truck 2: truck 0 held its berth
+  08:20:00 to 08:25:00 truck 1: the gate was shut
+  08:20:00 to 08:25:00 truck 2: the gate was shut
+  08:22:52 to 08:25:00 truck 0: the gate was shut
+  08:25:00 to 08:26:00 truck 1: truck 0 held its berth
+  08:25:00 to 08:26:00 truck 2: truck 0 held its berth
+  08:26:00 to 08:35:02 truck 2: truck 1 held its berth
+  08:30:00 to 08:35:02 truck 3: truck 1 held its berth
+  08:35:02 to 09:14:26 truck 3: truck 2 held its berth
