@@ -2,16 +2,8 @@
 
 import ./bookings { Booking }
 import ./plan { Berth }
-import ./weather { Stoppage }
-
-// How far a truck has got. A time is none until it has come.
-pub data Visit {
-  drive_in_at: Int? = none,
-  berthed_at: Int? = none,
-  emptied_at: Int? = none,
-  drive_out_at: Int? = none,
-  left_at: Int? = none,
-}
+import ./visit { Visit, has_come }
+import ./weather { Stoppage, is_in_stoppage }
 
 pub data Drive { truck: Size, berth: Size, ends_at: Int }
 
@@ -42,10 +34,122 @@ pub type Bay {
   expected: List<Deque<Turn>>,
   pub readonly lane: Drive?,
 }
+  claim every method {
+    @berths == old @berths and @closures == old @closures and identical(@bookings, old @bookings)
+  }
+  claim @visits.size == @bookings.size
+  claim @holders.size == @berths.size and @expected.size == @berths.size
+  claim every closure in @closures { closure.from <= closure.until }
+  claim every truck in 0..@visits.size { @is_tracked(truck) }
+  claim every berth, holder in @holders {
+    if holder is some(truck) { @is_booked(truck, berth) and @visits[truck].holds_berth() }
+  }
+  claim if @lane is some(drive) {
+    @is_booked(drive.truck, drive.berth)
+      and @visits[drive.truck].drive_ends_at(@berths[drive.berth]) == drive.ends_at
+  }
+  claim every berth, turns in @expected { @is_line_for(berth, turns.items()) }
+  // Nobody drives in until everyone who was ahead of it for that berth has left.
+  claim every truck, visit in @visits {
+    every other, earlier in @visits {
+      if @is_ahead(other, truck) and visit.drive_in_at is some(time) {
+        has_come(earlier.left_at, time)
+      }
+    }
+  }
+  // No two trucks have ever been in the lane together.
+  claim every truck, visit in @visits {
+    every other, passing in @visits { other == truck or visit.never_meets(passing) }
+  }
+
+spec fn Bay.is_booked(self, truck: Int, berth: Int) -> Bool {
+  @bookings.get(truck) is some(some(booking)) and booking.berth == berth and berth < @berths.size
+}
+
+// The truck's visit is orderly, and the bay has it wherever that says it is.
+spec fn Bay.is_tracked(self, truck: Int) -> Bool {
+  visit = @visits.get(truck) else return false
+  some(some(booking)) = @bookings.get(truck) else return visit == Visit {}
+  berth = @berths.get(booking.berth) else return false
+  visit.is_orderly(booking.queued_at, berth, @closures)
+    and (if visit.holds_berth() { @holders[booking.berth] is some(holder) and holder == truck })
+    and (if visit.drive_ends_at(berth) is not none {
+      @lane is some(drive) and drive.truck == truck
+    })
+    and if visit.drive_in_at is none {
+      any turn in @expected[booking.berth].items() { turn.truck == truck }
+    }
+}
+
+spec fn Bay.is_line_for(self, berth: Int, turns: [Turn]) -> Bool {
+  every at, turn in turns {
+    turn.is_booked_for(berth, @bookings)
+      and @visits[turn.truck].drive_in_at is none
+      and every earlier in 0..at { turns[earlier] < turn }
+  }
+}
+
+spec fn Turn.is_booked_for(self, berth: Int, bookings: [Booking?]) -> Bool {
+  bookings.get(@truck) is some(some(booking))
+    and @is_going_in
+    and @since == booking.queued_at
+    and @berth == booking.berth
+    and @berth == berth
+}
+
+// The truck's place in the order for the lane, if only that or the gate could keep it from driving.
+spec fn Bay.rank(self, truck: Int, now: Int) -> (Int, Int, Int)? {
+  (booking, visit) = (try try @bookings.get(truck), try @visits.get(truck))
+  if visit.emptied_at is some(time) and visit.drive_out_at is none { return (0, time, truck) }
+  is_queuing = booking.queued_at <= now and visit.drive_in_at is none
+  if is_queuing and @holders.get(booking.berth) is some(none) {
+    (1, booking.queued_at, truck)
+  } else {
+    none
+  }
+}
+
+// Whether the trucks want the same berth, and the first of them has the earlier place in the queue.
+pub spec fn Bay.is_ahead(self, first: Int, second: Int) -> Bool {
+  @bookings.get(first) is some(some(one))
+    and @bookings.get(second) is some(some(other))
+    and one.berth == other.berth
+    and (one.queued_at, first) < (other.queued_at, second)
+}
+
+// Nothing has happened in the bay after this time, and no drive should have ended before it.
+pub spec fn Bay.is_at(self, now: Int) -> Bool {
+  every visit in @visits { visit.has_nothing_after(now) }
+    and if @lane is some(drive) { now <= drive.ends_at }
+}
 
 pub fn Bay.new(berths: [Berth], closures: [Stoppage], take bookings: List<Booking?>) -> Bay {
+  proved require every closure in closures { closure.from <= closure.until }
+  proved require every entry in bookings {
+    if entry is some(booking) { booking.berth < berths.size }
+  }
+
+  claim result.berths == berths and result.closures == closures
+  claim identical(result.bookings, old bookings)
+  claim result.lane is none and every visit in result.visits { visit == Visit {} }
+
   var turns = List.filled(berths.size, List<Turn>())
   for truck, entry in bookings {
+    invariant turns.size == berths.size
+    invariant every id, own in turns {
+      every at, turn in own {
+        turn.is_booked_for(id, bookings)
+          and turn.truck < truck
+          and every earlier in 0..at { own[earlier].truck != turn.truck }
+      }
+    }
+
+    invariant every done in 0..truck {
+      if bookings[done] is some(booking) {
+        any turn in turns[booking.berth] { turn.truck == done }
+      }
+    }
+
     Booking { berth, queued_at, .. } = entry else continue
     turns[berth].push(Turn { is_going_in: true, since: queued_at, truck, berth })
   }
@@ -62,10 +166,31 @@ pub fn Bay.new(berths: [Berth], closures: [Stoppage], take bookings: List<Bookin
 }
 
 // Records that the truck's last load has been lifted off.
-pub fn Bay.mark_emptied(edit self, truck: Size, now: Int) { @visits[truck].emptied_at = now }
+pub fn Bay.mark_emptied(edit self, truck: Size, now: Int) {
+  proved require @is_at(now), truck < @visits.size
+  proved require @visits[truck].berthed_at is not none, @visits[truck].emptied_at is none
+
+  claim @is_at(now)
+  claim @visits
+    == (old @visits).with_item_at(truck, Visit { ..(old @visits)[truck], emptied_at: now })
+
+  @visits[truck].emptied_at = now
+}
 
 // Ends the drive that's under way, if its time is up. Returns its truck if that's now berthed.
 pub fn Bay.end_drive(edit self, now: Int) -> Size? {
+  proved require @is_at(now)
+
+  claim @is_at(now)
+  claim if result is some(truck) {
+    truck < @visits.size and (old @visits)[truck].berthed_at is none
+  }
+
+  claim every truck, visit in @visits {
+    visit.berthed_at == (if result == truck { now } else { (old @visits)[truck].berthed_at })
+      and visit.emptied_at == (old @visits)[truck].emptied_at
+  }
+
   drive = try @lane
   if now < drive.ends_at { return none }
   @lane = none
@@ -81,6 +206,23 @@ pub fn Bay.end_drive(edit self, now: Int) -> Size? {
 
 // Gives the lane to the truck whose turn it is, if any can drive now.
 pub fn Bay.start_drive(edit self, now: Int) {
+  proved require @is_at(now)
+
+  claim @is_at(now)
+  claim every truck, visit in @visits {
+    visit.berthed_at == (old @visits)[truck].berthed_at
+      and visit.emptied_at == (old @visits)[truck].emptied_at
+  }
+
+  // If the lane is free and the gate is open, the first of those that could drive does.
+  claim if old @lane is none and not is_in_stoppage(@closures, now) {
+    every other in 0..@visits.size {
+      if (old self).rank(other, now) is some(rank) {
+        @lane is some(drive) and (old self).rank(drive.truck, now) is some(first) and first <= rank
+      }
+    }
+  }
+
   if @lane is not none { return }
   Turn { is_going_in, since, truck, berth } = @next_turn() else return
   if now < since or weather.is_stopped(@closures, now) { return }
@@ -103,6 +245,9 @@ pub fn Bay.next_event(self, now: Int) -> Int? {
 }
 
 pub fn Bay.is_finished(self) -> Bool {
+  claim result
+    == every truck, visit in @visits { @bookings[truck] is none or visit.left_at is not none }
+
   @holders.all(holder => holder is none) and @expected.all(turns => turns.is_empty())
 }
 
@@ -121,6 +266,11 @@ pub fn Bay.report(self, now: Int) -> BayReport {
 
 // Each berth has at most one truck that could be the next to use the free lane.
 fn Bay.next_turn(self) -> Turn? {
+  claim if result is some(turn) { turn.berth < @berths.size and @turn_at(turn.berth) == turn }
+  claim every berth in 0..@berths.size {
+    if @turn_at(berth) is some(other) { result is some(turn) and turn <= other }
+  }
+
   var first: Turn? = none
   for berth in 0..@berths.size {
     turn = @turn_at(berth) else continue

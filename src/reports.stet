@@ -1,10 +1,11 @@
 // What a rehearsal tells the planner. A time is none until it has come.
 
-import ./bay { Bay, Visit }
+import ./bay { Bay }
 import ./crane { Phase }
 import ./plan { Plan }
 import ./route { Refusal }
 import ./units { Time }
+import ./visit { Visit }
 
 pub data LiftReport {
   // A refused lift is never started.
