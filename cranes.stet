@@ -1,16 +1,18 @@
 // Rehearses a day of lifts for tower cranes that share airspace.
 
 import ./src/bay { Bay, BayReport }
-import ./src/bookings { bookings_of }
+import ./src/bookings { are_true_bookings, bookings_of }
 import ./src/delays { Delay, delays_in }
 import ./src/draft
 import ./src/fleet { Fleet, Position, cranes_are_apart }
 import ./src/plan { BadPlan, Plan }
 import ./src/reach { is_rated }
-import ./src/reports { LiftReport, TruckReport, is_true_stay, truck_reports }
+import ./src/reports { LiftReport, TruckReport, is_true_truck_report, truck_reports }
 import ./src/timekeeping {
   has_true_times, is_accounted_for, is_backlog, is_on_time, is_true_report, is_up_to_date,
 }
+import ./src/unloading { is_emptied_on_time, is_ready_when_berthed }
+import ./src/visit { Visit, has_come }
 import ./src/waits { Cause, Wait, WaitLog, cranes_in_the_way }
 import ./src/weather { steady_weather_adds_up }
 
@@ -38,8 +40,24 @@ pub type Day {
   claim every lift, report in @reports { has_true_times(@fleet, lift, report) }
   claim every crane in 0..@backlogs.size { is_up_to_date(@fleet, @reports, crane, @clock) }
   // No lift is lost, or started twice.
-  claim every lift, report in @reports { is_accounted_for(@fleet, @backlogs, lift, report) }
-  claim every crane, backlog in @backlogs { is_backlog(@fleet, @reports, crane, backlog.items()) }
+  claim every lift, report in @reports {
+    is_accounted_for(@fleet, @bay.visits, @backlogs, lift, report)
+  }
+  claim every crane, backlog in @backlogs {
+    is_backlog(@fleet, @bay.visits, @reports, crane, backlog.items())
+  }
+  // The bay is the plan's, and keeps up with the clock.
+  claim @bay.berths == @fleet.plan.berths and @bay.closures == @fleet.plan.gate_closures
+  claim are_true_bookings(@fleet.plan, @fleet.routes, @bay.bookings)
+  claim @bay.is_at(@clock)
+  // Lifts wait for their trucks, and trucks for their lifts.
+  claim every lift, report in @reports {
+    is_ready_when_berthed(@fleet.plan, @bay.visits, lift, report)
+  }
+  claim every report in @reports { (report.lifted_at else @clock) <= @clock }
+  claim every truck, visit in @bay.visits {
+    is_emptied_on_time(@fleet.plan, @reports, truck, visit.emptied_at)
+  }
 
 // The clock can't be turned back.
 pub data AlreadyPast { now: Int }
@@ -178,7 +196,29 @@ export fn Day.lifts(self) -> List<LiftReport> { @reports }
 // Returns how long each truck has waited so far.
 export fn Day.trucks(self) -> List<TruckReport> {
   claim result.size == @fleet.plan.trucks.size
-  claim every truck, report in result { is_true_stay(@fleet.plan, @lifts(), truck, report, @clock) }
+  claim every truck, report in result {
+    is_true_truck_report(@fleet.plan, @lifts(), @bay, truck, report, @clock)
+  }
+
+  // No berth, nor the lane, has ever held two trucks.
+  claim every truck, one in result {
+    every id, other in result[..truck] {
+      one.visit().never_shares_lane(other.visit())
+        and if @fleet.plan.trucks[truck].berth == @fleet.plan.trucks[id].berth {
+          one.visit().never_overlaps(other.visit())
+        }
+    }
+  }
+
+  // No lift starts before its truck is berthed, and no truck drives out with an accepted load.
+  claim every id, lift in @lifts() {
+    if @fleet.plan.lifts[id].truck is some(truck) and @fleet.plan.trucks[truck].berth is not none {
+      (if lift.started_at is some(time) { has_come(result[truck].berthed_at, time) })
+        and if lift.refusal is none and result[truck].drive_out_at is some(time) {
+          has_come(lift.lifted_at, time)
+        }
+    }
+  }
 
   truck_reports(@fleet.plan, @reports, @bay, @clock)
 }
@@ -198,9 +238,13 @@ fn backlogs_of(fleet: Fleet, reports: [LiftReport]) -> List<Deque<Size>> {
   proved require reports.size == fleet.plan.lifts.size,
     reports.all(report => report.started_at is none)
 
+  spec visits = fleet.plan.trucks.map(_ => Visit {})
+
   claim result.size == fleet.plan.cranes.size
-  claim every lift, report in reports { is_accounted_for(fleet, result, lift, report) }
-  claim every crane, backlog in result { is_backlog(fleet, reports, crane, backlog.items()) }
+  claim every lift, report in reports { is_accounted_for(fleet, visits, result, lift, report) }
+  claim every crane, backlog in result {
+    is_backlog(fleet, visits, reports, crane, backlog.items())
+  }
 
   var in_turn = List<Size>.filled_by(reports.size, lift => lift)
   in_turn.sort_by(lift => turn_order(reports, lift))
@@ -208,7 +252,7 @@ fn backlogs_of(fleet: Fleet, reports: [LiftReport]) -> List<Deque<Size>> {
   var backlogs = List.filled(fleet.plan.cranes.size, Deque<Size>())
   for at, lift in in_turn {
     invariant every done in 0..at {
-      is_accounted_for(fleet, backlogs, in_turn[done], reports[in_turn[done]])
+      is_accounted_for(fleet, visits, backlogs, in_turn[done], reports[in_turn[done]])
     }
 
     invariant every backlog in backlogs {
@@ -234,10 +278,12 @@ fn insert_in_turn(edit backlog: Deque<Size>, reports: [LiftReport], lift: Size) 
 // Lifts that could start together go in the order that they became ready, and then the plan's.
 fn turn_order(reports: [LiftReport], lift: Size) -> (Int, Int) { (reports[lift].ready_at, lift) }
 
-// Whether the weather stays as it is until this time, and no crane passes the end of its stage.
+// Whether the weather stays as it is until this time, no crane passes the end of its stage, and no
+// truck the end of its drive.
 spec fn Day.can_step_to(self, time: Int) -> Bool {
   time > @clock
     and weather.is_steady(@fleet.plan.weather, @clock, time)
+    and (if @bay.lane is some(drive) { time <= drive.ends_at })
     and every crane in 0..@fleet.progress.size {
       if not @is_paused() and @fleet.seconds_left_in_stage(crane) is some(left) {
         time <= @clock + left
@@ -338,8 +384,25 @@ fn Day.run_until(edit self, time: Int) {
 
     invariant every lift, report in @reports { has_true_times(@fleet, lift, report) }
     invariant every lift, report in @reports { is_true_report(@fleet, lift, report) }
-    invariant every lift, report in @reports { is_accounted_for(@fleet, @backlogs, lift, report) }
-    invariant every id, backlog in @backlogs { is_backlog(@fleet, @reports, id, backlog.items()) }
+    invariant every lift, report in @reports {
+      is_accounted_for(@fleet, @bay.visits, @backlogs, lift, report)
+    }
+
+    invariant every id, backlog in @backlogs {
+      is_backlog(@fleet, @bay.visits, @reports, id, backlog.items())
+    }
+
+    invariant every lift, report in @reports {
+      is_ready_when_berthed(@fleet.plan, @bay.visits, lift, report)
+    }
+
+    invariant every lift, report in @reports {
+      if (old @reports)[lift].lifted_at is some(lifted) {
+        report.lifted_at == lifted
+      } else {
+        (report.lifted_at else time) == time
+      }
+    }
 
     work = @fleet.work(crane) else continue
     proof steady_weather_adds_up(
@@ -375,6 +438,9 @@ fn Day.truck_just_emptied_by(self, crane: Size) -> Size? {
   if @reports[lift].lifted_at != @clock { return none }
   truck = try @fleet.plan.lifts[lift].truck
   booking = try @bay.bookings[truck]
+
+  // Two cranes may lift its last loads in the same second.
+  if @bay.visits[truck].emptied_at is not none { return none }
   if booking.loads.all(load => @reports[load].lifted_at is not none) { truck } else { none }
 }
 
@@ -382,7 +448,36 @@ fn Day.truck_just_emptied_by(self, crane: Size) -> Size? {
 fn Day.end_drive(edit self) {
   truck = @bay.end_drive(@clock) else return
   booking = @bay.bookings[truck] else panic("only a truck with a booking drives in")
-  for lift in booking.loads {
+  for at, lift in booking.loads {
+    invariant @reports.size == old @reports.size and @backlogs.size == old @backlogs.size
+    invariant every id, report in @reports {
+      spec was = (old @reports)[id]
+      report
+        == if any done in 0..at { booking.loads[done] == id } {
+          LiftReport { ..was, ready_at: max(was.ready_at, @clock) }
+        } else {
+          was
+        }
+    }
+
+    invariant every crane, backlog in @backlogs {
+      is_backlog(@fleet, @bay.visits, old @reports, crane, backlog.items())
+    }
+
+    invariant every crane, backlog in @backlogs {
+      every kept in (old @backlogs)[crane].items() { backlog.items().has(kept) }
+    }
+
+    invariant every done in booking.loads[..at] {
+      @backlogs[@fleet.plan.lifts[done].crane].items().has(done)
+    }
+
+    invariant every backlog in @backlogs {
+      every added in backlog.items() {
+        every later in at..booking.loads.size { booking.loads[later] != added }
+      }
+    }
+
     @reports[lift].ready_at = max(@reports[lift].ready_at, @clock)
     insert_in_turn(edit @backlogs[@fleet.plan.lifts[lift].crane], @reports, lift)
   }

@@ -59,7 +59,7 @@ pub type Bay {
   }
   // No two trucks have ever been in the lane together.
   claim every truck, visit in @visits {
-    every other, passing in @visits { other == truck or visit.never_meets(passing) }
+    every other, passing in @visits { other == truck or visit.never_shares_lane(passing) }
   }
 
 spec fn Bay.is_booked(self, truck: Int, berth: Int) -> Bool {
@@ -239,6 +239,11 @@ pub fn Bay.start_drive(edit self, now: Int) {
 
 // The next time at which a drive may start or end, unless a truck is emptied before then.
 pub fn Bay.next_event(self, now: Int) -> Int? {
+  require if @lane is some(drive) { now < drive.ends_at }
+
+  claim if result is some(time) { time > now }
+  claim if @lane is some(drive) { result == drive.ends_at }
+
   if @lane is some(drive) { return drive.ends_at }
   turn = try @next_turn()
   if turn.since > now { turn.since } else { try weather.next_change(@closures, now) }

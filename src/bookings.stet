@@ -12,10 +12,64 @@ pub data Booking {
   loads: List<Size>,
 }
 
+pub spec fn are_true_bookings(plan: Plan, routes: [Route], bookings: [Booking?]) -> Bool {
+  bookings.size == plan.trucks.size
+    and every truck, entry in bookings { is_true_booking(plan, routes, truck, entry) }
+}
+
+// A truck queues as soon as it's there, and any of its accepted lifts could start.
+spec fn is_true_booking(plan: Plan, routes: [Route], truck: Int, entry: Booking?) -> Bool {
+  given = plan.trucks.get(truck) else return false
+  booking = entry else return given.berth is none or are_loads_of(plan, routes, truck, [])
+  given.berth == booking.berth
+    and are_loads_of(plan, routes, truck, booking.loads)
+    and every lift in booking.loads {
+      booking.queued_at <= max(given.arrives_at, plan.lifts[lift].not_before)
+    }
+    and any lift in booking.loads {
+      booking.queued_at == max(given.arrives_at, plan.lifts[lift].not_before)
+    }
+}
+
+// Whether these are just the truck's accepted lifts, with none twice.
+spec fn are_loads_of(plan: Plan, routes: [Route], truck: Int, loads: [Size]) -> Bool {
+  every at, lift in loads {
+    is_load_of(plan, routes, truck, lift) and every earlier in 0..at { loads[earlier] != lift }
+  }
+    and every lift in 0..plan.lifts.size {
+      if is_load_of(plan, routes, truck, lift) {
+        any load in loads { load == lift }
+      }
+    }
+}
+
+spec fn is_load_of(plan: Plan, routes: [Route], truck: Int, lift: Int) -> Bool {
+  plan.brings(truck, lift) and routes.get(lift) is some(route) and route.refusal is none
+}
+
 // Returns each truck's booking. One that's unloaded at the kerb, or has no accepted load, has none.
 pub fn bookings_of(plan: Plan, routes: [Route]) -> List<Booking?> {
+  claim are_true_bookings(plan, routes, result)
+
   var loads = List.filled(plan.trucks.size, List<Size>())
   for id, lift in plan.lifts {
+    invariant loads.size == plan.trucks.size
+    invariant every truck, own in loads {
+      every at, load in own {
+        load < id
+          and is_load_of(plan, routes, truck, load)
+          and every earlier in 0..at { own[earlier] != load }
+      }
+    }
+
+    invariant every truck, own in loads {
+      every done in 0..id {
+        if is_load_of(plan, routes, truck, done) {
+          any load in own { load == done }
+        }
+      }
+    }
+
     if lift.truck is some(truck) and routes[id].refusal is none { loads[truck].push(id) }
   }
 

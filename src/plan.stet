@@ -116,6 +116,10 @@ pub fn Plan.needs_berth(self, lift: Lift) -> Bool {
   lift.truck is some(truck) and @trucks[truck].berth is not none
 }
 
+pub spec fn Plan.brings(self, truck: Int, lift: Int) -> Bool {
+  0 <= lift < @lifts.size and @lifts[lift].truck is some(own) and own == truck
+}
+
 pub spec fn Plan.is_valid(self) -> Bool {
   @cranes.all(crane => has_usable_reach(crane))
     and @are_parked_apart()

@@ -67,9 +67,9 @@ pub data TruckReport {
   drive_out_at: Int? = none,
 }
 
-// A truck stays until each of its loads is lifted off or refused, and no longer. It waits for all
-// of its stay.
-pub spec fn is_true_stay(
+// A truck at the kerb stays until each of its loads is lifted off or refused, and no longer. It
+// waits for all of its stay.
+spec fn is_true_stay(
   plan: Plan,
   lifts: [LiftReport],
   truck: Int,
@@ -79,43 +79,69 @@ pub spec fn is_true_stay(
   arrival = plan.trucks.get(truck)?.arrives_at else return false
   match report.left_at {
     none => report.waited == max(now - arrival, 0)
-      and (now < arrival or any id, lift in lifts { brings(plan, truck, id) and is_aboard(lift) })
+      and (now < arrival or any id, lift in lifts { plan.brings(truck, id) and is_aboard(lift) })
     some(departure) => now >= arrival
       and report.waited == departure - arrival
       and (departure == arrival
-        or any id, lift in lifts { brings(plan, truck, id) and lift.lifted_at == departure })
+        or any id, lift in lifts { plan.brings(truck, id) and lift.lifted_at == departure })
       and every id, lift in lifts {
-        if brings(plan, truck, id) {
+        if plan.brings(truck, id) {
           not is_aboard(lift) and (lift.lifted_at else departure) <= departure
         }
       }
   }
 }
 
-spec fn brings(plan: Plan, truck: Int, lift: Int) -> Bool {
-  0 <= lift < plan.lifts.size and plan.lifts[lift].truck is some(own) and own == truck
+// A truck that has a booking waits until it has driven out. Any other stays as it would at the
+// kerb.
+pub spec fn is_true_truck_report(
+  plan: Plan,
+  lifts: [LiftReport],
+  bay: Bay,
+  truck: Int,
+  report: TruckReport,
+  now: Int,
+) -> Bool {
+  arrival = plan.trucks.get(truck)?.arrives_at else return false
+  if bay.bookings.get(truck) is some(some(_)) {
+    report.visit() == bay.visits[truck]
+      and report.waited == max((report.left_at else now) - arrival, 0)
+  } else {
+    report.visit() == Visit { left_at: report.left_at }
+      and is_true_stay(plan, lifts, truck, report, now)
+  }
+}
+
+pub spec fn TruckReport.visit(self) -> Visit {
+  TruckReport { drive_in_at, berthed_at, emptied_at, drive_out_at, left_at, .. } = self
+  Visit { drive_in_at, berthed_at, emptied_at, drive_out_at, left_at }
 }
 
 spec fn is_aboard(load: LiftReport) -> Bool { load.refusal is none and load.lifted_at is none }
 
 pub fn truck_reports(plan: Plan, lifts: [LiftReport], bay: Bay, now: Int) -> List<TruckReport> {
-  proved require lifts.size == plan.lifts.size
+  proved require lifts.size == plan.lifts.size,
+    bay.bookings.size == plan.trucks.size,
+    bay.is_at(now)
+  proved require every id, truck in plan.trucks {
+    if bay.bookings[id] is some(booking) { truck.arrives_at <= booking.queued_at }
+  }
 
   claim result.size == plan.trucks.size
-  claim every truck, report in result { is_true_stay(plan, lifts, truck, report, now) }
+  claim every truck, report in result { is_true_truck_report(plan, lifts, bay, truck, report, now) }
 
   var loads = List.filled(plan.trucks.size, List<LiftReport>())
   for id, lift in plan.lifts {
     invariant loads.size == plan.trucks.size
     invariant every truck, own in loads {
       every done in 0..id {
-        if brings(plan, truck, done) { own.has(lifts[done]) }
+        if plan.brings(truck, done) { own.has(lifts[done]) }
       }
     }
 
     invariant every truck, own in loads {
       every load in own {
-        any done in 0..id { brings(plan, truck, done) and lifts[done] == load }
+        any done in 0..id { plan.brings(truck, done) and lifts[done] == load }
       }
     }
 

@@ -3,6 +3,8 @@
 import ./fleet { Fleet, seconds_done }
 import ./plan { Plan }
 import ./reports { LiftReport }
+import ./unloading { awaits_berth }
+import ./visit { Visit }
 import ./weather { Stoppage, is_in_stoppage, working_seconds }
 
 // A working crane has done a second of its lift for each second of good weather since it started.
@@ -89,26 +91,36 @@ spec fn is_ready(plan: Plan, lift: Int, time: Int) -> Bool {
   }
 }
 
-// A backlog has only the crane's own lifts that haven't started, and has none twice.
-pub spec fn is_backlog(fleet: Fleet, reports: [LiftReport], crane: Int, lifts: [Size]) -> Bool {
+// A backlog has only the crane's own lifts that haven't started, and has none twice. None of
+// them is waiting for its truck to be berthed.
+pub spec fn is_backlog(
+  fleet: Fleet,
+  visits: [Visit],
+  reports: [LiftReport],
+  crane: Int,
+  lifts: [Size],
+) -> Bool {
   every at, lift in lifts {
     lift < reports.size
       and lift < fleet.plan.lifts.size
       and fleet.plan.lifts[lift].crane == crane
       and reports[lift].started_at is none
+      and not awaits_berth(fleet.plan, visits, lift)
       and every earlier in 0..at { lifts[earlier] != lift }
   }
 }
 
-// A lift is refused, over, under way or in its crane's backlog.
+// A lift is refused, over, under way, in its crane's backlog or on a truck that isn't berthed yet.
 pub spec fn is_accounted_for(
   fleet: Fleet,
+  visits: [Visit],
   backlogs: [Deque<Size>],
   lift: Int,
   report: LiftReport,
 ) -> Bool {
   if report.refusal is not none or report.parked_at is not none { return true }
   if not 0 <= lift < fleet.plan.lifts.size { return false }
+  if awaits_berth(fleet.plan, visits, lift) { return true }
   crane = fleet.plan.lifts[lift].crane
   (crane < fleet.progress.size
       and fleet.progress[crane] is some(progress)

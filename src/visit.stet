@@ -46,11 +46,15 @@ pub spec fn Visit.drive_ends_at(self, berth: Berth) -> Int? {
   none
 }
 
-pub spec fn Visit.held_berth_at(self, time: Int) -> Bool {
+pub spec fn Visit.never_overlaps(self, other: Visit) -> Bool {
+  every time: Int { not (@held_berth_at(time) and other.held_berth_at(time)) }
+}
+
+spec fn Visit.held_berth_at(self, time: Int) -> Bool {
   has_come(@drive_in_at, time) and not has_come(@left_at, time)
 }
 
-pub spec fn Visit.never_meets(self, other: Visit) -> Bool {
+pub spec fn Visit.never_shares_lane(self, other: Visit) -> Bool {
   every time: Int { not (@held_lane_at(time) and other.held_lane_at(time)) }
 }
 
