@@ -135,7 +135,6 @@ pub fn Bay.new(berths: [Berth], closures: [Stoppage], take bookings: List<Bookin
 
   var turns = List.filled(berths.size, List<Turn>())
   for truck, entry in bookings {
-    invariant turns.size == berths.size
     invariant every id, own in turns {
       every at, turn in own {
         turn.is_booked_for(id, bookings)

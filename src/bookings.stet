@@ -53,7 +53,6 @@ pub fn bookings_of(plan: Plan, routes: [Route]) -> List<Booking?> {
 
   var loads = List.filled(plan.trucks.size, List<Size>())
   for id, lift in plan.lifts {
-    invariant loads.size == plan.trucks.size
     invariant every truck, own in loads {
       every at, load in own {
         load < id

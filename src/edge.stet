@@ -120,8 +120,10 @@ proof fn shared_point_is_found(a: Edge, b: Edge, at: Fractions) {
   // The shared point is on a's line, so b's ends can't both be on one side of that.
   prove blend(a.leftness(b.start), a.leftness(b.end), at.second, at.whole) == 0
 
+  // A blend of two numbers with the same sign couldn't be zero.
   zero_is_between(a.leftness(b.start), a.leftness(b.end), at.second, at.whole)
 
+  // The point is on b's line too.
   prove blend(b.leftness(a.start), b.leftness(a.end), at.first, at.whole) == 0
   zero_is_between(b.leftness(a.start), b.leftness(a.end), at.first, at.whole)  // Nor can a's.
 }
