@@ -114,6 +114,18 @@ test "a truck at the kerb ignores the gate, and its lift doesn't wait for one th
   expect day.trucks().map(truck => truck.emptied_at) == [2020, none] and day.delays().is_empty()
 }
 
+test "two cranes may lift a truck's last loads in the same second" {
+  var plan = deliveries([(1000, 0)])
+  var crane = plan.cranes[0], lift = Lift { ..plan.lifts[0], crane: 1 }
+  crane.mast.x += 100_000
+  lift.pickup.point.x += 100_000
+  lift.landing.point.x += 100_000
+  plan.cranes.push(crane)
+  plan.lifts.push(lift)
+  day = rehearsed(plan)
+  expect starts(day) == [1060, 1060] and waited(day) == [298]
+}
+
 test "a truck that's there at time 0 drives in at once" {
   expect Day.of(deliveries([(0, 0)])).trucks()[0].drive_in_at == 0
 }
