@@ -12,7 +12,7 @@
 4. No part of a suspended load passes over a forbidden area.
 5. No crane hits another, whether that one is working or parked.
 6. Nobody jumps the queue for a sector, and every lift that isn't refused gets done.
-7. Nothing moves while work is stopped for weather.
+7. No crane moves while work is stopped for weather.
 8. No plan is accepted with an outline that crosses or touches itself, but for one that's all on a
    line. No other outline is rejected for that.
 9. A number is reported as out of range exactly when it is, and the message points to it.

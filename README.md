@@ -160,8 +160,16 @@ bearing of a place are whatever the library measured.
 - **Times.** Counting from its start, a lift is reported as hooked, done and parked at just the second
   when the work up to there ends, and as lifted off when the first second of work after rigging
   begins. That it starts as soon as it can is only tested.
-- **Trucks.** A truck waits from its arrival until the last of its loads that wasn't refused is
-  lifted off, or until now if one is still aboard.
+- **Trucks.** A truck that uses no berth waits from its arrival until the last of its loads that
+  wasn't refused is lifted off, or until now if one is still aboard. Any other waits until it has
+  driven out, or until now. A truck uses a berth just when it names one and has an accepted load.
+- **Berths.** By the times in `trucks()`, no berth, nor the lane, ever holds two trucks. No drive
+  starts while the gate is shut, and each takes its berth's time. No lift starts before its truck is
+  berthed, and no truck drives out with an accepted load aboard. Lifts' ready times are as NOTES.md
+  says, and a truck's `emptied_at` is when its last accepted load was lifted off.
+- **The queue.** No truck drives in before it has joined the queue, or before everyone ahead of it
+  for that berth has left. When the lane is given out, it goes to the first of those that could
+  drive, in the order in NOTES.md. That a truck drives as soon as it can is only tested.
 - **No lost lifts.** When `finish()` returns, every lift is done or refused, and every truck has
   left. That it does return is only tested.
 - **Ranges.** A plan is rejected for a number out of range exactly when it has one, and the value
@@ -185,6 +193,8 @@ proved, since a plain build doesn't try them.
 - Lifts' times, waits and trucks' reports match a plain second-by-second model, in which sectors
   are freed as soon as they're left behind, and every lift that isn't refused gets done. They also do
   when a stoppage begins at every change of phase.
+- So do days with berths and gate closures, where `bay()` and `delays()` are compared at each second.
+  Berths and closures change nothing in random days on which no truck names a berth.
 - The messages about outlines match a plain model, on every small outline and on random ones that
   span the drawing.
 - Every field that has a range is tried from C++, at both ends and beyond them. The message has the

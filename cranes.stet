@@ -111,7 +111,7 @@ export fn Day.advance_to(edit self, time: Int) fails AlreadyPast {
   claim if succeeds { @clock == time }
   claim @fleet.plan == (old @fleet).plan
 
-  // Nothing moves, starts or changes hands during a stoppage.
+  // No crane moves, no lift starts and no sector changes hands during a stoppage.
   claim every stoppage in (old @fleet).plan.weather {
     if stoppage.from <= old @clock and time < stoppage.until { identical(@fleet, old @fleet) }
   }
