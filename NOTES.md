@@ -1,9 +1,10 @@
 # Notes
 
 ## Open questions
-- Should a truck's delay be split each time that its berth changes hands? An entry names one truck,
-  so it is. But then n trucks that all queue at once for one berth have about n²/2 entries, which is
-  50 million for 10,000. They're only worked out when `delays()` is called.
+- What should happen when a truck would hold its berth for ever? Say that the beam's truck gets the
+  only berth, and the column's is queuing behind it. Rules 6, 10 and 11 leave no way out, so such a
+  plan is rejected, and only such a plan. The beam's truck could be kept out of the queue instead, but
+  that wouldn't help two trucks for one berth that each bring a follower of the other's load.
 
 ## Rules that always hold
 1. No two cranes hold the same shared sector, and a crane never works in one that it doesn't hold.
@@ -20,10 +21,12 @@
     truck drives out with an accepted load aboard.
 11. Nobody jumps the queue for a berth, and every truck leaves.
 12. Berths and gate closures make no difference to a day in which no truck names a berth.
+13. No lift starts before the one that it follows is done.
 
 ## Other rules
 - A lift's `crane` and `truck.value`, and a truck's `berth.value`, range from 0 to 2^56. Within that,
   one that's past the end of its list "isn't in the plan". A `value` is ignored unless `is_some`.
+- A lift's `follows.value` has that range too. Within it, the lift "has to follow an earlier lift".
 - A crane makes one movement at a time, at a steady speed, rounded up to whole seconds. The hook
   goes up to its full height before the trolley or the jib moves.
 - Each lift starts and ends at the crane's parking bearing, and an idle crane doesn't move aside,
@@ -31,11 +34,10 @@
 - A parked crane has its hook up and its trolley in. An empty hook is slewed with the trolley in.
 - A load is slewed once, either way round, at one radius. The quickest safe choice is taken, from the
   pickup's radius, the landing's, and one every 250 mm along the jib. A lift that would need two
-  slews, or a narrower gap, is refused, and the planner can split it in two. The second half has to
-  be later in the plan, with no truck, and a `not_before` no earlier than the first half is ready.
-  If that's on a truck with a berth, it takes a rehearsal to find out when it's ready.
+  slews, or a narrower gap, is refused, and the planner can split it in two. The second half has no
+  truck, and follows the first.
 - A refusal names a fault at the pickup or the landing if there is one, and otherwise what's wrong
-  with the quickest route.
+  with the quickest route. A lift with no fault of its own is refused if it follows a refused lift.
 - A hook goes to the nearest millimetre of radius, and thousandth of a degree, to its place. A place
   at the very centre of the mast counts as north of it.
 - A load may touch its own crane's mast, but not overlap it. The clearance doesn't apply there.
@@ -50,17 +52,16 @@
 - Heights decide whether a jib or a load may pass over or under a parked crane.
 - Sectors are reserved before the crane leaves its parking place. Each is freed at the end of the
   last movement that's in it.
-- A lift is ready once its `not_before` has come, and its truck is berthed or has arrived at the kerb.
-  A crane takes its lifts in the order that they become ready, and asks for sectors once it's parked.
-- Until its truck is berthed, and always if it's refused, a lift's `ready_at` is the later of its
-  `not_before` and its truck's arrival.
-- A lift doesn't name one that it follows. A load that's handed from one crane to another may be
-  picked up before it has been landed, unless the planner sets a late enough `not_before`.
+- A lift is ready once its `not_before` has come, its truck is berthed or has arrived at the kerb, and
+  any lift that it follows is landed and unrigged. It can be ready in that very second. A crane takes
+  its lifts in the order that they become ready, and asks for sectors once it's parked.
+- A lift's `ready_at` starts as the later of its `not_before` and its truck's arrival. Unless it's
+  refused, it counts its truck's berthing, and the lift that it follows, once each has happened.
 - Sectors go to cranes in the order that they asked. In the same second, the lift that was ready
   first goes first, and then the one that's first in the plan. Nobody asks during a stoppage.
 - A stoppage halts every crane where it is, even with a load in the air, and each keeps its sectors.
-- Time in a stoppage is a wait for weather, and never for another crane. A lift whose own crane is
-  busy isn't listed as waiting, though its truck's wait includes that time.
+- Time in a stoppage is a wait for weather, and never for another crane. A lift that isn't ready, or
+  whose own crane is busy, isn't listed as waiting, though its truck's wait includes that time.
 - A load is lifted off as soon as it's rigged, or when work resumes if a stoppage begins just then.
 - A truck at the kerb waits until its last load is lifted off, and the kerb has room for any number.
   No truck stays for a refused load, and one with no accepted load leaves on arrival.
@@ -77,4 +78,4 @@
   The gate doesn't stop cranes, and weather doesn't stop trucks.
 - Each second that a truck spends queuing, or emptied and not yet driving, has the first cause that
   applies once that second's drives have begun: the gate, its berth's holder, or the lane's. A delay
-  is listed once its first second has passed.
+  is listed once its first second has passed, and is split each time that its berth changes hands.
