@@ -51,7 +51,7 @@ int main() {
       .pickup = {.point = {25'000, 0}, .height = 1000},
       .landing = {.point = {0, 15'000}, .height = 12'000},
       .rigging_seconds = 120, .unrigging_seconds = 90, .not_before = 0,
-      .truck = {.is_some = true, .value = 0}}};
+      .truck = {.is_some = true, .value = 0}, .follows = {}}};
 
   cranes::Day day({.cranes = Borrow(fleet), .clearance = {.horizontal = 2000, .vertical = 3000},
                    .forbidden_areas = {}, .trucks = Borrow(trucks), .lifts = Borrow(lifts),

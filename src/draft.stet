@@ -88,6 +88,8 @@ pub data Lift {
   not_before: Int,
   // The position of the truck that brings the load, from 0, or none if it's already on the site.
   truck: Int?,
+  // The position of an earlier lift that has to be landed and unrigged first, from 0, or none.
+  follows: Int?,
 }
 
 pub data Load {
@@ -208,6 +210,7 @@ fn Lift.checked(self, item: Item) -> plans.Lift {
     unrigging_seconds: item.seconds("unrigging_seconds", @unrigging_seconds),
     not_before: item.time("not_before", @not_before),
     truck: if @truck is some(truck) { item.position("truck.value", truck) } else { none },
+    follows: if @follows is some(leader) { item.position("follows.value", leader) } else { none },
   }
 }
 
@@ -272,7 +275,7 @@ spec fn Berth.matches(self, berth: plans.Berth) -> Bool {
 }
 
 spec fn Lift.matches(self, lift: plans.Lift) -> Bool {
-  (@crane, @not_before, @truck) == (lift.crane, lift.not_before, lift.truck)
+  (@crane, @not_before, @truck, @follows) == (lift.crane, lift.not_before, lift.truck, lift.follows)
     and @load == Load { weight: lift.load.weight, radius: lift.load.radius, depth: lift.load.depth }
     and @pickup.matches(lift.pickup)
     and @landing.matches(lift.landing)

@@ -53,6 +53,8 @@ pub data Lift {
   not_before: Time,
   // The truck that brings the load, or none if it's already on the site.
   truck: Size?,
+  // An earlier lift, which has to be done before this one starts.
+  follows: Size? = none,
 }
 
 pub data Load {
@@ -79,6 +81,7 @@ pub type BadPlan =
   | out_of_range(OutOfRange)
   | unknown_berth(Size)
   | backwards_closure(Size)
+  | follows_no_earlier_lift(Size)
 
 pub data CranePair { first: Size, second: Size }
 
@@ -99,6 +102,7 @@ BadPlan is Shown {
       :out_of_range(number) => "{number}"
       :unknown_berth(truck) => "truck {truck} names a berth that isn't in the plan"
       :backwards_closure(closure) => "gate closure {closure} ends before it begins"
+      :follows_no_earlier_lift(lift) => "lift {lift} has to follow an earlier lift"
     }
   }
 }
@@ -126,6 +130,9 @@ pub spec fn Plan.is_valid(self) -> Bool {
     and @forbidden_areas.all(area => area.corners.size >= 3 and not is_tangled(area.corners))
     and @lifts.all(lift => lift.crane < @cranes.size)
     and @lifts.all(lift => if lift.truck is some(truck) { truck < @trucks.size })
+    and every id, lift in @lifts {
+      if lift.follows is some(leader) { leader < id }
+    }
     and @weather.all(stoppage => stoppage.from <= stoppage.until)
     and @trucks.all(truck => if truck.berth is some(berth) { berth < @berths.size })
     and @gate_closures.all(closure => closure.from <= closure.until)
@@ -165,6 +172,7 @@ pub fn Plan.validate(self) fails BadPlan {
   for id, lift in @lifts {
     if lift.crane >= @cranes.size { fail :unknown_crane(id) }
     if lift.truck is some(truck) and truck >= @trucks.size { fail :unknown_truck(id) }
+    if lift.follows is some(leader) and leader >= id { fail :follows_no_earlier_lift(id) }
   }
 
   for id, stoppage in @weather {

@@ -57,3 +57,12 @@ test "a gate closure may be empty, but can't end before it begins" {
   gate_closures = [Stoppage { from: 5, until: 5 }, Stoppage { from: 5, until: 4 }]
   expect Plan { ..plan_of([]), gate_closures }.validate() fails :backwards_closure(1)
 }
+
+test "a lift may only follow an earlier one" {
+  lift = lift_between(0, point(0, 10), point(10, 0))
+  var plan = plan_of([crane_at(0, 0)], [lift, Lift { ..lift, follows: 0 }, lift])
+  plan.validate()
+
+  plan.lifts[1].follows = each(1, 2, 3)
+  expect plan.validate() fails :follows_no_earlier_lift(1)
+}

@@ -22,9 +22,10 @@ fn mended(take plan: Plan) -> Plan {
   plan.weather = plan.weather.map(forwards)
   plan.gate_closures = plan.gate_closures.map(forwards)
   for edit truck in plan.trucks { truck.berth = one_of(plan.berths.size, truck.berth) }
-  for edit lift in plan.lifts {
+  for id, edit lift in plan.lifts {
     lift.crane = 0
     lift.truck = one_of(plan.trucks.size, lift.truck)
+    lift.follows = one_of(id, lift.follows)
   }
 
   plan

@@ -67,7 +67,7 @@ cranes::Day plan_the_day(Unloading unloading) {
   for (const Delivery &delivery : deliveries) {
     lifts.push_back({.crane = delivery.crane, .load = delivery.load, .pickup = bay,
                      .landing = delivery.landing, .rigging_seconds = 240, .unrigging_seconds = 300,
-                     .not_before = 0, .truck = {true, delivery.truck}});
+                     .not_before = 0, .truck = {true, delivery.truck}, .follows = {}});
   }
 
   return cranes::Day({.cranes = Borrow(fleet), .clearance = {.horizontal = 2000, .vertical = 3000},

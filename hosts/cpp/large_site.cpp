@@ -53,7 +53,7 @@ int main() {
     trucks.push_back({.arrives_at = id * 20, .berth = {}});
     lifts.push_back({.crane = id % 25, .load = {2000, 1500, 3000}, .pickup = place(),
                      .landing = place(), .rigging_seconds = 60, .unrigging_seconds = 60,
-                     .not_before = 0, .truck = {true, id}});
+                     .not_before = 0, .truck = {true, id}, .follows = {}});
   }
 
   std::vector<cranes_Stoppage> weather;

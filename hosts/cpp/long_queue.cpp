@@ -27,7 +27,7 @@ cranes::Day queue_for(int64_t berth_count, const std::vector<cranes_Stoppage> &c
     trucks.push_back({.arrives_at = 0, .berth = {true, id % berth_count}});
     lifts.push_back({.crane = 0, .load = {2500, 1500, 3000}, .pickup = {{25'000, 0}, 1000},
                      .landing = {{0, 15'000}, 12'000}, .rigging_seconds = 120,
-                     .unrigging_seconds = 90, .not_before = 0, .truck = {true, id}});
+                     .unrigging_seconds = 90, .not_before = 0, .truck = {true, id}, .follows = {}});
   }
 
   return cranes::Day({.cranes = Borrow(fleet), .clearance = {2000, 3000}, .forbidden_areas = {},

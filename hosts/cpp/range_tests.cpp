@@ -35,6 +35,7 @@ public:
       try_berth("berth " + to_string(id), berths_[id]);
       try_stoppage("gate closure " + to_string(id), closures_[id]);
     }
+    try_follower("lift 1", lifts_[1]);
     try_clearance("the clearance");
   }
 
@@ -45,6 +46,11 @@ public:
 
   void a_truck_with_no_berth_may_leave_anything_in_its_value() {
     trucks_[1].berth = {.is_some = false, .value = -1};
+    expect_complaint("");
+  }
+
+  void a_lift_that_follows_nothing_may_leave_anything_in_its_value() {
+    lifts_[1].follows = {.is_some = false, .value = -1};
     expect_complaint("");
   }
 
@@ -103,6 +109,10 @@ private:
     TRY_FIELD(lift, truck.value, positions);
   }
 
+  void try_follower(std::string name, cranes_Lift &lift) {
+    TRY_FIELD(lift, follows.value, positions);
+  }
+
   void try_stoppage(std::string name, cranes_Stoppage &stoppage) {
     TRY_FIELD(stoppage, from, times);
     TRY_FIELD(stoppage, until, times);
@@ -154,10 +164,10 @@ private:
             .trolley_speed = 1000, .slew_speed = 3000, .parking_bearing = 0};
   }
 
-  static cranes_Lift lift(int64_t truck) {
+  static cranes_Lift lift(int64_t id) {
     return {.crane = 0, .load = {2500, 1500, 3000}, .pickup = {{25'000, 0}, 1000},
             .landing = {{0, 15'000}, 12'000}, .rigging_seconds = 120, .unrigging_seconds = 90,
-            .not_before = 0, .truck = {true, truck}};
+            .not_before = 0, .truck = {true, id}, .follows = {id > 0, 0}};
   }
 
   std::vector<cranes_ReachRow> reaches_[2]{{{20'000, 8000}, {40'000, 3000}},
@@ -180,4 +190,5 @@ int main() {
   Site().try_every_number();
   Site().a_lift_with_no_truck_may_leave_anything_in_its_value();
   Site().a_truck_with_no_berth_may_leave_anything_in_its_value();
+  Site().a_lift_that_follows_nothing_may_leave_anything_in_its_value();
 }

@@ -43,7 +43,7 @@ struct Site {
     lifts.push_back({.crane = crane, .load = {.weight = weight, .radius = 0, .depth = 0},
                      .pickup = {{0, 0}, 0}, .landing = {landings[crane], 0}, .rigging_seconds = 60,
                      .unrigging_seconds = 40, .not_before = 0,
-                     .truck = {true, int64_t(trucks.size())}});
+                     .truck = {true, int64_t(trucks.size())}, .follows = {}});
     trucks.push_back({.arrives_at = arrives_at, .berth = {}});
   }
 
@@ -178,6 +178,19 @@ void a_bad_berth_or_closure_throws() {
          "berth 1's drive_out_seconds is 0, and has to be from 1 to 10000000000");
 }
 
+void following_anything_but_an_earlier_lift_throws() {
+  Site site;
+  for (int lift = 0; lift < 3; lift++) site.deliver(0, 0);
+  for (int64_t leader : {1, 2, 3}) {
+    site.lifts[1].follows = {true, leader};
+    EXPECT(site.complaint() == "lift 1 has to follow an earlier lift");
+  }
+
+  site.lifts[1].follows = {true, -2};
+  EXPECT(site.complaint() ==
+         "lift 1's follows.value is -2, and has to be from 0 to 72057594037927936");
+}
+
 void a_tangled_outline_throws() {
   Site site;
   std::vector<cranes_Point> corners{
@@ -273,6 +286,7 @@ int main() {
   a_bad_plan_throws();
   a_number_out_of_range_can_be_found();
   a_bad_berth_or_closure_throws();
+  following_anything_but_an_earlier_lift_throws();
   a_tangled_outline_throws();
   a_very_long_outline_is_checked_to_its_end();
   a_day_outlives_its_plan_and_a_bad_call();
