@@ -21,6 +21,8 @@ pub type Refusal =
   | forbidden_area(Size)
   // This crane's mast or parked jib is in the way.
   | obstructed(Size)
+  // It has no fault of its own, but it follows this lift, which was refused.
+  | follows_refused(Size)
 
 // How many millimetres apart the radii are at which a load is tried, to get it round an obstacle.
 const detour_spacing = 250

@@ -31,11 +31,17 @@ spec fn is_whole(plan: Plan, lift: Lift, route: Route) -> Bool {
 }
 
 pub spec fn are_best(plan: Plan, routes: [Route]) -> Bool {
-  routes.size == plan.lifts.size
-    and every lift, route in routes { is_best(plan, plan.lifts[lift], route) }
+  routes.size == plan.lifts.size and every lift, route in routes {
+    if plan.lifts[lift].follows is some(leader) and routes.get(leader)?.refusal is not none {
+      route.refusal == :follows_refused(leader)
+        or (route.refusal is not none and is_best(plan, plan.lifts[lift], route))
+    } else {
+      is_best(plan, plan.lifts[lift], route)
+    }
+  }
 }
 
-// A lift is only refused if no choice is safe, and otherwise gets the quickest that is.
+// By itself, a lift is only refused if no choice is safe, and otherwise gets the quickest that is.
 spec fn is_best(plan: Plan, lift: Lift, route: Route) -> Bool {
   if route.refusal is not none { return has_no_safe_choice(plan, lift) }
   has_no_quicker_choice(plan, lift, duration(route.legs()))
@@ -123,7 +129,8 @@ pub fn route_all(plan: Plan) -> List<Route> fails BadPlan {
   claim if succeeds { are_separated(plan, result) }
 
   plan.validate()
-  routes = plan.lifts.map(lift => route_without_sectors(plan, lift))
+  var routes = plan.lifts.map(lift => route_without_sectors(plan, lift))
+  refuse_followers(plan, edit routes)
   circles = circle_radii(plan, routes)
   List.filled_by(routes.size, id => with_sectors(plan, plan.lifts[id], routes[id], circles))
 }
@@ -156,6 +163,16 @@ fn route_without_sectors(plan: Plan, lift: Lift) -> Route {
   prove route.legs() == legs
   prove duration(route.legs()) == duration(legs)
   route
+}
+
+// A lift only follows an earlier one, so one pass takes a refusal all the way down a chain.
+fn refuse_followers(plan: Plan, edit routes: List<Route>) {
+  for id, lift in plan.lifts {
+    leader = lift.follows else continue
+    if routes[leader].refusal is not none and routes[id].refusal is none {
+      routes[id] = Route { stages: [], refusal: :follows_refused(leader) }
+    }
+  }
 }
 
 // How far each crane reaches today. A wide load can stick out past the tip of the jib.

@@ -34,6 +34,19 @@ test "a load that sticks out past the jib widens its crane's circle, unless it's
   expect route_all(plan)[0].refusal == :too_heavy(40_000)
 }
 
+test "nor does a load widen the circle if it follows a refused lift" {
+  lifts = [
+    lift_between(0, point(41, 0), point(0, 10)),
+    Lift { ..lift_between(0, point(40, 0), point(0, 10)), follows: 0 },
+    lift_between(1, point(70, 0), point(85, 10)),
+  ]
+  var plan = plan_of([crane_at(0, 0), crane_at(85, 0)], lifts)
+  plan.lifts[1].load.radius = 4000
+  routes = route_all(plan)
+  expect routes[1] == Route { stages: [], refusal: :follows_refused(0) }
+  expect routes[2].refusal is none and routes[2].sectors_from(0).is_empty()
+}
+
 test "a counter-jib that swings into a neighbour's circle needs the sector" {
   cranes = [crane_at(0, 0, 270), crane_at(50, 0, 90)]
   lift = lift_between(0, point(-10, 0), point(-20, 0))

@@ -97,6 +97,8 @@ std::string describe(const cranes_Refusal &refusal) {
   case cranes_Refusal_forbidden_area:
     return std::string("would pass over ") + area_names[refusal.forbidden_area];
   case cranes_Refusal_obstructed: return crane_name(refusal.obstructed) + " is in the way";
+  case cranes_Refusal_follows_refused:
+    return std::string("follows the ") + deliveries[refusal.follows_refused].name;
   }
   throw std::logic_error("unknown refusal");
 }

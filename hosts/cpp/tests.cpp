@@ -124,10 +124,14 @@ void refusals_say_why() {
   site.areas = {{.corners = Borrow(road)}};
   site.deliver(0, 0, 3001);
   site.deliver(1, 0);
+  site.deliver(2, 0);
+  site.lifts[2].follows = {true, 1};
   auto lifts = site.day().lifts();
   EXPECT(lifts[0].refusal.is_some && lifts[0].refusal.value.kind == cranes_Refusal_too_heavy);
   EXPECT(lifts[0].refusal.value.too_heavy == 30'000);
   EXPECT(lifts[1].refusal.is_some && lifts[1].refusal.value.kind == cranes_Refusal_forbidden_area);
+  EXPECT(lifts[2].refusal.is_some && lifts[2].refusal.value.kind == cranes_Refusal_follows_refused);
+  EXPECT(lifts[2].refusal.value.follows_refused == 1);
 }
 
 void a_bad_plan_throws() {
