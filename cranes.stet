@@ -5,7 +5,8 @@ import ./src/bookings { are_true_bookings, bookings_of }
 import ./src/delays { Delay, delays_in }
 import ./src/draft
 import ./src/fleet { Fleet, Position, cranes_are_apart }
-import ./src/plan { BadPlan, Plan }
+import ./src/followers { followers_of }
+import ./src/plan { BadPlan, Lift, Plan }
 import ./src/reach { is_rated }
 import ./src/reports { LiftReport, TruckReport, is_true_truck_report, truck_reports }
 import ./src/timekeeping {
@@ -22,9 +23,11 @@ pub type Day {
   bay: Bay,
   clock: Int,
   last_arrival: Int,
-  // For each crane, the lifts that it hasn't started, in the order that it will take them. One
-  // whose truck needs a berth is only added once that's berthed.
+  // For each crane, the lifts that it hasn't started, in the order that it will take them. A lift
+  // isn't added while its truck has yet to be berthed, or the lift that it follows to be done.
   backlogs: List<Deque<Size>>,
+  // For each lift, the accepted lifts that follow it.
+  followers: List<List<Size>>,
   reports: List<LiftReport>,
   log: WaitLog,
   given_plan: ProofOnly<Plan>,
@@ -88,6 +91,7 @@ pub fn Day.of(plan: Plan) -> Day fails BadPlan {
 
   bay = Bay.new(plan.berths, plan.gate_closures, bookings_of(plan, fleet.routes))
   backlogs = backlogs_of(fleet, reports)
+  followers = followers_of(plan, fleet.routes)
   last_arrival = plan.trucks.map(truck => truck.arrives_at).max() else 0
   var day = Day {
     fleet,
@@ -95,6 +99,7 @@ pub fn Day.of(plan: Plan) -> Day fails BadPlan {
     clock: 0,
     last_arrival,
     backlogs,
+    followers,
     reports,
     log: WaitLog.new(),
     given_plan: proof_only(plan),
@@ -233,7 +238,7 @@ export fn Day.waits(self) -> List<Wait> { @log.waits }
 // reported up to now.
 export fn Day.delays(self) -> List<Delay> { delays_in(@bay, @clock) }
 
-// Returns each crane's accepted lifts that need no berth, in the order that it will take them.
+// Returns each crane's accepted lifts that need no berth and follow nothing, in their order.
 fn backlogs_of(fleet: Fleet, reports: [LiftReport]) -> List<Deque<Size>> {
   proved require reports.size == fleet.plan.lifts.size,
     reports.all(report => report.started_at is none)
@@ -262,12 +267,38 @@ fn backlogs_of(fleet: Fleet, reports: [LiftReport]) -> List<Deque<Size>> {
     }
 
     request = fleet.plan.lifts[lift]
-    if reports[lift].refusal is none and not fleet.plan.needs_berth(request) {
+    if reports[lift].refusal is none
+        and not fleet.plan.needs_berth(request)
+        and request.follows is none {
       backlogs[request.crane].push_back(lift)
     }
   }
 
   backlogs
+}
+
+// Records that something that these lifts waited for has just happened. Each joins its crane's
+// backlog, unless it's still waiting for its truck or for the lift that it follows.
+fn end_wait(
+  plan: Plan,
+  visits: [Visit],
+  edit reports: List<LiftReport>,
+  edit backlogs: List<Deque<Size>>,
+  lifts: [Size],
+  now: Int,
+) {
+  for lift in lifts {
+    reports[lift].ready_at = max(reports[lift].ready_at, now)
+    request = plan.lifts[lift]
+    if not is_held_back(plan, visits, reports, request) {
+      insert_in_turn(edit backlogs[request.crane], reports, lift)
+    }
+  }
+}
+
+fn is_held_back(plan: Plan, visits: [Visit], reports: [LiftReport], lift: Lift) -> Bool {
+  (lift.follows is some(leader) and reports[leader].completed_at is none)
+    or (lift.truck is some(truck) and plan.needs_berth(lift) and visits[truck].berthed_at is none)
 }
 
 fn insert_in_turn(edit backlog: Deque<Size>, reports: [LiftReport], lift: Size) {
@@ -418,6 +449,9 @@ fn Day.run_until(edit self, time: Int) {
     if not is_paused { @fleet.move(crane, time - @clock) }
     @reports[work.lift].record(@fleet.work(crane)?.phase, time, is_paused: ends_paused)
     prove has_true_times(@fleet, work.lift, @reports[work.lift])
+    if @reports[work.lift].completed_at == time {
+      end_wait(@fleet.plan, @bay.visits, edit @reports, edit @backlogs, @followers[work.lift], time)
+    }
   }
 
   @clock = time
@@ -444,43 +478,11 @@ fn Day.truck_just_emptied_by(self, crane: Size) -> Size? {
   if booking.loads.all(load => @reports[load].lifted_at is not none) { truck } else { none }
 }
 
-// Ends a drive whose time is up. If that berths a truck, its lifts join their cranes' backlogs.
+// Ends a drive whose time is up. If that berths a truck, its lifts stop waiting for it.
 fn Day.end_drive(edit self) {
   truck = @bay.end_drive(@clock) else return
   booking = @bay.bookings[truck] else panic("only a truck with a booking drives in")
-  for at, lift in booking.loads {
-    invariant @reports.size == old @reports.size and @backlogs.size == old @backlogs.size
-    invariant every id, report in @reports {
-      spec was = (old @reports)[id]
-      report
-        == if any done in 0..at { booking.loads[done] == id } {
-          LiftReport { ..was, ready_at: max(was.ready_at, @clock) }
-        } else {
-          was
-        }
-    }
-
-    invariant every crane, backlog in @backlogs {
-      is_backlog(@fleet, @bay.visits, old @reports, crane, backlog.items())
-    }
-
-    invariant every crane, backlog in @backlogs {
-      every kept in (old @backlogs)[crane].items() { backlog.items().has(kept) }
-    }
-
-    invariant every done in booking.loads[..at] {
-      @backlogs[@fleet.plan.lifts[done].crane].items().has(done)
-    }
-
-    invariant every backlog in @backlogs {
-      every added in backlog.items() {
-        every later in at..booking.loads.size { booking.loads[later] != added }
-      }
-    }
-
-    @reports[lift].ready_at = max(@reports[lift].ready_at, @clock)
-    insert_in_turn(edit @backlogs[@fleet.plan.lifts[lift].crane], @reports, lift)
-  }
+  end_wait(@fleet.plan, @bay.visits, edit @reports, edit @backlogs, booking.loads, @clock)
 }
 
 fn Day.start_lifts(edit self) {

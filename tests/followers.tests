@@ -3,8 +3,10 @@
 import /cranes { Day }
 import /src/crane { Crane }
 import /src/fixtures { point, readme_plan, two_berths }
-import /src/plan { Lift, Plan, Truck }
+import /src/plan { Lift, Place, Plan, Truck }
 import /src/reports { TruckReport }
+import /src/waits { Wait }
+import /src/weather { Stoppage }
 
 // The lift in README.md, on the crane there or on its copy.
 fn lift_on(crane: Size, follows: Size? = none, truck: Size? = none, not_before: Int = 0) -> Lift {
@@ -20,12 +22,102 @@ fn site(lifts: [Lift], trucks: [Truck] = []) -> Plan {
   Plan { ..plan, cranes, lifts, trucks, berths: two_berths }
 }
 
+fn at_kerb(arrives_at: Int) -> Truck { Truck { arrives_at } }
 fn for_berth(berth: Size, arrives_at: Int) -> Truck { Truck { arrives_at, berth } }
 
 fn rehearsed(plan: Plan) -> Day {
   var day = Day.of(plan)
   day.finish()
   day
+}
+
+fn starts(day: Day) -> List<Int?> { day.lifts().map(lift => lift.started_at) }
+
+// The lift's ready time, as it's reported at each of the times.
+fn ready_times(plan: Plan, lift: Size, times: [Int]) -> List<Int> {
+  var day = Day.of(plan)
+  times.map(time => {
+    day.advance_to(time)
+    day.lifts()[lift].ready_at
+  })
+}
+
+test "a follower is ready in the second that the lift it follows is done" {
+  plan = site(
+    [lift_on(0, truck: 0), lift_on(1, follows: 0), lift_on(0, follows: 1), lift_on(0, follows: 1)],
+    [at_kerb(1000)],
+  )
+  day = rehearsed(plan)
+  expect starts(day) == [1000, 1369, 1738, 2134] and day.waits().is_empty()
+  expect ready_times(plan, 1, [1368, 1369]) == [0, 1369]
+}
+
+test "a load is handed over once the first crane has left the shared air" {
+  var plan = site([lift_on(0, truck: 0), lift_on(1, follows: 0)], [for_berth(0, 1000)])
+  plan.cranes[1] = Crane {
+    ..plan.cranes[0],
+    mast: point(0, -50),
+    height: 45_000,
+    parking_bearing: 180_000,
+  }
+
+  deck = Place { point: point(0, -15), height: 12_000 }
+  (plan.lifts[0].landing, plan.lifts[1].pickup) = (deck, deck)
+  plan.lifts[1].landing.point = point(15, -50)
+  day = rehearsed(plan)
+  expect day.lifts().map(lift => lift.completed_at) == [1429, 1958] and starts(day)[1] == 1516
+  expect day.waits() == [Wait { crane: 1, lift: 1, cause: :held_by(0), from: 1429, until: 1516 }]
+}
+
+test "a crane does other lifts meanwhile, and takes a follower by its ready time" {
+  others = [1100, 1368, 1369].map(not_before => lift_on(1, not_before: not_before))
+  lifts = [lift_on(0, truck: 0), lift_on(1, follows: 0, truck: 1)] + others
+  day = rehearsed(site(lifts, [at_kerb(1000), at_kerb(500)]))
+  expect starts(day) == [1000, 1892, 1100, 1496, 2288] and day.trucks()[1].waited == 1590
+}
+
+test "a follower that's ready just as a stoppage begins waits for the weather" {
+  var plan = site([lift_on(0, truck: 0), lift_on(1, follows: 0)], [at_kerb(1000)])
+  plan.weather = [Stoppage { from: 1100, until: 1200 }, Stoppage { from: 1469, until: 1600 }]
+  day = rehearsed(plan)
+  expect day.lifts()[0].completed_at == 1469 and day.lifts()[1].ready_at == 1469
+  expect starts(day) == [1000, 1600]
+  expect day.waits().filter(wait => wait.crane == 1)
+    == [Wait { crane: 1, lift: 1, cause: :weather, from: 1469, until: 1600 }]
+}
+
+test "a berthed truck stays for a follower" {
+  plan = site([lift_on(0, truck: 0), lift_on(1, follows: 0, truck: 0)], [for_berth(0, 1000)])
+  day = rehearsed(plan)
+  expect starts(day) == [1060, 1429] and day.delays().is_empty()
+  expect day.trucks()[0].emptied_at == 1627 and day.trucks()[0].waited == 667
+  expect ready_times(plan, 1, [1059, 1428, 1429]) == [1000, 1060, 1429]
+}
+
+test "a follower still waits for its truck to be berthed, and for its not_before" {
+  plan = site(
+    [lift_on(0), lift_on(1, follows: 0, truck: 0), lift_on(0, follows: 0, not_before: 2000)],
+    [for_berth(0, 340)],
+  )
+  expect starts(rehearsed(plan)) == [0, 400, 2000]
+  expect ready_times(plan, 1, [368, 369, 399, 400]) == [340, 369, 369, 400]
+}
+
+test "a follower is made once, though its truck is berthed just as the lift it follows is done" {
+  day = rehearsed(site([lift_on(0), lift_on(1, follows: 0, truck: 0)], [for_berth(0, 309)]))
+  expect starts(day) == [0, 369] and day.now() == 369 + 396
+}
+
+test "a lift may follow one that's done and parked in the same second" {
+  parking_place = Place { point: point(0, 3), height: 27_000 }
+  still = Lift { ..lift_on(0), pickup: parking_place, landing: parking_place }
+  expect starts(rehearsed(site([still, lift_on(each(0, 1), follows: 0)]))) == [0, 120 + 90]
+}
+
+test "a refused follower's ready time never counts the lift that it follows" {
+  var plan = site([lift_on(0), lift_on(1, follows: 0, not_before: 10)])
+  plan.lifts[1].load.weight = 3001
+  expect ready_times(plan, 1, [0, 1000]) == [10, 10]
 }
 
 test "a lift that follows a refused one is refused, for its own fault if it has one" {
