@@ -2,6 +2,7 @@
 
 import ./src/bay { Bay, BayReport }
 import ./src/bookings { are_true_bookings, bookings_of }
+import ./src/deadlock { find_ring }
 import ./src/delays { Delay, delays_in }
 import ./src/draft
 import ./src/fleet { Fleet, Position, cranes_are_apart }
@@ -85,11 +86,17 @@ pub fn Day.of(plan: Plan) -> Day fails BadPlan {
   claim if succeeds { result.fleet.plan == plan }
 
   fleet = Fleet.new(plan)
+  bookings = bookings_of(plan, fleet.routes)
+  if find_ring(plan, bookings) is some(ring) {
+    // Nothing in a ring follows its latest lift, so that one is a follower whose berth is wanted.
+    fail :deadlock(ring.max() else panic("a ring isn't empty"))
+  }
+
   reports = List.filled_by(plan.lifts.size, lift => {
     LiftReport { refusal: fleet.routes[lift].refusal, ready_at: plan.ready_at(plan.lifts[lift]) }
   })
 
-  bay = Bay.new(plan.berths, plan.gate_closures, bookings_of(plan, fleet.routes))
+  bay = Bay.new(plan.berths, plan.gate_closures, bookings)
   backlogs = backlogs_of(fleet, reports)
   followers = followers_of(plan, fleet.routes)
   last_arrival = plan.trucks.map(truck => truck.arrives_at).max() else 0

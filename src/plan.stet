@@ -82,6 +82,8 @@ pub type BadPlan =
   | unknown_berth(Size)
   | backwards_closure(Size)
   | follows_no_earlier_lift(Size)
+  // This lift's truck would hold its berth for ever.
+  | deadlock(Size)
 
 pub data CranePair { first: Size, second: Size }
 
@@ -103,6 +105,8 @@ BadPlan is Shown {
       :unknown_berth(truck) => "truck {truck} names a berth that isn't in the plan"
       :backwards_closure(closure) => "gate closure {closure} ends before it begins"
       :follows_no_earlier_lift(lift) => "lift {lift} has to follow an earlier lift"
+      :deadlock(lift) =>
+        "lift {lift} follows a lift that can't be done until lift {lift}'s truck has left its berth"
     }
   }
 }

@@ -132,3 +132,54 @@ test "a lift that follows a refused one is refused, for its own fault if it has 
   expect day.trucks()
     == [TruckReport { waited: 0, first_hooked_at: none, left_at: 1000, refused_loads: 1 }]
 }
+
+test "a plan is rejected if a follower's truck would keep the lift it follows from the berth" {
+  var plan = site(
+    [lift_on(0, truck: 0), lift_on(1, follows: 0, truck: 1)],
+    [for_berth(0, 1000), for_berth(0, 999)],
+  )
+  expect Day.of(plan) fails :deadlock(1)
+
+  // Its truck now joins the queue with the other, and a tie goes by the plan's order.
+  plan.lifts[1].not_before = 1000
+  expect starts(rehearsed(plan)) == [1060, 1429]
+
+  (plan.lifts[0].truck, plan.lifts[1].truck, plan.trucks[1].arrives_at) = (1, 0, 1000)
+  expect Day.of(plan) fails :deadlock(1)
+}
+
+test "a follower's truck may come first if it has another berth, or the follower is refused" {
+  var plan = site(
+    [lift_on(0, truck: 0), lift_on(1, follows: 0, truck: 1), lift_on(1, truck: 1)],
+    [for_berth(0, 1000), for_berth(1, 0)],
+  )
+  expect starts(rehearsed(plan)) == [1060, 1429, 100]
+
+  (plan.trucks[1].berth, plan.lifts[1].load.weight) = (0, 3001)
+  expect starts(rehearsed(plan)) == [1060, none, 60]
+}
+
+test "trucks at two berths can block each other, through a lift that has no truck" {
+  lifts = [
+    lift_on(0, truck: 2),
+    lift_on(0, truck: 3),
+    lift_on(0, follows: 1),
+    lift_on(1, follows: 2, truck: 0),
+    lift_on(1, follows: 0, truck: 1),
+  ]
+  trucks = [for_berth(0, 0), for_berth(1, 0), for_berth(0, 10), for_berth(1, 10)]
+  expect Day.of(site(lifts, trucks)) fails :deadlock(4)
+  expect rehearsed(site(lifts[..4], trucks)).lifts().all(lift => lift.completed_at is not none)
+}
+
+test "the lift that's named causes the deadlock, and isn't just stuck behind it" {
+  lifts = [
+    lift_on(0, truck: 0),
+    lift_on(0, follows: 0, truck: 2),
+    lift_on(0, follows: 0, truck: 1),
+    lift_on(0, follows: 0, truck: 2),
+  ]
+  expect Day.of(site(lifts, [for_berth(0, 10), for_berth(0, 0), for_berth(1, 0)])) fails :deadlock(
+    2
+  )
+}

@@ -195,6 +195,22 @@ void following_anything_but_an_earlier_lift_throws() {
          "lift 1's follows.value is -2, and has to be from 0 to 72057594037927936");
 }
 
+void a_day_that_could_never_end_throws() {
+  Site site;
+  site.berths = {{60, 40}};
+  site.deliver(0, 1000);
+  site.deliver(1, 900);
+  for (cranes_Truck &truck : site.trucks) truck.berth = {true, 0};
+  site.lifts[1].follows = {true, 0};
+  EXPECT(site.complaint() ==
+         "lift 1 follows a lift that can't be done until lift 1's truck has left its berth");
+
+  site.lifts[1].not_before = 1001;
+  cranes::Day day = site.day();
+  day.finish();
+  EXPECT(is(day.lifts()[0].completed_at, 1060 + 577) && is(day.lifts()[1].started_at, 1060 + 577));
+}
+
 void a_tangled_outline_throws() {
   Site site;
   std::vector<cranes_Point> corners{
@@ -291,6 +307,7 @@ int main() {
   a_number_out_of_range_can_be_found();
   a_bad_berth_or_closure_throws();
   following_anything_but_an_earlier_lift_throws();
+  a_day_that_could_never_end_throws();
   a_tangled_outline_throws();
   a_very_long_outline_is_checked_to_its_end();
   a_day_outlives_its_plan_and_a_bad_call();
