@@ -10,7 +10,7 @@ import /src/sectors { Route, route_all }
 import /src/waits { Cause }
 import /src/weather { Stoppage }
 import ./bay_model { BayModel }
-import ./random_sites { random_plan, random_plan_with_berths }
+import ./random_sites { random_plan, random_plan_with_berths, random_plan_with_followers }
 
 // A lift that isn't over, with an entry for each second of work that's left.
 data Job { lift: Size, crane: Size, left: List<Tick> }
@@ -19,9 +19,11 @@ data Tick { phase: Phase, sectors: List<Sector> }
 type Model {
   // In order of readiness.
   jobs: List<Job>,
-  // The jobs whose trucks have yet to be berthed.
-  unberthed: List<Job>,
+  // The jobs that are waiting for their trucks to be berthed, or for the lifts that they follow.
+  held: List<Job>,
   ready_at: List<Int>,
+  // What those were at each second.
+  ready_times: List<List<Int>> = [],
   bay: BayModel,
   // The lifts that have asked for airspace, oldest first.
   queue: List<Size> = [],
@@ -37,7 +39,7 @@ type Model {
 }
 
 fn modelled(plan: Plan, routes: [Route]) -> Model {
-  var jobs = List<Job>(), unberthed = List<Job>(), ready_at = List<Int>()
+  var held = List<Job>(), ready_at = List<Int>()
   for id, lift in plan.lifts {
     arrival = if lift.truck is some(truck) { plan.trucks[truck].arrives_at } else { 0 }
     ready_at.push(max(arrival, lift.not_before))
@@ -45,30 +47,36 @@ fn modelled(plan: Plan, routes: [Route]) -> Model {
       List.filled(stage.leg.seconds, Tick { phase: stage.leg.phase, sectors: stage.sectors })
     })
 
-    if left.is_empty() { continue }
-    job = Job { lift: id, crane: lift.crane, left }
-    has_berth = lift.truck is some(truck) and plan.trucks[truck].berth is not none
-    if has_berth { unberthed.push(job) } else { jobs.push(job) }
+    if not left.is_empty() { held.push(Job { lift: id, crane: lift.crane, left }) }
   }
 
   var model = Model {
-    jobs: jobs.sorted_by(job => ready_at[job.lift]),
-    unberthed,
+    jobs: [],
+    held,
     ready_at,
     bay: BayModel.new(plan),
     truck_seconds: List.filled(plan.trucks.size, 0),
   }
 
-  while not (model.jobs.is_empty() and model.unberthed.is_empty() and model.bay.is_empty()) {
-    model.tick(plan)
-  }
-
+  limit = latest_end(plan, held)
+  while not model.is_finished() and model.now <= limit { model.tick(plan) }
   model
+}
+
+fn Model.is_finished(self) -> Bool { @jobs.is_empty() and @held.is_empty() and @bay.is_empty() }
+
+// When the day would end if it began at the plan's latest time, and did one thing at a time.
+fn latest_end(plan: Plan, jobs: [Job]) -> Int {
+  times = plan.trucks.map(truck => truck.arrives_at)
+    + plan.lifts.map(lift => lift.not_before)
+    + (plan.weather + plan.gate_closures).map(stoppage => stoppage.until)
+  drives = plan.berths.sum(berth => berth.drive_in_seconds + berth.drive_out_seconds)
+  (times.max() else 0) + jobs.sum(job => job.left.size) + plan.trucks.size * drives
 }
 
 fn Model.tick(edit self, plan: Plan) {
   @bay.end_drives(@now)
-  @add_berthed_jobs(plan)
+  @release_jobs(plan)
 
   var current = List<Size>()
   for at, job in @jobs {
@@ -87,7 +95,7 @@ fn Model.tick(edit self, plan: Plan) {
     @work()
   }
 
-  unfinished = @jobs.map(job => job.lift) + @unberthed.map(job => job.lift)
+  unfinished = @jobs.map(job => job.lift) + @held.map(job => job.lift)
   unlifted = unfinished.filter(lift => not @lifted.has(lift))
   @bay.tick(@now, unlifted)
   for id, truck in plan.trucks {
@@ -98,14 +106,20 @@ fn Model.tick(edit self, plan: Plan) {
   @now += 1
 }
 
-fn Model.add_berthed_jobs(edit self, plan: Plan) {
-  truck = @bay.steps.find_where(taken => taken.get(:berthed) == @now) else return
-  for job in @unberthed.filter(job => plan.lifts[job.lift].truck == truck) {
-    @ready_at[job.lift] = max(@now, plan.lifts[job.lift].not_before)
-    @jobs.push(job)
+fn Model.release_jobs(edit self, plan: Plan) {
+  for job in take replace(edit @held, []) {
+    lift = plan.lifts[job.lift]
+    var awaited = List<Int?>()
+    if lift.follows is some(leader) { awaited.push(@completed.get(leader)) }
+    if lift.truck is some(truck) and plan.trucks[truck].berth is not none {
+      awaited.push(@bay.steps[truck].get(:berthed))
+    }
+
+    for time in awaited { @ready_at[job.lift] = max(@ready_at[job.lift], time else 0) }
+    if awaited.has(none) { @held.push(job) } else { @jobs.push(job) }
   }
 
-  @unberthed.retain(job => plan.lifts[job.lift].truck != truck)
+  @ready_times.push(@ready_at)
   @jobs.sort_by(job => (@ready_at[job.lift], job.lift))
 }
 
@@ -139,7 +153,10 @@ fn Model.work(edit self) {
       @lifted[job.lift] = @now
     }
 
-    if tick.phase is :unrigging { @completed[job.lift] = @now + 1 }
+    if tick.phase is :unrigging and job.left.first()?.phase != :unrigging {
+      @completed[job.lift] = @now + 1
+    }
+
     if job.left.is_empty() { @parked[job.lift] = @now + 1 }
   }
 
@@ -152,6 +169,7 @@ fn expect_agreement(plan: Plan) {
   model = modelled(plan, route_all(plan))
   var day = Day.of(plan)
   day.finish()
+  expect model.is_finished()
 
   for id, lift in day.lifts() {
     expect lift.ready_at == model.ready_at[id]
@@ -192,18 +210,22 @@ test "each lift's times, and the waits, agree with the model" (seed: u32) {
   expect_agreement(random_plan_with_berths(seed))
 }
 
-test "in each second, the bay and the trucks' delays agree with the model" (seed: u32) {
-  set_time_limit(120s)
-  plan = random_plan_with_berths(seed)
+fn expect_agreement_in_each_second(plan: Plan) {
   var day = Day.of(plan)
-  model = modelled(plan, route_all(plan)).bay
-  for second, report in model.reports {
+  model = modelled(plan, route_all(plan))
+  for second, report in model.bay.reports {
     day.advance_to(second)
     expect day.bay() == report
+    expect day.lifts().map(lift => lift.ready_at) == model.ready_times[second]
 
-    begun = model.delays.filter(delay => delay.from < second)
+    begun = model.bay.delays.filter(delay => delay.from < second)
     expect day.delays() == begun.map(delay => Delay { ..delay, until: min(delay.until, second) })
   }
+}
+
+test "in each second, the bay, the delays and the ready times agree with the model" (seed: u32) {
+  set_time_limit(120s)
+  expect_agreement_in_each_second(random_plan_with_berths(seed))
 }
 
 fn stopped_at_each_phase(take plan: Plan) -> Plan {
@@ -255,4 +277,41 @@ test "the size of the planner's steps makes no difference" (seed: u32, steps: Li
   set_time_limit(120s)
   expect_same_in_one_step(random_plan(seed), steps)
   expect_same_in_one_step(random_plan_with_berths(seed), steps)
+}
+
+test "a day with followers agrees with the model, or is rejected if the model never finishes" (
+  seed: u32,
+  steps: List<u8>,
+) {
+  set_time_limit(120s)
+  plan = random_plan_with_followers(seed)
+  if not modelled(plan, route_all(plan)).is_finished() {
+    expect Day.of(plan) fails :deadlock(_)
+    return
+  }
+
+  expect_agreement(plan)
+  expect_agreement_in_each_second(plan)
+  expect_agreement(stopped_at_each_phase(plan))
+  expect_same_in_one_step(plan, steps)
+}
+
+test "the lift that's named for a deadlock is a follower whose truck is stuck in its berth" {
+  set_time_limit(120s)
+  var deadlocks = 0
+  for seed in 0..100 {
+    plan = random_plan_with_followers(u32(seed))
+    _ = Day.of(plan) catch :deadlock(id) {
+      (model, lift) = (modelled(plan, route_all(plan)), plan.lifts[id])
+      expect lift.follows is some(leader) and not model.started.has(leader)
+      expect lift.truck is some(truck)
+        and model.bay.steps[truck].has(:berthed)
+        and not model.bay.steps[truck].has(:emptied)
+      deadlocks += 1
+      continue
+    }
+  }
+
+  // The random days have to include plenty of both kinds.
+  expect 30 < deadlocks < 70
 }

@@ -5,6 +5,7 @@ import /src/crane { Crane }
 import /src/geometry { Point }
 import /src/plan { Area, Berth, Clearance, Lift, Load, Place, Plan, Truck }
 import /src/reach { ReachRow }
+import /src/sectors { route_all }
 import /src/weather { Stoppage }
 import ./measures { nearest }
 
@@ -46,6 +47,20 @@ pub fn random_plan_with_berths(seed: u32) -> Plan {
 
   for edit lift in plan.lifts {
     if rng.below(5) != 0 { lift.truck = rng.below(10) }
+  }
+
+  plan
+}
+
+// The same again, with half of its lifts following others. It may be a day that could never end.
+pub fn random_plan_with_followers(seed: u32) -> Plan {
+  var plan = random_plan_with_berths(seed), rng = random.new(seed +% 1)
+  routes = route_all(plan)
+  for id in 1..plan.lifts.size {
+    // Few follow a refused lift, or there would be little left to do.
+    leader = rng.below(id)
+    percent = if routes[leader].refusal is none { 75 } else { 15 }
+    if rng.below(100) < percent { plan.lifts[id].follows = leader }
   }
 
   plan
