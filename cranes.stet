@@ -309,7 +309,8 @@ fn is_held_back(plan: Plan, visits: [Visit], reports: [LiftReport], lift: Lift) 
 }
 
 fn insert_in_turn(edit backlog: Deque<Size>, reports: [LiftReport], lift: Size) {
-  ahead = backlog.count(other => turn_order(reports, other) < turn_order(reports, lift))
+  turn = turn_order(reports, lift)
+  ahead = backlog.size.partition_point(at => turn_order(reports, backlog[at]) < turn)
   backlog.insert(ahead, lift)
 }
 

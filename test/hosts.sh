@@ -25,3 +25,6 @@ dist/large_site
 
 build long_queue
 dist/long_queue
+
+build many_followers
+dist/many_followers
