@@ -17,13 +17,17 @@ dist/demo
 ```
 
 [The demo](hosts/cpp/demo.cpp) has three cranes at one unloading bay, first with room for every truck
-and then with one berth. This is part of [what it prints](hosts/cpp/demo.expected):
+and then with one berth. TC1 also hands a generator over to TC2. This is part of
+[what it prints](hosts/cpp/demo.expected):
 
 ```text
   TC3 bathroom pod  done at 08:31:34
   TC2 scaffold      refused: would pass over the MRT viaduct
+  TC1 generator     done at 09:43:12
+  TC2 generator     done at 09:59:57
   08:02:00 to 08:08:05 TC2 waited for TC1
   08:40:00 to 09:10:00 TC3 paused for weather
+  09:43:12 to 09:45:28 TC2 waited for TC1
   arrived 08:30:00, waited 41.3 min, loads refused: 2
   truck 3 berthed 09:15:56, emptied 09:29:39, left 09:30:39, waited 60.6 min
   08:22:52 to 08:25:00 truck 0: the gate was shut
@@ -104,6 +108,45 @@ its crane does other lifts meanwhile.
 Ten thousand trucks that all queue at once for one berth are rehearsed in under 1 s. But each of them
 has a delay for every truck ahead of it, so `delays()` then lists 50 million, which takes about 5 s
 and 4 GB. That list is worked out afresh by each call, and costs nothing until you ask for it.
+
+## Lifts that follow others
+
+A lift may follow one that's earlier in the plan's list, on any crane, as a beam follows its column.
+Several may follow the same one. To hand the example's load over to a second crane, add this before
+the `Day` is made:
+
+```cpp
+  cranes_Crane second = fleet[0];
+  second.mast = {0, -50'000};
+  second.height = 45'000;
+  second.parking_bearing = 180'000;
+  fleet.push_back(second);
+
+  lifts[0].landing.point = {0, -15'000};
+  lifts.push_back({.crane = 1, .load = lifts[0].load, .pickup = lifts[0].landing,
+                   .landing = {.point = {15'000, -50'000}, .height = 12'000},
+                   .rigging_seconds = 120, .unrigging_seconds = 90, .not_before = 0, .truck = {},
+                   .follows = {.is_some = true, .value = 0}});
+```
+
+Lift 1 is ready in the second that lift 0 has been landed and unrigged. It starts 87 s later, once
+crane 0 has left their shared sector. Until a follower is ready, it holds no sector, its crane does
+other lifts, and `waits()` doesn't list it. It still waits for its own `not_before` and truck.
+
+A lift that follows a refused lift is refused too. Unless it has a fault of its own, the reason is
+`cranes_Refusal_follows_refused`, which names the lift that it follows.
+
+A follower's truck queues like any other, and holds its berth while the follower waits. If it would
+keep out a truck that it's waiting for, directly or through others, the day could never end. So
+that's a bad plan:
+
+```text
+lift 1 follows a lift that can't be done until lift 1's truck has left its berth
+```
+
+Send that truck to another berth or the kerb, or have it join the queue after the other.
+
+A day of 100,000 followers takes about 3 s, which is nearly all routing.
 
 ## Bad plans
 

@@ -10,7 +10,8 @@ import ./visit { Visit }
 pub data LiftReport {
   // A refused lift is never started.
   refusal: Refusal?,
-  // The earliest that it could start. Unless it's refused, that may move when its truck is berthed.
+  // The earliest that it could start. Unless it's refused, that may move when its truck is berthed,
+  // and when the lift that it follows is done.
   ready_at: Int,
   // When it was granted its sectors, and the crane left its parking place.
   started_at: Int? = none,

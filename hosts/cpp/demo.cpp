@@ -1,5 +1,5 @@
 // Rehearses a morning on a site where three cranes share one unloading bay, first with room for
-// every truck, and then with one berth.
+// every truck, and then with one berth. One load is handed from crane to crane across the site.
 // Lengths are in millimetres, and bearings in thousandths of a degree.
 
 #include <iomanip>
@@ -14,18 +14,23 @@ using cranes::Borrow;
 
 constexpr int64_t at(int hour, int minute) { return hour * 3600 + minute * 60; }
 
-struct Delivery {
+const cranes_Place bay{.point = {0, 0}, .height = 1500};
+const cranes_Place deck{.point = {0, -30'000}, .height = 6000};
+
+struct Job {
   const char *name;
-  int64_t truck, crane;
+  std::optional<int64_t> truck;
+  int64_t crane;
   cranes_Load load;
-  cranes_Place landing;
+  cranes_Place landing, pickup = bay;
+  int64_t not_before = 0;
+  std::optional<int64_t> follows = {};
 };
 
-const cranes_Place bay{.point = {0, 0}, .height = 1500};
 const char *const area_names[] = {"the site office", "the MRT viaduct"};
 const int64_t arrivals[] = {at(8, 0), at(8, 2), at(8, 5), at(8, 30)};
 
-const std::vector<Delivery> deliveries{
+const std::vector<Job> jobs{
     {"rebar", 0, 0, {2400, 3000, 3000}, {{-55'000, -5000}, 18'000}},
     {"formwork", 0, 0, {1200, 2000, 3000}, {{-47'000, -31'000}, 18'000}},
     {"wall panel", 1, 1, {4200, 2000, 5000}, {{52'000, -12'000}, 24'000}},
@@ -33,6 +38,11 @@ const std::vector<Delivery> deliveries{
     {"staircase", 3, 1, {4800, 2500, 4000}, {{65'000, -17'000}, 24'000}},
     {"scaffold", 3, 1, {900, 3000, 2000}, {{35'000, -45'000}, 0}},
     {"ducts", 3, 2, {600, 1500, 2500}, {{15'000, 58'000}, 30'000}},
+    // No crane reaches both ends of this move, so TC1 leaves the load on the deck for TC2.
+    {.name = "generator", .truck = {}, .crane = 0, .load = {2000, 1500, 2500}, .landing = deck,
+     .pickup = {{-55'000, -25'000}, 0}, .not_before = at(9, 30)},
+    {.name = "generator", .truck = {}, .crane = 1, .load = {2000, 1500, 2500},
+     .landing = {{55'000, -25'000}, 0}, .pickup = deck, .follows = 7},
 };
 
 enum class Unloading { at_the_kerb, at_the_berth };
@@ -64,10 +74,12 @@ cranes::Day plan_the_day(Unloading unloading) {
   }
 
   std::vector<cranes_Lift> lifts;
-  for (const Delivery &delivery : deliveries) {
-    lifts.push_back({.crane = delivery.crane, .load = delivery.load, .pickup = bay,
-                     .landing = delivery.landing, .rigging_seconds = 240, .unrigging_seconds = 300,
-                     .not_before = 0, .truck = {true, delivery.truck}, .follows = {}});
+  for (const Job &job : jobs) {
+    lifts.push_back({.crane = job.crane, .load = job.load, .pickup = job.pickup,
+                     .landing = job.landing, .rigging_seconds = 240, .unrigging_seconds = 300,
+                     .not_before = job.not_before,
+                     .truck = {job.truck.has_value(), job.truck.value_or(0)},
+                     .follows = {job.follows.has_value(), job.follows.value_or(0)}});
   }
 
   return cranes::Day({.cranes = Borrow(fleet), .clearance = {.horizontal = 2000, .vertical = 3000},
@@ -98,7 +110,7 @@ std::string describe(const cranes_Refusal &refusal) {
     return std::string("would pass over ") + area_names[refusal.forbidden_area];
   case cranes_Refusal_obstructed: return crane_name(refusal.obstructed) + " is in the way";
   case cranes_Refusal_follows_refused:
-    return std::string("follows the ") + deliveries[refusal.follows_refused].name;
+    return std::string("follows the ") + jobs[refusal.follows_refused].name;
   }
   throw std::logic_error("unknown refusal");
 }
@@ -128,7 +140,7 @@ void print_positions(const cranes::Day &day) {
     std::cout << "  " << crane_name(id++) << " hook at (" << crane.hook_x / 1000.0 << ", "
               << crane.hook_y / 1000.0 << "), " << crane.pose.height / 1000.0 << " m up, ";
     if (crane.work) {
-      std::cout << phases[crane.work->phase] << " the " << deliveries[crane.work->lift].name
+      std::cout << phases[crane.work->phase] << " the " << jobs[crane.work->lift].name
                 << ", sectors held: " << crane.holds.size() << '\n';
     } else {
       std::cout << "parked\n";
@@ -139,8 +151,8 @@ void print_positions(const cranes::Day &day) {
 void print_outcome(const cranes::Day &day) {
   std::cout << "Lifts\n";
   for (int id = 0; const cranes_LiftReport &lift : day.lifts()) {
-    const Delivery &delivery = deliveries[id++];
-    std::cout << "  " << crane_name(delivery.crane) << ' ' << std::setw(14) << delivery.name
+    const Job &job = jobs[id++];
+    std::cout << "  " << crane_name(job.crane) << ' ' << std::setw(14) << job.name
               << (lift.refusal.is_some ? "refused: " + describe(lift.refusal.value)
                                        : "done at " + clock_time(lift.completed_at.value))
               << '\n';

@@ -10,6 +10,8 @@ Lifts
   TC2 staircase     refused: too heavy at 36000 mm
   TC2 scaffold      refused: would pass over the MRT viaduct
   TC3 ducts         done at 09:19:13
+  TC1 generator     done at 09:43:12
+  TC2 generator     done at 09:59:57
 Waits
   08:02:00 to 08:08:05 TC2 waited for TC1
   08:05:00 to 08:08:05 TC3 waited for TC1
@@ -21,6 +23,7 @@ Waits
   08:32:49 to 08:34:23 TC3 waited for TC1
   08:40:00 to 09:10:00 TC1 paused for weather
   08:40:00 to 09:10:00 TC3 paused for weather
+  09:43:12 to 09:45:28 TC2 waited for TC1
 Trucks
   arrived 08:00:00, waited 32.3 min, loads refused: 0
   arrived 08:02:00, waited 12.6 min, loads refused: 0
