@@ -6,14 +6,14 @@ import ./src/deadlock { find_ring }
 import ./src/delays { Delay, delays_in }
 import ./src/draft
 import ./src/fleet { Fleet, Position, cranes_are_apart }
-import ./src/followers { followers_of }
+import ./src/followers { are_followers, followers_of, leader_done_at }
 import ./src/plan { BadPlan, Lift, Plan }
 import ./src/reach { is_rated }
 import ./src/reports { LiftReport, TruckReport, is_true_truck_report, truck_reports }
 import ./src/timekeeping {
-  has_true_times, is_accounted_for, is_backlog, is_on_time, is_true_report, is_up_to_date,
+  has_true_times, is_accounted_for, is_backlog, is_held, is_on_time, is_true_report, is_up_to_date,
 }
-import ./src/unloading { is_emptied_on_time, is_ready_when_berthed }
+import ./src/unloading { has_true_ready_time, is_emptied_on_time }
 import ./src/visit { Visit, has_come }
 import ./src/waits { Cause, Wait, WaitLog, cranes_in_the_way }
 import ./src/weather { steady_weather_adds_up }
@@ -44,8 +44,8 @@ pub type Day {
   claim every lift, report in @reports { has_true_times(@fleet, lift, report) }
   claim every crane in 0..@backlogs.size { is_up_to_date(@fleet, @reports, crane, @clock) }
   // No lift is lost, or started twice.
-  claim every lift, report in @reports {
-    is_accounted_for(@fleet, @bay.visits, @backlogs, lift, report)
+  claim every lift in 0..@reports.size {
+    is_accounted_for(@fleet, @bay.visits, @reports, @backlogs, lift)
   }
   claim every crane, backlog in @backlogs {
     is_backlog(@fleet, @bay.visits, @reports, crane, backlog.items())
@@ -54,9 +54,16 @@ pub type Day {
   claim @bay.berths == @fleet.plan.berths and @bay.closures == @fleet.plan.gate_closures
   claim are_true_bookings(@fleet.plan, @fleet.routes, @bay.bookings)
   claim @bay.is_at(@clock)
-  // Lifts wait for their trucks, and trucks for their lifts.
+  claim are_followers(@fleet.plan, @fleet.routes, @followers)
+  // Lifts wait for their trucks and for the lifts that they follow, and trucks for their lifts.
   claim every lift, report in @reports {
-    is_ready_when_berthed(@fleet.plan, @bay.visits, lift, report)
+    has_true_ready_time(
+      @fleet.plan,
+      @bay.visits,
+      lift,
+      report,
+      leader_done_at(@fleet.plan, @reports, lift),
+    )
   }
   claim every report in @reports { (report.lifted_at else @clock) <= @clock }
   claim every truck, visit in @bay.visits {
@@ -203,7 +210,18 @@ export fn Day.positions(self) -> List<Position> {
 }
 
 // Returns what has become of each lift so far.
-export fn Day.lifts(self) -> List<LiftReport> { @reports }
+export fn Day.lifts(self) -> List<LiftReport> {
+  claim result == @reports
+
+  // No lift starts before the one that it follows is done.
+  claim every id, lift in @fleet.plan.lifts {
+    if lift.follows is some(leader) and result[id].started_at is some(time) {
+      has_come(result[leader].completed_at, time)
+    }
+  }
+
+  @reports
+}
 
 // Returns how long each truck has waited so far.
 export fn Day.trucks(self) -> List<TruckReport> {
@@ -248,12 +266,12 @@ export fn Day.delays(self) -> List<Delay> { delays_in(@bay, @clock) }
 // Returns each crane's accepted lifts that need no berth and follow nothing, in their order.
 fn backlogs_of(fleet: Fleet, reports: [LiftReport]) -> List<Deque<Size>> {
   proved require reports.size == fleet.plan.lifts.size,
-    reports.all(report => report.started_at is none)
+    reports.all(report => report.started_at is none and report.completed_at is none)
 
   spec visits = fleet.plan.trucks.map(_ => Visit {})
 
   claim result.size == fleet.plan.cranes.size
-  claim every lift, report in reports { is_accounted_for(fleet, visits, result, lift, report) }
+  claim every lift in 0..reports.size { is_accounted_for(fleet, visits, reports, result, lift) }
   claim every crane, backlog in result {
     is_backlog(fleet, visits, reports, crane, backlog.items())
   }
@@ -264,7 +282,7 @@ fn backlogs_of(fleet: Fleet, reports: [LiftReport]) -> List<Deque<Size>> {
   var backlogs = List.filled(fleet.plan.cranes.size, Deque<Size>())
   for at, lift in in_turn {
     invariant every done in 0..at {
-      is_accounted_for(fleet, visits, backlogs, in_turn[done], reports[in_turn[done]])
+      is_accounted_for(fleet, visits, reports, backlogs, in_turn[done])
     }
 
     invariant every backlog in backlogs {
@@ -287,17 +305,89 @@ fn backlogs_of(fleet: Fleet, reports: [LiftReport]) -> List<Deque<Size>> {
 // Records that something that these lifts waited for has just happened. Each joins its crane's
 // backlog, unless it's still waiting for its truck or for the lift that it follows.
 fn end_wait(
-  plan: Plan,
+  fleet: Fleet,
   visits: [Visit],
   edit reports: List<LiftReport>,
   edit backlogs: List<Deque<Size>>,
   lifts: [Size],
   now: Int,
 ) {
-  for lift in lifts {
+  proved require reports.size == fleet.plan.lifts.size, visits.size == fleet.plan.trucks.size
+  proved require backlogs.size == fleet.plan.cranes.size
+  proved require every crane, backlog in backlogs {
+    is_backlog(fleet, visits, reports, crane, backlog.items())
+  }
+
+  proved require every at, lift in lifts {
+    lift < reports.size
+      and reports[lift].started_at is none
+      and reports[lift].refusal is none
+      and every earlier in 0..at { lifts[earlier] != lift }
+      and every backlog in backlogs { not backlog.items().has(lift) }
+  }
+
+  claim reports.size == old reports.size and backlogs.size == old backlogs.size
+  claim every id, report in reports {
+    spec was = (old reports)[id]
+    report == LiftReport {
+      ..was,
+      ready_at: if any lift in lifts { lift == id } {
+        max(was.ready_at, now)
+      } else {
+        was.ready_at
+      },
+    }
+  }
+
+  claim every crane, backlog in backlogs {
+    is_backlog(fleet, visits, reports, crane, backlog.items())
+  }
+
+  claim every crane, backlog in backlogs {
+    every kept in (old backlogs)[crane].items() { backlog.items().has(kept) }
+  }
+
+  claim every lift in lifts {
+    is_held(fleet.plan, visits, reports, lift)
+      or backlogs[fleet.plan.lifts[lift].crane].items().has(lift)
+  }
+
+  for at, lift in lifts {
+    invariant reports.size == old reports.size and backlogs.size == old backlogs.size
+    invariant every id, report in reports {
+      spec was = (old reports)[id]
+      report == LiftReport {
+        ..was,
+        ready_at: if any done in 0..at { lifts[done] == id } {
+          max(was.ready_at, now)
+        } else {
+          was.ready_at
+        },
+      }
+    }
+
+    invariant every crane, backlog in backlogs {
+      is_backlog(fleet, visits, old reports, crane, backlog.items())
+    }
+
+    invariant every crane, backlog in backlogs {
+      every kept in (old backlogs)[crane].items() { backlog.items().has(kept) }
+    }
+
+    invariant every done in lifts[..at] {
+      is_held(fleet.plan, visits, old reports, done)
+        or backlogs[fleet.plan.lifts[done].crane].items().has(done)
+    }
+
+    invariant every backlog in backlogs {
+      every added in backlog.items() {
+        every later in at..lifts.size { lifts[later] != added }
+      }
+    }
+
     reports[lift].ready_at = max(reports[lift].ready_at, now)
-    request = plan.lifts[lift]
-    if not is_held_back(plan, visits, reports, request) {
+    request = fleet.plan.lifts[lift]
+    if not is_held_back(fleet.plan, visits, reports, request) {
       insert_in_turn(edit backlogs[request.crane], reports, lift)
     }
   }
@@ -423,8 +513,8 @@ fn Day.run_until(edit self, time: Int) {
 
     invariant every lift, report in @reports { has_true_times(@fleet, lift, report) }
     invariant every lift, report in @reports { is_true_report(@fleet, lift, report) }
-    invariant every lift, report in @reports {
-      is_accounted_for(@fleet, @bay.visits, @backlogs, lift, report)
+    invariant every lift in 0..@reports.size {
+      is_accounted_for(@fleet, @bay.visits, @reports, @backlogs, lift)
     }
 
     invariant every id, backlog in @backlogs {
@@ -432,7 +522,13 @@ fn Day.run_until(edit self, time: Int) {
     }
 
     invariant every lift, report in @reports {
-      is_ready_when_berthed(@fleet.plan, @bay.visits, lift, report)
+      has_true_ready_time(
+        @fleet.plan,
+        @bay.visits,
+        lift,
+        report,
+        leader_done_at(@fleet.plan, @reports, lift),
+      )
     }
 
     invariant every lift, report in @reports {
@@ -458,7 +554,7 @@ fn Day.run_until(edit self, time: Int) {
     @reports[work.lift].record(@fleet.work(crane)?.phase, time, is_paused: ends_paused)
     prove has_true_times(@fleet, work.lift, @reports[work.lift])
     if @reports[work.lift].completed_at == time {
-      end_wait(@fleet.plan, @bay.visits, edit @reports, edit @backlogs, @followers[work.lift], time)
+      end_wait(@fleet, @bay.visits, edit @reports, edit @backlogs, @followers[work.lift], time)
     }
   }
 
@@ -490,7 +586,7 @@ fn Day.truck_just_emptied_by(self, crane: Size) -> Size? {
 fn Day.end_drive(edit self) {
   truck = @bay.end_drive(@clock) else return
   booking = @bay.bookings[truck] else panic("only a truck with a booking drives in")
-  end_wait(@fleet.plan, @bay.visits, edit @reports, edit @backlogs, booking.loads, @clock)
+  end_wait(@fleet, @bay.visits, edit @reports, edit @backlogs, booking.loads, @clock)
 }
 
 fn Day.start_lifts(edit self) {

@@ -165,9 +165,30 @@ fn route_without_sectors(plan: Plan, lift: Lift) -> Route {
   route
 }
 
+// What becomes of the route that a lift would have by itself.
+spec fn after_leader(lift: Lift, own: Route, routes: [Route]) -> Route {
+  leader = lift.follows else return own
+  if own.refusal is not none or routes.get(leader)?.refusal is none { return own }
+  Route { stages: [], refusal: :follows_refused(leader) }
+}
+
 // A lift only follows an earlier one, so one pass takes a refusal all the way down a chain.
 fn refuse_followers(plan: Plan, edit routes: List<Route>) {
+  proved require plan.is_valid(), routes.size == plan.lifts.size
+
+  claim routes.size == old routes.size
+  claim every id, route in routes {
+    route == after_leader(plan.lifts[id], (old routes)[id], routes)
+  }
+
   for id, lift in plan.lifts {
+    invariant routes.size == old routes.size
+    invariant every done in 0..id {
+      routes[done] == after_leader(plan.lifts[done], (old routes)[done], routes)
+    }
+
+    invariant every later in id..routes.size { routes[later] == (old routes)[later] }
+
     leader = lift.follows else continue
     if routes[leader].refusal is not none and routes[id].refusal is none {
       routes[id] = Route { stages: [], refusal: :follows_refused(leader) }

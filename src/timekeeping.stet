@@ -1,6 +1,7 @@
 // What a day's reports have to say about its cranes, and its backlogs about its lifts.
 
 import ./fleet { Fleet, seconds_done }
+import ./followers { awaits_leader }
 import ./plan { Plan }
 import ./reports { LiftReport }
 import ./unloading { awaits_berth }
@@ -91,8 +92,13 @@ spec fn is_ready(plan: Plan, lift: Int, time: Int) -> Bool {
   }
 }
 
-// A backlog has only the crane's own lifts that haven't started, and has none twice. None of
-// them is waiting for its truck to be berthed.
+// Whether the lift's truck has yet to be berthed, or the lift that it follows to be done.
+pub spec fn is_held(plan: Plan, visits: [Visit], reports: [LiftReport], lift: Int) -> Bool {
+  awaits_berth(plan, visits, lift) or awaits_leader(plan, reports, lift)
+}
+
+// A backlog has only the crane's own accepted lifts that haven't started, and has none twice. None
+// of them is held.
 pub spec fn is_backlog(
   fleet: Fleet,
   visits: [Visit],
@@ -105,22 +111,24 @@ pub spec fn is_backlog(
       and lift < fleet.plan.lifts.size
       and fleet.plan.lifts[lift].crane == crane
       and reports[lift].started_at is none
-      and not awaits_berth(fleet.plan, visits, lift)
+      and reports[lift].refusal is none
+      and not is_held(fleet.plan, visits, reports, lift)
       and every earlier in 0..at { lifts[earlier] != lift }
   }
 }
 
-// A lift is refused, over, under way, in its crane's backlog or on a truck that isn't berthed yet.
+// A lift is refused, over, under way, in its crane's backlog or held.
 pub spec fn is_accounted_for(
   fleet: Fleet,
   visits: [Visit],
+  reports: [LiftReport],
   backlogs: [Deque<Size>],
   lift: Int,
-  report: LiftReport,
 ) -> Bool {
+  report = reports.get(lift) else return false
   if report.refusal is not none or report.parked_at is not none { return true }
   if not 0 <= lift < fleet.plan.lifts.size { return false }
-  if awaits_berth(fleet.plan, visits, lift) { return true }
+  if is_held(fleet.plan, visits, reports, lift) { return true }
   crane = fleet.plan.lifts[lift].crane
   (crane < fleet.progress.size
       and fleet.progress[crane] is some(progress)

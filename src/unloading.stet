@@ -14,22 +14,29 @@ pub spec fn awaits_berth(plan: Plan, visits: [Visit], lift: Int) -> Bool {
   visit_for(plan, visits, lift) is some(visit) and visit.berthed_at is none
 }
 
-// A lift doesn't start while its truck has yet to be berthed, and only that moves its ready time.
-pub spec fn is_ready_when_berthed(
+// A lift doesn't start while its truck has yet to be berthed, or the lift that it follows to be
+// done. Only those two things move its ready time, and neither does if it's refused.
+pub spec fn has_true_ready_time(
   plan: Plan,
   visits: [Visit],
   lift: Int,
   report: LiftReport,
+  leader_done_at: Int?,
 ) -> Bool {
   request = plan.lifts.get(lift) else return false
-  if report.refusal is none and visit_for(plan, visits, lift)?.berthed_at is some(berthed) {
-    return report.ready_at == max(request.not_before, berthed)
+  arrival = (if request.truck is some(truck) { plan.trucks.get(truck)?.arrives_at } else { 0 })
+    else return false
+  planned = max(request.not_before, arrival)
+  if report.refusal is not none {
+    return report.ready_at == planned and report.started_at is none
   }
 
-  arrival = if request.truck is some(truck) { plan.trucks.get(truck)?.arrives_at } else { 0 }
-  arrival is some(time)
-    and report.ready_at == max(request.not_before, time)
-    and if report.started_at is not none { visit_for(plan, visits, lift) is none }
+  berthed_at = visit_for(plan, visits, lift)?.berthed_at
+  report.ready_at == max(planned, max(berthed_at else planned, leader_done_at else planned))
+    and if report.started_at is not none {
+      not awaits_berth(plan, visits, lift)
+        and (request.follows is none or leader_done_at is not none)
+    }
 }
 
 // If the truck has been emptied, that was just when its last accepted load was lifted off.
