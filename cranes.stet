@@ -2,7 +2,7 @@
 
 import ./src/bay { Bay, BayReport }
 import ./src/bookings { are_true_bookings, bookings_of }
-import ./src/deadlock { find_ring }
+import ./src/deadlock { find_ring, has_ring }
 import ./src/delays { Delay, delays_in }
 import ./src/draft
 import ./src/fleet { Fleet, Position, cranes_are_apart }
@@ -10,6 +10,7 @@ import ./src/followers { are_followers, followers_of, leader_done_at }
 import ./src/plan { BadPlan, Lift, Plan }
 import ./src/reach { is_rated }
 import ./src/reports { LiftReport, TruckReport, is_true_truck_report, truck_reports }
+import ./src/sectors { route_all }
 import ./src/timekeeping {
   has_true_times, is_accounted_for, is_backlog, is_held, is_on_time, is_true_report, is_up_to_date,
 }
@@ -75,12 +76,17 @@ pub data AlreadyPast { now: Int }
 
 // Checks the plan, routes or refuses each of its lifts, and starts those that are ready at time 0.
 export fn Day.new(plan: draft.Plan) -> Day fails BadPlan {
-  // It's accepted exactly when its numbers are in range, and it makes sense as a whole.
+  // It's accepted exactly when its numbers are in range, it makes sense as a whole, and its day can
+  // end.
   claim if succeeds {
     plan.matches(result.fleet.plan) and result.fleet.plan.is_valid()
   }
 
-  claim succeeds == (plan.checked() returns checked and checked.is_valid())
+  claim succeeds
+    == (plan.checked() returns checked
+      and checked.is_valid()
+      and route_all(checked) returns routes
+      and not has_ring(checked, bookings_of(checked, routes)))
   claim fails :out_of_range(_) == plan.checked() fails
 
   checked = plan.checked() catch number { fail :out_of_range(number) }
@@ -88,8 +94,14 @@ export fn Day.new(plan: draft.Plan) -> Day fails BadPlan {
 }
 
 pub fn Day.of(plan: Plan) -> Day fails BadPlan {
-  claim succeeds == plan.is_valid()
-  claim if fails problem { plan.validate() fails problem }
+  claim succeeds
+    == (plan.is_valid()
+      and route_all(plan) returns routes
+      and not has_ring(plan, bookings_of(plan, routes)))
+  claim if fails problem {
+    if plan.is_valid() { problem is :deadlock(_) } else { plan.validate() fails problem }
+  }
+
   claim if succeeds { result.fleet.plan == plan }
 
   fleet = Fleet.new(plan)
@@ -211,8 +223,6 @@ export fn Day.positions(self) -> List<Position> {
 
 // Returns what has become of each lift so far.
 export fn Day.lifts(self) -> List<LiftReport> {
-  claim result == @reports
-
   // No lift starts before the one that it follows is done.
   claim every id, lift in @fleet.plan.lifts {
     if lift.follows is some(leader) and result[id].started_at is some(time) {

@@ -1,6 +1,6 @@
 // Lets trucks through the gate, along the lane and into their berths, in turn.
 
-import ./bookings { Booking }
+import ./bookings { Booking, is_ahead }
 import ./plan { Berth }
 import ./visit { Visit, has_come }
 import ./weather { Stoppage, is_in_stoppage }
@@ -52,7 +52,7 @@ pub type Bay {
   // Nobody drives in until everyone who was ahead of it for that berth has left.
   claim every truck, visit in @visits {
     every other, earlier in @visits {
-      if @is_ahead(other, truck) and visit.drive_in_at is some(time) {
+      if is_ahead(@bookings, other, truck) and visit.drive_in_at is some(time) {
         has_come(earlier.left_at, time)
       }
     }
@@ -107,14 +107,6 @@ spec fn Bay.rank(self, truck: Int, now: Int) -> (Int, Int, Int)? {
   } else {
     none
   }
-}
-
-// Whether the trucks want the same berth, and the first of them has the earlier place in the queue.
-pub spec fn Bay.is_ahead(self, first: Int, second: Int) -> Bool {
-  @bookings.get(first) is some(some(one))
-    and @bookings.get(second) is some(some(other))
-    and one.berth == other.berth
-    and (one.queued_at, first) < (other.queued_at, second)
 }
 
 // Nothing has happened in the bay after this time, and no drive should have ended before it.

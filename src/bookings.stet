@@ -47,6 +47,14 @@ spec fn is_load_of(plan: Plan, routes: [Route], truck: Int, lift: Int) -> Bool {
   plan.brings(truck, lift) and routes.get(lift) is some(route) and route.refusal is none
 }
 
+// Whether the trucks want the same berth, and the first of them has the earlier place in the queue.
+pub spec fn is_ahead(bookings: [Booking?], first: Int, second: Int) -> Bool {
+  bookings.get(first) is some(some(one))
+    and bookings.get(second) is some(some(other))
+    and one.berth == other.berth
+    and (one.queued_at, first) < (other.queued_at, second)
+}
+
 // Returns each truck's booking. One that's unloaded at the kerb, or has no accepted load, has none.
 pub fn bookings_of(plan: Plan, routes: [Route]) -> List<Booking?> {
   claim are_true_bookings(plan, routes, result)

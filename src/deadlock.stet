@@ -2,7 +2,7 @@
 // the lift that it follows may be on a truck that's queuing behind it. The order of each berth's
 // trucks is fixed by their bookings, so this is known before the day begins.
 
-import ./bookings { Booking }
+import ./bookings { Booking, is_ahead }
 import ./plan { Plan }
 
 // An accepted load, with its truck's place in the queue. The least goes first.
@@ -17,13 +17,82 @@ type Search {
   lines: List<Deque<Queued>>,
 }
 
+// A lift waits for the one that it follows, and for each load that's ahead of it for a berth.
+spec fn waits_for(plan: Plan, bookings: [Booking?], lift: Size, other: Size) -> Bool {
+  request = plan.lifts.get(lift) else return false
+  request.follows == other
+    or (request.truck is some(truck) and any ahead, entry in bookings {
+      is_ahead(bookings, ahead, truck) and entry is some(booking) and booking.loads.has(other)
+    })
+}
+
+// Each of the lifts waits for another of them, so none can ever start.
+spec fn is_ring(plan: Plan, bookings: [Booking?], lifts: [Size]) -> Bool {
+  lifts.size > 0 and every lift in lifts {
+    any other in lifts { waits_for(plan, bookings, lift, other) }
+  }
+}
+
+pub spec fn has_ring(plan: Plan, bookings: [Booking?]) -> Bool {
+  opaque
+
+  any lifts: List<Size> { is_ring(plan, bookings, lifts) }
+}
+
+// The lines are in order, and have every load that isn't clear.
+spec fn Search.is_for(self, plan: Plan, bookings: [Booking?]) -> Bool {
+  @is_clear.size == plan.lifts.size
+    and every berth, line in @lines { is_line(bookings, berth, line.items()) }
+    and every truck, entry in bookings {
+      if entry is some(booking) {
+        every lift in booking.loads {
+          @is_clear.get(lift) == true
+            or (booking.berth < @lines.size and @lines[booking.berth].items()
+              .has(Queued { since: booking.queued_at, truck, lift }))
+        }
+      }
+    }
+}
+
+spec fn is_line(bookings: [Booking?], berth: Int, loads: [Queued]) -> Bool {
+  every at, load in loads {
+    load.is_booked_for(berth, bookings) and every earlier in 0..at { loads[earlier] <= load }
+  }
+}
+
+spec fn Queued.is_booked_for(self, berth: Int, bookings: [Booking?]) -> Bool {
+  bookings.get(@truck) is some(some(booking))
+    and booking.berth == berth
+    and booking.queued_at == @since
+    and booking.loads.has(@lift)
+}
+
+spec fn Search.has_cleared_no_ring(self, plan: Plan, bookings: [Booking?]) -> Bool {
+  every ring: List<Size> {
+    if is_ring(plan, bookings, ring) {
+      every lift in ring { @is_clear.get(lift) != true }
+    }
+  }
+}
+
 // Returns some lifts that each wait for the next, and the last for the first, if there are any.
 pub fn find_ring(plan: Plan, bookings: [Booking?]) -> List<Size>? {
+  claim if result is some(ring) { is_ring(plan, bookings, ring) }
+  claim (result is not none) == has_ring(plan, bookings)
+
   var search = Search.new(plan, bookings)
   var is_seen = List.filled(plan.lifts.size, false), path = List<Size>()
   for first in 0..plan.lifts.size {
+    invariant search.is_for(plan, bookings) and search.has_cleared_no_ring(plan, bookings)
+    invariant path.is_empty() and every done in 0..first { search.is_clear[done] }
+
     path.push(first)
     while path.last() is some(lift) {
+      invariant search.is_for(plan, bookings) and search.has_cleared_no_ring(plan, bookings)
+      invariant every done in 0..first { search.is_clear[done] }
+      invariant if path.is_empty() { search.is_clear[first] } else { path[0] == first }
+      invariant every at in 1..path.size { waits_for(plan, bookings, path[at - 1], path[at]) }
+
       is_seen[lift] = true
       other = search.lift_in_the_way(plan, bookings, lift) else {
         search.is_clear[lift] = true
@@ -33,7 +102,13 @@ pub fn find_ring(plan: Plan, bookings: [Booking?]) -> List<Size>? {
 
       if is_seen[other] {
         start = path.find(other) else panic("a lift stays on the path until it's clear")
-        return copy path[start..]
+        ring = copy path[start..]
+        prove every at in 0..ring.size {
+          waits_for(plan, bookings, ring[at], ring[if at + 1 < ring.size { at + 1 } else { 0 }])
+        }
+
+        prove is_ring(plan, bookings, ring)
+        return ring
       }
 
       path.push(other)
@@ -44,12 +119,29 @@ pub fn find_ring(plan: Plan, bookings: [Booking?]) -> List<Size>? {
 }
 
 fn Search.new(plan: Plan, bookings: [Booking?]) -> Search {
+  claim result.is_for(plan, bookings)
+  claim every is_clear in result.is_clear { not is_clear }
+
   var loads = List.filled(plan.berths.size, List<Queued>())
   for truck, entry in bookings {
-    booking = entry else continue
-    for lift in booking.loads {
-      loads[booking.berth].push(Queued { since: booking.queued_at, truck, lift })
+    invariant every berth, line in loads {
+      every load in line { load.is_booked_for(berth, bookings) }
     }
+
+    invariant every done in 0..truck {
+      if bookings[done] is some(earlier) {
+        earlier.berth < loads.size and every lift in earlier.loads {
+          loads[earlier.berth].has(Queued { since: earlier.queued_at, truck: done, lift })
+        }
+      }
+    }
+
+    booking = entry else continue
+    loads[booking.berth] += booking.loads.map(lift => Queued {
+      since: booking.queued_at,
+      truck,
+      lift,
+    })
   }
 
   Search {
@@ -60,6 +152,16 @@ fn Search.new(plan: Plan, bookings: [Booking?]) -> Search {
 
 // Returns one that the lift waits for, and that isn't known to be clear.
 fn Search.lift_in_the_way(edit self, plan: Plan, bookings: [Booking?], lift: Size) -> Size? {
+  proved require @is_for(plan, bookings)
+
+  claim @is_for(plan, bookings) and @is_clear == old @is_clear
+  claim if result is some(other) { waits_for(plan, bookings, lift, other) }
+  claim if result is none {
+    every other: Size {
+      if waits_for(plan, bookings, lift, other) { @is_clear.get(other) == true }
+    }
+  }
+
   if plan.lifts[lift].follows is some(leader) and not @is_clear[leader] { return leader }
   truck = try plan.lifts[lift].truck
   booking = try bookings[truck]
