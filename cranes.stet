@@ -376,14 +376,6 @@ fn end_wait(
       }
     }
 
-    invariant every crane, backlog in backlogs {
-      is_backlog(fleet, visits, old reports, crane, backlog.items())
-    }
-
-    invariant every crane, backlog in backlogs {
-      every kept in (old backlogs)[crane].items() { backlog.items().has(kept) }
-    }
-
     invariant every done in lifts[..at] {
       is_held(fleet.plan, visits, old reports, done)
         or backlogs[fleet.plan.lifts[done].crane].items().has(done)

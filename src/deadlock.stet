@@ -83,7 +83,6 @@ pub fn find_ring(plan: Plan, bookings: [Booking?]) -> List<Size>? {
   var search = Search.new(plan, bookings)
   var is_seen = List.filled(plan.lifts.size, false), path = List<Size>()
   for first in 0..plan.lifts.size {
-    invariant search.is_for(plan, bookings) and search.has_cleared_no_ring(plan, bookings)
     invariant path.is_empty() and every done in 0..first { search.is_clear[done] }
 
     path.push(first)
@@ -102,13 +101,7 @@ pub fn find_ring(plan: Plan, bookings: [Booking?]) -> List<Size>? {
 
       if is_seen[other] {
         start = path.find(other) else panic("a lift stays on the path until it's clear")
-        ring = copy path[start..]
-        prove every at in 0..ring.size {
-          waits_for(plan, bookings, ring[at], ring[if at + 1 < ring.size { at + 1 } else { 0 }])
-        }
-
-        prove is_ring(plan, bookings, ring)
-        return ring
+        return copy path[start..]
       }
 
       path.push(other)

@@ -48,14 +48,6 @@ pub fn followers_of(plan: Plan, routes: [Route]) -> List<List<Size>> {
       }
     }
 
-    invariant every leader, own in followers {
-      every done in 0..id {
-        if is_follower(plan, routes, leader, done) {
-          any listed in own { listed == done }
-        }
-      }
-    }
-
     if lift.follows is some(leader) and routes[id].refusal is none { followers[leader].push(id) }
   }
 

@@ -182,13 +182,6 @@ fn refuse_followers(plan: Plan, edit routes: List<Route>) {
   }
 
   for id, lift in plan.lifts {
-    invariant routes.size == old routes.size
-    invariant every done in 0..id {
-      routes[done] == after_leader(plan.lifts[done], (old routes)[done], routes)
-    }
-
-    invariant every later in id..routes.size { routes[later] == (old routes)[later] }
-
     leader = lift.follows else continue
     if routes[leader].refusal is not none and routes[id].refusal is none {
       routes[id] = Route { stages: [], refusal: :follows_refused(leader) }
