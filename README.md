@@ -71,7 +71,7 @@ its position in its list. The generated dist/c/cranes.h describes the structs an
 
 | `cranes::Day` | What it does |
 |-|-|
-| `Day(plan)` | Copies the plan and routes its lifts. It throws `cranes::BadPlan` if the plan makes no sense. |
+| `Day(plan)` | Copies the plan and routes its lifts. It throws `cranes::BadPlan` if the plan makes no sense, or its day could never end. |
 | `advance_to(time)`, `finish()` | Run the day, in steps of any size. |
 | `now()`, `is_paused()`, `is_finished()` | Say where the day has got to. |
 | `positions()` | Gives each crane's bearing, hook, lift and sectors. |
@@ -193,9 +193,10 @@ bearing of a place are whatever the library measured.
 - **Collisions.** Every movement passes the check against each other crane's mast and parked jib, and
   each pair of parked cranes passes a check too. Of any two working cranes, one passes the check that
   it's outside a circle round the other, which allows for that one's jibs, load and clearance.
-- **Refusals.** A lift is only refused if no route passes the checks, at any of the radii that
-  NOTES.md lists and either way round. None that passes is quicker than the one it's given. Which
-  movements a radius and a direction lead to is only tested.
+- **Refusals.** A lift that follows a refused lift is refused. Any other is only refused if no route
+  passes the checks, at any of the radii that NOTES.md lists and either way round. None that passes
+  is quicker than the one it's given. Which movements a radius and a direction lead to is only tested,
+  as is the reason that's reported.
 - **Weather.** However the clock is stepped, a crane has done one second of its lift for each second
   outside a stoppage since it started, and it parks when that adds up to its route's time. No lift
   starts in a stoppage, before its `not_before` or before its truck has come. Within a stoppage, no
@@ -203,6 +204,12 @@ bearing of a place are whatever the library measured.
 - **Times.** Counting from its start, a lift is reported as hooked, done and parked at just the second
   when the work up to there ends, and as lifted off when the first second of work after rigging
   begins. That it starts as soon as it can is only tested.
+- **Followers.** No lift starts before the one that it follows is done. A follower's ready time counts
+  that lift just when it's done, and never if the follower is refused.
+- **Deadlocks.** A plan with no other mistake is rejected exactly when some of its lifts wait for
+  each other in a ring, where a lift waits for the one that it follows, and for the accepted loads of
+  each truck that's ahead of its own for a berth. That these are just the days that would never end is
+  only tested, as is which lift is named.
 - **Trucks.** A truck that uses no berth waits from its arrival until the last of its loads that
   wasn't refused is lifted off, or until now if one is still aboard. Any other waits until it has
   driven out, or until now. A truck uses a berth just when it names one and has an accepted load.
@@ -238,6 +245,9 @@ proved, since a plain build doesn't try them.
   when a stoppage begins at every change of phase.
 - So do days with berths and gate closures, where `bay()` and `delays()` are compared at each second.
   Berths and closures change nothing in random days on which no truck names a berth.
+- So do days with followers, where ready times are compared at each second too. A plan is rejected
+  for a deadlock just when the model never finishes it, and the lift that's named is then a follower
+  whose truck is stuck in its berth.
 - The messages about outlines match a plain model, on every small outline and on random ones that
   span the drawing.
 - Every field that has a range is tried from C++, at both ends and beyond them. The message has the

@@ -76,8 +76,8 @@ pub data AlreadyPast { now: Int }
 
 // Checks the plan, routes or refuses each of its lifts, and starts those that are ready at time 0.
 export fn Day.new(plan: draft.Plan) -> Day fails BadPlan {
-  // It's accepted exactly when its numbers are in range, it makes sense as a whole, and its day can
-  // end.
+  // It's accepted exactly when its numbers are in range, it makes sense as a whole, and no lifts
+  // wait for each other in a ring.
   claim if succeeds {
     plan.matches(result.fleet.plan) and result.fleet.plan.is_valid()
   }
