@@ -173,18 +173,25 @@ figure of eight as several areas.
 
 ## What's proved
 
-These hold for every plan, in each call that returns. No proof says that the floating-point geometry
-is right. So "passes the check" means that the library's own check says yes, and the distance and
-bearing of a place are whatever the library measured.
+These hold for every plan, in each call that returns. Three gaps apply throughout:
+
+- The floating-point geometry is only tested. So "passes the check" means that the library's own check
+  says yes, and the distance and bearing of a place are whatever the library measured.
+- That a lift starts, a sector is freed or a truck drives as soon as it can is only tested. So is the
+  order in which a crane takes its lifts.
+- What `waits()`, `delays()` and `bay()` report is only tested, and so is the text of each message.
+
+The rules are:
 
 - **Sectors.** No two cranes hold the same sector, and a working crane holds every sector that was
-  found on the rest of its route. A lift that asks gets all of its sectors or none, exactly when
-  they're free and no earlier request is waiting for one. When each crane asks is only tested.
+  found on the rest of its route. A lift gets all of its sectors together, or none. When it asks, it
+  gets them exactly if they're all free and no earlier request is waiting for one. When each crane
+  asks is only tested.
 - **Whole routes.** An accepted lift's movements join up, from the parking place and back to it, and
   each is within the crane's travel and given enough time for its speeds. The load is rigged at its
   pickup, unrigged at its landing, and counts as on the hook all the way between.
-- **Weight.** The reach table allows the load at every radius on that way. A crane that's reported
-  with a load on its hook is within its reach table at that radius.
+- **Weight.** The reach table allows the load at every radius from its pickup to its landing. A crane
+  that's reported with a load on its hook is within its reach table at that radius.
 - **Forbidden areas.** Every loaded movement passes the check against every forbidden area. A crane's
   reported bearing, radius and height lie within its present movement, or are its parking place.
 - **Outlines.** No plan is accepted with an outline that crosses or touches itself, unless it's all
@@ -192,39 +199,39 @@ bearing of a place are whatever the library measured.
   the ones found. This uses no floats, so here the geometry is proved too.
 - **Collisions.** Every movement passes the check against each other crane's mast and parked jib, and
   each pair of parked cranes passes a check too. Of any two working cranes, one passes the check that
-  it's outside a circle round the other, which allows for that one's jibs, load and clearance.
-- **Refusals.** A lift that follows a refused lift is refused. Any other is only refused if no route
-  passes the checks, at any of the radii that NOTES.md lists and either way round. None that passes
-  is quicker than the one it's given. Which movements a radius and a direction lead to is only tested,
-  as is the reason that's reported.
+  it's outside a circle round the other. That circle takes in the other's jibs, load and clearance.
+- **Refusals.** A lift that follows a refused lift is refused. Any other gets the quickest of the
+  routes tried that pass the checks, and is refused only if none does. A route is tried for each
+  radius that NOTES.md lists, either way round. The shape of those routes is only tested, as is the
+  reason that's reported.
 - **Weather.** However the clock is stepped, a crane has done one second of its lift for each second
-  outside a stoppage since it started, and it parks when that adds up to its route's time. No lift
-  starts in a stoppage, before its `not_before` or before its truck has come. Within a stoppage, no
-  sector changes hands.
-- **Times.** Counting from its start, a lift is reported as hooked, done and parked at just the second
-  when the work up to there ends, and as lifted off when the first second of work after rigging
-  begins. That it starts as soon as it can is only tested.
+  outside a stoppage since it started, and it parks when that adds up to its route's time. Within a
+  stoppage, no lift starts and no sector changes hands.
+- **Times.** No lift starts before its `not_before`, or before its truck has come. It's reported as
+  hooked, done and parked in the very second that the work for each ends. It's reported as lifted off
+  when the first second of work after rigging begins. Its ready time is as NOTES.md says.
 - **Followers.** No lift starts before the one that it follows is done. A follower's ready time counts
   that lift just when it's done, and never if the follower is refused.
 - **Deadlocks.** A plan with no other mistake is rejected exactly when some of its lifts wait for
-  each other in a ring, where a lift waits for the one that it follows, and for the accepted loads of
-  each truck that's ahead of its own for a berth. That these are just the days that would never end is
+  each other in a ring. A lift waits for the one that it follows, and for the accepted loads of each
+  truck that's ahead of its own for a berth. That these are just the days that would never end is
   only tested, as is which lift is named.
-- **Trucks.** A truck that uses no berth waits from its arrival until the last of its loads that
-  wasn't refused is lifted off, or until now if one is still aboard. Any other waits until it has
-  driven out, or until now. A truck uses a berth just when it names one and has an accepted load.
+- **Trucks.** A truck uses a berth just when it names one and has an accepted load. It then waits from
+  its arrival until it has driven out. Any other truck waits until its last accepted load is lifted
+  off. A wait that isn't over is counted up to now.
 - **Berths.** By the times in `trucks()`, no berth, nor the lane, ever holds two trucks. No drive
   starts while the gate is shut, and each takes its berth's time. No lift starts before its truck is
-  berthed, and no truck drives out with an accepted load aboard. Lifts' ready times are as NOTES.md
-  says, and a truck's `emptied_at` is when its last accepted load was lifted off.
+  berthed, and no truck drives out with an accepted load aboard. Once a truck has an `emptied_at`,
+  that's when its last accepted load was lifted off.
 - **The queue.** No truck drives in before it has joined the queue, or before everyone ahead of it
-  for that berth has left. When the lane is given out, it goes to the first of those that could
-  drive, in the order in NOTES.md. That a truck drives as soon as it can is only tested.
+  for that berth has left. The lane goes to the first truck that's known to be ready to drive, in the
+  order in NOTES.md. That a truck counts as ready in the very second that it's emptied is only tested.
 - **No lost lifts.** When `finish()` returns, every lift is done or refused, and every truck has
-  left. That it does return is only tested.
-- **Ranges.** A plan is rejected for a number out of range exactly when it has one, and the value
-  that's reported is outside the range that's reported. Which item and field are named is only
-  tested. An accepted plan has just the numbers that the planner gave, each in its own place.
+  left. Each call checks that the day is over, and would throw if it got stuck. That it never gets
+  stuck is only tested.
+- **Ranges.** A plan is rejected for a number out of range exactly when it has one. That the right
+  item, field, value and range are named is only tested. An accepted plan has just the numbers that
+  the planner gave, each in its own place.
 - **The plan** never changes once the `Day` is made.
 
 The cranes.h that `stet release` writes lists the exports' claims as proved, which slow/header.sh
