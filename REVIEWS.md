@@ -52,3 +52,51 @@ Two slips, made in a scratch copy, left all 232 claims proved. Tests catch each 
 - Giving out the lane before noting that a truck was emptied in that second, so that one going in gets
   ahead of it. README.md called the lane's order proved without that exception.
 - Having a crane take its lifts out of turn. README.md didn't say that this order is only tested.
+
+## 2027-01-08, at 43ec01e
+
+**No bug found.** This is a second review of the same code, and looks where the first didn't.
+
+### What was tried
+All of it ran against the released library, from C++ callers that aren't committed.
+
+- 10,000 random plans with no follower, against a build from before that ticket (48dab45). Reports,
+  positions and the queue were the same, during the day and at its end.
+- 4,638 random days, each rewritten in ways that shouldn't matter. The answers didn't change when the
+  site was moved, turned or lowered, the clock was shifted, the cranes or areas were reordered, outlines
+  were reversed or given twice, or reach rows were split. Nor did they with stoppages and closures cut
+  up and shuffled among empty ones, with an idle crane and refused lifts added, or with uneven, repeated
+  and backward steps. Mirroring changed 69 days, each with a slew that's as quick either way (case 1).
+- 200,000 lifts built to pass within 5 mm of the limit for an area, a mast or a sector, with jibs of up
+  to 990 m and edges of up to 8,000 km. Each fell on the right side. The vertical clearance is right to
+  the millimetre, both over and under a parked jib.
+- The C++ side, under the address and undefined-behaviour sanitizers: a plan in read-only memory that's
+  unreadable once the `Day` is made, one vector lent twice, junk in a `value` that's none, days that are
+  swapped or moved to themselves, other rounding modes, floating-point traps, and a 128 KB stack.
+- Failing each of a day's 90 allocations in turn gave `std::bad_alloc` every time.
+- A reach row for every millimetre, a 1 km jib, 43,200 closures, 100,000 followers of one lift, 100
+  cranes, and 50 that all overlap each take under 4 s. 400 cranes with 20,000 lifts take 33 s.
+
+### For the owner to decide
+These break no written rule, but could hurt a planner. They use the crane and lift of README.md's
+example, and places are in metres. Crane 1 is a copy that's 45 m high.
+
+1. **A crane can wait for a sector that an equally quick route wouldn't need.** Crane 1 stands at
+   (60, 0), and parks at 90 degrees. Lift 0 is its own, from (35, 0) to (60, 15), with 1,800 s of rigging.
+   Lift 1, on crane 0, goes from (0, 25) to (0, -15). That half turn is made clockwise, towards crane 1,
+   so it waits 2,004 s. Landed 100 mm farther west, it goes the other way, takes just as long, and doesn't
+   wait at all. NOTES.md doesn't say which way a tie goes.
+2. **A wide load late in the day makes earlier lifts wait.** Crane 1 stands at (83, 0), and parks at 180
+   degrees, so the jibs stay 3 m apart, which is more than the clearance. Lift 0 is the example's, and
+   lift 1, on crane 1, goes from (58, 0) to (83, -15). Both start at 0. Now give each crane one more lift,
+   with a `not_before` of 50,000 and a load of radius 6 m, picked up 38 m out towards the other. Lift 1
+   then waits from 0 to 264. NOTES.md says that a circle includes such loads, but not that it does all day.
+3. **Areas that no crane can reach can make routing a thousand times slower.** Crane 1 stands at (25, 25),
+   and parks at 45 degrees, so the example's lift goes the long way round its mast. 100 of those lifts
+   are routed in 0.01 s. With 2,000 areas of 20 corners, all over 200 m away, they take 13 s and get the
+   same answers. This needs a neighbour in the way: on the demo's site, 300 lifts with those areas take
+   0.5 s. README.md could tell the planner to leave such areas out.
+4. **If `delays()` runs out of memory, the whole day is lost.** Finish README.md's queue of 10,000
+   trucks, and have allocations of over 1 GB fail. `delays()` throws `std::bad_alloc`, and `trucks()` then
+   throws "an earlier error ended this day", even with memory to spare. README.md gives the 4 GB, but
+   doesn't say to read the other reports first.
