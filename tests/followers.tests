@@ -32,6 +32,8 @@ fn rehearsed(plan: Plan) -> Day {
 }
 
 fn starts(day: Day) -> List<Int?> { day.lifts().map(lift => lift.started_at) }
+fn drives_in(day: Day) -> List<Int?> { day.trucks().map(truck => truck.drive_in_at) }
+fn waited(day: Day) -> List<Int> { day.trucks().map(truck => truck.waited) }
 
 // The lift's ready time, as it's reported at each of the times.
 fn ready_times(plan: Plan, lift: Size, times: [Int]) -> List<Int> {
@@ -131,6 +133,27 @@ test "a lift that follows a refused one is refused, for its own fault if it has 
     == [:too_heavy(25_000), :follows_refused(0), :follows_refused(1), :too_heavy(25_000)]
   expect day.trucks()
     == [TruckReport { waited: 0, first_hooked_at: none, left_at: 1000, refused_loads: 1 }]
+}
+
+test "a follower's early truck blocks nobody until the lift that it follows could be wanted" {
+  var plan = site(
+    [lift_on(0, not_before: 20_000), lift_on(1, follows: 0, truck: 0), lift_on(1, truck: 1)],
+    [for_berth(0, 1000), for_berth(0, 1100)],
+  )
+  if each(false, true) {
+    plan.lifts[0] = lift_on(0, truck: 2)
+    plan.trucks.push(at_kerb(20_000))
+  }
+
+  day = rehearsed(plan)
+  expect drives_in(day)[..2] == [20_000, 1100] and waited(day)[..2] == [19_607, 298]
+  expect day.delays().is_empty()
+}
+
+test "a truck that drives in for another load holds its berth while a follower waits" {
+  lifts = [lift_on(0, not_before: 2000), lift_on(1, follows: 0, truck: 0), lift_on(1, truck: 0)]
+  day = rehearsed(site(lifts, [for_berth(0, 1000)]))
+  expect drives_in(day) == [1000] and starts(day) == [2000, 2369, 1060] and waited(day) == [1607]
 }
 
 test "a plan is rejected if a follower's truck would keep the lift it follows from the berth" {
