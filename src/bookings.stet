@@ -17,18 +17,26 @@ pub spec fn are_true_bookings(plan: Plan, routes: [Route], bookings: [Booking?])
     and every truck, entry in bookings { is_true_booking(plan, routes, truck, entry) }
 }
 
-// A truck queues as soon as it's there, and any of its accepted lifts could start.
+// The latest `not_before` or truck's arrival, of the lift and of all those that it comes after.
+spec fn soonest(plan: Plan, lift: Int) -> Int {
+  request = plan.lifts.get(lift) else return 0
+  arrival = if request.truck is some(truck) { plan.trucks.get(truck)?.arrives_at else 0 } else { 0 }
+  own = max(request.not_before, arrival)
+  if request.follows is some(leader) and leader < lift {
+    max(own, soonest(plan, leader))
+  } else {
+    own
+  }
+}
+
+// A truck queues at the earliest soonest time of its accepted lifts.
 spec fn is_true_booking(plan: Plan, routes: [Route], truck: Int, entry: Booking?) -> Bool {
   given = plan.trucks.get(truck) else return false
   booking = entry else return given.berth is none or are_loads_of(plan, routes, truck, [])
   given.berth == booking.berth
     and are_loads_of(plan, routes, truck, booking.loads)
-    and every lift in booking.loads {
-      booking.queued_at <= max(given.arrives_at, plan.lifts[lift].not_before)
-    }
-    and any lift in booking.loads {
-      booking.queued_at == max(given.arrives_at, plan.lifts[lift].not_before)
-    }
+    and every lift in booking.loads { booking.queued_at <= soonest(plan, lift) }
+    and any lift in booking.loads { booking.queued_at == soonest(plan, lift) }
 }
 
 // Whether these are just the truck's accepted lifts, with none twice.
@@ -57,6 +65,8 @@ pub spec fn is_ahead(bookings: [Booking?], first: Int, second: Int) -> Bool {
 
 // Returns each truck's booking. One that's unloaded at the kerb, or has no accepted load, has none.
 pub fn bookings_of(plan: Plan, routes: [Route]) -> List<Booking?> {
+  proved require plan.is_valid()
+
   claim are_true_bookings(plan, routes, result)
 
   var loads = List.filled(plan.trucks.size, List<Size>())

@@ -2,7 +2,7 @@
 
 import /src/bay { BayReport }
 import /src/delays { Delay, DelayCause }
-import /src/plan { Plan }
+import /src/plan { Lift, Plan }
 
 pub type Step = queued | driving_in | berthed | emptied | driving_out | left
 
@@ -63,7 +63,7 @@ pub fn BayModel.end_drives(edit self, now: Int) {
 pub fn BayModel.tick(edit self, now: Int, unlifted: [Size]) {
   for id, truck in @plan.trucks {
     loads = unlifted.map(lift => @plan.lifts[lift]).filter(lift => lift.truck == id)
-    is_due = truck.arrives_at <= now and loads.any(lift => lift.not_before <= now)
+    is_due = loads.any(lift => @could_be_wanted(lift, now))
     if truck.berth is not none and is_due and @steps[id].is_empty() { @steps[id][:queued] = now }
     if loads.is_empty() and @trucks_at(:berthed).has(id) { @steps[id][:emptied] = now }
   }
@@ -76,6 +76,16 @@ pub fn BayModel.tick(edit self, now: Int, unlifted: [Size]) {
 
   berths = List.filled_by(@plan.berths.size, berth => @holder(berth))
   @reports.push(BayReport { berths, lane: @lane(), queue: @trucks_at(:queued) })
+}
+
+// Whether the lift's soonest time has come.
+fn BayModel.could_be_wanted(self, lift: Lift, now: Int) -> Bool {
+  if lift.truck is some(truck) and now < @plan.trucks[truck].arrives_at { return false }
+  if lift.follows is some(leader) and not @could_be_wanted(@plan.lifts[leader], now) {
+    return false
+  }
+
+  lift.not_before <= now
 }
 
 fn BayModel.start_drives(edit self, now: Int) {
