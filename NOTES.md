@@ -67,8 +67,8 @@
   No truck stays for a refused load, and one with no accepted load leaves on arrival.
 - A truck at the kerb, or with no accepted load, has no delays, and no times for driving in, being
   berthed, being emptied or driving out.
-- Any other truck joins the queue once it has arrived and the earliest `not_before` of its accepted
-  lifts has come. It drives in as soon as the gate is open, and its berth and the lane are free.
+- Any other truck joins the queue at the earliest soonest time of its accepted lifts, as README.md
+  says. It drives in as soon as the gate is open, and its berth and the lane are free.
 - It's emptied when its last accepted load is lifted off, and drives out as soon as the gate is open
   and the lane is free. It holds its berth from the start of one drive to the end of the other.
 - Of the trucks that could drive, those going out go first, earliest emptied first, and then those

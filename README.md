@@ -101,9 +101,12 @@ and `.gate_closures = Borrow(closures)`:
 It now waits 898 s: 600 for the gate, 60 to drive in, 198 to be emptied and 40 to drive out. A berth
 has no place on the drawing, so its lifts' pickups stay as you gave them.
 
-A truck queues once it has arrived and one of its accepted lifts' `not_before` has come. All berths
-share one lane, which trucks going out get first. A lift isn't ready until its truck is berthed, so
-its crane does other lifts meanwhile.
+A truck joins the queue at the earliest *soonest time* of its accepted lifts. A lift's soonest time is
+the latest of its `not_before`, its truck's arrival, and the soonest time of any lift that it follows.
+Until then the truck has no delay listed, though its wait counts from its arrival.
+
+All berths share one lane, which trucks going out get first. A lift isn't ready until its truck is
+berthed, so its crane does other lifts meanwhile.
 
 Ten thousand trucks that all queue at once for one berth are rehearsed in under 1 s. But each of them
 has a delay for every truck ahead of it, so `delays()` then lists 50 million, which takes about 5 s

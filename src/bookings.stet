@@ -19,6 +19,8 @@ pub spec fn are_true_bookings(plan: Plan, routes: [Route], bookings: [Booking?])
 
 // The latest `not_before` or truck's arrival, of the lift and of all those that it comes after.
 spec fn soonest(plan: Plan, lift: Int) -> Int {
+  decreases max(lift, 0)
+
   request = plan.lifts.get(lift) else return 0
   arrival = if request.truck is some(truck) { plan.trucks.get(truck)?.arrives_at else 0 } else { 0 }
   own = max(request.not_before, arrival)
@@ -90,11 +92,27 @@ pub fn bookings_of(plan: Plan, routes: [Route]) -> List<Booking?> {
     if lift.truck is some(truck) and routes[id].refusal is none { loads[truck].push(id) }
   }
 
-  List.filled_by(loads.size, truck => booking_of(plan, truck, loads[truck]))
+  times = soonest_times(plan)
+  List.filled_by(loads.size, truck => booking_of(plan, times, truck, loads[truck]))
 }
 
-fn booking_of(plan: Plan, truck: Size, loads: [Size]) -> Booking? {
+// A lift only follows an earlier one, so one pass takes a time all the way down a chain.
+fn soonest_times(plan: Plan) -> List<Time> {
+  proved require plan.is_valid()
+
+  claim result.size == plan.lifts.size
+  claim every lift, time in result { time == soonest(plan, lift) }
+
+  var times = List<Time>()
+  for lift in plan.lifts {
+    own = plan.ready_at(lift)
+    times.push(if lift.follows is some(leader) { max(own, times[leader]) } else { own })
+  }
+
+  times
+}
+
+fn booking_of(plan: Plan, times: [Time], truck: Size, loads: [Size]) -> Booking? {
   berth = try plan.trucks[truck].berth
-  first_wanted = try loads.map(lift => plan.lifts[lift].not_before).min()
-  Booking { berth, queued_at: max(plan.trucks[truck].arrives_at, first_wanted), loads }
+  Booking { berth, queued_at: try loads.map(lift => times[lift]).min(), loads }
 }

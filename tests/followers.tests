@@ -161,10 +161,8 @@ test "a plan is rejected if a follower's truck would keep the lift it follows fr
     [lift_on(0, truck: 0), lift_on(1, follows: 0, truck: 1)],
     [for_berth(0, 1000), for_berth(0, 999)],
   )
-  expect Day.of(plan) fails :deadlock(1)
 
-  // Its truck now joins the queue with the other, and a tie goes by the plan's order.
-  plan.lifts[1].not_before = 1000
+  // Its truck joins the queue with the other, and a tie goes by the plan's order.
   expect starts(rehearsed(plan)) == [1060, 1429]
 
   (plan.lifts[0].truck, plan.lifts[1].truck, plan.trucks[1].arrives_at) = (1, 0, 1000)
@@ -197,12 +195,12 @@ test "trucks at two berths can block each other, through a lift that has no truc
 
 test "the lift that's named causes the deadlock, and isn't just stuck behind it" {
   lifts = [
-    lift_on(0, truck: 0),
+    lift_on(0, truck: 1),
     lift_on(0, follows: 0, truck: 2),
-    lift_on(0, follows: 0, truck: 1),
-    lift_on(0, follows: 0, truck: 2),
+    lift_on(0, follows: 1, truck: 0),
+    lift_on(0, follows: 1, truck: 1),
+    lift_on(0, follows: 1, truck: 0),
   ]
-  expect Day.of(site(lifts, [for_berth(0, 10), for_berth(0, 0), for_berth(1, 0)])) fails :deadlock(
-    2
-  )
+  trucks = [for_berth(each(0, 1), 0), for_berth(0, 0), for_berth(0, 10)]
+  expect Day.of(site(lifts, trucks)) fails :deadlock(3)
 }

@@ -202,10 +202,12 @@ void a_day_that_could_never_end_throws() {
   site.deliver(1, 900);
   for (cranes_Truck &truck : site.trucks) truck.berth = {true, 0};
   site.lifts[1].follows = {true, 0};
+  site.lifts.push_back(site.lifts[0]);
+  site.lifts[2].follows = {true, 1};
   EXPECT(site.complaint() ==
-         "lift 1 follows a lift that can't be done until lift 1's truck has left its berth");
+         "lift 2 follows a lift that can't be done until lift 2's truck has left its berth");
 
-  site.lifts[1].not_before = 1001;
+  site.lifts.pop_back();
   cranes::Day day = site.day();
   day.finish();
   EXPECT(is(day.lifts()[0].completed_at, 1060 + 577) && is(day.lifts()[1].started_at, 1060 + 577));
