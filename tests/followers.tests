@@ -2,6 +2,7 @@
 
 import /cranes { Day }
 import /src/crane { Crane }
+import /src/delays { Delay }
 import /src/fixtures { point, readme_plan, two_berths }
 import /src/plan { Lift, Place, Plan, Truck }
 import /src/reports { TruckReport }
@@ -42,6 +43,21 @@ fn ready_times(plan: Plan, lift: Size, times: [Int]) -> List<Int> {
     day.advance_to(time)
     day.lifts()[lift].ready_at
   })
+}
+
+// When each truck is first seen in the queue, or driving straight in.
+fn joining_times(plan: Plan) -> List<Int?> {
+  var day = Day.of(plan), times = List<Int?>.filled(plan.trucks.size, none)
+  while not day.is_finished() {
+    for truck, drive in drives_in(day) {
+      has_joined = drive is not none or day.bay().queue.has(truck)
+      if has_joined and times[truck] is none { times[truck] = day.now() }
+    }
+
+    day.advance_to(day.now() + 1)
+  }
+
+  times
 }
 
 test "a follower is ready in the second that the lift it follows is done" {
@@ -156,17 +172,76 @@ test "a truck that drives in for another load holds its berth while a follower w
   expect drives_in(day) == [1000] and starts(day) == [2000, 2369, 1060] and waited(day) == [1607]
 }
 
-test "a plan is rejected if a follower's truck would keep the lift it follows from the berth" {
-  var plan = site(
-    [lift_on(0, truck: 0), lift_on(1, follows: 0, truck: 1)],
-    [for_berth(0, 1000), for_berth(0, 999)],
+test "a beam's truck joins the queue a second after its column's" {
+  plan = site(
+    [lift_on(0, truck: 0, not_before: 2000), lift_on(1, follows: 0, truck: 1)],
+    [for_berth(0, 1000), for_berth(0, 1100)],
   )
+  day = rehearsed(plan)
+  expect joining_times(plan) == [2000, 2001]
+  expect starts(day) == [2060, 2429] and waited(day) == [1298, 1567]
+  expect day.delays() == [Delay { truck: 1, cause: :berth_held_by(0), from: 2001, until: 2298 }]
+}
 
-  // Its truck joins the queue with the other, and a tie goes by the plan's order.
-  expect starts(rehearsed(plan)) == [1060, 1429]
+test "the column's truck goes in first, though the beam's is listed first or arrives first" {
+  early = each(0, 1)
+  plan = site(
+    [lift_on(0, truck: 1), lift_on(1, follows: 0, truck: 0)],
+    [for_berth(0, 1000 - early), for_berth(0, 1000)],
+  )
+  day = rehearsed(plan)
+  expect joining_times(plan) == [1001, 1000] and drives_in(day) == [1298, 1000]
+  expect starts(day) == [1060, 1429] and waited(day) == [667 + early, 298]
+}
 
-  (plan.lifts[0].truck, plan.lifts[1].truck, plan.trucks[1].arrives_at) = (1, 0, 1000)
-  expect Day.of(plan) fails :deadlock(1)
+test "a truck needs another through a chain of followers, and passes its wait on" {
+  lifts = [
+    lift_on(0, truck: 2),
+    lift_on(0, follows: 0),
+    lift_on(0, follows: 1, truck: 1),
+    lift_on(0, truck: 1),
+    lift_on(0, follows: 3, truck: 0),
+  ]
+  plan = site(lifts, [for_berth(0, 900), for_berth(0, 1000), for_berth(0, 1100)])
+  day = rehearsed(plan)
+  expect joining_times(plan) == [1102, 1101, 1100] and drives_in(day) == [2586, 1398, 1100]
+  expect starts(day) == [1160, 1952, 2348, 1556, 2744]
+}
+
+test "that chain may pass through the kerb or another berth" {
+  lifts = [lift_on(0, truck: 2), lift_on(0, follows: 0, truck: 1), lift_on(0, follows: 1, truck: 0)]
+  trucks = [for_berth(0, 0), each(at_kerb(0), for_berth(1, 0)), for_berth(0, 0)]
+  expect joining_times(site(lifts, trucks))[0] == 1
+}
+
+test "a truck doesn't need one that's for another berth" {
+  lifts = [
+    lift_on(0, truck: 0),
+    lift_on(0, truck: 1),
+    lift_on(0, follows: 0, truck: 2),
+    lift_on(0, follows: 1, truck: 3),
+  ]
+  plan =
+    site(lifts, [for_berth(0, 1100), for_berth(1, 1100), for_berth(1, 1000), for_berth(0, 1000)])
+  day = rehearsed(plan)
+  expect joining_times(plan) == [1100, 1100, 1100, 1100]
+  expect drives_in(day) == [1100, 1160, 1804, 1398] and waited(day) == [298, 704, 1200, 1586]
+}
+
+test "a truck may join the queue after the latest time that a plan can give" {
+  far = 10_000_000_000
+  lifts = [lift_on(0, truck: 1), lift_on(1, follows: 0, truck: 0)]
+  expect rehearsed(site(lifts, [for_berth(0, far), for_berth(0, far)])).delays()
+    == [Delay { truck: 0, cause: :berth_held_by(1), from: far + 1, until: far + 298 }]
+}
+
+test "trucks that need each other are a bad plan, until one is sent to another berth" {
+  lifts = [lift_on(0, truck: 0), lift_on(0, follows: 0, truck: 1), lift_on(0, follows: 1, truck: 0)]
+  var plan = site(lifts, [for_berth(0, 1000), for_berth(0, 1000)])
+  expect Day.of(plan) fails :deadlock(2)
+
+  plan.trucks[1].berth = 1
+  expect joining_times(plan) == [1000, 1000] and starts(rehearsed(plan)) == [1060, 1456, 1852]
 }
 
 test "a follower's truck may come first if it has another berth, or the follower is refused" {
