@@ -7,6 +7,7 @@ import ./src/delays { Delay, delays_in }
 import ./src/draft
 import ./src/fleet { Fleet, Position, cranes_are_apart }
 import ./src/followers { are_followers, followers_of, leader_done_at }
+import ./src/needs { has_order, needs }
 import ./src/plan { BadPlan, Lift, Plan }
 import ./src/reach { is_rated }
 import ./src/reports { LiftReport, TruckReport, is_true_truck_report, truck_reports }
@@ -100,6 +101,11 @@ pub fn Day.of(plan: Plan) -> Day fails BadPlan {
       and not has_ring(plan, bookings_of(plan, routes)))
   claim if fails problem {
     if plan.is_valid() { problem is :deadlock(_) } else { plan.validate() fails problem }
+  }
+
+  // With one berth, any order that puts each truck after those that it needs is enough.
+  claim if plan.uses_one_berth() and route_all(plan) returns routes {
+    succeeds == has_order(plan, routes)
   }
 
   claim if succeeds { result.fleet.plan == plan }
@@ -247,6 +253,15 @@ export fn Day.trucks(self) -> List<TruckReport> {
         and if @fleet.plan.trucks[truck].berth == @fleet.plan.trucks[id].berth {
           one.visit().never_overlaps(other.visit())
         }
+    }
+  }
+
+  // No truck drives in until each one that it needs has left.
+  claim every truck, report in result {
+    every other, needed in result {
+      if needs(@fleet.plan, @fleet.routes, truck, other) and report.drive_in_at is some(time) {
+        has_come(needed.left_at, time)
+      }
     }
   }
 

@@ -53,7 +53,7 @@ spec fn are_loads_of(plan: Plan, routes: [Route], truck: Int, loads: [Size]) -> 
     }
 }
 
-spec fn is_load_of(plan: Plan, routes: [Route], truck: Int, lift: Int) -> Bool {
+pub spec fn is_load_of(plan: Plan, routes: [Route], truck: Int, lift: Int) -> Bool {
   plan.brings(truck, lift) and routes.get(lift) is some(route) and route.refusal is none
 }
 

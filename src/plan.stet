@@ -128,6 +128,15 @@ pub spec fn Plan.brings(self, truck: Int, lift: Int) -> Bool {
   0 <= lift < @lifts.size and @lifts[lift].truck is some(own) and own == truck
 }
 
+// Whether all the trucks that name a berth name the same one.
+pub spec fn Plan.uses_one_berth(self) -> Bool {
+  every truck in @trucks {
+    every other in @trucks {
+      truck.berth is none or other.berth is none or truck.berth == other.berth
+    }
+  }
+}
+
 pub spec fn Plan.is_valid(self) -> Bool {
   @cranes.all(crane => has_usable_reach(crane))
     and @are_parked_apart()

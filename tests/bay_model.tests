@@ -64,6 +64,9 @@ pub fn BayModel.tick(edit self, now: Int, unlifted: [Size]) {
   for id, truck in @plan.trucks {
     loads = unlifted.map(lift => @plan.lifts[lift]).filter(lift => lift.truck == id)
     is_due = loads.any(lift => @could_be_wanted(lift, now))
+      and loads
+        .flat_map(lift => trucks_needed_for(@plan, lift))
+        .all(other => @steps[other].get(:queued) is some(time) and time < now)
     if truck.berth is not none and is_due and @steps[id].is_empty() { @steps[id][:queued] = now }
     if loads.is_empty() and @trucks_at(:berthed).has(id) { @steps[id][:emptied] = now }
   }
@@ -86,6 +89,19 @@ fn BayModel.could_be_wanted(self, lift: Lift, now: Int) -> Bool {
   }
 
   lift.not_before <= now
+}
+
+// The trucks that this lift makes its own truck need.
+pub fn trucks_needed_for(plan: Plan, lift: Lift) -> List<Size> {
+  own = lift.truck else return []
+  berth = plan.trucks[own].berth else return []
+  var chain = List<Size>(), next = lift.follows
+  while next is some(leader) {
+    if plan.lifts[leader].truck is some(truck) { chain.push(truck) }
+    next = plan.lifts[leader].follows
+  }
+
+  chain.filter(truck => truck != own and plan.trucks[truck].berth == berth)
 }
 
 fn BayModel.start_drives(edit self, now: Int) {

@@ -5,12 +5,14 @@ import /cranes { Day }
 import /src/airspace { Sector }
 import /src/crane { Phase }
 import /src/delays { Delay }
-import /src/plan { Plan }
+import /src/plan { Lift, Plan }
 import /src/sectors { Route, route_all }
 import /src/waits { Cause }
 import /src/weather { Stoppage }
-import ./bay_model { BayModel }
-import ./random_sites { random_plan, random_plan_with_berths, random_plan_with_followers }
+import ./bay_model { BayModel, trucks_needed_for }
+import ./random_sites {
+  random_deliveries, random_plan, random_plan_with_berths, random_plan_with_followers,
+}
 
 // A lift that isn't over, with an entry for each second of work that's left.
 data Job { lift: Size, crane: Size, left: List<Tick> }
@@ -296,22 +298,43 @@ test "a day with followers agrees with the model, or is rejected if the model ne
   expect_same_in_one_step(plan, steps)
 }
 
-test "the lift that's named for a deadlock is a follower whose truck is stuck in its berth" {
+// Whether the lift makes its truck need one that needs it in turn, directly or through others.
+fn closes_ring(plan: Plan, routes: [Route], lift: Lift) -> Bool {
+  var needed = Set.of(trucks_needed_for(plan, lift))
+  for _ in plan.trucks {
+    for id, load in plan.lifts {
+      if routes[id].refusal is none and load.truck is some(truck) and needed.has(truck) {
+        needed.extend(trucks_needed_for(plan, load))
+      }
+    }
+  }
+
+  lift.truck is some(own) and needed.has(own)
+}
+
+test "a deadlock names a follower whose truck is in a ring of needs, or is stuck in its berth" {
   set_time_limit(120s)
-  var deadlocks = 0
-  for seed in 0..100 {
-    plan = random_plan_with_followers(u32(seed))
+  plans = List.filled_by(100, seed => random_plan_with_followers(u32(seed)))
+    + List.filled_by(1000, seed => random_deliveries(u32(seed), berths: 2))
+  var rings = 0, stuck = 0
+  for plan in plans {
     _ = Day.of(plan) catch :deadlock(id) {
-      (model, lift) = (modelled(plan, route_all(plan)), plan.lifts[id])
+      (routes, lift) = (route_all(plan), plan.lifts[id])
+      model = modelled(plan, routes)
       expect lift.follows is some(leader) and not model.started.has(leader)
+      if closes_ring(plan, routes, lift) {
+        rings += 1
+        continue
+      }
+
       expect lift.truck is some(truck)
         and model.bay.steps[truck].has(:berthed)
         and not model.bay.steps[truck].has(:emptied)
-      deadlocks += 1
+      stuck += 1
       continue
     }
   }
 
-  // The random days have to include plenty of both kinds.
-  expect 30 < deadlocks < 70
+  // The random days have to include plenty of each kind.
+  expect rings > 30 and stuck > 30 and rings + stuck < plans.size / 2
 }

@@ -2,6 +2,7 @@
 
 import random
 import /src/crane { Crane }
+import /src/fixtures { readme_plan, two_berths }
 import /src/geometry { Point }
 import /src/plan { Area, Berth, Clearance, Lift, Load, Place, Plan, Truck }
 import /src/reach { ReachRow }
@@ -64,6 +65,25 @@ pub fn random_plan_with_followers(seed: u32) -> Plan {
   }
 
   plan
+}
+
+// Ten copies of the lift in README.md, most of which follow others, on six trucks.
+pub fn random_deliveries(seed: u32, berths: Size) -> Plan {
+  var rng = random.new(seed)
+  plan = readme_plan()
+  trucks = List.filled_by(6, _ => Truck {
+    arrives_at: random_time(edit rng),
+    berth: if rng.below(8) == 0 { none } else { rng.below(berths) },
+  })
+
+  lifts = List.filled_by(10, id => Lift {
+    ..plan.lifts[0],
+    not_before: random_time(edit rng),
+    truck: if rng.below(8) == 0 { none } else { rng.below(trucks.size) },
+    follows: if id == 0 or rng.below(4) == 0 { none } else { rng.below(id) },
+  })
+
+  Plan { ..plan, trucks, lifts, berths: two_berths[..berths] }
 }
 
 // Most are round numbers, so that drives often end just as something else happens.
