@@ -1,10 +1,7 @@
 # Notes
 
 ## Open questions
-- What should happen when a truck would hold its berth for ever? Say that the beam's truck gets the
-  only berth, and the column's is queuing behind it. Rules 6, 10 and 11 leave no way out, so such a
-  plan is rejected, and only such a plan. The beam's truck could be kept out of the queue instead, but
-  that wouldn't help two trucks for one berth that each bring a follower of the other's load.
+None.
 
 ## Rules that always hold
 1. No two cranes hold the same shared sector, and a crane never works in one that it doesn't hold.
@@ -22,6 +19,8 @@
 11. Nobody jumps the queue for a berth, and every truck leaves.
 12. Berths and gate closures make no difference to a day in which no truck names a berth.
 13. No lift starts before the one that it follows is done.
+14. No truck drives in ahead of one that it needs.
+15. With one berth, a plan is rejected as never ending only if no order of its trucks would work.
 
 ## Other rules
 - A lift's `crane` and `truck.value`, and a truck's `berth.value`, range from 0 to 2^56. Within that,
@@ -67,8 +66,8 @@
   No truck stays for a refused load, and one with no accepted load leaves on arrival.
 - A truck at the kerb, or with no accepted load, has no delays, and no times for driving in, being
   berthed, being emptied or driving out.
-- Any other truck joins the queue at the earliest soonest time of its accepted lifts, as README.md
-  says. It drives in as soon as the gate is open, and its berth and the lane are free.
+- Any other truck joins the queue by its lifts' soonest times and the trucks that it needs, as
+  README.md says. It drives in as soon as the gate is open, and its berth and the lane are free.
 - It's emptied when its last accepted load is lifted off, and drives out as soon as the gate is open
   and the lane is free. It holds its berth from the start of one drive to the end of the other.
 - Of the trucks that could drive, those going out go first, earliest emptied first, and then those

@@ -139,15 +139,28 @@ other lifts, and `waits()` doesn't list it. It still waits for its own `not_befo
 A lift that follows a refused lift is refused too. Unless it has a fault of its own, the reason is
 `cranes_Refusal_follows_refused`, which names the lift that it follows.
 
-A follower's truck queues like any other, and holds its berth while the follower waits. If it would
-keep out a truck that it's waiting for, directly or through others, the day could never end. So
-that's a bad plan:
+A truck *needs* another if both are for the same berth, and one of its accepted lifts follows one of
+the other's, directly or through a chain of followers. It joins the queue no sooner than one second
+after each truck that it needs. So a column's truck goes in before its beam's, whichever came first.
+
+**A truck can still hold its berth while a follower waits.** A soonest time doesn't count how long
+anything takes, so the truck may be berthed well before the lift that's followed is done. It also
+comes in as soon as any one of its loads is wanted, and stays until the last is lifted off. To keep
+the berth free, put the follower on a truck of its own, with a `not_before` near when it can start.
+
+**A day that would never end is a bad plan:**
 
 ```text
-lift 1 follows a lift that can't be done until lift 1's truck has left its berth
+lift 2 follows a lift that can't be done until lift 2's truck has left its berth
 ```
 
-Send that truck to another berth or the kerb, or have it join the queue after the other.
+- Trucks may need each other in a ring, as when one brings a column and a slab, and another the beam
+  that goes between them. No order would work, and with one berth this is the only such day. Send one
+  of them to another berth or the kerb, or move the named lift to a truck of its own.
+- With several berths, a truck may hold one while its follower waits for a truck that's kept out of
+  another, whose holder is waiting in the same way. **That's rejected even if another order would have
+  worked,** since the library doesn't search for one. Send the named lift's truck to the kerb or a
+  spare berth, or give all its lifts a later `not_before`, so that it queues after those it kept out.
 
 A day of 100,000 followers takes about 3 s, which is nearly all routing.
 

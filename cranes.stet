@@ -77,8 +77,8 @@ pub data AlreadyPast { now: Int }
 
 // Checks the plan, routes or refuses each of its lifts, and starts those that are ready at time 0.
 export fn Day.new(plan: draft.Plan) -> Day fails BadPlan {
-  // It's accepted exactly when its numbers are in range, it makes sense as a whole, and no lifts
-  // wait for each other in a ring.
+  // It's accepted exactly when its numbers are in range, it makes sense as a whole, no trucks need
+  // each other in a ring, and no lifts wait for each other in one.
   claim if succeeds {
     plan.matches(result.fleet.plan) and result.fleet.plan.is_valid()
   }
@@ -87,7 +87,8 @@ export fn Day.new(plan: draft.Plan) -> Day fails BadPlan {
     == (plan.checked() returns checked
       and checked.is_valid()
       and route_all(checked) returns routes
-      and not has_ring(checked, bookings_of(checked, routes)))
+      and bookings_of(checked, routes) returns booked
+      and not has_ring(checked, booked))
   claim fails :out_of_range(_) == plan.checked() fails
 
   checked = plan.checked() catch number { fail :out_of_range(number) }
@@ -98,7 +99,8 @@ pub fn Day.of(plan: Plan) -> Day fails BadPlan {
   claim succeeds
     == (plan.is_valid()
       and route_all(plan) returns routes
-      and not has_ring(plan, bookings_of(plan, routes)))
+      and bookings_of(plan, routes) returns booked
+      and not has_ring(plan, booked))
   claim if fails problem {
     if plan.is_valid() { problem is :deadlock(_) } else { plan.validate() fails problem }
   }

@@ -1,13 +1,14 @@
 // Which trucks need a berth, and from when.
 
-import ./plan { Plan }
+import ./needs { has_order, joining_times, needs }
+import ./plan { BadPlan, Plan, Truck }
 import ./sectors { Route }
 import ./units { Time }
 
 pub data Booking {
   berth: Size,
   // When the truck joins the queue.
-  queued_at: Time,
+  queued_at: Int,
   // Its lifts that weren't refused.
   loads: List<Size>,
 }
@@ -15,6 +16,8 @@ pub data Booking {
 pub spec fn are_true_bookings(plan: Plan, routes: [Route], bookings: [Booking?]) -> Bool {
   bookings.size == plan.trucks.size
     and every truck, entry in bookings { is_true_booking(plan, routes, truck, entry) }
+    and are_queued_after_needs(plan, routes, bookings)
+    and are_queued_on_time(plan, routes, bookings)
 }
 
 // The latest `not_before` or truck's arrival, of the lift and of all those that it comes after.
@@ -31,14 +34,43 @@ spec fn soonest(plan: Plan, lift: Int) -> Int {
   }
 }
 
-// A truck queues at the earliest soonest time of its accepted lifts.
 spec fn is_true_booking(plan: Plan, routes: [Route], truck: Int, entry: Booking?) -> Bool {
   given = plan.trucks.get(truck) else return false
   booking = entry else return given.berth is none or are_loads_of(plan, routes, truck, [])
   given.berth == booking.berth
     and are_loads_of(plan, routes, truck, booking.loads)
-    and every lift in booking.loads { booking.queued_at <= soonest(plan, lift) }
-    and any lift in booking.loads { booking.queued_at == soonest(plan, lift) }
+    and given.arrives_at <= booking.queued_at
+}
+
+// A truck queues at the earliest soonest time of its accepted lifts, or one second after the last
+// truck that it needs, whichever is later.
+spec fn are_queued_on_time(plan: Plan, routes: [Route], bookings: [Booking?]) -> Bool {
+  opaque
+
+  every truck, entry in bookings {
+    if entry is some(Booking { queued_at, loads, .. }) {
+      any lift in loads { soonest(plan, lift) <= queued_at }
+        and (every lift in loads { queued_at <= soonest(plan, lift) }
+          or any other, needed in bookings {
+            needs(plan, routes, truck, other)
+              and needed is some(ahead)
+              and queued_at == ahead.queued_at + 1
+          })
+    }
+  }
+}
+
+pub spec fn are_queued_after_needs(plan: Plan, routes: [Route], bookings: [Booking?]) -> Bool {
+  every truck, entry in bookings {
+    every other, needed in bookings {
+      if needs(plan, routes, truck, other) {
+        entry is some(own)
+          and needed is some(ahead)
+          and ahead.berth == own.berth
+          and ahead.queued_at < own.queued_at
+      }
+    }
+  }
 }
 
 // Whether these are just the truck's accepted lifts, with none twice.
@@ -66,10 +98,12 @@ pub spec fn is_ahead(bookings: [Booking?], first: Int, second: Int) -> Bool {
 }
 
 // Returns each truck's booking. One that's unloaded at the kerb, or has no accepted load, has none.
-pub fn bookings_of(plan: Plan, routes: [Route]) -> List<Booking?> {
+// It fails if some trucks need each other in a ring.
+pub fn bookings_of(plan: Plan, routes: [Route]) -> List<Booking?> fails BadPlan {
   proved require plan.is_valid()
 
-  claim are_true_bookings(plan, routes, result)
+  claim succeeds == has_order(plan, routes)
+  claim if succeeds { are_true_bookings(plan, routes, result) }
 
   var loads = List.filled(plan.trucks.size, List<Size>())
   for id, lift in plan.lifts {
@@ -93,7 +127,12 @@ pub fn bookings_of(plan: Plan, routes: [Route]) -> List<Booking?> {
   }
 
   times = soonest_times(plan)
-  List.filled_by(loads.size, truck => booking_of(plan, times, truck, loads[truck]))
+  wanted = List<Int>.filled_by(loads.size, truck => {
+    loads[truck].map(lift => times[lift]).min() else plan.trucks[truck].arrives_at
+  })
+
+  joining = joining_times(plan, routes, loads, wanted)
+  List.filled_by(loads.size, truck => booking_of(plan.trucks[truck], joining[truck], loads[truck]))
 }
 
 // A lift only follows an earlier one, so one pass takes a time all the way down a chain.
@@ -112,7 +151,6 @@ fn soonest_times(plan: Plan) -> List<Time> {
   times
 }
 
-fn booking_of(plan: Plan, times: [Time], truck: Size, loads: [Size]) -> Booking? {
-  berth = try plan.trucks[truck].berth
-  Booking { berth, queued_at: try loads.map(lift => times[lift]).min(), loads }
+fn booking_of(truck: Truck, queued_at: Int, loads: [Size]) -> Booking? {
+  if loads.is_empty() { none } else { Booking { berth: try truck.berth, queued_at, loads } }
 }

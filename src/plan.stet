@@ -82,7 +82,7 @@ pub type BadPlan =
   | unknown_berth(Size)
   | backwards_closure(Size)
   | follows_no_earlier_lift(Size)
-  // This lift's truck would hold its berth for ever.
+  // This lift's truck would hold its berth for ever, if it drove in.
   | deadlock(Size)
 
 pub data CranePair { first: Size, second: Size }
@@ -123,6 +123,8 @@ pub fn Plan.ready_at(self, lift: Lift) -> Time {
 pub fn Plan.needs_berth(self, lift: Lift) -> Bool {
   lift.truck is some(truck) and @trucks[truck].berth is not none
 }
+
+pub fn Plan.berth_of(self, lift: Size) -> Size? { @trucks[try @lifts[lift].truck].berth }
 
 pub spec fn Plan.brings(self, truck: Int, lift: Int) -> Bool {
   0 <= lift < @lifts.size and @lifts[lift].truck is some(own) and own == truck

@@ -11,7 +11,8 @@ import /src/waits { Cause }
 import /src/weather { Stoppage }
 import ./bay_model { BayModel, trucks_needed_for }
 import ./random_sites {
-  random_deliveries, random_plan, random_plan_with_berths, random_plan_with_followers,
+  random_deliveries, random_mixed_deliveries, random_plan, random_plan_with_berths,
+  random_plan_with_followers,
 }
 
 // A lift that isn't over, with an entry for each second of work that's left.
@@ -298,6 +299,16 @@ test "a day with followers agrees with the model, or is rejected if the model ne
   expect_same_in_one_step(plan, steps)
 }
 
+test "so does a day on which many trucks need others" (seed: u32) {
+  set_time_limit(120s)
+  plan = random_deliveries(seed, berths: each(1, 2))
+  if modelled(plan, route_all(plan)).is_finished() {
+    expect_agreement(plan)
+  } else {
+    expect Day.of(plan) fails :deadlock(_)
+  }
+}
+
 // Whether the lift makes its truck need one that needs it in turn, directly or through others.
 fn closes_ring(plan: Plan, routes: [Route], lift: Lift) -> Bool {
   var needed = Set.of(trucks_needed_for(plan, lift))
@@ -315,7 +326,8 @@ fn closes_ring(plan: Plan, routes: [Route], lift: Lift) -> Bool {
 test "a deadlock names a follower whose truck is in a ring of needs, or is stuck in its berth" {
   set_time_limit(120s)
   plans = List.filled_by(100, seed => random_plan_with_followers(u32(seed)))
-    + List.filled_by(1000, seed => random_deliveries(u32(seed), berths: 2))
+    + List.filled_by(200, seed => random_deliveries(u32(seed), berths: 2))
+    + List.filled_by(2000, seed => random_mixed_deliveries(u32(seed)))
   var rings = 0, stuck = 0
   for plan in plans {
     _ = Day.of(plan) catch :deadlock(id) {

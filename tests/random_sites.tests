@@ -86,6 +86,18 @@ pub fn random_deliveries(seed: u32, berths: Size) -> Plan {
   Plan { ..plan, trucks, lifts, berths: two_berths[..berths] }
 }
 
+// Each truck has a load that follows nothing, so trucks for the two berths may block each other.
+pub fn random_mixed_deliveries(seed: u32) -> Plan {
+  var plan = random_deliveries(seed, berths: 2), rng = random.new(~seed)
+  count = plan.trucks.size
+  for edit lift in plan.lifts { lift.follows = rng.below(count) }
+  for truck in 0..count {
+    (plan.lifts[truck].truck, plan.lifts[truck].follows) = (truck, none)
+  }
+
+  plan
+}
+
 // Most are round numbers, so that drives often end just as something else happens.
 fn random_drive(edit rng: random.Rng) -> Int { [1, 25, 50, 100][rng.below(4)] }
 

@@ -65,6 +65,22 @@ int main() {
     return site.rehearsed().now() == 60 + 396 * lift_count;
   });
 
+  timed("a chain, with its trucks listed backwards", [](Site site) {
+    site.make_a_chain();
+    for (int64_t id = lift_count - 1; id >= 0; id--) site.deliver_to_the_berth(site.lifts[id]);
+    return site.rehearsed().now() == 60 + 396 * lift_count;
+  });
+
+  timed("trucks that all need one, through a long chain", [](Site site) {
+    site.make_a_chain();
+    for (int64_t id = lift_count / 2; id < lift_count; id++) {
+      site.lifts[id].follows = {true, lift_count / 2 - 1};
+      site.deliver_to_the_berth(site.lifts[id]);
+    }
+    site.deliver_to_the_berth(site.lifts.front());
+    return site.rehearsed().now() == 60 + 396 * lift_count;
+  });
+
   timed("a chain of refusals", [](Site site) {
     site.make_a_chain();
     site.lifts[0].load.weight = 3001;
@@ -75,8 +91,8 @@ int main() {
 
   timed("a deadlock between the ends of a chain", [](Site site) {
     site.make_a_chain();
-    site.deliver_to_the_berth(site.lifts.back());
-    site.deliver_to_the_berth(site.lifts.front());
+    for (cranes_Lift &lift : site.lifts) site.deliver_to_the_berth(lift);
+    site.lifts.back().truck = site.lifts.front().truck;
     try {
       site.rehearsed();
     } catch (const cranes::BadPlan &error) {
