@@ -2,7 +2,7 @@
 
 import ./src/bay { Bay, BayReport }
 import ./src/bookings { are_true_bookings, bookings_of }
-import ./src/deadlock { find_ring, has_ring }
+import ./src/deadlock { find_ring, has_ring, one_berth_has_no_ring }
 import ./src/delays { Delay, delays_in }
 import ./src/draft
 import ./src/fleet { Fleet, Position, cranes_are_apart }
@@ -114,6 +114,10 @@ pub fn Day.of(plan: Plan) -> Day fails BadPlan {
 
   fleet = Fleet.new(plan)
   bookings = bookings_of(plan, fleet.routes)
+  prove if plan.uses_one_berth() { not has_ring(plan, bookings) } by {
+    one_berth_has_no_ring(plan, fleet.routes, bookings)
+  }
+
   if find_ring(plan, bookings) is some(ring) {
     // Nothing in a ring follows its latest lift, so that one is a follower whose berth is wanted.
     fail :deadlock(ring.max() else panic("a ring isn't empty"))

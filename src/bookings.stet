@@ -1,8 +1,8 @@
 // Which trucks need a berth, and from when.
 
-import ./needs { has_order, joining_times, needs }
+import ./needs { has_order, joining_times, needed_truck_has_load, needs }
 import ./plan { BadPlan, Plan, Truck }
-import ./sectors { Route }
+import ./sectors { Route, has_accepted_leaders }
 import ./units { Time }
 
 pub data Booking {
@@ -74,7 +74,7 @@ pub spec fn are_queued_after_needs(plan: Plan, routes: [Route], bookings: [Booki
 }
 
 // Whether these are just the truck's accepted lifts, with none twice.
-spec fn are_loads_of(plan: Plan, routes: [Route], truck: Int, loads: [Size]) -> Bool {
+pub spec fn are_loads_of(plan: Plan, routes: [Route], truck: Int, loads: [Size]) -> Bool {
   every at, lift in loads {
     is_load_of(plan, routes, truck, lift) and every earlier in 0..at { loads[earlier] != lift }
   }
@@ -100,8 +100,9 @@ pub spec fn is_ahead(bookings: [Booking?], first: Int, second: Int) -> Bool {
 // Returns each truck's booking. One that's unloaded at the kerb, or has no accepted load, has none.
 // It fails if some trucks need each other in a ring.
 pub fn bookings_of(plan: Plan, routes: [Route]) -> List<Booking?> fails BadPlan {
-  proved require plan.is_valid()
+  proved require plan.is_valid(), has_accepted_leaders(plan, routes)
 
+  claim if fails problem { problem is :deadlock(_) }
   claim succeeds == has_order(plan, routes)
   claim if succeeds { are_true_bookings(plan, routes, result) }
 
@@ -124,6 +125,14 @@ pub fn bookings_of(plan: Plan, routes: [Route]) -> List<Booking?> fails BadPlan 
     }
 
     if lift.truck is some(truck) and routes[id].refusal is none { loads[truck].push(id) }
+  }
+
+  prove every truck in 0..loads.size {
+    every other in 0..loads.size {
+      if needs(plan, routes, truck, other) { loads[other].size > 0 }
+    }
+  } by {
+    needed_truck_has_load(plan, routes, truck, other)
   }
 
   times = soonest_times(plan)

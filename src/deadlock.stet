@@ -2,8 +2,12 @@
 // the lift that it follows may be on a truck that's queuing behind it. The order of each berth's
 // trucks is fixed by their bookings, so this is known before the day begins.
 
-import ./bookings { Booking, is_ahead }
+part deadlock_proofs
+
+import ./bookings { Booking, are_true_bookings, is_ahead }
+import ./needs { follows_load_of, needs }
 import ./plan { Plan }
+import ./sectors { Route }
 
 // An accepted load, with its truck's place in the queue. The least goes first.
 data Queued { since: Int, truck: Size, lift: Size }

@@ -1,9 +1,11 @@
 // Which trucks have to use their berth before which others, as a column's does before its beam's.
 
-import ./bookings { is_load_of }
+part needs_proofs
+
+import ./bookings { are_loads_of, is_load_of }
 import ./followers { followers_of }
 import ./plan { BadPlan, Plan }
-import ./sectors { Route }
+import ./sectors { Route, has_accepted_leaders }
 
 pub spec fn needs(plan: Plan, routes: [Route], truck: Int, other: Int) -> Bool {
   opaque
@@ -17,7 +19,7 @@ pub spec fn needs(plan: Plan, routes: [Route], truck: Int, other: Int) -> Bool {
 }
 
 // Whether the lift follows one of the truck's, directly or through a chain of followers.
-spec fn follows_load_of(plan: Plan, lift: Int, truck: Int) -> Bool {
+pub spec fn follows_load_of(plan: Plan, lift: Int, truck: Int) -> Bool {
   decreases max(lift, 0)
 
   leader = plan.lifts.get(lift)?.follows else return false
@@ -43,6 +45,22 @@ pub spec fn has_order(plan: Plan, routes: [Route]) -> Bool {
 // Takes the time at which each truck is first wanted, and returns when it joins the queue.
 pub fn joining_times(plan: Plan, routes: [Route], loads: [List<Size>], wanted: [Int]) -> List<Int>
     fails BadPlan {
+  proved require plan.is_valid(), has_accepted_leaders(plan, routes)
+  proved require loads.size == plan.trucks.size, wanted.size == plan.trucks.size
+  proved require every truck, own in loads { are_loads_of(plan, routes, truck, own) }
+
+  claim succeeds == has_order(plan, routes)
+  claim if fails problem { problem is :deadlock(_) }
+  claim if succeeds { meets_needs(plan, routes, result) }
+  claim if succeeds {
+    every truck, time in result {
+      time == wanted[truck]
+        or (time > wanted[truck] and any other, earlier in result {
+          needs(plan, routes, truck, other) and time == earlier + 1
+        })
+    }
+  }
+
   before = trucks_before(plan, routes)
   var times = copy wanted, path = List<Size>()
   var is_seen = List.filled(times.size, false)
@@ -50,8 +68,56 @@ pub fn joining_times(plan: Plan, routes: [Route], loads: [List<Size>], wanted: [
   // For each truck, how many of its loads its time allows for.
   var counted = List<Size>.filled(times.size, 0)
   for first in 0..times.size {
+    invariant path.is_empty()
+    invariant times.size == wanted.size and counted.size == wanted.size
+    invariant every id, count in counted { count <= loads[id].size }
+    invariant every done in 0..first { counted[done] == loads[done].size }
+    invariant every id, count in counted {
+      every at in 0..count {
+        if before[loads[id][at]] is some(needed) and needed != id {
+          needed < times.size
+            and counted[needed] == loads[needed].size
+            and times[needed] < times[id]
+        }
+      }
+    }
+
+    invariant every id, time in times {
+      time == wanted[id]
+        or (time > wanted[id] and any needed, earlier in times {
+          counted[needed] == loads[needed].size
+            and needs(plan, routes, id, needed)
+            and time == earlier + 1
+        })
+    }
+
     path.push(first)
     while path.last() is some(truck) {
+      invariant times.size == wanted.size and counted.size == wanted.size
+      invariant every id, count in counted { count <= loads[id].size }
+      invariant every done in 0..first { counted[done] == loads[done].size }
+      invariant every id, count in counted {
+        every at in 0..count {
+          if before[loads[id][at]] is some(needed) and needed != id {
+            needed < times.size
+              and counted[needed] == loads[needed].size
+              and times[needed] < times[id]
+          }
+        }
+      }
+
+      invariant every id, time in times {
+        time == wanted[id]
+          or (time > wanted[id] and any needed, earlier in times {
+            counted[needed] == loads[needed].size
+              and needs(plan, routes, id, needed)
+              and time == earlier + 1
+          })
+      }
+
+      invariant if path.is_empty() { counted[first] == loads[first].size } else { path[0] == first }
+      invariant every at in 1..path.size { needs(plan, routes, path[at - 1], path[at]) }
+
       is_seen[truck] = true
       lift = loads[truck].get(counted[truck]) else {
         _ = path.pop()
@@ -60,8 +126,15 @@ pub fn joining_times(plan: Plan, routes: [Route], loads: [List<Size>], wanted: [
 
       // The truck before it needs the rest of the chain's, so only that one has to be counted.
       if before[lift] is some(other) and other != truck {
+        proof truck_before_is_needed(plan, routes, truck, lift, other)
         if counted[other] < loads[other].size {
-          if is_seen[other] { fail :deadlock(latest_in_ring(loads, counted, path, other)) }
+          if is_seen[other] {
+            start = path.find(other) else panic("a truck stays on the path until it's counted")
+            proof ring_has_no_order(plan, routes, path[start..])
+            held_up = path[start..].map(member => loads[member][counted[member]])
+            fail :deadlock(held_up.max() else panic("a ring isn't empty"))
+          }
+
           path.push(other)
           continue
         }
@@ -73,19 +146,24 @@ pub fn joining_times(plan: Plan, routes: [Route], loads: [List<Size>], wanted: [
     }
   }
 
-  times
-}
+  prove every id, own in loads {
+    every lift in own { is_after_truck_before(plan, times, id, lift) }
+  }
 
-// The path has come back to `first`. Each truck from there on is held up by its next uncounted
-// load.
-fn latest_in_ring(loads: [List<Size>], counted: [Size], path: [Size], first: Size) -> Size {
-  start = path.find(first) else panic("a truck stays on the path until its loads are counted")
-  path[start..].map(truck => loads[truck][counted[truck]]).max() else panic("a ring isn't empty")
+  proof nearest_needs_are_enough(plan, routes, times)
+  times
 }
 
 // Looking back along each lift's chain would be slow for a long one, so this walks down the chains
 // once, depth first.
 fn trucks_before(plan: Plan, routes: [Route]) -> List<Size?> {
+  proved require plan.is_valid(), has_accepted_leaders(plan, routes)
+
+  claim result.size == plan.lifts.size
+  claim every lift, truck in result {
+    if routes[lift].refusal is none { truck == truck_before(plan, lift) }
+  }
+
   followers = followers_of(plan, routes)
   var before = List<Size?>.filled(plan.lifts.size, none)
   var pending = List<Size>.filled_by(plan.lifts.size, lift => lift)
@@ -94,8 +172,33 @@ fn trucks_before(plan: Plan, routes: [Route]) -> List<Size?> {
   // For each berth, its last truck in the chain that ends with `tip`.
   var latest = List<Size?>.filled(plan.berths.size, none)
   var tip: Size? = none
+  spec var is_visited = plan.lifts.map(_ => false)
   while pending.pop() is some(lift) {
+    invariant is_visited.size == plan.lifts.size
+      and before.size == plan.lifts.size
+      and latest.size == plan.berths.size
+    invariant if tip is some(id) { is_visited.get(id) == true }
+    invariant every berth, truck in latest { truck == last_truck_for(plan, berth, tip) }
+    invariant every id, request in plan.lifts {
+      if is_visited[id] {
+        before[id] == truck_before(plan, id)
+          and if request.follows is some(leader) { is_visited[leader] }
+      } else {
+        before[id] is none
+      }
+    }
+
+    invariant every id, request in plan.lifts {
+      is_visited[id]
+        or pending.has(id)
+        or routes[id].refusal is not none
+        or (request.follows is some(leader) and not is_visited[leader])
+    }
+
     while tip != plan.lifts[lift].follows {
+      invariant if tip is some(id) { is_visited.get(id) == true }
+      invariant every berth, truck in latest { truck == last_truck_for(plan, berth, tip) }
+
       left = tip else panic("a pending lift follows one of the chain's")
       if plan.berth_of(left) is some(berth) { latest[berth] = before[left] }
       tip = plan.lifts[left].follows
@@ -106,8 +209,10 @@ fn trucks_before(plan: Plan, routes: [Route]) -> List<Size?> {
     }
 
     tip = lift
+    spec is_visited = is_visited.with_item_at(lift, true)
     pending.extend(followers[lift])
   }
 
+  prove every id in 0..plan.lifts.size { is_visited[id] or routes[id].refusal is not none }
   before
 }

@@ -41,6 +41,14 @@ pub spec fn are_best(plan: Plan, routes: [Route]) -> Bool {
   }
 }
 
+pub spec fn has_accepted_leaders(plan: Plan, routes: [Route]) -> Bool {
+  routes.size == plan.lifts.size and every lift, route in routes {
+    if route.refusal is none and plan.lifts[lift].follows is some(leader) {
+      routes.get(leader)?.refusal is none
+    }
+  }
+}
+
 // By itself, a lift is only refused if no choice is safe, and otherwise gets the quickest that is.
 spec fn is_best(plan: Plan, lift: Lift, route: Route) -> Bool {
   if route.refusal is not none { return has_no_safe_choice(plan, lift) }
