@@ -28,3 +28,6 @@ dist/long_queue
 
 build many_followers
 dist/many_followers
+
+build far_areas
+dist/far_areas
