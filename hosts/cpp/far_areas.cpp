@@ -1,5 +1,6 @@
 // Checks that forbidden areas which a load can't reach don't slow its routing.
 
+#include <cmath>
 #include <cstdlib>
 #include <ctime>
 #include <iostream>
@@ -42,7 +43,7 @@ double seconds_to_route(const std::vector<cranes_Lift> &lifts, const std::vector
   return seconds;
 }
 
-void expect_under(double limit, const char *what, double seconds) {
+void expect_under(double limit, const std::string &what, double seconds) {
   std::cout << what << ": " << seconds << " s\n";
   if (seconds < limit) return;
   std::cerr << "far_areas.cpp: " << what << " should take under " << limit << " s\n";
@@ -60,9 +61,43 @@ Outline square(int id) {
   return {{x, y}, {x + 5000, y}, {x + 5000, y + 5000}, {x, y + 5000}};
 }
 
+cranes_Point around(double radius, double radians) {
+  return {std::llround(radius * std::sin(radians)), std::llround(radius * std::cos(radians))};
+}
+
+// The load gets 41.5 m from the mast.
+Outline post(int id) { return {around(41'510, id), around(42'000, id), around(42'000, id + 0.01)}; }
+
+Outline road(int id) { return {around(200'000, id), around(200'000, id + 2), around(210'000, id)}; }
+
+// It goes nearly all the way round the site, and has 40,000 corners.
+Outline horseshoe(int) {
+  Outline corners;
+  for (int at = 0; at < 20'000; at++) corners.push_back(around(100'000, at * 0.0003));
+  for (int at = 20'000; at > 0; at--) corners.push_back(around(110'000, at * 0.0003));
+  return corners;
+}
+
+// Whatever their shape, far areas may add a little to a day's time, but may not multiply it.
+void try_each_drawing(const std::string &day, const std::vector<cranes_Lift> &lifts) {
+  double limit = 0.9 + 3 * seconds_to_route(lifts, {});
+  expect_under(limit, day + ", squares", seconds_to_route(lifts, drawn(10'000, square)));
+  expect_under(limit, day + ", posts", seconds_to_route(lifts, drawn(10'000, post)));
+  expect_under(limit, day + ", roads", seconds_to_route(lifts, drawn(10'000, road)));
+  expect_under(limit, day + ", a horseshoe", seconds_to_route(lifts, drawn(1, horseshoe)));
+}
+
 }  // namespace
 
 int main() {
-  const std::vector lifts(100, example);
+  std::vector lifts(100, example);
   expect_under(1, "10,000 far squares", seconds_to_route(lifts, drawn(10'000, square)));
+  try_each_drawing("100 lifts", lifts);
+
+  lifts.back().load.radius = 1'000'000;
+  try_each_drawing("one load that covers the drawing", lifts);
+
+  lifts.assign(10'000, example);
+  for (size_t id = 0; id < lifts.size(); id++) lifts[id].load.radius = id % 1500;
+  try_each_drawing("10,000 loads of many widths", lifts);
 }
