@@ -84,6 +84,9 @@ its position in its list. The generated dist/c/cranes.h describes the structs an
 Merge a second-by-second wind log into whole stoppages first. Tens of thousands of stoppages are
 slow: `finish()` takes about 0.01 s with 1,000 of them, and 8 s with 40,000.
 
+There's no need to trim the drawing. Forbidden areas that a load can't reach are set aside before it's
+routed, so 100 lifts with 10,000 such areas take about 0.03 s.
+
 [NOTES.md](NOTES.md) has the rules for routes, sectors, berths and turns.
 
 ## Berths and the gate

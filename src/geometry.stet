@@ -30,6 +30,35 @@ pub fn Point.moved(self, bearing: Bearing, distance: Int) -> (Int, Int) {
   (@x + rounded(offset.x), @y + rounded(offset.y))
 }
 
+pub fn Point.is_near_polygon(self, corners: [Point], margin: Int) -> Bool {
+  claim never panics
+  claim result
+    == (@is_inside(corners)
+      or any at in 0..corners.size { is_within(@edge_of(corners, at).distance_to(origin), margin) })
+
+  for at in 0..corners.size {
+    if is_within(@edge_of(corners, at).distance_to(origin), margin) { return true }
+  }
+
+  @is_inside(corners)
+}
+
+pub proof fn wider_margin_is_near(point: Point, corners: List<Point>, margin: u32, wider: u32) {
+  require margin <= wider
+
+  claim if point.is_near_polygon(corners, margin) { point.is_near_polygon(corners, wider) }
+
+  prove F64(Int(margin)) + tolerance <= F64(Int(wider)) + tolerance
+}
+
+fn Point.is_inside(self, corners: [Point]) -> Bool {
+  claim never panics
+
+  var winding = 0
+  for at in 0..corners.size { winding += @edge_of(corners, at).winding_around(origin) }
+  winding != 0
+}
+
 pub fn Fan.is_near_point(self, point: Point, margin: Int) -> Bool {
   is_within(@distance_to(@centre.offset_to(point)), margin)
 }
@@ -53,22 +82,24 @@ pub fn Fan.is_near_line(
 }
 
 pub fn Fan.is_near_polygon(self, corners: [Point], margin: Int) -> Bool {
+  claim if result { @centre.is_near_polygon(corners, @outer + margin) }
+
   // A fan that's clear of every edge is wholly inside or outside, so any one of its points tells.
   probe = polar(@bearing, @inner)
   var winding = 0
-  for at, corner in corners {
-    next = corners[(at + 1) % corners.size]
-    edge = Segment { start: @centre.offset_to(corner), end: @centre.offset_to(next) }
+  for at in 0..corners.size {
+    edge = @centre.edge_of(corners, at)
     if @is_near_segment(edge, margin) { return true }
     winding += edge.winding_around(probe)
   }
 
-  winding != 0
+  // Whatever the rounding, a fan isn't inside a polygon that its whole circle misses.
+  winding != 0 and @centre.is_near_polygon(corners, @outer + margin)
 }
 
 // Most segments miss the whole ring that the fan is part of, which is much cheaper to see.
 fn Fan.is_near_segment(self, segment: Segment, margin: Int) -> Bool {
-  is_within(segment.distance_to(origin) - F64(@outer), margin)
+  is_within(segment.distance_to(origin), @outer + margin)
     and is_within(F64(@inner) - max(segment.start.length(), segment.end.length()), margin)
     and is_within(@distance_to_segment(segment), margin)
 }
@@ -157,6 +188,10 @@ const origin = Offset { x: 0.0, y: 0.0 }
 
 fn Point.offset_to(self, other: Point) -> Offset {
   Offset { x: F64(other.x - @x), y: F64(other.y - @y) }
+}
+
+fn Point.edge_of(self, corners: [Point], at: Size) -> Segment {
+  Segment { start: @offset_to(corners[at]), end: @offset_to(corners[(at + 1) % corners.size]) }
 }
 
 fn polar(bearing: Int, radius: Int) -> Offset {

@@ -4,6 +4,7 @@ part route_choices
 
 import ./crane { Crane, Direction, Leg, Phase, Pose }
 import ./journey { is_journey, is_over, is_way, parts_make_journey }
+import ./nearby { has_nearby_areas, nearby_areas }
 import ./plan { Lift, Place, Plan }
 import ./reach { first_overload, is_rated }
 import ./sweep { fouls_parked, passes_over }
@@ -63,7 +64,10 @@ spec fn are_all_safe(plan: Plan, lift: Lift, legs: [Leg]) -> Bool {
 
 pub spec fn duration(legs: [Leg]) -> Int { legs.sum(leg => leg.seconds) }
 
-pub fn find_route(plan: Plan, lift: Lift) -> List<Leg> fails Refusal {
+// It only looks at `crane_areas`, which are the forbidden areas that are near the lift's crane.
+pub fn find_route(plan: Plan, lift: Lift, crane_areas: [Size]) -> List<Leg> fails Refusal {
+  proved require has_nearby_areas(plan, lift.crane, lift.load.radius, crane_areas)
+
   claim if succeeds {
     every leg in result { is_safe(plan, lift, leg) }
   }
@@ -79,17 +83,19 @@ pub fn find_route(plan: Plan, lift: Lift) -> List<Leg> fails Refusal {
   crane = plan.cranes[lift.crane]
   pickup = hook_pose(crane, lift.pickup, lift.load.depth)
   landing = hook_pose(crane, lift.landing, lift.load.depth)
+  areas = nearby_areas(plan, lift.crane, lift.load.radius, crane_areas)
 
   // No detour can mend a fault at either end, so those are reported first.
-  rigging = quickest_safe(plan, lift, [[Leg.stop(:rigging, pickup, lift.rigging_seconds)]])
-  unrigging = quickest_safe(plan, lift, [[Leg.stop(:unrigging, landing, lift.unrigging_seconds)]])
+  rigging = quickest_safe(plan, lift, areas, [[Leg.stop(:rigging, pickup, lift.rigging_seconds)]])
+  unrigging =
+    quickest_safe(plan, lift, areas, [[Leg.stop(:unrigging, landing, lift.unrigging_seconds)]])
 
   radii = slewing_radii(crane, pickup, landing)
-  carrying = quickest_way(plan, lift, :carrying, pickup, landing, radii)
+  carrying = quickest_way(plan, lift, areas, :carrying, pickup, landing, radii)
 
   trolley_in = [crane.min_radius]
-  fetching = quickest_way(plan, lift, :fetching, crane.parked(), pickup, trolley_in)
-  returning = quickest_way(plan, lift, :returning, landing, crane.parked(), trolley_in)
+  fetching = quickest_way(plan, lift, areas, :fetching, crane.parked(), pickup, trolley_in)
+  returning = quickest_way(plan, lift, areas, :returning, landing, crane.parked(), trolley_in)
 
   proof parts_make_journey(crane, lift, fetching, rigging[0], carrying, unrigging[0], returning)
   prove rigging == [rigging[0]] and unrigging == [unrigging[0]]
@@ -136,12 +142,13 @@ fn slewing_radii(crane: Crane, pickup: Pose, landing: Pose) -> List<Length> {
 fn quickest_way(
   plan: Plan,
   lift: Lift,
+  areas: [Size],
   phase: Phase,
   from: Pose,
   to: Pose,
   radii: [Length],
 ) -> List<Leg> fails Refusal {
-  proved require lift.crane < plan.cranes.size
+  proved require has_nearby_areas(plan, lift.crane, lift.load.radius, areas)
 
   spec own = plan.cranes[lift.crane]
 
@@ -171,7 +178,7 @@ fn quickest_way(
     every direction: Direction { ways.has(way(crane, phase, from, to, radius, direction)) }
   }
 
-  quickest_safe(plan, lift, ways)
+  quickest_safe(plan, lift, areas, ways)
 }
 
 // The hook travels at its full height, since the library doesn't know what stands on the site.
@@ -202,7 +209,13 @@ fn way(
 }
 
 // If no choice is safe, this fails with what's wrong with the quickest.
-fn quickest_safe(plan: Plan, lift: Lift, take choices: List<List<Leg>>) -> List<Leg> fails Refusal {
+fn quickest_safe(plan: Plan, lift: Lift, areas: [Size], take choices: List<List<Leg>>) -> List<Leg>
+    fails Refusal {
+  proved require has_nearby_areas(plan, lift.crane, lift.load.radius, areas)
+  proved require every legs in choices {
+    every leg in legs { plan.cranes[lift.crane].has_radius(leg.outer()) }
+  }
+
   claim if succeeds { choices.has(result) and are_all_safe(plan, lift, result) }
   claim every legs in choices {
     if seconds_if_safe(plan, lift, legs) is some(seconds) {
@@ -231,7 +244,7 @@ fn quickest_safe(plan: Plan, lift: Lift, take choices: List<List<Leg>>) -> List<
     invariant every earlier in 0..at { seconds_if_safe(plan, lift, timed[earlier].1) is none }
 
     if refusals.any(known => crosses_same_area(plan, lift, legs, known)) { continue }
-    refusal = first_hazard(plan, lift, legs) else return legs
+    refusal = first_hazard(plan, lift, areas, legs) else return legs
     refusals.push_unique(refusal)
   }
 
@@ -249,17 +262,23 @@ fn crosses_same_area(plan: Plan, lift: Lift, legs: [Leg], known: Refusal) -> Boo
   )
 }
 
-fn first_hazard(plan: Plan, lift: Lift, legs: [Leg]) -> Refusal? {
+fn first_hazard(plan: Plan, lift: Lift, areas: [Size], legs: [Leg]) -> Refusal? {
+  proved require has_nearby_areas(plan, lift.crane, lift.load.radius, areas)
+  proved require every leg in legs { plan.cranes[lift.crane].has_radius(leg.outer()) }
+
   claim (result is none) == are_all_safe(plan, lift, legs)
 
   for leg in legs {
-    if hazard(plan, lift, leg) is some(refusal) { return refusal }
+    if hazard(plan, lift, areas, leg) is some(refusal) { return refusal }
   }
 
   none
 }
 
-fn hazard(plan: Plan, lift: Lift, leg: Leg) -> Refusal? {
+fn hazard(plan: Plan, lift: Lift, areas: [Size], leg: Leg) -> Refusal? {
+  proved require has_nearby_areas(plan, lift.crane, lift.load.radius, areas)
+  proved require plan.cranes[lift.crane].has_radius(leg.outer())
+
   claim (result is none) == is_safe(plan, lift, leg)
 
   crane = plan.cranes[lift.crane]
@@ -267,7 +286,7 @@ fn hazard(plan: Plan, lift: Lift, leg: Leg) -> Refusal? {
     overload = first_overload(crane.reach, lift.load.weight, leg.inner(), leg.outer())
     if overload is some(radius) { return :too_heavy(radius) }
 
-    crossed = plan.forbidden_areas.find_where(area => passes_over(crane, lift.load, leg, area))
+    crossed = areas.first_where(id => passes_over(crane, lift.load, leg, plan.forbidden_areas[id]))
     if crossed is some(area) { return :forbidden_area(area) }
 
     // A wide load could swing into its own crane's mast.

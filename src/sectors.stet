@@ -3,6 +3,7 @@
 import ./airspace { Sector }
 import ./crane { Leg, Phase }
 import ./journey { is_journey }
+import ./nearby { areas_by_crane, has_nearby_areas }
 import ./plan { BadPlan, Lift, Plan }
 import ./route { Refusal, duration, find_route, has_no_quicker_choice, has_no_safe_choice, is_safe }
 import ./sweep { enters_circle, swept_radius }
@@ -137,7 +138,8 @@ pub fn route_all(plan: Plan) -> List<Route> fails BadPlan {
   claim if succeeds { are_separated(plan, result) }
 
   plan.validate()
-  var routes = plan.lifts.map(lift => route_without_sectors(plan, lift))
+  areas = areas_by_crane(plan)
+  var routes = plan.lifts.map(lift => route_without_sectors(plan, lift, areas[lift.crane]))
   refuse_followers(plan, edit routes)
   circles = circle_radii(plan, routes)
   List.filled_by(routes.size, id => with_sectors(plan, plan.lifts[id], routes[id], circles))
@@ -161,12 +163,14 @@ pub fn Route.sectors_from(self, first: Size) -> List<Sector> {
   needed
 }
 
-fn route_without_sectors(plan: Plan, lift: Lift) -> Route {
+fn route_without_sectors(plan: Plan, lift: Lift, areas: [Size]) -> Route {
+  proved require has_nearby_areas(plan, lift.crane, lift.load.radius, areas)
+
   claim every stage in result.stages { is_safe(plan, lift, stage.leg) }
   claim is_whole(plan, lift, result)
   claim is_best(plan, lift, result)
 
-  legs = find_route(plan, lift) catch refusal { return Route { stages: [], refusal } }
+  legs = find_route(plan, lift, areas) catch refusal { return Route { stages: [], refusal } }
   route = Route { stages: legs.map(leg => Stage { leg, sectors: [] }), refusal: none }
   prove route.legs() == legs
   prove duration(route.legs()) == duration(legs)

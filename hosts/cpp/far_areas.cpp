@@ -20,7 +20,8 @@ constexpr cranes_Lift example{
 
 // Crane 1's mast is in the way, so each lift tries many routes. This counts the processor's time,
 // which a busy machine hardly changes.
-double seconds_to_route(const std::vector<cranes_Lift> &lifts, const std::vector<Outline> &outlines) {
+double seconds_to_route(const std::vector<cranes_Lift> &lifts,
+                        const std::vector<Outline> &outlines) {
   const std::vector<cranes_ReachRow> reach{{20'000, 8000}, {40'000, 3000}};
   std::vector<cranes_Crane> fleet{
       2,
@@ -97,7 +98,11 @@ int main() {
   lifts.back().load.radius = 1'000'000;
   try_each_drawing("one load that covers the drawing", lifts);
 
+  // Most of these need no detour, so even one look at each area for each lift would show.
   lifts.assign(10'000, example);
-  for (size_t id = 0; id < lifts.size(); id++) lifts[id].load.radius = id % 1500;
+  for (size_t id = 2; id < lifts.size(); id++) {
+    lifts[id].pickup.point.x = -25'000;
+    lifts[id].load.radius = id % 1500;
+  }
   try_each_drawing("10,000 loads of many widths", lifts);
 }
