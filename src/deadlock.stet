@@ -1,6 +1,6 @@
 // Finds out whether a day could never end. A follower's truck holds its berth while it waits, and
-// the lift that it follows may be on a truck that's queuing behind it. The order of each berth's
-// trucks is fixed by their bookings, so this is known before the day begins.
+// the lift that it follows may be on a truck that's kept from another berth in the same way. The
+// order of each berth's trucks is fixed by their bookings, so this is known before the day begins.
 
 part deadlock_proofs
 

@@ -75,7 +75,6 @@ proof fn chain_is_in_no_ring(
 
   if plan.lifts[lift].truck is some(own) and own != truck and bookings[own] is not none {
     prove needs(plan, routes, truck, own)
-    prove is_ahead(bookings, own, truck)
   }
 
   prove every ahead in 0..bookings.size {

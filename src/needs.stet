@@ -42,7 +42,8 @@ pub spec fn has_order(plan: Plan, routes: [Route]) -> Bool {
   any times: List<Int> { meets_needs(plan, routes, times) }
 }
 
-// Takes the time at which each truck is first wanted, and returns when it joins the queue.
+// Takes the time at which each truck is first wanted, and returns when it joins the queue. Each
+// truck on the path needs the next, so the path only comes back to one if they make a ring.
 pub fn joining_times(plan: Plan, routes: [Route], loads: [List<Size>], wanted: [Int]) -> List<Int>
     fails BadPlan {
   proved require plan.is_valid(), has_accepted_leaders(plan, routes)
@@ -68,53 +69,14 @@ pub fn joining_times(plan: Plan, routes: [Route], loads: [List<Size>], wanted: [
   // For each truck, how many of its loads its time allows for.
   var counted = List<Size>.filled(times.size, 0)
   for first in 0..times.size {
-    invariant path.is_empty()
-    invariant times.size == wanted.size and counted.size == wanted.size
-    invariant every id, count in counted { count <= loads[id].size }
     invariant every done in 0..first { counted[done] == loads[done].size }
-    invariant every id, count in counted {
-      every at in 0..count {
-        if before[loads[id][at]] is some(needed) and needed != id {
-          needed < times.size
-            and counted[needed] == loads[needed].size
-            and times[needed] < times[id]
-        }
-      }
-    }
-
-    invariant every id, time in times {
-      time == wanted[id]
-        or (time > wanted[id] and any needed, earlier in times {
-          counted[needed] == loads[needed].size
-            and needs(plan, routes, id, needed)
-            and time == earlier + 1
-        })
-    }
+    invariant allows_for_counted(plan, loads, counted, times)
+    invariant has_no_needless_wait(plan, routes, loads, wanted, counted, times)
 
     path.push(first)
     while path.last() is some(truck) {
-      invariant times.size == wanted.size and counted.size == wanted.size
-      invariant every id, count in counted { count <= loads[id].size }
-      invariant every done in 0..first { counted[done] == loads[done].size }
-      invariant every id, count in counted {
-        every at in 0..count {
-          if before[loads[id][at]] is some(needed) and needed != id {
-            needed < times.size
-              and counted[needed] == loads[needed].size
-              and times[needed] < times[id]
-          }
-        }
-      }
-
-      invariant every id, time in times {
-        time == wanted[id]
-          or (time > wanted[id] and any needed, earlier in times {
-            counted[needed] == loads[needed].size
-              and needs(plan, routes, id, needed)
-              and time == earlier + 1
-          })
-      }
-
+      invariant allows_for_counted(plan, loads, counted, times)
+      invariant has_no_needless_wait(plan, routes, loads, wanted, counted, times)
       invariant if path.is_empty() { counted[first] == loads[first].size } else { path[0] == first }
       invariant every at in 1..path.size { needs(plan, routes, path[at - 1], path[at]) }
 
@@ -174,9 +136,6 @@ fn trucks_before(plan: Plan, routes: [Route]) -> List<Size?> {
   var tip: Size? = none
   spec var is_visited = plan.lifts.map(_ => false)
   while pending.pop() is some(lift) {
-    invariant is_visited.size == plan.lifts.size
-      and before.size == plan.lifts.size
-      and latest.size == plan.berths.size
     invariant if tip is some(id) { is_visited.get(id) == true }
     invariant every berth, truck in latest { truck == last_truck_for(plan, berth, tip) }
     invariant every id, request in plan.lifts {

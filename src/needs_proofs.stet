@@ -27,6 +27,38 @@ spec fn is_after_truck_before(plan: Plan, times: [Int], truck: Int, lift: Int) -
   }
 }
 
+// Each counted load's truck is after the truck before it, whose own time can't change any more.
+spec fn allows_for_counted(plan: Plan, loads: [List<Size>], counted: [Size], times: [Int]) -> Bool {
+  counted.size == loads.size and times.size == loads.size and every truck, count in counted {
+    count <= loads[truck].size and every at in 0..count {
+      if truck_before(plan, loads[truck][at]) is some(other) and other != truck {
+        other < times.size and counted[other] == loads[other].size and times[other] < times[truck]
+      }
+    }
+  }
+}
+
+spec fn has_no_needless_wait(
+  plan: Plan,
+  routes: [Route],
+  loads: [List<Size>],
+  wanted: [Int],
+  counted: [Size],
+  times: [Int],
+) -> Bool {
+  wanted.size == times.size
+    and counted.size == times.size
+    and loads.size == times.size
+    and every truck, time in times {
+      time == wanted[truck]
+        or (time > wanted[truck] and any other, earlier in times {
+          counted[other] == loads[other].size
+            and needs(plan, routes, truck, other)
+            and time == earlier + 1
+        })
+    }
+}
+
 proof fn last_truck_is_followed(plan: Plan, berth: Size, lift: Size, other: Size) {
   require plan.is_valid(), lift < plan.lifts.size
   require last_truck_for(plan, berth, plan.lifts[lift].follows) == other
@@ -120,22 +152,6 @@ proof fn ring_has_no_order(plan: Plan, routes: [Route], ring: [Size]) {
   require every at in 1..ring.size { needs(plan, routes, ring[at - 1], ring[at]) }
 
   claim not has_order(plan, routes)
-
-  prove every times: List<Int> {
-    if meets_needs(plan, routes, times) { false }
-  } by {
-    times_fall_along(plan, routes, times, ring, ring.size - 1)
-  }
-}
-
-proof fn times_fall_along(plan: Plan, routes: [Route], times: [Int], path: [Size], end: Size) {
-  require meets_needs(plan, routes, times), end < path.size, path[0] < times.size
-  require every at in 1..path.size { needs(plan, routes, path[at - 1], path[at]) }
-  decreases end
-
-  claim path[end] < times.size and times[path[end]] <= times[path[0]]
-
-  if end > 0 { times_fall_along(plan, routes, times, path, end - 1) }
 }
 
 pub proof fn needed_truck_has_load(plan: Plan, routes: [Route], truck: Size, other: Size) {

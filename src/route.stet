@@ -64,7 +64,7 @@ spec fn are_all_safe(plan: Plan, lift: Lift, legs: [Leg]) -> Bool {
 
 pub spec fn duration(legs: [Leg]) -> Int { legs.sum(leg => leg.seconds) }
 
-// It only looks at `crane_areas`, which are the forbidden areas that are near the lift's crane.
+// `crane_areas` are the forbidden areas that are near the lift's crane, in the plan's order.
 pub fn find_route(plan: Plan, lift: Lift, crane_areas: [Size]) -> List<Leg> fails Refusal {
   proved require has_nearby_areas(plan, lift.crane, lift.load.radius, crane_areas)
 
