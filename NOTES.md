@@ -35,6 +35,7 @@ None.
   pickup's radius, the landing's, and one every 250 mm along the jib. A lift that would need two
   slews, or a narrower gap, is refused, and the planner can split it in two. The second half has no
   truck, and follows the first.
+- A slew that's as quick and as safe either way goes clockwise, even if only that way needs a sector.
 - A refusal names a fault at the pickup or the landing if there is one, and otherwise what's wrong
   with the quickest route. A lift with no fault of its own is refused if it follows a refused lift.
 - A hook goes to the nearest millimetre of radius, and thousandth of a degree, to its place. A place
@@ -47,7 +48,8 @@ None.
 - The library works out one sector for each pair of cranes, where their circles overlap. So two
   cranes take turns even at opposite ends of their overlap.
 - A lift needs a sector if its jib, counter-jib or load comes within the horizontal clearance of the
-  other crane's circle, at any height. The circle includes loads that stick out past the jib's tip.
+  other crane's circle, at any height. All day, the circle includes any of that day's loads that stick
+  out past the jib's tip.
 - Heights decide whether a jib or a load may pass over or under a parked crane.
 - Sectors are reserved before the crane leaves its parking place. Each is freed at the end of the
   last movement that's in it.

@@ -160,10 +160,10 @@ lift 2 follows a lift that can't be done until lift 2's truck has left its berth
 - Trucks may need each other in a ring, as when one brings a column and a slab, and another the beam
   that goes between them. No order would work, and with one berth this is the only such day. Send one
   of them to another berth or the kerb, or move the named lift to a truck of its own.
-- With several berths, a truck may hold one while its follower waits for a truck that's kept out of
-  another, whose holder is waiting in the same way. **That's rejected even if another order would have
-  worked,** since the library doesn't search for one. Send the named lift's truck to the kerb or a
-  spare berth, or give all its lifts a later `not_before`, so that it queues after those it kept out.
+- With several berths, two beams' trucks may each hold the berth that the other's column is bound for.
+  **Such a day is rejected even if another order would have worked,** since the library doesn't search
+  for one. Send the named lift's truck to the kerb or a spare berth. Or set the order yourself: give all
+  of that truck's lifts a later `not_before`, so that it queues behind the truck that it kept out.
 
 A day of 100,000 followers takes about 3 s, which is nearly all routing.
 
@@ -231,10 +231,11 @@ The rules are:
   when the first second of work after rigging begins. Its ready time is as NOTES.md says.
 - **Followers.** No lift starts before the one that it follows is done. A follower's ready time counts
   that lift just when it's done, and never if the follower is refused.
-- **Deadlocks.** A plan with no other mistake is rejected exactly when some of its lifts wait for
-  each other in a ring. A lift waits for the one that it follows, and for the accepted loads of each
-  truck that's ahead of its own for a berth. That these are just the days that would never end is
-  only tested, as is which lift is named.
+- **Deadlocks.** A plan with no other mistake is rejected exactly when some of its trucks need each
+  other in a ring, or some of its lifts wait for each other in one. A lift waits for the one that it
+  follows, and for the accepted loads of each truck that's ahead of its own for a berth. With one
+  berth, it's rejected exactly when no order puts each truck after those that it needs. That these are
+  just the days that would never end is only tested, as is which lift is named.
 - **Trucks.** A truck uses a berth just when it names one and has an accepted load. It then waits from
   its arrival until it has driven out. Any other truck waits until its last accepted load is lifted
   off. A wait that isn't over is counted up to now.
@@ -242,9 +243,11 @@ The rules are:
   starts while the gate is shut, and each takes its berth's time. No lift starts before its truck is
   berthed, and no truck drives out with an accepted load aboard. Once a truck has an `emptied_at`,
   that's when its last accepted load was lifted off.
-- **The queue.** No truck drives in before it has joined the queue, or before everyone ahead of it
-  for that berth has left. The lane goes to the first truck that's known to be ready to drive, in the
-  order in NOTES.md. That a truck counts as ready in the very second that it's emptied is only tested.
+- **The queue.** A truck's time for joining it is the earliest soonest time of its accepted lifts, or
+  one second after the last truck that it needs, whichever is later. No truck drives in before then,
+  or before each truck that it needs, and everyone else ahead of it for that berth, has left. The lane
+  goes to the first truck that's known to be ready to drive, in the order in NOTES.md. That a truck
+  counts as ready in the very second that it's emptied is only tested.
 - **No lost lifts.** When `finish()` returns, every lift is done or refused, and every truck has
   left. Each call checks that the day is over, and would throw if it got stuck. That it never gets
   stuck is only tested.
@@ -273,7 +276,8 @@ proved, since a plain build doesn't try them.
   Berths and closures change nothing in random days on which no truck names a berth.
 - So do days with followers, where ready times are compared at each second too. A plan is rejected
   for a deadlock just when the model never finishes it, and the lift that's named is then a follower
-  whose truck is stuck in its berth.
+  whose truck is in a ring of needs, or stuck in its berth. With one berth, a plan is rejected just
+  when a search of every order of its trucks finds none that works.
 - The messages about outlines match a plain model, on every small outline and on random ones that
   span the drawing.
 - Every field that has a range is tried from C++, at both ends and beyond them. The message has the
@@ -281,6 +285,7 @@ proved, since a plain build doesn't try them.
 - The C++ wrapper, and the other reasons for rejecting a plan, are tested by examples.
 - A site with 25 cranes, 2,500 lifts and 55 forbidden areas is routed in about 2 s. Reading its
   positions for every second of 24 hours takes under 1 s.
+- Areas that are out of reach add little to the routing, in several shapes and even 10 mm beyond it.
 - A round outline of 100,000 corners is checked in about 0.1 s. Long slanting edges that lie side by
   side are slower: a star takes 0.1 s with 10,000 corners, and about 15 s with 100,000.
 

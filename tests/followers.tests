@@ -266,6 +266,11 @@ test "trucks at two berths can block each other, through a lift that has no truc
   trucks = [for_berth(0, 0), for_berth(1, 0), for_berth(0, 10), for_berth(1, 10)]
   expect Day.of(site(lifts, trucks)) fails :deadlock(4)
   expect rehearsed(site(lifts[..4], trucks)).lifts().all(lift => lift.completed_at is not none)
+
+  // These are the remedies in README.md.
+  var plan = site(lifts, trucks)
+  if each(false, true) { plan.trucks[1].berth = none } else { plan.lifts[4].not_before = 11 }
+  expect rehearsed(plan).lifts().all(lift => lift.completed_at is not none)
 }
 
 test "the lift that's named causes the deadlock, and isn't just stuck behind it" {
