@@ -1,21 +1,14 @@
-import ./src/fixtures { bay, bay_cranes, crane_at, lift_between, plan_of, point }
+import ./src/fixtures { bay_cranes, bay_point, crane_at, lift_between, plan_of, point }
 import ./src/plan { Lift, Truck }
 import ./src/weather { Stoppage }
+import ./tests/days { rehearsed, starts }
 
 // For cranes 0 and 1, the hook reaches the bay after 237 s, and the load leaves it at 297. The jib
 // is out of the shared air at 507, the load is unrigged at 577, and the crane is parked at 634.
 fn from_bay(crane: Size, not_before: Int = 0) -> Lift {
   landing = [point(-60, 0), point(60, 0), point(0, 80)][crane]
-  Lift { ..lift_between(crane, bay, landing), not_before }
+  Lift { ..lift_between(crane, bay_point, landing), not_before }
 }
-
-fn rehearsed(plan: Plan) -> Day {
-  var day = Day.of(plan)
-  day.finish()
-  day
-}
-
-fn Day.starts(self) -> List<Int?> { @lifts().map(lift => lift.started_at) }
 
 test "a day with nothing to do is finished, though its clock still runs" {
   var day = Day.of(plan_of([]))
@@ -53,17 +46,17 @@ test "a lift that needs no movement still has all of its times" {
 
 test "three cranes get the bay in the order that they asked" {
   day = rehearsed(plan_of(bay_cranes, [from_bay(2, 20), from_bay(0, 10), from_bay(1, 0)]))
-  expect day.starts() == [1014, 507, 0]
+  expect starts(day) == [1014, 507, 0]
 }
 
 test "a tie goes to the lift that's first in the plan, and a busy crane can't keep the bay" {
   day = rehearsed(plan_of(bay_cranes, [from_bay(1), from_bay(1), from_bay(0)]))
-  expect day.starts() == [0, 1014, 507]
+  expect starts(day) == [0, 1014, 507]
 }
 
 test "a crane on its own side works while another has the bay" {
   own_side = lift_between(0, point(-50, 10), point(-50, 0))
-  expect rehearsed(plan_of(bay_cranes, [from_bay(1), own_side])).starts() == [0, 0]
+  expect starts(rehearsed(plan_of(bay_cranes, [from_bay(1), own_side]))) == [0, 0]
 }
 
 test "a refused lift holds nobody up" {
@@ -71,7 +64,7 @@ test "a refused lift holds nobody up" {
   heavy.load.weight = 3001
   day = rehearsed(plan_of(bay_cranes, [heavy, from_bay(0)]))
   expect day.lifts()[0] == LiftReport { refusal: :too_heavy(30_000), ready_at: 0 }
-  expect day.starts() == [none, 0]
+  expect starts(day) == [none, 0]
 }
 
 fn stormy(lifts: [Lift], spans: [(Int, Int)]) -> Plan {
@@ -91,7 +84,7 @@ test "weather stops a crane where it is, and it keeps its sectors" {
   expect not day.is_paused() and day.positions() == stopped
 
   day.finish()
-  expect day.lifts()[0].completed_at == 577 + 500 and day.starts() == [0, 507 + 500]
+  expect day.lifts()[0].completed_at == 577 + 500 and starts(day) == [0, 507 + 500]
 }
 
 test "stoppages that overlap or touch count once, and one after the work doesn't count" {
@@ -108,7 +101,7 @@ test "the longest stoppage is passed at once, though a movement had only a secon
 
 test "after a stoppage, the lift that was ready first goes first" {
   day = rehearsed(stormy([from_bay(0, 60), from_bay(1, 0)], [(0, 100)]))
-  expect day.starts() == [607, 100]
+  expect starts(day) == [607, 100]
 }
 
 test "waits say who waited for whom, up to now" {
@@ -143,13 +136,13 @@ test "a truck waits from its arrival until its last load is lifted off" {
   var day = Day.of(delivery([from_bay(1, 1001), from_bay(0)]))
   not_here = TruckReport { waited: 0, first_hooked_at: none, left_at: none, refused_loads: 0 }
   day.advance_to(999)
-  expect day.trucks() == [not_here] and day.starts() == [none, none]
+  expect day.trucks() == [not_here] and starts(day) == [none, none]
 
   day.advance_to(1400)
   expect day.trucks() == [TruckReport { ..not_here, waited: 400, first_hooked_at: 1237 }]
 
   day.finish()
-  expect day.starts() == [1507, 1000]
+  expect starts(day) == [1507, 1000]
   expect day.trucks()
     == [TruckReport { ..not_here, waited: 804, first_hooked_at: 1237, left_at: 1804 }]
 }
@@ -169,7 +162,7 @@ test "the halves of a split lift stay in order if the second isn't ready before 
   var plan = delivery([from_bay(0)])
   plan.lifts.push(Lift { ..lift_between(0, point(-60, 0), point(-30, -20)), not_before: 1000 })
   day = rehearsed(plan)
-  expect day.starts() == [1000, 1634] and day.trucks()[0].waited == 297
+  expect starts(day) == [1000, 1634] and day.trucks()[0].waited == 297
 }
 
 test "a truck doesn't stay for a load that's refused" {

@@ -1,9 +1,9 @@
-import ./fixtures { bay, bay_cranes, lift_between, plan_of, point }
+import ./fixtures { bay_cranes, bay_point, lift_between, plan_of, point }
 
 fn two_lifts_from_the_bay() -> Fleet {
   Fleet.new(plan_of(bay_cranes, [
-    lift_between(0, bay, point(-60, 0)),
-    lift_between(1, bay, point(60, 0)),
+    lift_between(0, bay_point, point(-60, 0)),
+    lift_between(1, bay_point, point(60, 0)),
   ]))
 }
 

@@ -1,10 +1,10 @@
-import ./fixtures { bay, bay_cranes, crane_at, lift_between, plan_of, point }
+import ./fixtures { bay_cranes, bay_point, crane_at, lift_between, plan_of, point }
 
 const ab = Sector { first: 0, second: 1 }
 const ac = Sector { first: 0, second: 2 }
 
 test "a lift from the bay needs the sector that's shared with each neighbour" {
-  route = route_all(plan_of(bay_cranes, [lift_between(0, bay, point(-50, 0))]))[0]
+  route = route_all(plan_of(bay_cranes, [lift_between(0, bay_point, point(-50, 0))]))[0]
   expect Set.of(route.sectors_from(0)) == Set.of([ab, ac])
   expect route.sectors_from(route.stages.size - 1).is_empty()
 }

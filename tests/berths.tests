@@ -3,10 +3,11 @@
 import /cranes { Day }
 import /src/bay { BayReport }
 import /src/delays { Delay }
-import /src/fixtures { readme_plan, two_berths }
+import /src/fixtures { for_berth, lift_on, readme_plan, site, two_berths }
 import /src/plan { Lift, Plan, Truck }
 import /src/reports { TruckReport }
 import /src/weather { Stoppage }
+import ./days { ready_times, rehearsed, starts, waited }
 import ./random_sites { random_plan, random_plan_with_berths }
 
 // Takes each truck's arrival and berth. Truck n brings lift n, which is the one in README.md.
@@ -19,16 +20,6 @@ fn deliveries(trucks: [(Int, Size)]) -> Plan {
     lifts: List.filled_by(trucks.size, truck => Lift { ..plan.lifts[0], truck }),
   }
 }
-
-fn rehearsed(plan: Plan) -> Day {
-  var day = Day.of(plan)
-  day.finish()
-  day
-}
-
-fn waited(day: Day) -> List<Int> { day.trucks().map(truck => truck.waited) }
-fn starts(day: Day) -> List<Int?> { day.lifts().map(lift => lift.started_at) }
-fn ready_times(day: Day) -> List<Int> { day.lifts().map(lift => lift.ready_at) }
 
 test "two trucks take turns at one berth" {
   var day = Day.of(deliveries([(1000, 0), (1000, 0)]))
@@ -115,14 +106,7 @@ test "a truck at the kerb ignores the gate, and its lift doesn't wait for one th
 }
 
 test "two cranes may lift a truck's last loads in the same second" {
-  var plan = deliveries([(1000, 0)])
-  var crane = plan.cranes[0], lift = Lift { ..plan.lifts[0], crane: 1 }
-  crane.mast.x += 100_000
-  lift.pickup.point.x += 100_000
-  lift.landing.point.x += 100_000
-  plan.cranes.push(crane)
-  plan.lifts.push(lift)
-  day = rehearsed(plan)
+  day = rehearsed(site([lift_on(0, truck: 0), lift_on(1, truck: 0)], [for_berth(0, 1000)]))
   expect starts(day) == [1060, 1060] and waited(day) == [298]
 }
 

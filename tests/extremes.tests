@@ -7,6 +7,7 @@ import /src/geometry { Point }
 import /src/plan { Area, Lift, Plan }
 import /src/reach { ReachRow }
 import /src/weather { Stoppage }
+import ./days { rehearsed }
 import ./random_sites { random_plan }
 
 const far = 10_000_000_000
@@ -80,7 +81,7 @@ fn shift(edit point: Point) {
 
 test "a site's day is the same wherever it is on the drawing" (seed: u32) {
   var plan = random_plan(seed)
-  var here = Day.of(plan)
+  here = rehearsed(plan)
   for edit crane in plan.cranes { shift(edit crane.mast) }
   for edit area in plan.forbidden_areas {
     for edit corner in area.corners { shift(edit corner) }
@@ -91,8 +92,6 @@ test "a site's day is the same wherever it is on the drawing" (seed: u32) {
     shift(edit lift.landing.point)
   }
 
-  var there = Day.of(plan)
-  here.finish()
-  there.finish()
+  there = rehearsed(plan)
   expect here.lifts() == there.lifts()
 }

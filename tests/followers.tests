@@ -1,43 +1,16 @@
 // Days on which lifts follow others.
 
 import /cranes { Day }
-import /src/crane { Crane }
 import /src/delays { Delay }
-import /src/fixtures { point, readme_plan, two_berths }
-import /src/plan { Lift, Place, Plan, Truck }
+import /src/fixtures { at_kerb, for_berth, lift_on, point, site, tall_crane_at }
+import /src/plan { Lift, Place, Plan }
 import /src/reports { TruckReport }
 import /src/waits { Wait }
 import /src/weather { Stoppage }
-
-// The lift in README.md, on the crane there or on its copy.
-fn lift_on(crane: Size, follows: Size? = none, truck: Size? = none, not_before: Int = 0) -> Lift {
-  var lift = Lift { ..readme_plan().lifts[0], crane, follows, truck, not_before }
-  lift.pickup.point.x += 200_000 * crane
-  lift.landing.point.x += 200_000 * crane
-  lift
-}
-
-fn site(lifts: [Lift], trucks: [Truck] = []) -> Plan {
-  plan = readme_plan()
-  cranes = [plan.cranes[0], Crane { ..plan.cranes[0], mast: point(200, 0) }]
-  Plan { ..plan, cranes, lifts, trucks, berths: two_berths }
-}
-
-fn at_kerb(arrives_at: Int) -> Truck { Truck { arrives_at } }
-fn for_berth(berth: Size, arrives_at: Int) -> Truck { Truck { arrives_at, berth } }
-
-fn rehearsed(plan: Plan) -> Day {
-  var day = Day.of(plan)
-  day.finish()
-  day
-}
-
-fn starts(day: Day) -> List<Int?> { day.lifts().map(lift => lift.started_at) }
-fn drives_in(day: Day) -> List<Int?> { day.trucks().map(truck => truck.drive_in_at) }
-fn waited(day: Day) -> List<Int> { day.trucks().map(truck => truck.waited) }
+import ./days { completions, drives_in, rehearsed, starts, waited }
 
 // The lift's ready time, as it's reported at each of the times.
-fn ready_times(plan: Plan, lift: Size, times: [Int]) -> List<Int> {
+fn ready_time_as_of(plan: Plan, lift: Size, times: [Int]) -> List<Int> {
   var day = Day.of(plan)
   times.map(time => {
     day.advance_to(time)
@@ -67,23 +40,17 @@ test "a follower is ready in the second that the lift it follows is done" {
   )
   day = rehearsed(plan)
   expect starts(day) == [1000, 1369, 1738, 2134] and day.waits().is_empty()
-  expect ready_times(plan, 1, [1368, 1369]) == [0, 1369]
+  expect ready_time_as_of(plan, 1, [1368, 1369]) == [0, 1369]
 }
 
 test "a load is handed over once the first crane has left the shared air" {
   var plan = site([lift_on(0, truck: 0), lift_on(1, follows: 0)], [for_berth(0, 1000)])
-  plan.cranes[1] = Crane {
-    ..plan.cranes[0],
-    mast: point(0, -50),
-    height: 45_000,
-    parking_bearing: 180_000,
-  }
-
+  plan.cranes[1] = tall_crane_at(0, -50, 180)
   deck = Place { point: point(0, -15), height: 12_000 }
   (plan.lifts[0].landing, plan.lifts[1].pickup) = (deck, deck)
   plan.lifts[1].landing.point = point(15, -50)
   day = rehearsed(plan)
-  expect day.lifts().map(lift => lift.completed_at) == [1429, 1958] and starts(day)[1] == 1516
+  expect completions(day) == [1429, 1958] and starts(day)[1] == 1516
   expect day.waits() == [Wait { crane: 1, lift: 1, cause: :held_by(0), from: 1429, until: 1516 }]
 }
 
@@ -109,7 +76,7 @@ test "a berthed truck stays for a follower" {
   day = rehearsed(plan)
   expect starts(day) == [1060, 1429] and day.delays().is_empty()
   expect day.trucks()[0].emptied_at == 1627 and day.trucks()[0].waited == 667
-  expect ready_times(plan, 1, [1059, 1428, 1429]) == [1000, 1060, 1429]
+  expect ready_time_as_of(plan, 1, [1059, 1428, 1429]) == [1000, 1060, 1429]
 }
 
 test "a follower still waits for its truck to be berthed, and for its not_before" {
@@ -118,7 +85,7 @@ test "a follower still waits for its truck to be berthed, and for its not_before
     [for_berth(0, 340)],
   )
   expect starts(rehearsed(plan)) == [0, 400, 2000]
-  expect ready_times(plan, 1, [368, 369, 399, 400]) == [340, 369, 369, 400]
+  expect ready_time_as_of(plan, 1, [368, 369, 399, 400]) == [340, 369, 369, 400]
 }
 
 test "a follower is made once, though its truck is berthed just as the lift it follows is done" {
@@ -135,7 +102,7 @@ test "a lift may follow one that's done and parked in the same second" {
 test "a refused follower's ready time never counts the lift that it follows" {
   var plan = site([lift_on(0), lift_on(1, follows: 0, not_before: 10)])
   plan.lifts[1].load.weight = 3001
-  expect ready_times(plan, 1, [0, 1000]) == [10, 10]
+  expect ready_time_as_of(plan, 1, [0, 1000]) == [10, 10]
 }
 
 test "a lift that follows a refused one is refused, for its own fault if it has one" {

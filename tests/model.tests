@@ -10,6 +10,7 @@ import /src/sectors { Route, route_all }
 import /src/waits { Cause }
 import /src/weather { Stoppage }
 import ./bay_model { BayModel, trucks_needed_for }
+import ./days { ready_times, rehearsed, waited }
 import ./random_sites {
   random_deliveries, random_mixed_deliveries, random_plan, random_plan_with_berths,
   random_plan_with_followers,
@@ -26,7 +27,7 @@ type Model {
   held: List<Job>,
   ready_at: List<Int>,
   // What those were at each second.
-  ready_times: List<List<Int>> = [],
+  ready_at_by_second: List<List<Int>> = [],
   bay: BayModel,
   // The lifts that have asked for airspace, oldest first.
   queue: List<Size> = [],
@@ -122,7 +123,7 @@ fn Model.release_jobs(edit self, plan: Plan) {
     if awaited.has(none) { @held.push(job) } else { @jobs.push(job) }
   }
 
-  @ready_times.push(@ready_at)
+  @ready_at_by_second.push(@ready_at)
   @jobs.sort_by(job => (@ready_at[job.lift], job.lift))
 }
 
@@ -170,8 +171,7 @@ fn Job.sectors(self) -> List<Sector> { Set.of(@left.flat_map(tick => tick.sector
 
 fn expect_agreement(plan: Plan) {
   model = modelled(plan, route_all(plan))
-  var day = Day.of(plan)
-  day.finish()
+  day = rehearsed(plan)
   expect model.is_finished()
 
   for id, lift in day.lifts() {
@@ -183,7 +183,7 @@ fn expect_agreement(plan: Plan) {
     expect lift.parked_at == model.parked.get(id)
   }
 
-  expect day.trucks().map(truck => truck.waited) == model.truck_seconds
+  expect waited(day) == model.truck_seconds
   for id, truck in day.trucks() {
     loads = List<Size>
       .filled_by(plan.lifts.size, lift => lift)
@@ -219,7 +219,7 @@ fn expect_agreement_in_each_second(plan: Plan) {
   for second, report in model.bay.reports {
     day.advance_to(second)
     expect day.bay() == report
-    expect day.lifts().map(lift => lift.ready_at) == model.ready_times[second]
+    expect ready_times(day) == model.ready_at_by_second[second]
 
     begun = model.bay.delays.filter(delay => delay.from < second)
     expect day.delays() == begun.map(delay => Delay { ..delay, until: min(delay.until, second) })
@@ -233,11 +233,8 @@ test "in each second, the bay, the delays and the ready times agree with the mod
 
 fn stopped_at_each_phase(take plan: Plan) -> Plan {
   plan.weather = []
-  var fine = Day.of(plan)
-  fine.finish()
-
   var times = Set<Int>()
-  for lift in fine.lifts() {
+  for lift in rehearsed(plan).lifts() {
     for time in [
       lift.started_at,
       lift.hooked_at,

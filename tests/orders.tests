@@ -2,6 +2,7 @@
 
 import /cranes { Day }
 import /src/plan { Plan }
+import ./days { rehearsed }
 import ./random_sites { random_deliveries }
 
 // Whether every lift can be done, if the trucks that are outside use one berth in some order.
@@ -25,9 +26,7 @@ test "with one berth, a plan is rejected just if no order of its trucks would wo
   for seed in 0..1000 {
     plan = random_deliveries(u32(seed), berths: 1)
     if has_working_order(plan, List<Size>.filled_by(plan.trucks.size, id => id), none, Set()) {
-      var day = Day.of(plan)
-      day.finish()
-      expect day.lifts().all(lift => lift.completed_at is not none)
+      expect rehearsed(plan).lifts().all(lift => lift.completed_at is not none)
     } else {
       expect Day.of(plan) fails :deadlock(_)
       rejected += 1

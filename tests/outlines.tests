@@ -5,6 +5,7 @@ import /cranes { Day }
 import /src/fixtures { plan_of, point, readme_plan, rectangle }
 import /src/geometry { Point }
 import /src/plan { Area, Plan }
+import ./days { rehearsed, waited }
 
 // Takes metres.
 fn outline(corners: [(Int, Int)]) -> Area { Area { corners: corners.map(((x, y)) => point(x, y)) } }
@@ -50,9 +51,7 @@ test "a corner may be a millimetre from an edge but not on it, even out of every
   expect complaint([area]) == tangled(0, 0, 2)
 
   area.corners[3].y += 1
-  var day = Day.of(forbidding([area]))
-  day.finish()
-  expect day.trucks()[0].waited == 198
+  expect waited(rehearsed(forbidding([area]))) == [198]
 }
 
 test "that millimetre counts in an outline as large as the drawing" {
