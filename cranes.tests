@@ -158,7 +158,14 @@ test "a truck waits out a stoppage that begins just as its load has been rigged"
   expect day.trucks()[0].waited == 297 + 1800 and day.lifts()[0].lifted_at == 3097
 }
 
-test "the halves of a split lift stay in order if the second isn't ready before the first" {
+test "the second half of a split lift follows the first, and doesn't keep the truck" {
+  var plan = delivery([from_bay(0)])
+  plan.lifts.push(Lift { ..lift_between(0, point(-60, 0), point(-30, -20)), follows: 0 })
+  day = rehearsed(plan)
+  expect starts(day) == [1000, 1634] and day.trucks()[0].waited == 297
+}
+
+test "a crane takes lifts in the plan's order if one's not_before ties with another's truck" {
   var plan = delivery([from_bay(0)])
   plan.lifts.push(Lift { ..lift_between(0, point(-60, 0), point(-30, -20)), not_before: 1000 })
   day = rehearsed(plan)

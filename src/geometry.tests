@@ -32,7 +32,7 @@ test "a sliver is hit, though its corners are far away" {
   expect arc(10_000, 160_000).is_near_polygon(sliver, 0)
 }
 
-test "either shape may lie wholly inside the other" {
+test "a fan is near a polygon if either lies wholly inside the other" {
   expect arc(0, 90_000).is_near_polygon(square(0, 0, 50_000), 0)
   expect arc(0, 90_000).is_near_polygon(square(0, 0, 50_000).reversed(), 0)
   expect Fan { ..arc(0, 90_000), inner: 0 }.is_near_polygon(square(4000, 4000, 10), 0)

@@ -139,7 +139,7 @@ test "a deep load can't cross a parked jib that a shallow one can" {
   expect loaded_slew(route_of(plan, lift)) == (23_000, 90_000)
 }
 
-test "the counter-jib needs room too" {
+test "a lift is refused if the counter-jib can't clear a neighbour's mast" {
   plan = plan_of([crane_at(0, 0), crane_at(-11, 0, 180, 50)])
   expect route_of(plan, north_to_east) fails :obstructed(1)
 }

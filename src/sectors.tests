@@ -34,7 +34,7 @@ test "a load that sticks out past the jib widens its crane's circle, unless it's
   expect route_all(plan)[0].refusal == :too_heavy(40_000)
 }
 
-test "nor does a load widen the circle if it follows a refused lift" {
+test "a wide load doesn't widen its crane's circle if it follows a refused lift" {
   lifts = [
     lift_between(0, point(41, 0), point(0, 10)),
     Lift { ..lift_between(0, point(40, 0), point(0, 10)), follows: 0 },

@@ -175,7 +175,7 @@ test "a truck needs another through a chain of followers, and passes its wait on
   expect starts(day) == [1160, 1952, 2348, 1556, 2744]
 }
 
-test "that chain may pass through the kerb or another berth" {
+test "a truck needs another though the chain between them passes through the kerb or another berth" {
   lifts = [lift_on(0, truck: 2), lift_on(0, follows: 0, truck: 1), lift_on(0, follows: 1, truck: 0)]
   trucks = [for_berth(0, 0), each(at_kerb(0), for_berth(1, 0)), for_berth(0, 0)]
   expect joining_times(site(lifts, trucks))[0] == 1

@@ -54,7 +54,7 @@ test "a corner may be a millimetre from an edge but not on it, even out of every
   expect waited(rehearsed(forbidding([area]))) == [198]
 }
 
-test "that millimetre counts in an outline as large as the drawing" {
+test "a millimetre between a corner and an edge counts in an outline as large as the drawing" {
   far = 10_000_000
   var area = outline([(-far, -far), (far, far), (0, far), (far / 2, far / 2), (-far, 0)])
   expect complaint([area]) == tangled(0, 0, 2)
