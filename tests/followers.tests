@@ -161,6 +161,23 @@ test "the column's truck goes in first, though the beam's is listed first or arr
   expect starts(day) == [1060, 1429] and waited(day) == [667 + early, 298]
 }
 
+test "a column's truck stays ahead of its beam's through a closure and a stoppage" {
+  var plan = site(
+    [lift_on(0, truck: 0), lift_on(1, follows: 0, truck: 1)],
+    [for_berth(0, 1100), for_berth(0, 1000)],
+  )
+  plan.gate_closures = [Stoppage { from: 1050, until: 1200 }]
+  plan.weather = [Stoppage { from: 1500, until: 1600 }]
+  day = rehearsed(plan)
+  expect drives_in(day) == [1200, 1498] and waited(day) == [398, 967]
+  expect starts(day) == [1260, 1729]
+  expect day.delays() == [
+    Delay { truck: 0, cause: :gate_shut, from: 1100, until: 1200 },
+    Delay { truck: 1, cause: :gate_shut, from: 1101, until: 1200 },
+    Delay { truck: 1, cause: :berth_held_by(0), from: 1200, until: 1498 },
+  ]
+}
+
 test "a truck needs another through a chain of followers, and passes its wait on" {
   lifts = [
     lift_on(0, truck: 2),
@@ -250,4 +267,23 @@ test "the lift that's named causes the deadlock, and isn't just stuck behind it"
   ]
   trucks = [for_berth(each(0, 1), 0), for_berth(0, 0), for_berth(0, 10)]
   expect Day.of(site(lifts, trucks)) fails :deadlock(3)
+}
+
+test "a ring of needs is reported before trucks that block each other's berths" {
+  lifts = [
+    lift_on(0, truck: 0),
+    lift_on(0, truck: 1),
+    lift_on(0, truck: 2),
+    lift_on(0, truck: 3),
+    lift_on(0, follows: 0, truck: 2),
+    lift_on(0, follows: 1, truck: 3),
+    lift_on(0, truck: 4),
+    lift_on(0, follows: 6, truck: 5),
+    lift_on(0, follows: 7, truck: 4),
+  ]
+  blocking = [for_berth(0, 1100), for_berth(1, 1100), for_berth(1, 1000), for_berth(0, 1000)]
+  trucks = blocking + List.filled(2, for_berth(0, 5000))
+  expect Day.of(site(lifts, trucks)) fails :deadlock(8)
+  expect Day.of(site(lifts[..8], trucks)) fails :deadlock(5)
+  expect starts(rehearsed(site(lifts[..5], trucks))) == [1892, 2684, 1100, 1496, 2288]
 }
