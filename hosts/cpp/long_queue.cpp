@@ -1,71 +1,49 @@
 // Rehearses days on which 10,000 trucks all arrive at once, and prints how long that takes.
 // With --all-delays it also lists every delay at one berth, which takes about 4 GB.
 
-#include <chrono>
-#include <iostream>
+#include "testing.hpp"
 
-#include "cranes.hpp"
+using namespace testing;
 
 namespace {
 
-using cranes::Borrow;
-
 constexpr int64_t truck_count = 10'000;
 
-// Each truck brings the lift in README.md, which keeps the crane busy for 396 s.
 cranes::Day queue_for(int64_t berth_count, const std::vector<cranes_Stoppage> &closures = {}) {
-  const std::vector<cranes_ReachRow> reach{{20'000, 8000}, {40'000, 3000}};
-  const std::vector<cranes_Crane> fleet{{
-      .mast = {0, 0}, .height = 30'000, .jib = 40'000, .counter_jib = 10'000, .min_radius = 3000,
-      .reach = Borrow(reach), .hoist_speed = 1000, .trolley_speed = 1000, .slew_speed = 3000,
-      .parking_bearing = 0}};
-  const std::vector<cranes_Berth> berths(berth_count, {60, 40});
-
-  std::vector<cranes_Truck> trucks;
-  std::vector<cranes_Lift> lifts;
+  Site site;
+  site.berths.assign(berth_count, {60, 40});
+  site.gate_closures = closures;
+  site.lifts.assign(truck_count, readme_lift);
   for (int64_t id = 0; id < truck_count; id++) {
-    trucks.push_back({.arrives_at = 0, .berth = {true, id % berth_count}});
-    lifts.push_back({.crane = 0, .load = {2500, 1500, 3000}, .pickup = {{25'000, 0}, 1000},
-                     .landing = {{0, 15'000}, 12'000}, .rigging_seconds = 120,
-                     .unrigging_seconds = 90, .not_before = 0, .truck = {true, id}, .follows = {}});
+    site.deliver(site.lifts[id], {.arrives_at = 0, .berth = {true, id % berth_count}});
   }
-
-  return cranes::Day({.cranes = Borrow(fleet), .clearance = {2000, 3000}, .forbidden_areas = {},
-                      .trucks = Borrow(trucks), .lifts = Borrow(lifts), .weather = {},
-                      .berths = Borrow(berths), .gate_closures = Borrow(closures)});
+  return site.day();
 }
 
-// Whether the last truck leaves when it would if the crane were never kept waiting.
-bool keeps_the_crane_busy(cranes::Day day) {
+// The last truck has to leave when it would if the crane were never kept waiting.
+void expect_a_busy_crane(cranes::Day day) {
   day.finish();
-  return day.trucks().back().waited == 60 + 396 * (truck_count - 1) + 198 + 40;
-}
-
-template <class Check> void timed(const char *what, Check is_right) {
-  auto start = std::chrono::steady_clock::now();
-  if (!is_right()) throw std::logic_error(std::string("wrong answer for ") + what);
-  std::chrono::duration<double> taken = std::chrono::steady_clock::now() - start;
-  std::cout << what << ": " << taken.count() << " s\n";
+  EXPECT(day.trucks().back().waited == 60 + 396 * (truck_count - 1) + 198 + 40);
 }
 
 }  // namespace
 
 int main(int argc, char **argv) {
-  timed("one berth", [] { return keeps_the_crane_busy(queue_for(1)); });
-  timed("a berth each", [] { return keeps_the_crane_busy(queue_for(truck_count)); });
+  timed("one berth", [] { expect_a_busy_crane(queue_for(1)); });
+  timed("a berth each", [] { expect_a_busy_crane(queue_for(truck_count)); });
 
   timed("a closure as each truck is emptied", [] {
     std::vector<cranes_Stoppage> closures;
     for (int64_t id = 0; id < truck_count - 1; id++) {
       closures.push_back({.from = 250 + 396 * id, .until = 300 + 396 * id});
     }
-    return keeps_the_crane_busy(queue_for(1, closures));
+    expect_a_busy_crane(queue_for(1, closures));
   });
 
   timed("a second at a time", [] {
     cranes::Day day = queue_for(2);
     while (!day.is_finished()) day.advance_to(day.now() + 1);
-    return keeps_the_crane_busy(std::move(day));
+    expect_a_busy_crane(std::move(day));
   });
 
   // Each truck that has had the berth has delayed all of those behind it.
@@ -73,7 +51,7 @@ int main(int argc, char **argv) {
   timed("delays", [&] {
     cranes::Day day = queue_for(1);
     day.advance_to(60 + 396 * (served - 1));
-    return std::ssize(day.bay().queue) == truck_count - served &&
-           std::ssize(day.delays()) == served * truck_count - served * (served + 1) / 2;
+    EXPECT(std::ssize(day.bay().queue) == truck_count - served);
+    EXPECT(std::ssize(day.delays()) == served * truck_count - served * (served + 1) / 2);
   });
 }

@@ -1,16 +1,14 @@
 // Tries every number in a plan at both ends of its range, and beyond them. A field's name is taken
 // from the C++ that sets it, so a message has to spell it as the planner does.
 
-#include <cstdlib>
-#include <iostream>
-
-#include "cranes.hpp"
+#include "testing.hpp"
 
 #define TRY_FIELD(item, field, range) try_number(name + "'s " #field, (item).field, range)
 
+using namespace testing;
+
 namespace {
 
-using cranes::Borrow;
 using std::to_string;
 
 struct Range {
@@ -22,35 +20,50 @@ constexpr Range coordinates{-10'000'000'000, 10'000'000'000}, lengths{0, 1'000'0
     speeds{1, 1'000'000}, durations{1, 10'000'000'000}, times{0, 10'000'000'000},
     positions{0, int64_t(1) << 56};
 
-// A good plan, with at least two of everything.
-class Site {
+class RangeTest {
 public:
+  // Starts with a good plan, which has at least two of everything.
+  RangeTest() {
+    site_.cranes.push_back(readme_crane({100'000, 0}));
+    site_.lifts.assign(2, readme_lift);
+    site_.lifts[1].follows = {true, 0};
+    for (int64_t id = 0; id < 2; id++) {
+      site_.cranes[id].reach = Borrow(reaches_[id]);
+      site_.deliver(site_.lifts[id], {.arrives_at = 100 * (id + 1), .berth = {true, id}});
+    }
+    site_.outlines = {{{50'000, 0}, {60'000, 0}, {60'000, 9000}},
+                      {{0, 50'000}, {0, 60'000}, {9000, 60'000}}};
+    site_.weather = {{300, 400}, {500, 600}};
+    site_.berths = {{60, 40}, {100, 50}};
+    site_.gate_closures = {{700, 800}, {900, 1000}};
+  }
+
   void try_every_number() {
     for (size_t id = 0; id < 2; id++) {
-      try_crane("crane " + to_string(id), cranes_[id], reaches_[id]);
-      try_area("forbidden area " + to_string(id), outlines_[id]);
-      try_truck("truck " + to_string(id), trucks_[id]);
-      try_lift("lift " + to_string(id), lifts_[id]);
-      try_stoppage("stoppage " + to_string(id), weather_[id]);
-      try_berth("berth " + to_string(id), berths_[id]);
-      try_stoppage("gate closure " + to_string(id), closures_[id]);
+      try_crane("crane " + to_string(id), site_.cranes[id], reaches_[id]);
+      try_area("forbidden area " + to_string(id), site_.outlines[id]);
+      try_truck("truck " + to_string(id), site_.trucks[id]);
+      try_lift("lift " + to_string(id), site_.lifts[id]);
+      try_stoppage("stoppage " + to_string(id), site_.weather[id]);
+      try_berth("berth " + to_string(id), site_.berths[id]);
+      try_stoppage("gate closure " + to_string(id), site_.gate_closures[id]);
     }
-    try_follower("lift 1", lifts_[1]);
+    try_follower("lift 1", site_.lifts[1]);
     try_clearance("the clearance");
   }
 
   void a_lift_with_no_truck_may_leave_anything_in_its_value() {
-    lifts_[1].truck = {.is_some = false, .value = -1};
+    site_.lifts[1].truck = {.is_some = false, .value = -1};
     expect_complaint("");
   }
 
   void a_truck_with_no_berth_may_leave_anything_in_its_value() {
-    trucks_[1].berth = {.is_some = false, .value = -1};
+    site_.trucks[1].berth = {.is_some = false, .value = -1};
     expect_complaint("");
   }
 
   void a_lift_that_follows_nothing_may_leave_anything_in_its_value() {
-    lifts_[1].follows = {.is_some = false, .value = -1};
+    site_.lifts[1].follows = {.is_some = false, .value = -1};
     expect_complaint("");
   }
 
@@ -119,8 +132,8 @@ private:
   }
 
   void try_clearance(std::string name) {
-    TRY_FIELD(clearance_, horizontal, lengths);
-    TRY_FIELD(clearance_, vertical, lengths);
+    TRY_FIELD(site_.clearance, horizontal, lengths);
+    TRY_FIELD(site_.clearance, vertical, lengths);
   }
 
   void try_number(std::string name, int64_t &number, Range range) {
@@ -143,52 +156,21 @@ private:
 
   // With "", the plan may still be bad as a whole, as it is with a jib of no length.
   void expect_complaint(std::string expected) const {
-    std::string said;
-    try {
-      cranes::Day({.cranes = Borrow(cranes_), .clearance = clearance_,
-                   .forbidden_areas = Borrow(areas_), .trucks = Borrow(trucks_),
-                   .lifts = Borrow(lifts_), .weather = Borrow(weather_),
-                   .berths = Borrow(berths_), .gate_closures = Borrow(closures_)});
-    } catch (const cranes::BadPlan &error) {
-      said = error.what();
-    }
-
-    if (expected.empty() ? said.find(", and has to be ") == said.npos : said == expected) return;
-    std::cerr << "expected \"" << expected << "\", but was told \"" << said << "\"\n";
-    std::exit(1);
+    std::string said = site_.complaint();
+    EXPECT_THAT(expected.empty() ? said.find(", and has to be ") == said.npos : said == expected,
+                '"' + expected + "\", but was told \"" + said + '"');
   }
 
-  cranes_Crane crane(int64_t id) const {
-    return {.mast = {id * 100'000, 0}, .height = 30'000, .jib = 40'000, .counter_jib = 10'000,
-            .min_radius = 3000, .reach = Borrow(reaches_[id]), .hoist_speed = 1000,
-            .trolley_speed = 1000, .slew_speed = 3000, .parking_bearing = 0};
-  }
-
-  static cranes_Lift lift(int64_t id) {
-    return {.crane = 0, .load = {2500, 1500, 3000}, .pickup = {{25'000, 0}, 1000},
-            .landing = {{0, 15'000}, 12'000}, .rigging_seconds = 120, .unrigging_seconds = 90,
-            .not_before = 0, .truck = {true, id}, .follows = {id > 0, 0}};
-  }
-
-  std::vector<cranes_ReachRow> reaches_[2]{{{20'000, 8000}, {40'000, 3000}},
+  std::vector<cranes_ReachRow> reaches_[2]{readme_reach,
                                            {{10'000, 9000}, {20'000, 8000}, {40'000, 3000}}};
-  std::vector<cranes_Point> outlines_[2]{{{50'000, 0}, {60'000, 0}, {60'000, 9000}},
-                                         {{0, 50'000}, {0, 60'000}, {9000, 60'000}}};
-  std::vector<cranes_Crane> cranes_{crane(0), crane(1)};
-  cranes_Clearance clearance_{2000, 3000};
-  std::vector<cranes_Area> areas_{{Borrow(outlines_[0])}, {Borrow(outlines_[1])}};
-  std::vector<cranes_Truck> trucks_{{100, {true, 0}}, {200, {true, 1}}};
-  std::vector<cranes_Lift> lifts_{lift(0), lift(1)};
-  std::vector<cranes_Stoppage> weather_{{300, 400}, {500, 600}};
-  std::vector<cranes_Berth> berths_{{60, 40}, {100, 50}};
-  std::vector<cranes_Stoppage> closures_{{700, 800}, {900, 1000}};
+  Site site_;
 };
 
 }  // namespace
 
 int main() {
-  Site().try_every_number();
-  Site().a_lift_with_no_truck_may_leave_anything_in_its_value();
-  Site().a_truck_with_no_berth_may_leave_anything_in_its_value();
-  Site().a_lift_that_follows_nothing_may_leave_anything_in_its_value();
+  RangeTest().try_every_number();
+  RangeTest().a_lift_with_no_truck_may_leave_anything_in_its_value();
+  RangeTest().a_truck_with_no_berth_may_leave_anything_in_its_value();
+  RangeTest().a_lift_that_follows_nothing_may_leave_anything_in_its_value();
 }

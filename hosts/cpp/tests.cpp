@@ -1,73 +1,36 @@
 // Tests the built library through cranes.hpp.
 
-#include <cstdio>
-#include <cstdlib>
 #include <utility>
 
-#include "cranes.hpp"
+#include "testing.hpp"
 
-#define EXPECT(...) expect((__VA_ARGS__), #__VA_ARGS__, __LINE__)
+using namespace testing;
 
 namespace {
-
-using cranes::Borrow;
-
-void expect(bool holds, const char *what, int line) {
-  if (holds) return;
-  std::fprintf(stderr, "tests.cpp:%d: expected %s\n", line, what);
-  std::exit(1);
-}
 
 bool is(cranes_IntOrNone time, int64_t expected) { return time.is_some && time.value == expected; }
 
 // Three cranes round a bay at the origin, which move a metre or a degree in a second.
-struct Site {
-  std::vector<cranes_ReachRow> reach{{20'000, 8000}, {40'000, 3000}};
-  std::vector<cranes_Crane> cranes{crane({-30'000, 0}, 270'000), crane({30'000, 0}, 90'000),
-                                   crane({0, 40'000}, 0)};
-  std::vector<cranes_Area> areas;
-  std::vector<cranes_Truck> trucks;
-  std::vector<cranes_Lift> lifts;
-  std::vector<cranes_Stoppage> weather;
-  std::vector<cranes_Berth> berths;
-  std::vector<cranes_Stoppage> gate_closures;
-
-  cranes_Crane crane(cranes_Point mast, int64_t parking_bearing) const {
-    return {.mast = mast, .height = 30'000, .jib = 40'000, .counter_jib = 10'000,
-            .min_radius = 3000, .reach = Borrow(reach), .hoist_speed = 1000, .trolley_speed = 1000,
-            .slew_speed = 1000, .parking_bearing = parking_bearing};
+struct BaySite : Site {
+  BaySite() {
+    cranes = {readme_crane({-30'000, 0}, 270'000), readme_crane({30'000, 0}, 90'000),
+              readme_crane({0, 40'000}, 0)};
+    for (cranes_Crane &crane : cranes) crane.slew_speed = 1000;
   }
 
-  void deliver(int64_t crane, int64_t arrives_at, int64_t weight = 1000) {
+  void add_delivery(int64_t crane, int64_t arrives_at, int64_t weight = 1000) {
     const cranes_Point landings[] = {{-60'000, 0}, {60'000, 0}, {0, 80'000}};
     lifts.push_back({.crane = crane, .load = {.weight = weight, .radius = 0, .depth = 0},
                      .pickup = {{0, 0}, 0}, .landing = {landings[crane], 0}, .rigging_seconds = 60,
-                     .unrigging_seconds = 40, .not_before = 0,
-                     .truck = {true, int64_t(trucks.size())}, .follows = {}});
-    trucks.push_back({.arrives_at = arrives_at, .berth = {}});
-  }
-
-  cranes::Day day() const {
-    return cranes::Day({.cranes = Borrow(cranes), .clearance = {2000, 3000},
-                        .forbidden_areas = Borrow(areas), .trucks = Borrow(trucks),
-                        .lifts = Borrow(lifts), .weather = Borrow(weather),
-                        .berths = Borrow(berths), .gate_closures = Borrow(gate_closures)});
-  }
-
-  std::string complaint() const {
-    try {
-      day();
-    } catch (const cranes::BadPlan &error) {
-      return error.what();
-    }
-    return "";
+                     .unrigging_seconds = 40, .not_before = 0, .truck = {}, .follows = {}});
+    deliver(lifts.back(), {.arrives_at = arrives_at, .berth = {}});
   }
 };
 
 void cranes_take_turns_and_pause_for_weather() {
-  Site site;
-  site.deliver(0, 0);
-  site.deliver(1, 10);
+  BaySite site;
+  site.add_delivery(0, 0);
+  site.add_delivery(1, 10);
   site.weather = {{.from = 700, .until = 800}};
   cranes::Day day = site.day();
 
@@ -91,10 +54,10 @@ void cranes_take_turns_and_pause_for_weather() {
 }
 
 void trucks_take_turns_at_a_berth() {
-  Site site;
+  BaySite site;
   site.berths = {{60, 40}, {100, 50}};
   for (int truck = 0; truck < 2; truck++) {
-    site.deliver(0, 1000);
+    site.add_delivery(0, 1000);
     site.trucks[truck].berth = {true, 0};
   }
   site.gate_closures = {{.from = 1300, .until = 1400}};
@@ -119,12 +82,11 @@ void trucks_take_turns_at_a_berth() {
 }
 
 void refusals_say_why() {
-  Site site;
-  std::vector<cranes_Point> road{{55'000, -9000}, {65'000, -9000}, {60'000, 9000}};
-  site.areas = {{.corners = Borrow(road)}};
-  site.deliver(0, 0, 3001);
-  site.deliver(1, 0);
-  site.deliver(2, 0);
+  BaySite site;
+  site.outlines = {{{55'000, -9000}, {65'000, -9000}, {60'000, 9000}}};
+  site.add_delivery(0, 0, 3001);
+  site.add_delivery(1, 0);
+  site.add_delivery(2, 0);
   site.lifts[2].follows = {true, 1};
   auto lifts = site.day().lifts();
   EXPECT(lifts[0].refusal.is_some && lifts[0].refusal.value.kind == cranes_Refusal_too_heavy);
@@ -135,8 +97,8 @@ void refusals_say_why() {
 }
 
 void a_bad_plan_throws() {
-  Site site;
-  site.deliver(0, 0);
+  BaySite site;
+  site.add_delivery(0, 0);
   site.lifts[0].crane = 3;
   EXPECT(site.complaint() == "lift 0 names a crane that isn't in the plan");
 
@@ -146,17 +108,19 @@ void a_bad_plan_throws() {
 }
 
 void a_number_out_of_range_can_be_found() {
-  Site site;
+  BaySite site;
   site.cranes.resize(1);
-  for (int lift = 0; lift < 3; lift++) site.deliver(0, 0);
+  for (int lift = 0; lift < 3; lift++) site.add_delivery(0, 0);
   site.lifts[2].rigging_seconds = 0;
   EXPECT(site.complaint() == "lift 2's rigging_seconds is 0, and has to be from 1 to 10000000000");
   site.lifts[2].rigging_seconds = 1;
   EXPECT(site.complaint() == "");
 
-  site.reach[1].capacity = -1;
+  std::vector reach = readme_reach;
+  site.cranes[0].reach = Borrow(reach);
+  reach[1].capacity = -1;
   EXPECT(site.complaint() == "crane 0's reach row 1's capacity is -1, and has to be at least 0");
-  site.reach[1].capacity = 0;
+  reach[1].capacity = 0;
 
   site.lifts[0].crane = -1;
   EXPECT(site.complaint() == "lift 0's crane is -1, and has to be from 0 to 72057594037927936");
@@ -165,8 +129,8 @@ void a_number_out_of_range_can_be_found() {
 }
 
 void a_bad_berth_or_closure_throws() {
-  Site site;
-  site.deliver(0, 1000);
+  BaySite site;
+  site.add_delivery(0, 1000);
   site.berths = {{60, 40}, {100, 50}};
   site.trucks[0].berth = {true, 2};
   EXPECT(site.complaint() == "truck 0 names a berth that isn't in the plan");
@@ -183,8 +147,8 @@ void a_bad_berth_or_closure_throws() {
 }
 
 void following_anything_but_an_earlier_lift_throws() {
-  Site site;
-  for (int lift = 0; lift < 3; lift++) site.deliver(0, 0);
+  BaySite site;
+  for (int lift = 0; lift < 3; lift++) site.add_delivery(0, 0);
   for (int64_t leader : {1, 2, 3}) {
     site.lifts[1].follows = {true, leader};
     EXPECT(site.complaint() == "lift 1 has to follow an earlier lift");
@@ -196,10 +160,10 @@ void following_anything_but_an_earlier_lift_throws() {
 }
 
 void a_day_that_could_never_end_throws() {
-  Site site;
+  BaySite site;
   site.berths = {{60, 40}};
-  site.deliver(0, 1000);
-  site.deliver(1, 900);
+  site.add_delivery(0, 1000);
+  site.add_delivery(1, 900);
   for (cranes_Truck &truck : site.trucks) truck.berth = {true, 0};
   site.lifts[1].follows = {true, 0};
   site.lifts.push_back(site.lifts[0]);
@@ -214,10 +178,9 @@ void a_day_that_could_never_end_throws() {
 }
 
 void a_tangled_outline_throws() {
-  Site site;
-  std::vector<cranes_Point> corners{
-      {-10'000, 13'000}, {10'000, 33'000}, {10'000, 13'000}, {-10'000, 33'000}};
-  site.areas = {{.corners = Borrow(corners)}};
+  BaySite site;
+  Outline &corners = site.outlines.emplace_back();
+  corners = {{-10'000, 13'000}, {10'000, 33'000}, {10'000, 13'000}, {-10'000, 33'000}};
   EXPECT(site.complaint() == "forbidden area 0 crosses or touches itself, at edges 0 and 2");
 
   std::swap(corners[1], corners[2]);
@@ -225,10 +188,10 @@ void a_tangled_outline_throws() {
 }
 
 void a_very_long_outline_is_checked_to_its_end() {
-  Site site;
-  std::vector<cranes_Point> corners{{199'999, -1}, {0, -1}};
+  BaySite site;
+  Outline &corners = site.outlines.emplace_back();
+  corners = {{199'999, -1}, {0, -1}};
   for (int x = 0; x < 200'000; x++) corners.push_back({x, x % 2});
-  site.areas = {{.corners = Borrow(corners)}};
   EXPECT(site.complaint() == "");
 
   corners[200'000] = corners[199'998];
@@ -236,8 +199,8 @@ void a_very_long_outline_is_checked_to_its_end() {
 }
 
 void a_day_outlives_its_plan_and_a_bad_call() {
-  auto site = std::make_unique<Site>();
-  site->deliver(0, 0);
+  auto site = std::make_unique<BaySite>();
+  site->add_delivery(0, 0);
   cranes::Day first = site->day();
   site.reset();
 
@@ -280,9 +243,9 @@ static_assert(!std::is_copy_constructible_v<cranes::Day>);
 static_assert(!std::is_copy_assignable_v<cranes::Day>);
 
 void only_its_latest_owner_can_reach_a_day() {
-  Site site;
-  site.deliver(0, 0);
-  site.deliver(1, 0);
+  BaySite site;
+  site.add_delivery(0, 0);
+  site.add_delivery(1, 0);
   cranes::Day from = site.day();
   cranes::Day to = std::move(from);
   expect_every_call_to_throw(from);
