@@ -107,6 +107,26 @@ void a_bad_plan_throws() {
   EXPECT(site.complaint() == "crane 1's slew_speed is 0, and has to be from 1 to 1000000");
 }
 
+template <class Mistake> std::string complaint_after(Mistake make_mistake) {
+  Site site;
+  site.lifts = {readme_lift};
+  make_mistake(site);
+  return site.complaint();
+}
+
+void each_mistake_has_its_own_message() {
+  EXPECT(complaint_after([](Site &site) { site.cranes.push_back(readme_crane({0, 20'000})); }) ==
+         "cranes 0 and 1 are too close when parked");
+  EXPECT(complaint_after([](Site &site) { site.cranes[0].reach = {}; }) ==
+         "crane 0's reach table has to rise, and end between min_radius and the jib's tip");
+  EXPECT(complaint_after([](Site &site) { site.lifts[0].truck = {true, 0}; }) ==
+         "lift 0 names a truck that isn't in the plan");
+  EXPECT(complaint_after([](Site &site) { site.outlines.push_back({{0, 0}, {1000, 1000}}); }) ==
+         "forbidden area 0 has fewer than three corners");
+  EXPECT(complaint_after([](Site &site) { site.weather = {{.from = 5, .until = 4}}; }) ==
+         "stoppage 0 ends before it begins");
+}
+
 void a_number_out_of_range_can_be_found() {
   BaySite site;
   site.cranes.resize(1);
@@ -269,6 +289,7 @@ int main() {
   trucks_take_turns_at_a_berth();
   refusals_say_why();
   a_bad_plan_throws();
+  each_mistake_has_its_own_message();
   a_number_out_of_range_can_be_found();
   a_bad_berth_or_closure_throws();
   following_anything_but_an_earlier_lift_throws();
