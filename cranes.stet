@@ -12,13 +12,13 @@ import ./src/plan { BadPlan, Lift, Plan }
 import ./src/reach { is_rated }
 import ./src/reports { LiftReport, TruckReport, is_true_truck_report, truck_reports }
 import ./src/sectors { route_all }
+import ./src/stoppages { steady_weather_adds_up }
 import ./src/timekeeping {
   has_true_times, is_accounted_for, is_backlog, is_held, is_on_time, is_true_report, is_up_to_date,
 }
 import ./src/unloading { has_true_ready_time, is_emptied_on_time }
 import ./src/visit { Visit, has_come }
 import ./src/waits { Cause, Wait, WaitLog, cranes_in_the_way }
-import ./src/weather { steady_weather_adds_up }
 
 // A rehearsal in progress. Its clock starts at 0, and counts seconds.
 pub type Day {
@@ -192,7 +192,7 @@ export fn Day.is_finished(self) -> Bool {
 export fn Day.now(self) -> Int { @clock }
 
 // Whether work is stopped for weather now.
-export fn Day.is_paused(self) -> Bool { weather.is_stopped(@fleet.plan.weather, @clock) }
+export fn Day.is_paused(self) -> Bool { stoppages.is_stopped(@fleet.plan.weather, @clock) }
 
 // Returns where each crane is now.
 export fn Day.positions(self) -> List<Position> {
@@ -434,7 +434,7 @@ fn turn_order(reports: [LiftReport], lift: Size) -> (Int, Int) { (reports[lift].
 // truck the end of its drive.
 spec fn Day.can_step_to(self, time: Int) -> Bool {
   time > @clock
-    and weather.is_steady(@fleet.plan.weather, @clock, time)
+    and stoppages.is_steady(@fleet.plan.weather, @clock, time)
     and (if @bay.lane is some(drive) { time <= drive.ends_at })
     and every crane in 0..@fleet.progress.size {
       if not @is_paused() and @fleet.seconds_left_in_stage(crane) is some(left) {
@@ -450,14 +450,14 @@ fn Day.next_event(self) -> Int? {
 
   var times = List<Int>()
   if @last_arrival > @clock { times.push(@last_arrival) }
-  if weather.next_change(@fleet.plan.weather, @clock) is some(time) { times.push(time) }
+  if stoppages.next_change(@fleet.plan.weather, @clock) is some(time) { times.push(time) }
   if @bay.next_event(@clock) is some(time) { times.push(time) }
 
   // A paused crane gets no nearer to the end of its stage, so that isn't an event.
   is_paused = @is_paused()
   for crane, backlog in @backlogs {
     invariant every time in times { time > @clock }
-    invariant if weather.next_change(@fleet.plan.weather, @clock) is some(change) {
+    invariant if stoppages.next_change(@fleet.plan.weather, @clock) is some(change) {
       times.has(change)
     }
 
@@ -482,7 +482,7 @@ fn Day.step_to(edit self, time: Int) {
   proved require @can_step_to(time)
 
   claim @clock == time
-  claim if (old self).is_paused() and weather.is_stopped((old @fleet).plan.weather, time) {
+  claim if (old self).is_paused() and stoppages.is_stopped((old @fleet).plan.weather, time) {
     identical(@fleet, old @fleet)
   }
 
@@ -517,7 +517,7 @@ fn Day.run_until(edit self, time: Int) {
   claim if (old self).is_paused() { identical(@fleet, old @fleet) }
 
   is_paused = @is_paused()
-  ends_paused = weather.is_stopped(@fleet.plan.weather, time)
+  ends_paused = stoppages.is_stopped(@fleet.plan.weather, time)
   for crane in 0..@backlogs.size {
     invariant if is_paused { identical(@fleet, old @fleet) }
     invariant identical(@fleet.plan, (old @fleet).plan)
@@ -571,7 +571,7 @@ fn Day.run_until(edit self, time: Int) {
     )
     spec route = @fleet.routes[work.lift]
     prove route.stage_after(:rigging) < route.stages.size
-    prove is_paused == weather.is_in_stoppage(@fleet.plan.weather, time - 1)
+    prove is_paused == stoppages.is_in_stoppage(@fleet.plan.weather, time - 1)
 
     if not is_paused { @fleet.move(crane, time - @clock) }
     @reports[work.lift].record(@fleet.work(crane)?.phase, time, is_paused: ends_paused)

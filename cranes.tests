@@ -1,6 +1,6 @@
 import ./src/fixtures { bay_cranes, bay_point, crane_at, lift_between, plan_of, point }
 import ./src/plan { Lift, Truck }
-import ./src/weather { Stoppage }
+import ./src/stoppages { Stoppage }
 import ./tests/days { rehearsed, starts }
 
 // For cranes 0 and 1, the hook reaches the bay after 237 s, and the load leaves it at 297. The jib

@@ -2,8 +2,8 @@
 
 import ./bookings { Booking, is_ahead }
 import ./plan { Berth }
+import ./stoppages { Stoppage, is_in_stoppage }
 import ./visit { Visit, has_come }
-import ./weather { Stoppage, is_in_stoppage }
 
 pub data Drive { truck: Size, berth: Size, ends_at: Int }
 
@@ -216,7 +216,7 @@ pub fn Bay.start_drive(edit self, now: Int) {
 
   if @lane is not none { return }
   Turn { is_going_in, since, truck, berth } = @next_turn() else return
-  if now < since or weather.is_stopped(@closures, now) { return }
+  if now < since or @is_gate_shut(now) { return }
   if is_going_in {
     _ = @expected[berth].pop_front()
     @holders[berth] = truck
@@ -228,6 +228,8 @@ pub fn Bay.start_drive(edit self, now: Int) {
   }
 }
 
+fn Bay.is_gate_shut(self, now: Int) -> Bool { stoppages.is_stopped(@closures, now) }
+
 // The next time at which a drive may start or end, unless a truck is emptied before then.
 pub fn Bay.next_event(self, now: Int) -> Int? {
   require if @lane is some(drive) { now < drive.ends_at }
@@ -237,7 +239,7 @@ pub fn Bay.next_event(self, now: Int) -> Int? {
 
   if @lane is some(drive) { return drive.ends_at }
   turn = try @next_turn()
-  if turn.since > now { turn.since } else { try weather.next_change(@closures, now) }
+  if turn.since > now { turn.since } else { try stoppages.next_change(@closures, now) }
 }
 
 pub fn Bay.is_finished(self) -> Bool {

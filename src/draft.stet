@@ -7,7 +7,7 @@ import ./geometry
 import ./plan as plans
 import ./ranges { AreaCorner, CraneRow, Item, OutOfRange }
 import ./reach
-import ./weather
+import ./stoppages
 
 // Unless a field says otherwise, lengths are millimetres from 0 to 1,000,000, and heights are
 // millimetres from -1,000,000 to 1,000,000. Times are seconds from 0 to 10,000,000,000.
@@ -225,8 +225,8 @@ fn Point.checked(self, item: Item, prefix: Str) -> geometry.Point {
   geometry.Point { x: item.coordinate("{prefix}x", @x), y: item.coordinate("{prefix}y", @y) }
 }
 
-fn Stoppage.checked(self, item: Item) -> weather.Stoppage {
-  weather.Stoppage { from: item.time("from", @from), until: item.time("until", @until) }
+fn Stoppage.checked(self, item: Item) -> stoppages.Stoppage {
+  stoppages.Stoppage { from: item.time("from", @from), until: item.time("until", @until) }
 }
 
 // Whether the two have the same numbers, in the same places.
@@ -288,6 +288,6 @@ spec fn Place.matches(self, place: plans.Place) -> Bool {
 
 spec fn Point.matches(self, point: geometry.Point) -> Bool { @x == point.x and @y == point.y }
 
-spec fn Stoppage.matches(self, stoppage: weather.Stoppage) -> Bool {
+spec fn Stoppage.matches(self, stoppage: stoppages.Stoppage) -> Bool {
   @from == stoppage.from and @until == stoppage.until
 }

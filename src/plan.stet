@@ -4,9 +4,9 @@ import ./crane { Crane, Leg }
 import ./geometry { Point }
 import ./outline { EdgePair, first_tangle, is_first_offence, is_tangled }
 import ./ranges { OutOfRange }
+import ./stoppages { Stoppage }
 import ./sweep { fouls_parked, no_load }
 import ./units { Height, Kilograms, Length, Seconds, Time }
-import ./weather { Stoppage }
 
 pub data Plan {
   cranes: List<Crane>,

@@ -4,9 +4,9 @@ import ./fleet { Fleet, seconds_done }
 import ./followers { awaits_leader }
 import ./plan { Plan }
 import ./reports { LiftReport }
+import ./stoppages { Stoppage, is_in_stoppage, working_seconds }
 import ./unloading { awaits_berth }
 import ./visit { Visit }
-import ./weather { Stoppage, is_in_stoppage, working_seconds }
 
 // A working crane has done a second of its lift for each second of good weather since it started.
 pub spec fn is_on_time(fleet: Fleet, reports: [LiftReport], crane: Int, now: Int) -> Bool {

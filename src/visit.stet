@@ -1,7 +1,7 @@
 // A truck's visit to its berth, and what has to be true of its times.
 
 import ./plan { Berth }
-import ./weather { Stoppage, is_in_stoppage }
+import ./stoppages { Stoppage, is_in_stoppage }
 
 // A time is none until it has come.
 pub data Visit {

@@ -6,7 +6,7 @@ import /src/delays { Delay }
 import /src/fixtures { for_berth, lift_on, readme_plan, site, two_berths }
 import /src/plan { Lift, Plan, Truck }
 import /src/reports { TruckReport }
-import /src/weather { Stoppage }
+import /src/stoppages { Stoppage }
 import ./days { ready_times, rehearsed, starts, waited }
 import ./random_sites { random_plan, random_plan_with_berths }
 

@@ -6,7 +6,7 @@ import /src/fixtures { crane_at, lift_between, plan_of }
 import /src/geometry { Point }
 import /src/plan { Area, Lift, Plan }
 import /src/reach { ReachRow }
-import /src/weather { Stoppage }
+import /src/stoppages { Stoppage }
 import ./days { rehearsed }
 import ./random_sites { random_plan }
 

@@ -5,8 +5,8 @@ import /src/delays { Delay }
 import /src/fixtures { at_kerb, for_berth, lift_on, point, site, tall_crane_at }
 import /src/plan { Lift, Place, Plan }
 import /src/reports { TruckReport }
+import /src/stoppages { Stoppage }
 import /src/waits { Wait }
-import /src/weather { Stoppage }
 import ./days { completions, drives_in, rehearsed, starts, waited }
 
 // The lift's ready time, as it's reported at each of the times.

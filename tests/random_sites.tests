@@ -7,7 +7,7 @@ import /src/geometry { Point }
 import /src/plan { Area, Berth, Clearance, Lift, Load, Place, Plan, Truck }
 import /src/reach { ReachRow }
 import /src/sectors { route_all }
-import /src/weather { Stoppage }
+import /src/stoppages { Stoppage }
 import ./measures { nearest }
 
 pub fn random_plan(seed: u32) -> Plan {

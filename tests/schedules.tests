@@ -4,8 +4,8 @@ import /cranes { Day }
 import /src/delays { Delay }
 import /src/plan { Plan }
 import /src/sectors { route_all }
+import /src/stoppages { Stoppage }
 import /src/waits { Cause }
-import /src/weather { Stoppage }
 import ./days { ready_times, rehearsed, waited }
 import ./model { modelled }
 import ./random_sites {
