@@ -11,7 +11,7 @@ import ./src/needs { has_order, needs }
 import ./src/plan { BadPlan, Lift, Plan }
 import ./src/reach { is_rated }
 import ./src/reports { LiftReport, TruckReport, is_true_truck_report, truck_reports }
-import ./src/sectors { route_all }
+import ./src/routing { route_all }
 import ./src/stoppages { steady_weather_adds_up }
 import ./src/timekeeping {
   has_true_times, is_accounted_for, is_backlog, is_held, is_on_time, is_true_report, is_up_to_date,
@@ -86,8 +86,7 @@ export fn Day.new(plan: draft.Plan) -> Day fails BadPlan {
   claim succeeds
     == (plan.checked() returns checked
       and checked.is_valid()
-      and route_all(checked) returns routes
-      and bookings_of(checked, routes) returns booked
+      and bookings_of(checked, route_all(checked)) returns booked
       and not has_ring(checked, booked))
   claim fails :out_of_range(_) == plan.checked() fails
 
@@ -98,20 +97,20 @@ export fn Day.new(plan: draft.Plan) -> Day fails BadPlan {
 pub fn Day.of(plan: Plan) -> Day fails BadPlan {
   claim succeeds
     == (plan.is_valid()
-      and route_all(plan) returns routes
-      and bookings_of(plan, routes) returns booked
+      and bookings_of(plan, route_all(plan)) returns booked
       and not has_ring(plan, booked))
   claim if fails problem {
     if plan.is_valid() { problem is :deadlock(_) } else { plan.validate() fails problem }
   }
 
   // With one berth, any order that puts each truck after those that it needs is enough.
-  claim if plan.uses_one_berth() and route_all(plan) returns routes {
-    succeeds == has_order(plan, routes)
+  claim if plan.is_valid() and plan.uses_one_berth() {
+    succeeds == has_order(plan, route_all(plan))
   }
 
   claim if succeeds { result.fleet.plan == plan }
 
+  plan.validate()
   fleet = Fleet.new(plan)
   bookings = bookings_of(plan, fleet.routes)
   prove if plan.uses_one_berth() { not has_ring(plan, bookings) } by {

@@ -1,8 +1,9 @@
 // Which trucks need a berth, and from when.
 
+import ./followers { has_accepted_leaders }
 import ./needs { has_order, joining_times, needed_truck_has_load, needs }
 import ./plan { BadPlan, Plan, Truck }
-import ./sectors { Route, has_accepted_leaders }
+import ./route { Route }
 import ./units { Time }
 
 pub data Booking {

@@ -1,6 +1,6 @@
 import ./fixtures { crane_at, lift_between, plan_of, point, two_berths }
 import ./plan { Lift, Truck }
-import ./sectors { route_all }
+import ./routing { route_all }
 
 fn load(not_before: Time, weight: Int = 1000) -> Lift {
   var lift = Lift { ..lift_between(0, point(30, 0), point(0, 30)), not_before, truck: 0 }

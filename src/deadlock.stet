@@ -7,7 +7,7 @@ part deadlock_proofs
 import ./bookings { Booking, are_true_bookings, is_ahead }
 import ./needs { follows_load_of, needs }
 import ./plan { Plan }
-import ./sectors { Route }
+import ./route { Route }
 
 // An accepted load, with its truck's place in the queue. The least goes first.
 data Queued { since: Int, truck: Size, lift: Size }

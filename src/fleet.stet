@@ -3,12 +3,11 @@
 
 import ./airspace { Airspace, Sector }
 import ./crane { Leg, Phase, Pose }
-import ./plan { BadPlan, Plan, are_parked_too_close }
+import ./plan { Plan, are_parked_too_close }
 import ./reach { is_rated }
-import ./route { is_safe }
-import ./sectors {
-  Route, Stage, are_best, are_safe, are_separated, are_whole, keeps_out, route_all, shared_sector,
-}
+import ./route { Route, Stage, is_safe }
+import ./routing { are_best, are_safe, are_whole, route_all }
+import ./sectors { are_separated, keeps_out, shared_sector }
 import ./sweep { fouls_parked }
 
 // How far a crane has got with a lift.
@@ -127,10 +126,10 @@ pub spec fn Fleet.is_at(self, crane: Int, position: Position) -> Bool {
   }
 }
 
-pub fn Fleet.new(plan: Plan) -> Fleet fails BadPlan {
-  claim succeeds == plan.is_valid()
-  claim if fails problem { plan.validate() fails problem }
-  claim if succeeds { result.plan == plan }
+pub fn Fleet.new(plan: Plan) -> Fleet {
+  proved require plan.is_valid()
+
+  claim result.plan == plan
 
   progress = List<Progress?>.filled(plan.cranes.size, none)
   Fleet { plan, routes: route_all(plan), airspace: Airspace.new(), progress }

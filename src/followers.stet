@@ -1,8 +1,8 @@
-// Which lifts wait for which others to be done.
+// Which lifts follow which others, and which are refused because of that.
 
-import ./plan { Plan }
+import ./plan { Lift, Plan }
 import ./reports { LiftReport }
-import ./sectors { Route }
+import ./route { Route }
 
 pub spec fn awaits_leader(plan: Plan, reports: [LiftReport], lift: Int) -> Bool {
   plan.lifts.get(lift)?.follows is not none and leader_done_at(plan, reports, lift) is none
@@ -52,4 +52,36 @@ pub fn followers_of(plan: Plan, routes: [Route]) -> List<List<Size>> {
   }
 
   followers
+}
+
+pub spec fn has_accepted_leaders(plan: Plan, routes: [Route]) -> Bool {
+  routes.size == plan.lifts.size and every lift, route in routes {
+    if route.refusal is none and plan.lifts[lift].follows is some(leader) {
+      routes.get(leader)?.refusal is none
+    }
+  }
+}
+
+// What becomes of the route that a lift would have by itself.
+spec fn after_leader(lift: Lift, own: Route, routes: [Route]) -> Route {
+  leader = lift.follows else return own
+  if own.refusal is not none or routes.get(leader)?.refusal is none { return own }
+  Route { stages: [], refusal: :follows_refused(leader) }
+}
+
+// A lift only follows an earlier one, so one pass takes a refusal all the way down a chain.
+pub fn refuse_followers(plan: Plan, edit routes: List<Route>) {
+  proved require plan.is_valid(), routes.size == plan.lifts.size
+
+  claim routes.size == old routes.size
+  claim every id, route in routes {
+    route == after_leader(plan.lifts[id], (old routes)[id], routes)
+  }
+
+  for id, lift in plan.lifts {
+    leader = lift.follows else continue
+    if routes[leader].refusal is not none and routes[id].refusal is none {
+      routes[id] = Route { stages: [], refusal: :follows_refused(leader) }
+    }
+  }
 }

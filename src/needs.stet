@@ -3,9 +3,9 @@
 part needs_proofs
 
 import ./bookings { are_loads_of, is_load_of }
-import ./followers { followers_of }
+import ./followers { followers_of, has_accepted_leaders }
 import ./plan { BadPlan, Plan }
-import ./sectors { Route, has_accepted_leaders }
+import ./route { Route }
 
 pub spec fn needs(plan: Plan, routes: [Route], truck: Int, other: Int) -> Bool {
   opaque

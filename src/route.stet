@@ -1,7 +1,9 @@
-// Finds the quickest safe route for a lift, from the crane's parking place and back to it.
+// A lift's route, from the crane's parking place and back to it, and the search for the quickest
+// safe one.
 
 part route_choices
 
+import ./airspace { Sector }
 import ./crane { Crane, Direction, Leg, Phase, Pose }
 import ./journey { is_journey, is_over, is_way, parts_make_journey }
 import ./nearby { has_nearby_areas, nearby_areas }
@@ -9,6 +11,12 @@ import ./plan { Lift, Place, Plan }
 import ./reach { first_overload, is_rated }
 import ./sweep { fouls_parked, passes_over }
 import ./units { Length }
+
+// A leg, and the sectors that any part of the crane or its load is in at some time during it.
+pub data Stage { leg: Leg, sectors: List<Sector> }
+
+// A refused lift has no stages.
+pub data Route { stages: List<Stage>, refusal: Refusal? }
 
 // Why a lift won't be made.
 pub type Refusal =
@@ -24,6 +32,48 @@ pub type Refusal =
   | obstructed(Size)
   // It has no fault of its own, but it follows this lift, which was refused.
   | follows_refused(Size)
+
+pub spec fn Route.seconds(self) -> Int { @seconds_before(@stages.size) }
+
+pub spec fn Route.seconds_before(self, stage: Int) -> Int {
+  @stages[..stage.clamp(0, @stages.size)].sum(earlier => earlier.leg.seconds)
+}
+
+// The first stage that belongs to a later phase.
+pub spec fn Route.stage_after(self, phase: Phase) -> Int {
+  opaque
+
+  claim 0 <= result <= @stages.size
+  claim every at in 0..result { Int(@stages[at].leg.phase) <= Int(phase) }
+  claim result == @stages.size or Int(@stages[result].leg.phase) > Int(phase)
+
+  @stages.find_where(stage => Int(stage.leg.phase) > Int(phase)) else @stages.size
+}
+
+// How many seconds of work it takes to get to the end of the phase.
+pub spec fn Route.seconds_through(self, phase: Phase) -> Int {
+  @seconds_before(@stage_after(phase))
+}
+
+pub spec fn Route.legs(self) -> [Leg] { @stages.map(stage => stage.leg) }
+
+// The sectors that are still needed when the stage begins.
+pub fn Route.sectors_from(self, first: Size) -> List<Sector> {
+  claim every at in first..@stages.size {
+    every sector in @stages[at].sectors { result.has(sector) }
+  }
+
+  claim every sector in result {
+    any at in first..@stages.size { @stages[at].sectors.has(sector) }
+  }
+
+  var needed = List<Sector>()
+  for at in first..@stages.size {
+    for sector in @stages[at].sectors { needed.push_unique(sector) }
+  }
+
+  needed
+}
 
 // How many millimetres apart the radii are at which a load is tried, to get it round an obstacle.
 const detour_spacing = 250

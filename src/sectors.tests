@@ -1,4 +1,5 @@
 import ./fixtures { bay_cranes, bay_point, crane_at, lift_between, plan_of, point }
+import ./routing { route_all }
 
 const ab = Sector { first: 0, second: 1 }
 const ac = Sector { first: 0, second: 2 }

@@ -2,7 +2,8 @@
 
 import /cranes { Day }
 import /src/plan { Lift, Plan }
-import /src/sectors { Route, route_all }
+import /src/route { Route }
+import /src/routing { route_all }
 import ./bay_model { trucks_needed_for }
 import ./days { rehearsed }
 import ./model { modelled }

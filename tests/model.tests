@@ -4,7 +4,7 @@
 import /src/airspace { Sector }
 import /src/crane { Phase }
 import /src/plan { Plan }
-import /src/sectors { Route }
+import /src/route { Route }
 import /src/waits { Cause }
 import ./bay_model { BayModel }
 

@@ -6,7 +6,7 @@ import /src/fixtures { readme_plan, two_berths }
 import /src/geometry { Point }
 import /src/plan { Area, Berth, Clearance, Lift, Load, Place, Plan, Truck }
 import /src/reach { ReachRow }
-import /src/sectors { route_all }
+import /src/routing { route_all }
 import /src/stoppages { Stoppage }
 import ./measures { nearest }
 

@@ -4,8 +4,8 @@
 import /src/airspace { Sector }
 import /src/crane { Crane, Pose }
 import /src/plan { Lift, Load, Place, Plan }
-import /src/route { Refusal }
-import /src/sectors { Route, route_all }
+import /src/route { Refusal, Route }
+import /src/routing { route_all }
 import ./measures { Motion, gap, motion_of, nearest, spot, standing }
 import ./random_sites { random_plan }
 

@@ -3,7 +3,7 @@
 import /cranes { Day }
 import /src/delays { Delay }
 import /src/plan { Plan }
-import /src/sectors { route_all }
+import /src/routing { route_all }
 import /src/stoppages { Stoppage }
 import /src/waits { Cause }
 import ./days { ready_times, rehearsed, waited }
