@@ -3,9 +3,10 @@
 
 import ./airspace { Airspace, Sector }
 import ./crane { Leg, Phase, Pose }
+import ./hazards { is_safe }
 import ./plan { Plan, are_parked_too_close }
 import ./reach { is_rated }
-import ./route { Route, Stage, is_safe }
+import ./route { Route, Stage }
 import ./routing { are_best, are_safe, are_whole, route_all }
 import ./sectors { are_separated, keeps_out, shared_sector }
 import ./sweep { fouls_parked }

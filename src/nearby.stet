@@ -1,4 +1,7 @@
-// Narrows a drawing down to the forbidden areas that a load could get to.
+// Narrows a drawing down to the forbidden areas that a load could get to. That's done twice. The
+// first pass is for each crane, so that its lifts needn't each look at the whole drawing. The
+// second is for each lift, so that one very wide load doesn't leave far areas in the way of all the
+// others.
 
 import ./geometry { wider_margin_is_near }
 import ./plan { Plan }
@@ -40,6 +43,7 @@ pub fn areas_by_crane(plan: Plan) -> List<List<Size>> {
   })
 }
 
+// Keeps those of the areas that a load of this radius could get to on the crane.
 pub fn nearby_areas(plan: Plan, crane: Size, load_radius: Length, ids: [Size]) -> List<Size> {
   proved require has_nearby_areas(plan, crane, load_radius, ids)
 

@@ -5,11 +5,9 @@ part route_choices
 
 import ./airspace { Sector }
 import ./crane { Crane, Direction, Leg, Phase, Pose }
+import ./hazards { Hazards, are_all_safe, is_safe }
 import ./journey { is_journey, is_over, is_way, parts_make_journey }
-import ./nearby { has_nearby_areas, nearby_areas }
 import ./plan { Lift, Place, Plan }
-import ./reach { first_overload, is_rated }
-import ./sweep { fouls_parked, passes_over }
 import ./units { Length }
 
 // A leg, and the sectors that any part of the crane or its load is in at some time during it.
@@ -78,74 +76,39 @@ pub fn Route.sectors_from(self, first: Size) -> List<Sector> {
 // How many millimetres apart the radii are at which a load is tried, to get it round an obstacle.
 const detour_spacing = 250
 
-// Whether the reach table allows the load at every radius that this leg takes it through.
-pub spec fn is_within_capacity(plan: Plan, lift: Lift, leg: Leg) -> Bool {
-  lift.crane < plan.cranes.size and every radius in leg.inner()..=leg.outer() {
-    is_rated(plan.cranes[lift.crane].reach, lift.load.weight, radius)
-  }
-}
-
-pub spec fn avoids_forbidden_areas(plan: Plan, lift: Lift, leg: Leg) -> Bool {
-  lift.crane < plan.cranes.size and every area in plan.forbidden_areas {
-    not passes_over(plan.cranes[lift.crane], lift.load, leg, area)
-  }
-}
-
-// Whether the leg keeps its distance from each other crane's mast, and from its jib when parked.
-pub spec fn clears_parked_cranes(plan: Plan, lift: Lift, leg: Leg) -> Bool {
-  lift.crane < plan.cranes.size and every id, other in plan.cranes {
-    id == lift.crane
-      or not fouls_parked(plan.cranes[lift.crane], lift.load, leg, other, plan.clearance)
-  }
-}
-
-pub spec fn is_safe(plan: Plan, lift: Lift, leg: Leg) -> Bool {
-  clears_parked_cranes(plan, lift, leg)
-    and if leg.phase.is_loaded {
-      is_within_capacity(plan, lift, leg)
-        and avoids_forbidden_areas(plan, lift, leg)
-        and lift.load.radius <= leg.inner()
-    }
-}
-
-spec fn are_all_safe(plan: Plan, lift: Lift, legs: [Leg]) -> Bool {
-  every leg in legs { is_safe(plan, lift, leg) }
-}
-
 pub spec fn duration(legs: [Leg]) -> Int { legs.sum(leg => leg.seconds) }
 
-// `crane_areas` are the forbidden areas that are near the lift's crane, in the plan's order.
-pub fn find_route(plan: Plan, lift: Lift, crane_areas: [Size]) -> List<Leg> fails Refusal {
-  proved require has_nearby_areas(plan, lift.crane, lift.load.radius, crane_areas)
+pub fn find_route(hazards: Hazards) -> List<Leg> fails Refusal {
+  spec plan = hazards.plan
 
   claim if succeeds {
-    every leg in result { is_safe(plan, lift, leg) }
+    every leg in result { is_safe(plan, hazards.lift, leg) }
   }
 
   claim if succeeds {
-    lift.crane < plan.cranes.size and is_journey(plan.cranes[lift.crane], lift, result)
+    hazards.lift.crane < plan.cranes.size
+      and is_journey(plan.cranes[hazards.lift.crane], hazards.lift, result)
   }
 
   // A lift is only refused if no choice is safe, and no safe choice is quicker than the one taken.
-  claim if fails { has_no_safe_choice(plan, lift) }
-  claim if succeeds { has_no_quicker_choice(plan, lift, duration(result)) }
+  claim if fails { has_no_safe_choice(plan, hazards.lift) }
+  claim if succeeds { has_no_quicker_choice(plan, hazards.lift, duration(result)) }
 
-  crane = plan.cranes[lift.crane]
+  lift = hazards.lift
+  crane = hazards.plan.cranes[lift.crane]
   pickup = hook_pose(crane, lift.pickup, lift.load.depth)
   landing = hook_pose(crane, lift.landing, lift.load.depth)
-  areas = nearby_areas(plan, lift.crane, lift.load.radius, crane_areas)
 
   // No detour can mend a fault at either end, so those are reported first.
-  rigging = quickest_safe(plan, lift, areas, [[Leg.stop(:rigging, pickup, lift.rigging_seconds)]])
-  unrigging =
-    quickest_safe(plan, lift, areas, [[Leg.stop(:unrigging, landing, lift.unrigging_seconds)]])
+  rigging = quickest_safe(hazards, [[Leg.stop(:rigging, pickup, lift.rigging_seconds)]])
+  unrigging = quickest_safe(hazards, [[Leg.stop(:unrigging, landing, lift.unrigging_seconds)]])
 
   radii = slewing_radii(crane, pickup, landing)
-  carrying = quickest_way(plan, lift, areas, :carrying, pickup, landing, radii)
+  carrying = quickest_way(hazards, :carrying, pickup, landing, radii)
 
   trolley_in = [crane.min_radius]
-  fetching = quickest_way(plan, lift, areas, :fetching, crane.parked(), pickup, trolley_in)
-  returning = quickest_way(plan, lift, areas, :returning, landing, crane.parked(), trolley_in)
+  fetching = quickest_way(hazards, :fetching, crane.parked(), pickup, trolley_in)
+  returning = quickest_way(hazards, :returning, landing, crane.parked(), trolley_in)
 
   proof parts_make_journey(crane, lift, fetching, rigging[0], carrying, unrigging[0], returning)
   prove rigging == [rigging[0]] and unrigging == [unrigging[0]]
@@ -189,35 +152,26 @@ fn slewing_radii(crane: Crane, pickup: Pose, landing: Pose) -> List<Length> {
 }
 
 // Gets a hook from one pose to another, slewing either way round at any of the radii.
-fn quickest_way(
-  plan: Plan,
-  lift: Lift,
-  areas: [Size],
-  phase: Phase,
-  from: Pose,
-  to: Pose,
-  radii: [Length],
-) -> List<Leg> fails Refusal {
-  proved require has_nearby_areas(plan, lift.crane, lift.load.radius, areas)
-
-  spec own = plan.cranes[lift.crane]
+fn quickest_way(hazards: Hazards, phase: Phase, from: Pose, to: Pose, radii: [Length]) -> List<Leg>
+    fails Refusal {
+  spec own = hazards.plan.cranes[hazards.lift.crane]
 
   proved require own.can_reach(from), own.can_reach(to), radii.all(radius => own.has_radius(radius))
 
   claim if succeeds {
-    is_way(own, phase, from, to, result) and are_all_safe(plan, lift, result)
+    is_way(own, phase, from, to, result) and are_all_safe(hazards.plan, hazards.lift, result)
   }
 
   claim every radius in radii {
     every direction: Direction {
-      if seconds_if_safe(plan, lift, way(own, phase, from, to, radius, direction))
+      if seconds_if_safe(hazards.plan, hazards.lift, way(own, phase, from, to, radius, direction))
           is some(seconds) {
         succeeds and duration(result) <= seconds
       }
     }
   }
 
-  crane = plan.cranes[lift.crane]
+  crane = hazards.plan.cranes[hazards.lift.crane]
   var ways = List<List<Leg>>()
   for radius in radii {
     for direction in Direction.all { ways.push(way(crane, phase, from, to, radius, direction)) }
@@ -228,7 +182,7 @@ fn quickest_way(
     every direction: Direction { ways.has(way(crane, phase, from, to, radius, direction)) }
   }
 
-  quickest_safe(plan, lift, areas, ways)
+  quickest_safe(hazards, ways)
 }
 
 // The hook travels at its full height, since the library doesn't know what stands on the site.
@@ -259,16 +213,19 @@ fn way(
 }
 
 // If no choice is safe, this fails with what's wrong with the quickest.
-fn quickest_safe(plan: Plan, lift: Lift, areas: [Size], take choices: List<List<Leg>>) -> List<Leg>
-    fails Refusal {
-  proved require has_nearby_areas(plan, lift.crane, lift.load.radius, areas)
+fn quickest_safe(hazards: Hazards, take choices: List<List<Leg>>) -> List<Leg> fails Refusal {
   proved require every legs in choices {
-    every leg in legs { plan.cranes[lift.crane].has_radius(leg.outer()) }
+    every leg in legs {
+      hazards.plan.cranes[hazards.lift.crane].has_radius(leg.outer())
+    }
   }
 
-  claim if succeeds { choices.has(result) and are_all_safe(plan, lift, result) }
+  claim if succeeds {
+    choices.has(result) and are_all_safe(hazards.plan, hazards.lift, result)
+  }
+
   claim every legs in choices {
-    if seconds_if_safe(plan, lift, legs) is some(seconds) {
+    if seconds_if_safe(hazards.plan, hazards.lift, legs) is some(seconds) {
       succeeds and duration(result) <= seconds
     }
   }
@@ -291,64 +248,14 @@ fn quickest_safe(plan: Plan, lift: Lift, areas: [Size], take choices: List<List<
 
   var refusals = List<Refusal>()
   for at, (_, legs) in timed {
-    invariant every earlier in 0..at { seconds_if_safe(plan, lift, timed[earlier].1) is none }
+    invariant every earlier in 0..at {
+      seconds_if_safe(hazards.plan, hazards.lift, timed[earlier].1) is none
+    }
 
-    if refusals.any(known => crosses_same_area(plan, lift, legs, known)) { continue }
-    refusal = first_hazard(plan, lift, areas, legs) else return legs
+    if refusals.any(known => hazards.crosses_same_area(legs, known)) { continue }
+    refusal = hazards.first_fault(legs) else return legs
     refusals.push_unique(refusal)
   }
 
   fail refusals.first() else panic("there's always a choice to try")
-}
-
-// An area that ruled out one choice usually rules out many, so it's tried before the whole site is.
-fn crosses_same_area(plan: Plan, lift: Lift, legs: [Leg], known: Refusal) -> Bool {
-  claim if result { not are_all_safe(plan, lift, legs) }
-
-  :forbidden_area(id) = known else return false
-  legs.any(
-    leg => leg.phase.is_loaded
-      and passes_over(plan.cranes[lift.crane], lift.load, leg, plan.forbidden_areas[id])
-  )
-}
-
-fn first_hazard(plan: Plan, lift: Lift, areas: [Size], legs: [Leg]) -> Refusal? {
-  proved require has_nearby_areas(plan, lift.crane, lift.load.radius, areas)
-  proved require every leg in legs { plan.cranes[lift.crane].has_radius(leg.outer()) }
-
-  claim (result is none) == are_all_safe(plan, lift, legs)
-
-  for leg in legs {
-    if hazard(plan, lift, areas, leg) is some(refusal) { return refusal }
-  }
-
-  none
-}
-
-fn hazard(plan: Plan, lift: Lift, areas: [Size], leg: Leg) -> Refusal? {
-  proved require has_nearby_areas(plan, lift.crane, lift.load.radius, areas)
-  proved require plan.cranes[lift.crane].has_radius(leg.outer())
-
-  claim (result is none) == is_safe(plan, lift, leg)
-
-  crane = plan.cranes[lift.crane]
-  if leg.phase.is_loaded {
-    overload = first_overload(crane.reach, lift.load.weight, leg.inner(), leg.outer())
-    if overload is some(radius) { return :too_heavy(radius) }
-
-    crossed = areas.first_where(id => passes_over(crane, lift.load, leg, plan.forbidden_areas[id]))
-    if crossed is some(area) { return :forbidden_area(area) }
-
-    // A wide load could swing into its own crane's mast.
-    if leg.inner() < lift.load.radius { return :obstructed(lift.crane) }
-  }
-
-  // Sectors keep working cranes apart. A parked one holds none, so it's an obstacle all day.
-  for id, other in plan.cranes {
-    if id != lift.crane and fouls_parked(crane, lift.load, leg, other, plan.clearance) {
-      return :obstructed(id)
-    }
-  }
-
-  none
 }

@@ -4,7 +4,7 @@ import ./reach { ReachRow }
 const open_site = plan_of([crane_at(0, 0)])
 
 fn route_of(plan: Plan, lift: Lift) -> List<Leg> {
-  find_route(plan, lift, List<Size>.filled_by(plan.forbidden_areas.size, id => id))
+  find_route(Hazards.new(plan, lift, List<Size>.filled_by(plan.forbidden_areas.size, id => id)))
 }
 
 test "a lift is fetched, hoisted, turned and lowered, and the crane parks again" {

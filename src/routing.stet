@@ -1,12 +1,11 @@
 // Routes or refuses all of a plan's lifts.
 
 import ./followers { refuse_followers }
+import ./hazards { Hazards, is_safe }
 import ./journey { is_journey }
-import ./nearby { areas_by_crane, has_nearby_areas }
+import ./nearby { areas_by_crane }
 import ./plan { Lift, Plan }
-import ./route {
-  Route, Stage, duration, find_route, has_no_quicker_choice, has_no_safe_choice, is_safe,
-}
+import ./route { Route, Stage, duration, find_route, has_no_quicker_choice, has_no_safe_choice }
 import ./sectors { are_separated, with_all_sectors }
 
 pub spec fn are_safe(plan: Plan, routes: [Route]) -> Bool {
@@ -53,19 +52,18 @@ pub fn route_all(plan: Plan) -> List<Route> {
   claim are_separated(plan, result)
 
   areas = areas_by_crane(plan)
-  var routes = plan.lifts.map(lift => route_without_sectors(plan, lift, areas[lift.crane]))
+  var routes =
+    plan.lifts.map(lift => route_without_sectors(Hazards.new(plan, lift, areas[lift.crane])))
   refuse_followers(plan, edit routes)
   with_all_sectors(plan, routes)
 }
 
-fn route_without_sectors(plan: Plan, lift: Lift, areas: [Size]) -> Route {
-  proved require has_nearby_areas(plan, lift.crane, lift.load.radius, areas)
+fn route_without_sectors(hazards: Hazards) -> Route {
+  claim every stage in result.stages { is_safe(hazards.plan, hazards.lift, stage.leg) }
+  claim is_whole(hazards.plan, hazards.lift, result)
+  claim is_best(hazards.plan, hazards.lift, result)
 
-  claim every stage in result.stages { is_safe(plan, lift, stage.leg) }
-  claim is_whole(plan, lift, result)
-  claim is_best(plan, lift, result)
-
-  legs = find_route(plan, lift, areas) catch refusal { return Route { stages: [], refusal } }
+  legs = find_route(hazards) catch refusal { return Route { stages: [], refusal } }
   route = Route { stages: legs.map(leg => Stage { leg, sectors: [] }), refusal: none }
   prove route.legs() == legs
   prove duration(route.legs()) == duration(legs)
