@@ -30,32 +30,35 @@ pub fn Point.moved(self, bearing: Bearing, distance: Int) -> (Int, Int) {
   (@x + rounded(offset.x), @y + rounded(offset.y))
 }
 
-pub fn Point.is_near_polygon(self, corners: [Point], margin: Int) -> Bool {
+// Whether a disc round the point touches the polygon's outline, or lies inside it.
+pub fn Point.disc_meets(self, corners: [Point], radius: Int) -> Bool {
   claim never panics
   claim result
-    == (@is_inside(corners)
-      or any at in 0..corners.size { is_within(@edge_of(corners, at).distance_to(origin), margin) })
+    == (@is_enclosed(origin, corners)
+      or any at in 0..corners.size { @edge_of(corners, at).meets_disc(radius) })
 
   for at in 0..corners.size {
-    if is_within(@edge_of(corners, at).distance_to(origin), margin) { return true }
+    if @edge_of(corners, at).meets_disc(radius) { return true }
   }
 
-  @is_inside(corners)
+  @is_enclosed(origin, corners)
 }
 
-pub proof fn wider_margin_is_near(point: Point, corners: List<Point>, margin: u32, wider: u32) {
-  require margin <= wider
+// The radii are compared as floats. Every u32 fits an F64 exactly, and not every Int does.
+pub proof fn wider_disc_meets(centre: Point, corners: List<Point>, radius: u32, wider: u32) {
+  require radius <= wider
 
-  claim if point.is_near_polygon(corners, margin) { point.is_near_polygon(corners, wider) }
+  claim if centre.disc_meets(corners, radius) { centre.disc_meets(corners, wider) }
 
-  prove F64(Int(margin)) + tolerance <= F64(Int(wider)) + tolerance
+  prove F64(Int(radius)) + tolerance <= F64(Int(wider)) + tolerance
 }
 
-fn Point.is_inside(self, corners: [Point]) -> Bool {
+// Whether the polygon goes round the place that's at this offset from the point.
+fn Point.is_enclosed(self, offset: Offset, corners: [Point]) -> Bool {
   claim never panics
 
   var winding = 0
-  for at in 0..corners.size { winding += @edge_of(corners, at).winding_around(origin) }
+  for at in 0..corners.size { winding += @edge_of(corners, at).winding_around(offset) }
   winding != 0
 }
 
@@ -78,31 +81,34 @@ pub fn Fan.is_near_line(
     end: middle.plus(polar(bearing, ahead)),
   }
 
-  @is_near_segment(line, margin)
+  line.meets_disc(@outer + margin) and @is_near_segment(line, margin)
 }
 
 pub fn Fan.is_near_polygon(self, corners: [Point], margin: Int) -> Bool {
-  claim if result { @centre.is_near_polygon(corners, @outer + margin) }
+  // This is what makes it safe to set far areas aside.
+  claim if result { @centre.disc_meets(corners, @outer + margin) }
 
-  // A fan that's clear of every edge is wholly inside or outside, so any one of its points tells.
-  probe = polar(@bearing, @inner)
-  var winding = 0
+  var is_disc_cut = false
   for at in 0..corners.size {
     edge = @centre.edge_of(corners, at)
+    if not edge.meets_disc(@outer + margin) { continue }
     if @is_near_segment(edge, margin) { return true }
-    winding += edge.winding_around(probe)
+    is_disc_cut = true
   }
 
-  // Whatever the rounding, a fan isn't inside a polygon that its whole circle misses.
-  winding != 0 and @centre.is_near_polygon(corners, @outer + margin)
+  // A fan that's clear of every edge is wholly inside or outside, so any one of its points tells.
+  // If its whole disc is clear, so does the centre, and no rounding can set the two at odds.
+  @centre.is_enclosed(if is_disc_cut { polar(@bearing, @inner) } else { origin }, corners)
 }
 
-// Most segments miss the whole ring that the fan is part of, which is much cheaper to see.
+// The exact distance is slow to work out. So callers first rule out a segment that misses the fan's
+// disc, and this rules out one that's wholly within its inner radius.
 fn Fan.is_near_segment(self, segment: Segment, margin: Int) -> Bool {
-  is_within(segment.distance_to(origin), @outer + margin)
-    and is_within(F64(@inner) - max(segment.start.length(), segment.end.length()), margin)
+  is_within(F64(@inner) - max(segment.start.length(), segment.end.length()), margin)
     and is_within(@distance_to_segment(segment), margin)
 }
+
+fn Segment.meets_disc(self, radius: Int) -> Bool { is_within(@distance_to(origin), radius) }
 
 fn is_within(distance: F64, margin: Int) -> Bool { distance <= F64(margin) + tolerance }
 
@@ -191,7 +197,8 @@ fn Point.offset_to(self, other: Point) -> Offset {
 }
 
 fn Point.edge_of(self, corners: [Point], at: Size) -> Segment {
-  Segment { start: @offset_to(corners[at]), end: @offset_to(corners[(at + 1) % corners.size]) }
+  next = if at + 1 < corners.size { at + 1 } else { 0 }
+  Segment { start: @offset_to(corners[at]), end: @offset_to(corners[next]) }
 }
 
 fn polar(bearing: Int, radius: Int) -> Offset {

@@ -3,7 +3,7 @@
 // second is for each lift, so that one very wide load doesn't leave far areas in the way of all the
 // others.
 
-import ./geometry { wider_margin_is_near }
+import ./geometry { wider_disc_meets }
 import ./plan { Plan }
 import ./units { Length }
 
@@ -13,7 +13,7 @@ pub spec fn has_nearby_areas(plan: Plan, crane: Size, load_radius: Length, ids: 
   last_row = own.reach.last() else return false
   every id, area in plan.forbidden_areas {
     ids.has(id) or every distance in 0..=last_row.radius + load_radius {
-      not own.mast.is_near_polygon(area.corners, distance)
+      not own.mast.disc_meets(area.corners, distance)
     }
   }
 }
@@ -52,13 +52,11 @@ pub fn nearby_areas(plan: Plan, crane: Size, load_radius: Length, ids: [Size]) -
   (mast, farthest) = (plan.cranes[crane].mast, plan.cranes[crane].max_radius() + load_radius)
   prove every area in plan.forbidden_areas {
     every distance in 0..=farthest {
-      if mast.is_near_polygon(area.corners, distance) {
-        mast.is_near_polygon(area.corners, farthest)
-      }
+      if mast.disc_meets(area.corners, distance) { mast.disc_meets(area.corners, farthest) }
     }
   } by {
-    wider_margin_is_near(mast, area.corners, u32(distance), u32(farthest))
+    wider_disc_meets(mast, area.corners, u32(distance), u32(farthest))
   }
 
-  ids.filter(id => mast.is_near_polygon(plan.forbidden_areas[id].corners, farthest))
+  ids.filter(id => mast.disc_meets(plan.forbidden_areas[id].corners, farthest))
 }

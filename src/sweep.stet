@@ -13,7 +13,7 @@ pub const no_load = Load { weight: 0, radius: 0, depth: 0 }
 pub fn passes_over(crane: Crane, load: Load, leg: Leg, area: Area) -> Bool {
   claim never panics
   claim if result {
-    crane.mast.is_near_polygon(area.corners, leg.outer() + load.radius)
+    crane.mast.disc_meets(area.corners, leg.outer() + load.radius)
   }
 
   hook_path(crane, leg).is_near_polygon(area.corners, load.radius)
