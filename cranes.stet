@@ -8,7 +8,7 @@ import ./src/draft
 import ./src/fleet { Fleet, Position, cranes_are_apart }
 import ./src/followers { are_followers, followers_of, leader_done_at }
 import ./src/needs { has_order, needs }
-import ./src/plan { BadPlan, Lift, Plan }
+import ./src/plan { BadPlan, Plan }
 import ./src/reach { is_rated }
 import ./src/reports { LiftReport, TruckReport, is_true_truck_report, truck_reports }
 import ./src/routing { route_all }
@@ -86,7 +86,11 @@ export fn Day.new(plan: draft.Plan) -> Day fails BadPlan {
   claim succeeds
     == (plan.checked() returns checked
       and checked.is_valid()
-      and bookings_of(checked, route_all(checked)) returns booked
+      and bookings_of(
+        checked,
+        route_all(checked),
+        followers_of(checked, route_all(checked)),
+      ) returns booked
       and not has_ring(checked, booked))
   claim fails :out_of_range(_) == plan.checked() fails
 
@@ -97,7 +101,7 @@ export fn Day.new(plan: draft.Plan) -> Day fails BadPlan {
 pub fn Day.of(plan: Plan) -> Day fails BadPlan {
   claim succeeds
     == (plan.is_valid()
-      and bookings_of(plan, route_all(plan)) returns booked
+      and bookings_of(plan, route_all(plan), followers_of(plan, route_all(plan))) returns booked
       and not has_ring(plan, booked))
   claim if fails problem {
     if plan.is_valid() { problem is :deadlock(_) } else { plan.validate() fails problem }
@@ -112,7 +116,8 @@ pub fn Day.of(plan: Plan) -> Day fails BadPlan {
 
   plan.validate()
   fleet = Fleet.new(plan)
-  bookings = bookings_of(plan, fleet.routes)
+  followers = followers_of(plan, fleet.routes)
+  bookings = bookings_of(plan, fleet.routes, followers)
   prove if plan.uses_one_berth() { not has_ring(plan, bookings) } by {
     one_berth_has_no_ring(plan, fleet.routes, bookings)
   }
@@ -123,12 +128,11 @@ pub fn Day.of(plan: Plan) -> Day fails BadPlan {
   }
 
   reports = List.filled_by(plan.lifts.size, lift => {
-    LiftReport { refusal: fleet.routes[lift].refusal, ready_at: plan.ready_at(plan.lifts[lift]) }
+    LiftReport { refusal: fleet.routes[lift].refusal, ready_at: plan.ready_at(lift) }
   })
 
   bay = Bay.new(plan.berths, plan.gate_closures, bookings)
   backlogs = backlogs_of(fleet, reports)
-  followers = followers_of(plan, fleet.routes)
   last_arrival = plan.trucks.map(truck => truck.arrives_at).max() else 0
   var day = Day {
     fleet,
@@ -323,7 +327,7 @@ fn backlogs_of(fleet: Fleet, reports: [LiftReport]) -> List<Deque<Size>> {
 
     request = fleet.plan.lifts[lift]
     if reports[lift].refusal is none
-        and not fleet.plan.needs_berth(request)
+        and fleet.plan.berth_of(lift) is none
         and request.follows is none {
       backlogs[request.crane].push_back(lift)
     }
@@ -409,15 +413,18 @@ fn end_wait(
 
     reports[lift].ready_at = max(reports[lift].ready_at, now)
     request = fleet.plan.lifts[lift]
-    if not is_held_back(fleet.plan, visits, reports, request) {
+    if not is_held_back(fleet.plan, visits, reports, lift) {
       insert_in_turn(edit backlogs[request.crane], reports, lift)
     }
   }
 }
 
-fn is_held_back(plan: Plan, visits: [Visit], reports: [LiftReport], lift: Lift) -> Bool {
-  (lift.follows is some(leader) and reports[leader].completed_at is none)
-    or (lift.truck is some(truck) and plan.needs_berth(lift) and visits[truck].berthed_at is none)
+fn is_held_back(plan: Plan, visits: [Visit], reports: [LiftReport], lift: Size) -> Bool {
+  request = plan.lifts[lift]
+  (request.follows is some(leader) and reports[leader].completed_at is none)
+    or (request.truck is some(truck)
+      and plan.berth_of(lift) is not none
+      and visits[truck].berthed_at is none)
 }
 
 fn insert_in_turn(edit backlog: Deque<Size>, reports: [LiftReport], lift: Size) {

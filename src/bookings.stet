@@ -1,6 +1,6 @@
 // Which trucks need a berth, and from when.
 
-import ./followers { has_accepted_leaders }
+import ./followers { are_followers, has_accepted_leaders }
 import ./needs { has_order, joining_times, needed_truck_has_load, needs }
 import ./plan { BadPlan, Plan, Truck }
 import ./route { Route }
@@ -100,8 +100,10 @@ pub spec fn is_ahead(bookings: [Booking?], first: Int, second: Int) -> Bool {
 
 // Returns each truck's booking. One that's unloaded at the kerb, or has no accepted load, has none.
 // It fails if some trucks need each other in a ring.
-pub fn bookings_of(plan: Plan, routes: [Route]) -> List<Booking?> fails BadPlan {
+pub fn bookings_of(plan: Plan, routes: [Route], followers: [List<Size>]) -> List<Booking?>
+    fails BadPlan {
   proved require plan.is_valid(), has_accepted_leaders(plan, routes)
+  proved require are_followers(plan, routes, followers)
 
   claim if fails problem { problem is :deadlock(_) }
   claim succeeds == has_order(plan, routes)
@@ -141,7 +143,7 @@ pub fn bookings_of(plan: Plan, routes: [Route]) -> List<Booking?> fails BadPlan 
     loads[truck].map(lift => times[lift]).min() else plan.trucks[truck].arrives_at
   })
 
-  joining = joining_times(plan, routes, loads, wanted)
+  joining = joining_times(plan, routes, followers, loads, wanted)
   List.filled_by(loads.size, truck => booking_of(plan.trucks[truck], joining[truck], loads[truck]))
 }
 
@@ -153,8 +155,8 @@ fn soonest_times(plan: Plan) -> List<Time> {
   claim every lift, time in result { time == soonest(plan, lift) }
 
   var times = List<Time>()
-  for lift in plan.lifts {
-    own = plan.ready_at(lift)
+  for id, lift in plan.lifts {
+    own = plan.ready_at(id)
     times.push(if lift.follows is some(leader) { max(own, times[leader]) } else { own })
   }
 

@@ -1,4 +1,5 @@
 import ./fixtures { crane_at, lift_between, plan_of, point, two_berths }
+import ./followers { followers_of }
 import ./plan { Lift, Truck }
 import ./routing { route_all }
 
@@ -11,7 +12,8 @@ fn load(not_before: Time, weight: Int = 1000) -> Lift {
 fn booking_for(berth: Size?, lifts: [Lift]) -> Booking? {
   trucks = [Truck { arrives_at: 1000, berth }]
   plan = Plan { ..plan_of([crane_at(0, 0)], lifts), trucks, berths: two_berths }
-  bookings_of(plan, route_all(plan))[0]
+  routes = route_all(plan)
+  bookings_of(plan, routes, followers_of(plan, routes))[0]
 }
 
 test "a truck queues once it has arrived, and the first of its accepted loads is wanted" {

@@ -3,7 +3,7 @@
 part needs_proofs
 
 import ./bookings { are_loads_of, is_load_of }
-import ./followers { followers_of, has_accepted_leaders }
+import ./followers { are_followers, has_accepted_leaders }
 import ./plan { BadPlan, Plan }
 import ./route { Route }
 
@@ -44,9 +44,15 @@ pub spec fn has_order(plan: Plan, routes: [Route]) -> Bool {
 
 // Takes the time at which each truck is first wanted, and returns when it joins the queue. Each
 // truck on the path needs the next, so the path only comes back to one if they make a ring.
-pub fn joining_times(plan: Plan, routes: [Route], loads: [List<Size>], wanted: [Int]) -> List<Int>
-    fails BadPlan {
+pub fn joining_times(
+  plan: Plan,
+  routes: [Route],
+  followers: [List<Size>],
+  loads: [List<Size>],
+  wanted: [Int],
+) -> List<Int> fails BadPlan {
   proved require plan.is_valid(), has_accepted_leaders(plan, routes)
+  proved require are_followers(plan, routes, followers)
   proved require loads.size == plan.trucks.size, wanted.size == plan.trucks.size
   proved require every truck, own in loads { are_loads_of(plan, routes, truck, own) }
 
@@ -62,7 +68,7 @@ pub fn joining_times(plan: Plan, routes: [Route], loads: [List<Size>], wanted: [
     }
   }
 
-  before = trucks_before(plan, routes)
+  before = trucks_before(plan, routes, followers)
   var times = copy wanted, path = List<Size>()
   var is_seen = List.filled(times.size, false)
 
@@ -116,28 +122,26 @@ pub fn joining_times(plan: Plan, routes: [Route], loads: [List<Size>], wanted: [
   times
 }
 
+// For each accepted lift, returns the last truck before it in its chain that's for the same berth.
 // Looking back along each lift's chain would be slow for a long one, so this walks down the chains
 // once, depth first.
-fn trucks_before(plan: Plan, routes: [Route]) -> List<Size?> {
+fn trucks_before(plan: Plan, routes: [Route], followers: [List<Size>]) -> List<Size?> {
   proved require plan.is_valid(), has_accepted_leaders(plan, routes)
+  proved require are_followers(plan, routes, followers)
 
   claim result.size == plan.lifts.size
   claim every lift, truck in result {
     if routes[lift].refusal is none { truck == truck_before(plan, lift) }
   }
 
-  followers = followers_of(plan, routes)
   var before = List<Size?>.filled(plan.lifts.size, none)
   var pending = List<Size>.filled_by(plan.lifts.size, lift => lift)
   pending.retain(lift => plan.lifts[lift].follows is none)
 
-  // For each berth, its last truck in the chain that ends with `tip`.
-  var latest = List<Size?>.filled(plan.berths.size, none)
-  var tip: Size? = none
+  var chain = Chain { end: none, last_trucks: List<Size?>.filled(plan.berths.size, none) }
   spec var is_visited = plan.lifts.map(_ => false)
   while pending.pop() is some(lift) {
-    invariant if tip is some(id) { is_visited.get(id) == true }
-    invariant every berth, truck in latest { truck == last_truck_for(plan, berth, tip) }
+    invariant chain.is_true(plan) and if chain.end is some(id) { is_visited.get(id) == true }
     invariant every id, request in plan.lifts {
       if is_visited[id] {
         before[id] == truck_before(plan, id)
@@ -154,24 +158,39 @@ fn trucks_before(plan: Plan, routes: [Route]) -> List<Size?> {
         or (request.follows is some(leader) and not is_visited[leader])
     }
 
-    while tip != plan.lifts[lift].follows {
-      invariant if tip is some(id) { is_visited.get(id) == true }
-      invariant every berth, truck in latest { truck == last_truck_for(plan, berth, tip) }
+    // The walk may have been down another branch, so it backs up to where this one starts.
+    while chain.end != plan.lifts[lift].follows {
+      invariant chain.is_true(plan) and if chain.end is some(id) { is_visited.get(id) == true }
 
-      left = tip else panic("a pending lift follows one of the chain's")
-      if plan.berth_of(left) is some(berth) { latest[berth] = before[left] }
-      tip = plan.lifts[left].follows
+      chain.undo_add(plan, before)
     }
 
-    if plan.berth_of(lift) is some(berth) {
-      before[lift] = replace(edit latest[berth], plan.lifts[lift].truck)
-    }
-
-    tip = lift
+    before[lift] = chain.add(plan, lift)
     spec is_visited = is_visited.with_item_at(lift, true)
     pending.extend(followers[lift])
   }
 
   prove every id in 0..plan.lifts.size { is_visited[id] or routes[id].refusal is not none }
   before
+}
+
+// Lifts that each follow the one before, as far as `end`.
+type Chain {
+  end: Size?,
+  // For each berth, the last of the chain's trucks that's for it.
+  last_trucks: List<Size?>,
+}
+
+// Adds a lift that follows the chain's end, and returns the truck that its own displaces.
+fn Chain.add(edit self, plan: Plan, lift: Size) -> Size? {
+  @end = lift
+  berth = try plan.berth_of(lift)
+  replace(edit @last_trucks[berth], plan.lifts[lift].truck)
+}
+
+// Takes the last lift off again. `displaced` has what `add` returned for each lift.
+fn Chain.undo_add(edit self, plan: Plan, displaced: [Size?]) {
+  lift = @end else panic("a pending lift follows one of the chain's")
+  if plan.berth_of(lift) is some(berth) { @last_trucks[berth] = displaced[lift] }
+  @end = plan.lifts[lift].follows
 }

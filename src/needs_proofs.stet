@@ -15,6 +15,11 @@ spec fn last_truck_for(plan: Plan, berth: Int, lift: Size?) -> Size? {
   if (try request.follows) < id { last_truck_for(plan, berth, request.follows) } else { none }
 }
 
+spec fn Chain.is_true(self, plan: Plan) -> Bool {
+  @last_trucks.size == plan.berths.size
+    and every berth, truck in @last_trucks { truck == last_truck_for(plan, berth, @end) }
+}
+
 // The last truck before this lift in its chain that's for the same berth. It may be its own.
 spec fn truck_before(plan: Plan, lift: Int) -> Size? {
   request = try plan.lifts.get(lift)

@@ -114,16 +114,13 @@ BadPlan is Shown {
 // Says what's wrong, in words.
 export fn BadPlan.message(self) -> Text { "{self}" }
 
-// The earliest that the lift can start, if it doesn't have to wait for its truck to be berthed.
-pub fn Plan.ready_at(self, lift: Lift) -> Time {
-  truck = lift.truck else return lift.not_before
-  max(lift.not_before, @trucks[truck].arrives_at)
+// The earliest that the lift can start, if it waits for no berth and no other lift.
+pub fn Plan.ready_at(self, lift: Size) -> Time {
+  truck = @lifts[lift].truck else return @lifts[lift].not_before
+  max(@lifts[lift].not_before, @trucks[truck].arrives_at)
 }
 
-pub fn Plan.needs_berth(self, lift: Lift) -> Bool {
-  lift.truck is some(truck) and @trucks[truck].berth is not none
-}
-
+// The berth that the lift's truck is for. It's none if there's no truck, or that's at the kerb.
 pub fn Plan.berth_of(self, lift: Size) -> Size? { @trucks[try @lifts[lift].truck].berth }
 
 pub spec fn Plan.brings(self, truck: Int, lift: Int) -> Bool {

@@ -12,7 +12,7 @@ import ./random_sites { random_deliveries, random_mixed_deliveries, random_plan_
 // Whether every lift can be done, if the trucks that are outside use one berth in some order.
 fn has_working_order(plan: Plan, outside: [Size], berthed: Size?, take done: Set<Size>) -> Bool {
   for id, lift in plan.lifts {
-    is_on_site = not plan.needs_berth(lift) or lift.truck == berthed
+    is_on_site = plan.berth_of(id) is none or lift.truck == berthed
     is_held_back = lift.follows is some(leader) and not done.has(leader)
     if is_on_site and not is_held_back { done.add(id) }
     if berthed is not none and lift.truck == berthed and is_held_back { return false }
