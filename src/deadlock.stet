@@ -8,18 +8,15 @@ import ./bookings { Booking, are_true_bookings, is_ahead }
 import ./needs { follows_load_of, needs }
 import ./plan { Plan }
 import ./route { Route }
+import ./walk { Walk }
 
 // An accepted load, with its truck's place in the queue. The least goes first.
 data Queued { since: Int, truck: Size, lift: Size }
 
 Queued is Ordered
 
-type Search {
-  // For each lift, whether it's known that it will get its turn.
-  is_clear: List<Bool>,
-  // For each berth, its loads in order. Those that are clear are dropped from the front.
-  lines: List<Deque<Queued>>,
-}
+// For each berth, its loads in order. Those that will get their turn are dropped from the front.
+type Search { lines: List<Deque<Queued>> }
 
 // A lift waits for the one that it follows, and for each load that's ahead of it for a berth.
 spec fn waits_for(plan: Plan, bookings: [Booking?], lift: Size, other: Size) -> Bool {
@@ -44,13 +41,13 @@ pub spec fn has_ring(plan: Plan, bookings: [Booking?]) -> Bool {
 }
 
 // The lines are in order, and have every load that isn't clear.
-spec fn Search.is_for(self, plan: Plan, bookings: [Booking?]) -> Bool {
-  @is_clear.size == plan.lifts.size
+spec fn Search.is_for(self, plan: Plan, bookings: [Booking?], is_clear: [Bool]) -> Bool {
+  is_clear.size == plan.lifts.size
     and every berth, line in @lines { is_line(bookings, berth, line.items()) }
     and every truck, entry in bookings {
       if entry is some(booking) {
         every lift in booking.loads {
-          @is_clear.get(lift) == true
+          is_clear.get(lift) == true
             or (booking.berth < @lines.size and @lines[booking.berth].items()
               .has(Queued { since: booking.queued_at, truck, lift }))
         }
@@ -71,10 +68,10 @@ spec fn Queued.is_booked_for(self, berth: Int, bookings: [Booking?]) -> Bool {
     and booking.loads.has(@lift)
 }
 
-spec fn Search.has_cleared_no_ring(self, plan: Plan, bookings: [Booking?]) -> Bool {
+spec fn has_cleared_no_ring(plan: Plan, bookings: [Booking?], is_clear: [Bool]) -> Bool {
   every ring: List<Size> {
     if is_ring(plan, bookings, ring) {
-      every lift in ring { @is_clear.get(lift) != true }
+      every lift in ring { is_clear.get(lift) != true }
     }
   }
 }
@@ -84,31 +81,19 @@ pub fn find_ring(plan: Plan, bookings: [Booking?]) -> List<Size>? {
   claim if result is some(ring) { is_ring(plan, bookings, ring) }
   claim (result is not none) == has_ring(plan, bookings)
 
-  var search = Search.new(plan, bookings)
-  var is_seen = List.filled(plan.lifts.size, false), path = List<Size>()
-  for first in 0..plan.lifts.size {
-    invariant path.is_empty() and every done in 0..first { search.is_clear[done] }
+  // A lift is finished once it's known that it will get its turn.
+  var search = Search.new(plan, bookings), walk = Walk.new(plan.lifts.size)
+  while walk.current() is some(lift) {
+    invariant search.is_for(plan, bookings, walk.is_finished)
+    invariant has_cleared_no_ring(plan, bookings, walk.is_finished)
+    invariant every at in 1..walk.path.size {
+      waits_for(plan, bookings, walk.path[at - 1], walk.path[at])
+    }
 
-    path.push(first)
-    while path.last() is some(lift) {
-      invariant search.is_for(plan, bookings) and search.has_cleared_no_ring(plan, bookings)
-      invariant every done in 0..first { search.is_clear[done] }
-      invariant if path.is_empty() { search.is_clear[first] } else { path[0] == first }
-      invariant every at in 1..path.size { waits_for(plan, bookings, path[at - 1], path[at]) }
-
-      is_seen[lift] = true
-      other = search.lift_in_the_way(plan, bookings, lift) else {
-        search.is_clear[lift] = true
-        _ = path.pop()
-        continue
-      }
-
-      if is_seen[other] {
-        start = path.find(other) else panic("a lift stays on the path until it's clear")
-        return copy path[start..]
-      }
-
-      path.push(other)
+    if search.lift_in_the_way(plan, bookings, walk.is_finished, lift) is some(other) {
+      if walk.step_to(other) is some(ring) { return ring }
+    } else {
+      walk.finish_current()
     }
   }
 
@@ -116,8 +101,7 @@ pub fn find_ring(plan: Plan, bookings: [Booking?]) -> List<Size>? {
 }
 
 fn Search.new(plan: Plan, bookings: [Booking?]) -> Search {
-  claim result.is_for(plan, bookings)
-  claim every is_clear in result.is_clear { not is_clear }
+  claim result.is_for(plan, bookings, plan.lifts.map(_ => false))
 
   var loads = List.filled(plan.berths.size, List<Queued>())
   for truck, entry in bookings {
@@ -141,29 +125,32 @@ fn Search.new(plan: Plan, bookings: [Booking?]) -> Search {
     })
   }
 
-  Search {
-    is_clear: List.filled(plan.lifts.size, false),
-    lines: loads.map(line => Deque.of(line.sorted())),
-  }
+  Search { lines: loads.map(line => Deque.of(line.sorted())) }
 }
 
 // Returns one that the lift waits for, and that isn't known to be clear.
-fn Search.lift_in_the_way(edit self, plan: Plan, bookings: [Booking?], lift: Size) -> Size? {
-  proved require @is_for(plan, bookings)
+fn Search.lift_in_the_way(
+  edit self,
+  plan: Plan,
+  bookings: [Booking?],
+  is_clear: [Bool],
+  lift: Size,
+) -> Size? {
+  proved require @is_for(plan, bookings, is_clear)
 
-  claim @is_for(plan, bookings) and @is_clear == old @is_clear
+  claim @is_for(plan, bookings, is_clear)
   claim if result is some(other) { waits_for(plan, bookings, lift, other) }
   claim if result is none {
     every other: Size {
-      if waits_for(plan, bookings, lift, other) { @is_clear.get(other) == true }
+      if waits_for(plan, bookings, lift, other) { is_clear.get(other) == true }
     }
   }
 
-  if plan.lifts[lift].follows is some(leader) and not @is_clear[leader] { return leader }
+  if plan.lifts[lift].follows is some(leader) and not is_clear[leader] { return leader }
   truck = try plan.lifts[lift].truck
   booking = try bookings[truck]
   edit line = @lines[booking.berth]
-  while line.first() is some(load) and @is_clear[load.lift] { _ = line.pop_front() }
+  while line.first() is some(load) and is_clear[load.lift] { _ = line.pop_front() }
   front = try line.first()
   if (front.since, front.truck) < (booking.queued_at, truck) { front.lift } else { none }
 }

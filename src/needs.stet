@@ -6,6 +6,7 @@ import ./bookings { are_loads_of, is_load_of }
 import ./followers { are_followers, has_accepted_leaders }
 import ./plan { BadPlan, Plan }
 import ./route { Route }
+import ./walk { Walk }
 
 pub spec fn needs(plan: Plan, routes: [Route], truck: Int, other: Int) -> Bool {
   opaque
@@ -42,8 +43,7 @@ pub spec fn has_order(plan: Plan, routes: [Route]) -> Bool {
   any times: List<Int> { meets_needs(plan, routes, times) }
 }
 
-// Takes the time at which each truck is first wanted, and returns when it joins the queue. Each
-// truck on the path needs the next, so the path only comes back to one if they make a ring.
+// Takes the time at which each truck is first wanted, and returns when it joins the queue.
 pub fn joining_times(
   plan: Plan,
   routes: [Route],
@@ -69,49 +69,41 @@ pub fn joining_times(
   }
 
   before = trucks_before(plan, routes, followers)
-  var times = copy wanted, path = List<Size>()
-  var is_seen = List.filled(times.size, false)
+  var times = copy wanted, walk = Walk.new(wanted.size)
 
   // For each truck, how many of its loads its time allows for.
   var counted = List<Size>.filled(times.size, 0)
-  for first in 0..times.size {
-    invariant every done in 0..first { counted[done] == loads[done].size }
+  while walk.current() is some(truck) {
     invariant allows_for_counted(plan, loads, counted, times)
     invariant has_no_needless_wait(plan, routes, loads, wanted, counted, times)
-
-    path.push(first)
-    while path.last() is some(truck) {
-      invariant allows_for_counted(plan, loads, counted, times)
-      invariant has_no_needless_wait(plan, routes, loads, wanted, counted, times)
-      invariant if path.is_empty() { counted[first] == loads[first].size } else { path[0] == first }
-      invariant every at in 1..path.size { needs(plan, routes, path[at - 1], path[at]) }
-
-      is_seen[truck] = true
-      lift = loads[truck].get(counted[truck]) else {
-        _ = path.pop()
-        continue
-      }
-
-      // The truck before it needs the rest of the chain's, so only that one has to be counted.
-      if before[lift] is some(other) and other != truck {
-        proof truck_before_is_needed(plan, routes, truck, lift, other)
-        if counted[other] < loads[other].size {
-          if is_seen[other] {
-            start = path.find(other) else panic("a truck stays on the path until it's counted")
-            proof ring_has_no_order(plan, routes, path[start..])
-            held_up = path[start..].map(member => loads[member][counted[member]])
-            fail :deadlock(held_up.max() else panic("a ring isn't empty"))
-          }
-
-          path.push(other)
-          continue
-        }
-
-        times[truck] = max(times[truck], times[other] + 1)
-      }
-
-      counted[truck] += 1
+    invariant walk.is_finished.size == loads.size
+    invariant every id, is_finished in walk.is_finished {
+      if is_finished { counted[id] == loads[id].size }
     }
+
+    invariant every at in 1..walk.path.size {
+      needs(plan, routes, walk.path[at - 1], walk.path[at])
+    }
+
+    lift = loads[truck].get(counted[truck]) else {
+      walk.finish_current()
+      continue
+    }
+
+    // The truck before it needs the rest of the chain's, so only that one has to be counted.
+    if before[lift] is some(other) and other != truck {
+      proof truck_before_is_needed(plan, routes, truck, lift, other)
+      if not walk.is_finished[other] {
+        ring = walk.step_to(other) else continue
+        proof ring_has_no_order(plan, routes, ring)
+        held_up = ring.map(member => loads[member][counted[member]])
+        fail :deadlock(held_up.max() else panic("a ring isn't empty"))
+      }
+
+      times[truck] = max(times[truck], times[other] + 1)
+    }
+
+    counted[truck] += 1
   }
 
   prove every id, own in loads {
