@@ -2,11 +2,11 @@
 
 import ./src/bay { Bay, BayReport }
 import ./src/bookings { are_true_bookings, bookings_of }
-import ./src/deadlock { find_ring, has_ring, one_berth_has_no_ring }
 import ./src/delays { Delay, delays_in }
 import ./src/draft
 import ./src/fleet { Fleet, Position, cranes_are_apart }
 import ./src/followers { are_followers, followers_of, leader_done_at }
+import ./src/jams { find_jam, has_jam, one_berth_has_no_jam }
 import ./src/needs { has_order, needs }
 import ./src/plan { BadPlan, Plan }
 import ./src/reach { is_rated }
@@ -78,7 +78,7 @@ pub data AlreadyPast { now: Int }
 // Checks the plan, routes or refuses each of its lifts, and starts those that are ready at time 0.
 export fn Day.new(plan: draft.Plan) -> Day fails BadPlan {
   // It's accepted exactly when its numbers are in range, it makes sense as a whole, no trucks need
-  // each other in a ring, and no lifts wait for each other in one.
+  // each other in a ring, and no lifts wait for each other in a jam.
   claim if succeeds {
     plan.matches(result.fleet.plan) and result.fleet.plan.is_valid()
   }
@@ -91,18 +91,20 @@ export fn Day.new(plan: draft.Plan) -> Day fails BadPlan {
         route_all(checked),
         followers_of(checked, route_all(checked)),
       ) returns booked
-      and not has_ring(checked, booked))
+      and not has_jam(checked, booked))
   claim fails :out_of_range(_) == plan.checked() fails
 
   checked = plan.checked() catch number { fail :out_of_range(number) }
   Day.of(checked)
 }
 
+// A plan whose numbers are in range is rejected for the first of these that it has: a mistake, a
+// ring of trucks that need each other, or a jam of lifts that wait for each other.
 pub fn Day.of(plan: Plan) -> Day fails BadPlan {
   claim succeeds
     == (plan.is_valid()
       and bookings_of(plan, route_all(plan), followers_of(plan, route_all(plan))) returns booked
-      and not has_ring(plan, booked))
+      and not has_jam(plan, booked))
   claim if fails problem {
     if plan.is_valid() { problem is :deadlock(_) } else { plan.validate() fails problem }
   }
@@ -117,15 +119,15 @@ pub fn Day.of(plan: Plan) -> Day fails BadPlan {
   plan.validate()
   fleet = Fleet.new(plan)
   followers = followers_of(plan, fleet.routes)
-  bookings = bookings_of(plan, fleet.routes, followers)
-  prove if plan.uses_one_berth() { not has_ring(plan, bookings) } by {
-    one_berth_has_no_ring(plan, fleet.routes, bookings)
+  bookings = bookings_of(plan, fleet.routes, followers) catch ring {
+    fail deadlock_among(ring.followers)
   }
 
-  if find_ring(plan, bookings) is some(ring) {
-    // Nothing in a ring follows its latest lift, so that one is a follower whose berth is wanted.
-    fail :deadlock(ring.max() else panic("a ring isn't empty"))
+  prove if plan.uses_one_berth() { not has_jam(plan, bookings) } by {
+    one_berth_has_no_jam(plan, fleet.routes, bookings)
   }
+
+  if find_jam(plan, bookings) is some(jam) { fail deadlock_among(jam) }
 
   reports = List.filled_by(plan.lifts.size, lift => {
     LiftReport { refusal: fleet.routes[lift].refusal, ready_at: plan.ready_at(lift) }
@@ -149,6 +151,12 @@ pub fn Day.of(plan: Plan) -> Day fails BadPlan {
   day.move_trucks()
   day.start_lifts()
   day
+}
+
+// Names the latest of the lifts. In a ring they're all followers on trucks. In a jam, nothing
+// follows the latest, so what's waited for is its berth.
+fn deadlock_among(lifts: [Size]) -> BadPlan {
+  :deadlock(lifts.max() else panic("a ring or a jam isn't empty"))
 }
 
 // Runs the day up to a time. The outcome is the same whether that's done in one call or in many.

@@ -1,8 +1,8 @@
 // Which trucks need a berth, and from when.
 
 import ./followers { are_followers, has_accepted_leaders }
-import ./needs { has_order, joining_times, needed_truck_has_load, needs }
-import ./plan { BadPlan, Plan, Truck }
+import ./needs { Ring, has_order, joining_times, needed_truck_has_load, needs }
+import ./plan { Plan, Truck }
 import ./route { Route }
 import ./units { Time }
 
@@ -99,13 +99,11 @@ pub spec fn is_ahead(bookings: [Booking?], first: Int, second: Int) -> Bool {
 }
 
 // Returns each truck's booking. One that's unloaded at the kerb, or has no accepted load, has none.
-// It fails if some trucks need each other in a ring.
 pub fn bookings_of(plan: Plan, routes: [Route], followers: [List<Size>]) -> List<Booking?>
-    fails BadPlan {
+    fails Ring {
   proved require plan.is_valid(), has_accepted_leaders(plan, routes)
   proved require are_followers(plan, routes, followers)
 
-  claim if fails problem { problem is :deadlock(_) }
   claim succeeds == has_order(plan, routes)
   claim if succeeds { are_true_bookings(plan, routes, result) }
 

@@ -4,9 +4,15 @@ part needs_proofs
 
 import ./bookings { are_loads_of, is_load_of }
 import ./followers { are_followers, has_accepted_leaders }
-import ./plan { BadPlan, Plan }
+import ./plan { Plan }
 import ./route { Route }
 import ./walk { Walk }
+
+// Some trucks that each need the next, and the last the first.
+pub data Ring {
+  // For each of those trucks, the lift that makes it need the next.
+  followers: List<Size>,
+}
 
 pub spec fn needs(plan: Plan, routes: [Route], truck: Int, other: Int) -> Bool {
   opaque
@@ -50,14 +56,13 @@ pub fn joining_times(
   followers: [List<Size>],
   loads: [List<Size>],
   wanted: [Int],
-) -> List<Int> fails BadPlan {
+) -> List<Int> fails Ring {
   proved require plan.is_valid(), has_accepted_leaders(plan, routes)
   proved require are_followers(plan, routes, followers)
   proved require loads.size == plan.trucks.size, wanted.size == plan.trucks.size
   proved require every truck, own in loads { are_loads_of(plan, routes, truck, own) }
 
   claim succeeds == has_order(plan, routes)
-  claim if fails problem { problem is :deadlock(_) }
   claim if succeeds { meets_needs(plan, routes, result) }
   claim if succeeds {
     every truck, time in result {
@@ -96,8 +101,7 @@ pub fn joining_times(
       if not walk.is_finished[other] {
         ring = walk.step_to(other) else continue
         proof ring_has_no_order(plan, routes, ring)
-        held_up = ring.map(member => loads[member][counted[member]])
-        fail :deadlock(held_up.max() else panic("a ring isn't empty"))
+        fail Ring { followers: ring.map(member => loads[member][counted[member]]) }
       }
 
       times[truck] = max(times[truck], times[other] + 1)

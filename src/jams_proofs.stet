@@ -1,42 +1,42 @@
 // Why a day with one berth always ends, once its trucks queue after those that they need.
 
-part of deadlock
+part of jams
 
-pub proof fn one_berth_has_no_ring(plan: Plan, routes: [Route], bookings: [Booking?]) {
+pub proof fn one_berth_has_no_jam(plan: Plan, routes: [Route], bookings: [Booking?]) {
   require plan.is_valid(), plan.uses_one_berth(), are_true_bookings(plan, routes, bookings)
 
-  claim not has_ring(plan, bookings)
+  claim not has_jam(plan, bookings)
 
-  prove every ring: List<Size> {
-    if is_ring(plan, bookings, ring) { not ring.has(ring[0]) }
+  prove every jam: List<Size> {
+    if is_jam(plan, bookings, jam) { not jam.has(jam[0]) }
   } by {
-    lift_is_in_no_ring(plan, routes, bookings, ring, ring[0])
+    lift_is_in_no_jam(plan, routes, bookings, jam, jam[0])
   }
 }
 
-proof fn lift_is_in_no_ring(
+proof fn lift_is_in_no_jam(
   plan: Plan,
   routes: [Route],
   bookings: [Booking?],
-  ring: [Size],
+  jam: [Size],
   lift: Size,
 ) {
   require plan.is_valid(), plan.uses_one_berth(), are_true_bookings(plan, routes, bookings)
-  require is_ring(plan, bookings, ring)
+  require is_jam(plan, bookings, jam)
   decreases lift
 
-  claim not ring.has(lift)
+  claim not jam.has(lift)
 
   if plan.lifts.get(lift)?.follows is some(leader) {
-    lift_is_in_no_ring(plan, routes, bookings, ring, leader)
+    lift_is_in_no_jam(plan, routes, bookings, jam, leader)
   }
 
   prove every truck in 0..bookings.size {
     every load in 0..plan.lifts.size {
-      if is_booked_load(bookings, truck, load) { not ring.has(load) }
+      if is_booked_load(bookings, truck, load) { not jam.has(load) }
     }
   } by {
-    chain_is_in_no_ring(plan, routes, bookings, ring, truck, load, load)
+    chain_is_in_no_jam(plan, routes, bookings, jam, truck, load, load)
   }
 }
 
@@ -46,19 +46,17 @@ spec fn is_booked_load(bookings: [Booking?], truck: Int, load: Size) -> Bool {
 
 // `lift` is the load, or one that comes before it in its chain. So it only waits for the lift that
 // it follows, and for trucks that are ahead of the load's.
-proof fn chain_is_in_no_ring(
+proof fn chain_is_in_no_jam(
   plan: Plan,
   routes: [Route],
   bookings: [Booking?],
-  ring: [Size],
+  jam: [Size],
   truck: Size,
   load: Size,
   lift: Size,
 ) {
   require plan.is_valid(), plan.uses_one_berth(), are_true_bookings(plan, routes, bookings)
-  require is_ring(plan, bookings, ring),
-    is_booked_load(bookings, truck, load),
-    lift < plan.lifts.size
+  require is_jam(plan, bookings, jam), is_booked_load(bookings, truck, load), lift < plan.lifts.size
   require every other in 0..bookings.size {
     if plan.brings(other, lift) or follows_load_of(plan, lift, other) {
       other == truck or follows_load_of(plan, load, other)
@@ -67,10 +65,10 @@ proof fn chain_is_in_no_ring(
 
   decreases (max(bookings[truck]?.queued_at else 0, 0), truck, lift)
 
-  claim not ring.has(lift)
+  claim not jam.has(lift)
 
   if plan.lifts[lift].follows is some(leader) {
-    chain_is_in_no_ring(plan, routes, bookings, ring, truck, load, leader)
+    chain_is_in_no_jam(plan, routes, bookings, jam, truck, load, leader)
   }
 
   if plan.lifts[lift].truck is some(own) and own != truck and bookings[own] is not none {
@@ -80,10 +78,10 @@ proof fn chain_is_in_no_ring(
   prove every ahead in 0..bookings.size {
     every other in 0..plan.lifts.size {
       if is_ahead(bookings, ahead, truck) and is_booked_load(bookings, ahead, other) {
-        not ring.has(other)
+        not jam.has(other)
       }
     }
   } by {
-    chain_is_in_no_ring(plan, routes, bookings, ring, ahead, other, other)
+    chain_is_in_no_jam(plan, routes, bookings, jam, ahead, other, other)
   }
 }

@@ -1,8 +1,8 @@
-// Finds out whether a day could never end. A follower's truck holds its berth while it waits, and
-// the lift that it follows may be on a truck that's kept from another berth in the same way. The
-// order of each berth's trucks is fixed by their bookings, so this is known before the day begins.
+// Finds a jam, which is some lifts that wait for each other. A follower's truck holds its berth
+// while it waits, and the lift that it follows may be on a truck that's kept from another berth in
+// the same way. Each berth's line is fixed by the bookings, so this is known before the day begins.
 
-part deadlock_proofs
+part jams_proofs
 
 import ./bookings { Booking, are_true_bookings, is_ahead }
 import ./needs { follows_load_of, needs }
@@ -28,16 +28,16 @@ spec fn waits_for(plan: Plan, bookings: [Booking?], lift: Size, other: Size) -> 
 }
 
 // Each of the lifts waits for another of them, so none can ever start.
-spec fn is_ring(plan: Plan, bookings: [Booking?], lifts: [Size]) -> Bool {
+spec fn is_jam(plan: Plan, bookings: [Booking?], lifts: [Size]) -> Bool {
   lifts.size > 0 and every lift in lifts {
     any other in lifts { waits_for(plan, bookings, lift, other) }
   }
 }
 
-pub spec fn has_ring(plan: Plan, bookings: [Booking?]) -> Bool {
+pub spec fn has_jam(plan: Plan, bookings: [Booking?]) -> Bool {
   opaque
 
-  any lifts: List<Size> { is_ring(plan, bookings, lifts) }
+  any lifts: List<Size> { is_jam(plan, bookings, lifts) }
 }
 
 // The lines are in order, and have every load that isn't clear.
@@ -68,30 +68,30 @@ spec fn Queued.is_booked_for(self, berth: Int, bookings: [Booking?]) -> Bool {
     and booking.loads.has(@lift)
 }
 
-spec fn has_cleared_no_ring(plan: Plan, bookings: [Booking?], is_clear: [Bool]) -> Bool {
-  every ring: List<Size> {
-    if is_ring(plan, bookings, ring) {
-      every lift in ring { is_clear.get(lift) != true }
+spec fn has_cleared_no_jam(plan: Plan, bookings: [Booking?], is_clear: [Bool]) -> Bool {
+  every jam: List<Size> {
+    if is_jam(plan, bookings, jam) {
+      every lift in jam { is_clear.get(lift) != true }
     }
   }
 }
 
 // Returns some lifts that each wait for the next, and the last for the first, if there are any.
-pub fn find_ring(plan: Plan, bookings: [Booking?]) -> List<Size>? {
-  claim if result is some(ring) { is_ring(plan, bookings, ring) }
-  claim (result is not none) == has_ring(plan, bookings)
+pub fn find_jam(plan: Plan, bookings: [Booking?]) -> List<Size>? {
+  claim if result is some(jam) { is_jam(plan, bookings, jam) }
+  claim (result is not none) == has_jam(plan, bookings)
 
   // A lift is finished once it's known that it will get its turn.
   var search = Search.new(plan, bookings), walk = Walk.new(plan.lifts.size)
   while walk.current() is some(lift) {
     invariant search.is_for(plan, bookings, walk.is_finished)
-    invariant has_cleared_no_ring(plan, bookings, walk.is_finished)
+    invariant has_cleared_no_jam(plan, bookings, walk.is_finished)
     invariant every at in 1..walk.path.size {
       waits_for(plan, bookings, walk.path[at - 1], walk.path[at])
     }
 
     if search.lift_in_the_way(plan, bookings, walk.is_finished, lift) is some(other) {
-      if walk.step_to(other) is some(ring) { return ring }
+      if walk.step_to(other) is some(jam) { return jam }
     } else {
       walk.finish_current()
     }
