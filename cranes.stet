@@ -7,6 +7,7 @@ import ./src/draft
 import ./src/fleet { Fleet, Position, cranes_are_apart }
 import ./src/followers { are_followers, followers_of, leader_done_at }
 import ./src/jams { find_jam, has_jam, one_berth_has_no_jam }
+import ./src/lines { lines_of }
 import ./src/needs { has_order, needs }
 import ./src/plan { BadPlan, Plan }
 import ./src/reach { is_rated }
@@ -127,13 +128,14 @@ pub fn Day.of(plan: Plan) -> Day fails BadPlan {
     one_berth_has_no_jam(plan, fleet.routes, bookings)
   }
 
-  if find_jam(plan, bookings) is some(jam) { fail deadlock_among(jam) }
+  lines = lines_of(plan.berths.size, bookings)
+  if find_jam(plan, bookings, lines) is some(jam) { fail deadlock_among(jam) }
 
   reports = List.filled_by(plan.lifts.size, lift => {
     LiftReport { refusal: fleet.routes[lift].refusal, ready_at: plan.ready_at(lift) }
   })
 
-  bay = Bay.new(plan.berths, plan.gate_closures, bookings)
+  bay = Bay.new(plan.berths, plan.gate_closures, bookings, lines)
   backlogs = backlogs_of(fleet, reports)
   last_arrival = plan.trucks.map(truck => truck.arrives_at).max() else 0
   var day = Day {

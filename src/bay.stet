@@ -1,6 +1,7 @@
 // Lets trucks through the gate, along the lane and into their berths, in turn.
 
 import ./bookings { Booking, is_ahead }
+import ./lines { Line, Queued, are_whole_lines, is_line_for }
 import ./plan { Berth }
 import ./stoppages { Stoppage, is_in_stoppage }
 import ./visit { Visit, has_come }
@@ -31,14 +32,14 @@ pub type Bay {
   // For each berth, the truck that holds it.
   pub readonly holders: List<Size?>,
   // For each berth, the trucks that have yet to drive in, in order. Some may not be queuing yet.
-  expected: List<Deque<Turn>>,
+  lines: List<Line>,
   pub readonly lane: Drive?,
 }
   claim every method {
     @berths == old @berths and @closures == old @closures and identical(@bookings, old @bookings)
   }
   claim @visits.size == @bookings.size
-  claim @holders.size == @berths.size and @expected.size == @berths.size
+  claim @holders.size == @berths.size and @lines.size == @berths.size
   claim every closure in @closures { closure.from <= closure.until }
   claim every truck in 0..@visits.size { @is_tracked(truck) }
   claim every berth, holder in @holders {
@@ -48,7 +49,10 @@ pub type Bay {
     @is_booked(drive.truck, drive.berth)
       and @visits[drive.truck].drive_ends_at(@berths[drive.berth]) == drive.ends_at
   }
-  claim every berth, turns in @expected { @is_line_for(berth, turns.items()) }
+  claim every berth, line in @lines {
+    is_line_for(berth, @bookings, line.items())
+      and every place in line.items() { @visits[place.truck].drive_in_at is none }
+  }
   // Nobody drives in until everyone who was ahead of it for that berth has left.
   claim every truck, visit in @visits {
     every other, earlier in @visits {
@@ -77,24 +81,8 @@ spec fn Bay.is_tracked(self, truck: Int) -> Bool {
       @lane is some(drive) and drive.truck == truck
     })
     and if visit.drive_in_at is none {
-      any turn in @expected[booking.berth].items() { turn.truck == truck }
+      any place in @lines[booking.berth].items() { place.truck == truck }
     }
-}
-
-spec fn Bay.is_line_for(self, berth: Int, turns: [Turn]) -> Bool {
-  every at, turn in turns {
-    turn.is_booked_for(berth, @bookings)
-      and @visits[turn.truck].drive_in_at is none
-      and every earlier in 0..at { turns[earlier] < turn }
-  }
-}
-
-spec fn Turn.is_booked_for(self, berth: Int, bookings: [Booking?]) -> Bool {
-  bookings.get(@truck) is some(some(booking))
-    and @is_going_in
-    and @since == booking.queued_at
-    and @berth == booking.berth
-    and @berth == berth
 }
 
 // The truck's place in the order for the lane, if only that or the gate could keep it from driving.
@@ -115,35 +103,18 @@ pub spec fn Bay.is_at(self, now: Int) -> Bool {
     and if @lane is some(drive) { now <= drive.ends_at }
 }
 
-pub fn Bay.new(berths: [Berth], closures: [Stoppage], take bookings: List<Booking?>) -> Bay {
+pub fn Bay.new(
+  berths: [Berth],
+  closures: [Stoppage],
+  take bookings: List<Booking?>,
+  take lines: List<Line>,
+) -> Bay {
   proved require every closure in closures { closure.from <= closure.until }
-  proved require every entry in bookings {
-    if entry is some(booking) { booking.berth < berths.size }
-  }
+  proved require lines.size == berths.size, are_whole_lines(bookings, lines)
 
   claim result.berths == berths and result.closures == closures
   claim identical(result.bookings, old bookings)
   claim result.lane is none and every visit in result.visits { visit == Visit {} }
-
-  var turns = List.filled(berths.size, List<Turn>())
-  for truck, entry in bookings {
-    invariant every id, own in turns {
-      every at, turn in own {
-        turn.is_booked_for(id, bookings)
-          and turn.truck < truck
-          and every earlier in 0..at { own[earlier].truck != turn.truck }
-      }
-    }
-
-    invariant every done in 0..truck {
-      if bookings[done] is some(booking) {
-        any turn in turns[booking.berth] { turn.truck == done }
-      }
-    }
-
-    Booking { berth, queued_at, .. } = entry else continue
-    turns[berth].push(Turn { is_going_in: true, since: queued_at, truck, berth })
-  }
 
   Bay {
     berths,
@@ -151,7 +122,7 @@ pub fn Bay.new(berths: [Berth], closures: [Stoppage], take bookings: List<Bookin
     visits: List.filled(bookings.size, Visit {}),
     bookings,
     holders: List<Size?>.filled(berths.size, none),
-    expected: turns.map(own => Deque.of(own.sorted())),
+    lines,
     lane: none,
   }
 }
@@ -218,7 +189,7 @@ pub fn Bay.start_drive(edit self, now: Int) {
   Turn { is_going_in, since, truck, berth } = @next_turn() else return
   if now < since or @is_gate_shut(now) { return }
   if is_going_in {
-    _ = @expected[berth].pop_front()
+    _ = @lines[berth].pop_front()
     @holders[berth] = truck
     @visits[truck].drive_in_at = now
     @lane = Drive { truck, berth, ends_at: now + @berths[berth].drive_in_seconds }
@@ -246,20 +217,20 @@ pub fn Bay.is_finished(self) -> Bool {
   claim result
     == every truck, visit in @visits { @bookings[truck] is none or visit.left_at is not none }
 
-  @holders.all(holder => holder is none) and @expected.all(turns => turns.is_empty())
+  @holders.all(holder => holder is none) and @lines.all(line => line.is_empty())
 }
 
 pub fn Bay.report(self, now: Int) -> BayReport {
-  var queue = List<Turn>()
-  for turns in @expected {
-    for turn in turns {
-      if turn.since > now { break }
-      queue.push(turn)
+  var queue = List<Queued>()
+  for line in @lines {
+    for place in line {
+      if place.since > now { break }
+      queue.push(place)
     }
   }
 
   queue.sort()
-  BayReport { berths: @holders, lane: @lane?.truck, queue: queue.map(turn => turn.truck) }
+  BayReport { berths: @holders, lane: @lane?.truck, queue: queue.map(place => place.truck) }
 }
 
 // Each berth has at most one truck that could be the next to use the free lane.
@@ -279,6 +250,10 @@ fn Bay.next_turn(self) -> Turn? {
 }
 
 fn Bay.turn_at(self, berth: Size) -> Turn? {
-  truck = @holders[berth] else return @expected[berth].first()
+  truck = @holders[berth] else {
+    first = try @lines[berth].first()
+    return Turn { is_going_in: true, since: first.since, truck: first.truck, berth }
+  }
+
   Turn { is_going_in: false, since: try @visits[truck].emptied_at, truck, berth }
 }

@@ -1,10 +1,12 @@
 import ./fixtures { two_berths }
+import ./lines { lines_of }
 
 // Takes each truck's berth, and when it joins the queue.
 fn bay_of(trucks: [(Size, Int)], closures: [(Int, Int)] = []) -> Bay {
   var bookings = List<Booking?>()
   for (berth, queued_at) in trucks { bookings.push(Booking { berth, queued_at, loads: [] }) }
-  Bay.new(two_berths, closures.map(((from, until)) => Stoppage { from, until }), bookings)
+  lines = lines_of(two_berths.size, bookings)
+  Bay.new(two_berths, closures.map(((from, until)) => Stoppage { from, until }), bookings, lines)
 }
 
 // Runs until nothing more can happen without a crane.

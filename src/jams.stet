@@ -5,18 +5,19 @@
 part jams_proofs
 
 import ./bookings { Booking, are_true_bookings, is_ahead }
+import ./lines { Line, Queued, are_whole_lines, is_line_for }
 import ./needs { follows_load_of, needs }
 import ./plan { Plan }
 import ./route { Route }
 import ./walk { Walk }
 
-// An accepted load, with its truck's place in the queue. The least goes first.
-data Queued { since: Int, truck: Size, lift: Size }
-
-Queued is Ordered
-
-// For each berth, its loads in order. Those that will get their turn are dropped from the front.
-type Search { lines: List<Deque<Queued>> }
+// How far along each berth's line the loads are known to be clear, or sure to get their turn.
+type Search {
+  // A truck is dropped from the front once all of its loads are clear.
+  lines: List<Line>,
+  // For each truck, how many of its first loads are clear.
+  cleared: List<Size>,
+}
 
 // A lift waits for the one that it follows, and for each load that's ahead of it for a berth.
 spec fn waits_for(plan: Plan, bookings: [Booking?], lift: Size, other: Size) -> Bool {
@@ -40,32 +41,19 @@ pub spec fn has_jam(plan: Plan, bookings: [Booking?]) -> Bool {
   any lifts: List<Size> { is_jam(plan, bookings, lifts) }
 }
 
-// The lines are in order, and have every load that isn't clear.
-spec fn Search.is_for(self, plan: Plan, bookings: [Booking?], is_clear: [Bool]) -> Bool {
-  is_clear.size == plan.lifts.size
-    and every berth, line in @lines { is_line(bookings, berth, line.items()) }
+// The lines are in order, and have every truck with a load that isn't clear.
+spec fn Search.is_for(self, bookings: [Booking?], is_clear: [Bool]) -> Bool {
+  @cleared.size == bookings.size
+    and every berth, line in @lines { is_line_for(berth, bookings, line.items()) }
     and every truck, entry in bookings {
       if entry is some(booking) {
-        every lift in booking.loads {
+        booking.berth < @lines.size and every at, lift in booking.loads {
           is_clear.get(lift) == true
-            or (booking.berth < @lines.size and @lines[booking.berth].items()
-              .has(Queued { since: booking.queued_at, truck, lift }))
+            or (at >= @cleared[truck]
+              and any place in @lines[booking.berth].items() { place.truck == truck })
         }
       }
     }
-}
-
-spec fn is_line(bookings: [Booking?], berth: Int, loads: [Queued]) -> Bool {
-  every at, load in loads {
-    load.is_booked_for(berth, bookings) and every earlier in 0..at { loads[earlier] <= load }
-  }
-}
-
-spec fn Queued.is_booked_for(self, berth: Int, bookings: [Booking?]) -> Bool {
-  bookings.get(@truck) is some(some(booking))
-    and booking.berth == berth
-    and booking.queued_at == @since
-    and booking.loads.has(@lift)
 }
 
 spec fn has_cleared_no_jam(plan: Plan, bookings: [Booking?], is_clear: [Bool]) -> Bool {
@@ -77,14 +65,18 @@ spec fn has_cleared_no_jam(plan: Plan, bookings: [Booking?], is_clear: [Bool]) -
 }
 
 // Returns some lifts that each wait for the next, and the last for the first, if there are any.
-pub fn find_jam(plan: Plan, bookings: [Booking?]) -> List<Size>? {
+pub fn find_jam(plan: Plan, bookings: [Booking?], lines: [Line]) -> List<Size>? {
+  proved require are_whole_lines(bookings, lines)
+
   claim if result is some(jam) { is_jam(plan, bookings, jam) }
   claim (result is not none) == has_jam(plan, bookings)
 
-  // A lift is finished once it's known that it will get its turn.
-  var search = Search.new(plan, bookings), walk = Walk.new(plan.lifts.size)
+  var search = Search { lines, cleared: List<Size>.filled(bookings.size, 0) }
+
+  // The walk finishes a lift once it's known to be clear.
+  var walk = Walk.new(plan.lifts.size)
   while walk.current() is some(lift) {
-    invariant search.is_for(plan, bookings, walk.is_finished)
+    invariant search.is_for(bookings, walk.is_finished)
     invariant has_cleared_no_jam(plan, bookings, walk.is_finished)
     invariant every at in 1..walk.path.size {
       waits_for(plan, bookings, walk.path[at - 1], walk.path[at])
@@ -100,34 +92,6 @@ pub fn find_jam(plan: Plan, bookings: [Booking?]) -> List<Size>? {
   none
 }
 
-fn Search.new(plan: Plan, bookings: [Booking?]) -> Search {
-  claim result.is_for(plan, bookings, plan.lifts.map(_ => false))
-
-  var loads = List.filled(plan.berths.size, List<Queued>())
-  for truck, entry in bookings {
-    invariant every berth, line in loads {
-      every load in line { load.is_booked_for(berth, bookings) }
-    }
-
-    invariant every done in 0..truck {
-      if bookings[done] is some(earlier) {
-        earlier.berth < loads.size and every lift in earlier.loads {
-          loads[earlier.berth].has(Queued { since: earlier.queued_at, truck: done, lift })
-        }
-      }
-    }
-
-    booking = entry else continue
-    loads[booking.berth] += booking.loads.map(lift => Queued {
-      since: booking.queued_at,
-      truck,
-      lift,
-    })
-  }
-
-  Search { lines: loads.map(line => Deque.of(line.sorted())) }
-}
-
 // Returns one that the lift waits for, and that isn't known to be clear.
 fn Search.lift_in_the_way(
   edit self,
@@ -136,9 +100,9 @@ fn Search.lift_in_the_way(
   is_clear: [Bool],
   lift: Size,
 ) -> Size? {
-  proved require @is_for(plan, bookings, is_clear)
+  proved require @is_for(bookings, is_clear)
 
-  claim @is_for(plan, bookings, is_clear)
+  claim @is_for(bookings, is_clear)
   claim if result is some(other) { waits_for(plan, bookings, lift, other) }
   claim if result is none {
     every other: Size {
@@ -150,7 +114,14 @@ fn Search.lift_in_the_way(
   truck = try plan.lifts[lift].truck
   booking = try bookings[truck]
   edit line = @lines[booking.berth]
-  while line.first() is some(load) and is_clear[load.lift] { _ = line.pop_front() }
-  front = try line.first()
-  if (front.since, front.truck) < (booking.queued_at, truck) { front.lift } else { none }
+  while line.first() is some(front) and front < (Queued { since: booking.queued_at, truck }) {
+    ahead = bookings[front.truck] else panic("only a truck with a booking is in a line")
+    match ahead.loads.get(@cleared[front.truck]) {
+      none => _ = line.pop_front()
+      some(load) if is_clear[load] => @cleared[front.truck] += 1
+      some(load) => return load
+    }
+  }
+
+  none
 }
