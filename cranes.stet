@@ -1,23 +1,24 @@
 // Rehearses a day of lifts for tower cranes that share airspace.
 
+import ./src/backlogs { backlogs_of, is_accounted_for, is_backlog, release_hold }
 import ./src/bay { Bay, BayReport }
 import ./src/bookings { are_true_bookings, bookings_of }
 import ./src/delays { Delay, delays_in }
 import ./src/draft
 import ./src/fleet { Fleet, Position, cranes_are_apart }
-import ./src/followers { are_followers, followers_of, leader_done_at }
+import ./src/followers { are_followers, followers_of }
 import ./src/jams { find_jam, has_jam, one_berth_has_no_jam }
 import ./src/lines { lines_of }
 import ./src/needs { has_order, needs }
 import ./src/plan { BadPlan, Plan }
 import ./src/reach { is_rated }
-import ./src/reports { LiftReport, TruckReport, is_true_truck_report, truck_reports }
+import ./src/readiness { have_true_ready_times, turn_order }
+import ./src/reports {
+  LiftReport, TruckReport, is_emptied_on_time, is_true_truck_report, truck_reports,
+}
 import ./src/routing { route_all }
 import ./src/stoppages { steady_weather_adds_up }
-import ./src/timekeeping {
-  has_true_times, is_accounted_for, is_backlog, is_held, is_on_time, is_true_report, is_up_to_date,
-}
-import ./src/unloading { has_true_ready_time, is_emptied_on_time }
+import ./src/timekeeping { has_true_times, is_on_time, is_true_report, is_up_to_date }
 import ./src/visit { Visit, has_come }
 import ./src/waits { Cause, Wait, WaitLog, cranes_in_the_way }
 
@@ -27,8 +28,7 @@ pub type Day {
   bay: Bay,
   clock: Int,
   last_arrival: Int,
-  // For each crane, the lifts that it hasn't started, in the order that it will take them. A lift
-  // isn't added while its truck has yet to be berthed, or the lift that it follows to be done.
+  // For each crane.
   backlogs: List<Deque<Size>>,
   // For each lift, the accepted lifts that follow it.
   followers: List<List<Size>>,
@@ -59,15 +59,7 @@ pub type Day {
   claim @bay.is_at(@clock)
   claim are_followers(@fleet.plan, @fleet.routes, @followers)
   // Lifts wait for their trucks and for the lifts that they follow, and trucks for their lifts.
-  claim every lift, report in @reports {
-    has_true_ready_time(
-      @fleet.plan,
-      @bay.visits,
-      lift,
-      report,
-      leader_done_at(@fleet.plan, @reports, lift),
-    )
-  }
+  claim have_true_ready_times(@fleet.plan, @bay.visits, @reports)
   claim every report in @reports { (report.lifted_at else @clock) <= @clock }
   claim every truck, visit in @bay.visits {
     is_emptied_on_time(@fleet.plan, @reports, truck, visit.emptied_at)
@@ -136,7 +128,7 @@ pub fn Day.of(plan: Plan) -> Day fails BadPlan {
   })
 
   bay = Bay.new(plan.berths, plan.gate_closures, bookings, lines)
-  backlogs = backlogs_of(fleet, reports)
+  backlogs = backlogs_of(fleet, bay.visits, reports)
   last_arrival = plan.trucks.map(truck => truck.arrives_at).max() else 0
   var day = Day {
     fleet,
@@ -307,145 +299,6 @@ export fn Day.waits(self) -> List<Wait> { @log.waits }
 // reported up to now.
 export fn Day.delays(self) -> List<Delay> { delays_in(@bay, @clock) }
 
-// Returns each crane's accepted lifts that need no berth and follow nothing, in their order.
-fn backlogs_of(fleet: Fleet, reports: [LiftReport]) -> List<Deque<Size>> {
-  proved require reports.size == fleet.plan.lifts.size,
-    reports.all(report => report.started_at is none and report.completed_at is none)
-
-  spec visits = fleet.plan.trucks.map(_ => Visit {})
-
-  claim result.size == fleet.plan.cranes.size
-  claim every lift in 0..reports.size { is_accounted_for(fleet, visits, reports, result, lift) }
-  claim every crane, backlog in result {
-    is_backlog(fleet, visits, reports, crane, backlog.items())
-  }
-
-  var in_turn = List<Size>.filled_by(reports.size, lift => lift)
-  in_turn.sort_by(lift => turn_order(reports, lift))
-
-  var backlogs = List.filled(fleet.plan.cranes.size, Deque<Size>())
-  for at, lift in in_turn {
-    invariant every done in 0..at {
-      is_accounted_for(fleet, visits, reports, backlogs, in_turn[done])
-    }
-
-    invariant every backlog in backlogs {
-      every added in backlog.items() {
-        every later in at..in_turn.size { in_turn[later] != added }
-      }
-    }
-
-    request = fleet.plan.lifts[lift]
-    if reports[lift].refusal is none
-        and fleet.plan.berth_of(lift) is none
-        and request.follows is none {
-      backlogs[request.crane].push_back(lift)
-    }
-  }
-
-  backlogs
-}
-
-// Records that something that these lifts waited for has just happened. Each joins its crane's
-// backlog, unless it's still waiting for its truck or for the lift that it follows.
-fn end_wait(
-  fleet: Fleet,
-  visits: [Visit],
-  edit reports: List<LiftReport>,
-  edit backlogs: List<Deque<Size>>,
-  lifts: [Size],
-  now: Int,
-) {
-  proved require reports.size == fleet.plan.lifts.size, visits.size == fleet.plan.trucks.size
-  proved require backlogs.size == fleet.plan.cranes.size
-  proved require every crane, backlog in backlogs {
-    is_backlog(fleet, visits, reports, crane, backlog.items())
-  }
-
-  proved require every at, lift in lifts {
-    lift < reports.size
-      and reports[lift].started_at is none
-      and reports[lift].refusal is none
-      and every earlier in 0..at { lifts[earlier] != lift }
-      and every backlog in backlogs { not backlog.items().has(lift) }
-  }
-
-  claim reports.size == old reports.size and backlogs.size == old backlogs.size
-  claim every id, report in reports {
-    spec was = (old reports)[id]
-    report == LiftReport {
-      ..was,
-      ready_at: if any lift in lifts { lift == id } {
-        max(was.ready_at, now)
-      } else {
-        was.ready_at
-      },
-    }
-  }
-
-  claim every crane, backlog in backlogs {
-    is_backlog(fleet, visits, reports, crane, backlog.items())
-  }
-
-  claim every crane, backlog in backlogs {
-    every kept in (old backlogs)[crane].items() { backlog.items().has(kept) }
-  }
-
-  claim every lift in lifts {
-    is_held(fleet.plan, visits, reports, lift)
-      or backlogs[fleet.plan.lifts[lift].crane].items().has(lift)
-  }
-
-  for at, lift in lifts {
-    invariant reports.size == old reports.size and backlogs.size == old backlogs.size
-    invariant every id, report in reports {
-      spec was = (old reports)[id]
-      report == LiftReport {
-        ..was,
-        ready_at: if any done in 0..at { lifts[done] == id } {
-          max(was.ready_at, now)
-        } else {
-          was.ready_at
-        },
-      }
-    }
-
-    invariant every done in lifts[..at] {
-      is_held(fleet.plan, visits, old reports, done)
-        or backlogs[fleet.plan.lifts[done].crane].items().has(done)
-    }
-
-    invariant every backlog in backlogs {
-      every added in backlog.items() {
-        every later in at..lifts.size { lifts[later] != added }
-      }
-    }
-
-    reports[lift].ready_at = max(reports[lift].ready_at, now)
-    request = fleet.plan.lifts[lift]
-    if not is_held_back(fleet.plan, visits, reports, lift) {
-      insert_in_turn(edit backlogs[request.crane], reports, lift)
-    }
-  }
-}
-
-fn is_held_back(plan: Plan, visits: [Visit], reports: [LiftReport], lift: Size) -> Bool {
-  request = plan.lifts[lift]
-  (request.follows is some(leader) and reports[leader].completed_at is none)
-    or (request.truck is some(truck)
-      and plan.berth_of(lift) is not none
-      and visits[truck].berthed_at is none)
-}
-
-fn insert_in_turn(edit backlog: Deque<Size>, reports: [LiftReport], lift: Size) {
-  turn = turn_order(reports, lift)
-  ahead = backlog.size.partition_point(at => turn_order(reports, backlog[at]) < turn)
-  backlog.insert(ahead, lift)
-}
-
-// Lifts that could start together go in the order that they became ready, and then the plan's.
-fn turn_order(reports: [LiftReport], lift: Size) -> (Int, Int) { (reports[lift].ready_at, lift) }
-
 // Whether the weather stays as it is until this time, no crane passes the end of its stage, and no
 // truck the end of its drive.
 spec fn Day.can_step_to(self, time: Int) -> Bool {
@@ -560,15 +413,7 @@ fn Day.run_until(edit self, time: Int) {
       is_backlog(@fleet, @bay.visits, @reports, id, backlog.items())
     }
 
-    invariant every lift, report in @reports {
-      has_true_ready_time(
-        @fleet.plan,
-        @bay.visits,
-        lift,
-        report,
-        leader_done_at(@fleet.plan, @reports, lift),
-      )
-    }
+    invariant have_true_ready_times(@fleet.plan, @bay.visits, @reports)
 
     invariant every lift, report in @reports {
       if (old @reports)[lift].lifted_at is some(lifted) {
@@ -593,7 +438,7 @@ fn Day.run_until(edit self, time: Int) {
     @reports[work.lift].record(@fleet.work(crane)?.phase, time, is_paused: ends_paused)
     prove has_true_times(@fleet, work.lift, @reports[work.lift])
     if @reports[work.lift].completed_at == time {
-      end_wait(@fleet, @bay.visits, edit @reports, edit @backlogs, @followers[work.lift], time)
+      release_hold(@fleet, @bay.visits, edit @reports, edit @backlogs, @followers[work.lift], time)
     }
   }
 
@@ -625,7 +470,7 @@ fn Day.truck_just_emptied_by(self, crane: Size) -> Size? {
 fn Day.end_drive(edit self) {
   truck = @bay.end_drive(@clock) else return
   booking = @bay.bookings[truck] else panic("only a truck with a booking drives in")
-  end_wait(@fleet, @bay.visits, edit @reports, edit @backlogs, booking.loads, @clock)
+  release_hold(@fleet, @bay.visits, edit @reports, edit @backlogs, booking.loads, @clock)
 }
 
 fn Day.start_lifts(edit self) {

@@ -1,17 +1,7 @@
 // Which lifts follow which others, and which are refused because of that.
 
 import ./plan { Lift, Plan }
-import ./reports { LiftReport }
 import ./route { Route }
-
-pub spec fn awaits_leader(plan: Plan, reports: [LiftReport], lift: Int) -> Bool {
-  plan.lifts.get(lift)?.follows is not none and leader_done_at(plan, reports, lift) is none
-}
-
-// When the lift that it follows was done, if there is one and it has been.
-pub spec fn leader_done_at(plan: Plan, reports: [LiftReport], lift: Int) -> Int? {
-  reports.get(try plan.lifts.get(lift)?.follows)?.completed_at
-}
 
 // Each lift's list has just its accepted followers, with none twice.
 pub spec fn are_followers(plan: Plan, routes: [Route], followers: [List<Size>]) -> Bool {

@@ -5,7 +5,7 @@ import ./crane { Phase }
 import ./plan { Plan }
 import ./route { Refusal }
 import ./units { Time }
-import ./visit { Visit }
+import ./visit { Visit, has_come }
 
 pub data LiftReport {
   // A refused lift is never started.
@@ -111,6 +111,19 @@ pub spec fn is_true_truck_report(
     report.visit() == Visit { left_at: report.left_at }
       and is_true_stay(plan, lifts, truck, report, now)
   }
+}
+
+// If the truck has been emptied, that was just when its last accepted load was lifted off.
+pub spec fn is_emptied_on_time(
+  plan: Plan,
+  reports: [LiftReport],
+  truck: Int,
+  emptied_at: Int?,
+) -> Bool {
+  time = emptied_at else return true
+  every lift, report in reports {
+    if plan.brings(truck, lift) and report.refusal is none { has_come(report.lifted_at, time) }
+  } and any lift, report in reports { plan.brings(truck, lift) and report.lifted_at == time }
 }
 
 pub spec fn TruckReport.visit(self) -> Visit {

@@ -1,12 +1,8 @@
 // What a day's reports have to say about its cranes, and its backlogs about its lifts.
 
 import ./fleet { Fleet, seconds_done }
-import ./followers { awaits_leader }
-import ./plan { Plan }
 import ./reports { LiftReport }
 import ./stoppages { Stoppage, is_in_stoppage, working_seconds }
-import ./unloading { awaits_berth }
-import ./visit { Visit }
 
 // A working crane has done a second of its lift for each second of good weather since it started.
 pub spec fn is_on_time(fleet: Fleet, reports: [LiftReport], crane: Int, now: Int) -> Bool {
@@ -19,14 +15,13 @@ pub spec fn is_on_time(fleet: Fleet, reports: [LiftReport], crane: Int, now: Int
   }
 }
 
-// A lift only starts once it's ready, and in good weather. It then takes as long as its route does,
-// not counting stoppages.
+// A lift only starts once its ready time has come, and in good weather. It then takes as long as
+// its route does, not counting stoppages.
 pub spec fn is_true_report(fleet: Fleet, lift: Int, report: LiftReport) -> Bool {
   if not 0 <= lift < fleet.routes.size or report.refusal != fleet.routes[lift].refusal {
     return false
   }
 
-  if not is_ready(fleet.plan, lift, report.ready_at) { return false }
   start = report.started_at else return report.parked_at is none
   if start < report.ready_at or is_in_stoppage(fleet.plan.weather, start) { return false }
   end = report.parked_at else return true
@@ -82,56 +77,5 @@ pub spec fn is_up_to_date(fleet: Fleet, reports: [LiftReport], crane: Int, now: 
     and (report.lifted_at is not none)
       == (progress.stage > hoist or (progress.stage == hoist and has_begun_stage))
     and (report.completed_at is not none) == (progress.stage >= route.stage_after(:unrigging))
-}
-
-// Whether the lift's time has come, and so has any truck that brings its load.
-spec fn is_ready(plan: Plan, lift: Int, time: Int) -> Bool {
-  request = plan.lifts.get(lift) else return false
-  request.not_before <= time and every id, truck in plan.trucks {
-    if request.truck is some(own) and own == id { truck.arrives_at <= time }
-  }
-}
-
-// Whether the lift's truck has yet to be berthed, or the lift that it follows to be done.
-pub spec fn is_held(plan: Plan, visits: [Visit], reports: [LiftReport], lift: Int) -> Bool {
-  awaits_berth(plan, visits, lift) or awaits_leader(plan, reports, lift)
-}
-
-// A backlog has only the crane's own accepted lifts that haven't started, and has none twice. None
-// of them is held.
-pub spec fn is_backlog(
-  fleet: Fleet,
-  visits: [Visit],
-  reports: [LiftReport],
-  crane: Int,
-  lifts: [Size],
-) -> Bool {
-  every at, lift in lifts {
-    lift < reports.size
-      and lift < fleet.plan.lifts.size
-      and fleet.plan.lifts[lift].crane == crane
-      and reports[lift].started_at is none
-      and reports[lift].refusal is none
-      and not is_held(fleet.plan, visits, reports, lift)
-      and every earlier in 0..at { lifts[earlier] != lift }
-  }
-}
-
-// A lift is refused, over, under way, in its crane's backlog or held.
-pub spec fn is_accounted_for(
-  fleet: Fleet,
-  visits: [Visit],
-  reports: [LiftReport],
-  backlogs: [Deque<Size>],
-  lift: Int,
-) -> Bool {
-  report = reports.get(lift) else return false
-  if report.refusal is not none or report.parked_at is not none { return true }
-  if not 0 <= lift < fleet.plan.lifts.size { return false }
-  if is_held(fleet.plan, visits, reports, lift) { return true }
-  crane = fleet.plan.lifts[lift].crane
-  (crane < fleet.progress.size
-      and fleet.progress[crane] is some(progress)
-      and progress.lift == lift)
-    or (crane < backlogs.size and any waiting in backlogs[crane].items() { waiting == lift })
+    and (report.completed_at else now) <= now
 }
