@@ -1,6 +1,6 @@
 // Rehearses a day of lifts for tower cranes that share airspace.
 
-import ./src/backlogs { backlogs_of, is_accounted_for, is_backlog, release_hold }
+import ./src/backlogs { are_true_backlogs, backlogs_of, release_hold }
 import ./src/bay { Bay, BayReport }
 import ./src/bookings { are_true_bookings, bookings_of }
 import ./src/delays { Delay, delays_in }
@@ -18,7 +18,9 @@ import ./src/reports {
 }
 import ./src/routing { route_all }
 import ./src/stoppages { steady_weather_adds_up }
-import ./src/timekeeping { has_true_times, is_on_time, is_true_report, is_up_to_date }
+import ./src/timekeeping {
+  are_true_reports, has_true_times, is_partly_moved, keeps_time, lifts_off_only_at,
+}
 import ./src/visit { Visit, has_come }
 import ./src/waits { Cause, Wait, WaitLog, cranes_in_the_way }
 
@@ -41,25 +43,19 @@ pub type Day {
   claim @backlogs.size == @fleet.plan.cranes.size and @reports.size == @fleet.plan.lifts.size
   claim every truck in @fleet.plan.trucks { truck.arrives_at <= @last_arrival }
   // Cranes work through each second of good weather, and no other, however the clock is stepped.
-  claim every crane in 0..@backlogs.size { is_on_time(@fleet, @reports, crane, @clock) }
-  claim every lift, report in @reports { is_true_report(@fleet, lift, report) }
-  // Each of a lift's times is right, and is reported once it has come.
-  claim every lift, report in @reports { has_true_times(@fleet, lift, report) }
-  claim every crane in 0..@backlogs.size { is_up_to_date(@fleet, @reports, crane, @clock) }
+  claim every crane in 0..@backlogs.size { keeps_time(@fleet, @reports, crane, @clock) }
+  // Each of a lift's times is right.
+  claim are_true_reports(@fleet, @reports)
+  // Lifts wait for their trucks, and for the lifts that they follow.
+  claim have_true_ready_times(@fleet.plan, @bay.visits, @reports)
   // No lift is lost, or started twice.
-  claim every lift in 0..@reports.size {
-    is_accounted_for(@fleet, @bay.visits, @reports, @backlogs, lift)
-  }
-  claim every crane, backlog in @backlogs {
-    is_backlog(@fleet, @bay.visits, @reports, crane, backlog.items())
-  }
+  claim are_true_backlogs(@fleet, @bay.visits, @reports, @backlogs)
   // The bay is the plan's, and keeps up with the clock.
   claim @bay.berths == @fleet.plan.berths and @bay.closures == @fleet.plan.gate_closures
   claim are_true_bookings(@fleet.plan, @fleet.routes, @bay.bookings)
   claim @bay.is_at(@clock)
   claim are_followers(@fleet.plan, @fleet.routes, @followers)
-  // Lifts wait for their trucks and for the lifts that they follow, and trucks for their lifts.
-  claim have_true_ready_times(@fleet.plan, @bay.visits, @reports)
+  // Trucks wait for their lifts.
   claim every report in @reports { (report.lifted_at else @clock) <= @clock }
   claim every truck, visit in @bay.visits {
     is_emptied_on_time(@fleet.plan, @reports, truck, visit.emptied_at)
@@ -389,56 +385,22 @@ fn Day.run_until(edit self, time: Int) {
   ends_paused = stoppages.is_stopped(@fleet.plan.weather, time)
   for crane in 0..@backlogs.size {
     invariant if is_paused { identical(@fleet, old @fleet) }
-    invariant identical(@fleet.plan, (old @fleet).plan)
-      and identical(@fleet.routes, (old @fleet).routes)
-    invariant @reports.size == old @reports.size
-    invariant every done in 0..crane { is_on_time(@fleet, @reports, done, time) }
-    invariant every later in crane..@backlogs.size { is_on_time(@fleet, @reports, later, @clock) }
-    invariant every later in crane..@backlogs.size {
-      @fleet.progress[later] == (old @fleet).progress[later]
-    }
-
-    invariant every done in 0..crane { is_up_to_date(@fleet, @reports, done, time) }
-    invariant every later in crane..@backlogs.size {
-      is_up_to_date(@fleet, @reports, later, @clock)
-    }
-
-    invariant every lift, report in @reports { has_true_times(@fleet, lift, report) }
-    invariant every lift, report in @reports { is_true_report(@fleet, lift, report) }
-    invariant every lift in 0..@reports.size {
-      is_accounted_for(@fleet, @bay.visits, @reports, @backlogs, lift)
-    }
-
-    invariant every id, backlog in @backlogs {
-      is_backlog(@fleet, @bay.visits, @reports, id, backlog.items())
-    }
-
+    invariant is_partly_moved(old @fleet, @fleet, @reports, crane, @clock, time)
+    invariant are_true_reports(@fleet, @reports)
     invariant have_true_ready_times(@fleet.plan, @bay.visits, @reports)
+    invariant are_true_backlogs(@fleet, @bay.visits, @reports, @backlogs)
+    invariant lifts_off_only_at(old @reports, @reports, time)
 
-    invariant every lift, report in @reports {
-      if (old @reports)[lift].lifted_at is some(lifted) {
-        report.lifted_at == lifted
-      } else {
-        (report.lifted_at else time) == time
-      }
-    }
-
-    work = @fleet.work(crane) else continue
-    proof steady_weather_adds_up(
-      @fleet.plan.weather,
-      @reports[work.lift].started_at else @clock,
-      @clock,
-      time,
-    )
-    spec route = @fleet.routes[work.lift]
-    prove route.stage_after(:rigging) < route.stages.size
-    prove is_paused == stoppages.is_in_stoppage(@fleet.plan.weather, time - 1)
+    lift = @fleet.work(crane)?.lift else continue
+    spec start = @reports[lift].started_at else @clock
+    proof steady_weather_adds_up(@fleet.plan.weather, start, @clock, time)
+    prove @fleet.routes[lift].stage_after(:rigging) < @fleet.routes[lift].stages.size
 
     if not is_paused { @fleet.move(crane, time - @clock) }
-    @reports[work.lift].record(@fleet.work(crane)?.phase, time, is_paused: ends_paused)
-    prove has_true_times(@fleet, work.lift, @reports[work.lift])
-    if @reports[work.lift].completed_at == time {
-      release_hold(@fleet, @bay.visits, edit @reports, edit @backlogs, @followers[work.lift], time)
+    @reports[lift].record(@fleet.work(crane)?.phase, time, is_paused: ends_paused)
+    prove has_true_times(@fleet, lift, @reports[lift])
+    if @reports[lift].completed_at == time {
+      release_hold(@fleet, @bay.visits, edit @reports, edit @backlogs, @followers[lift], time)
     }
   }
 

@@ -6,9 +6,21 @@ import ./readiness { is_held, is_held_back, turn_order }
 import ./reports { LiftReport }
 import ./visit { Visit }
 
+pub spec fn are_true_backlogs(
+  fleet: Fleet,
+  visits: [Visit],
+  reports: [LiftReport],
+  backlogs: [Deque<Size>],
+) -> Bool {
+  every lift in 0..reports.size { is_accounted_for(fleet, visits, reports, backlogs, lift) }
+    and every crane, backlog in backlogs {
+      is_backlog(fleet, visits, reports, crane, backlog.items())
+    }
+}
+
 // A backlog has only the crane's own accepted lifts that haven't started, and has none twice. None
 // of them is held.
-pub spec fn is_backlog(
+spec fn is_backlog(
   fleet: Fleet,
   visits: [Visit],
   reports: [LiftReport],
@@ -27,7 +39,7 @@ pub spec fn is_backlog(
 }
 
 // A lift is refused, over, under way, in its crane's backlog or held.
-pub spec fn is_accounted_for(
+spec fn is_accounted_for(
   fleet: Fleet,
   visits: [Visit],
   reports: [LiftReport],
@@ -51,10 +63,7 @@ pub fn backlogs_of(fleet: Fleet, visits: [Visit], reports: [LiftReport]) -> List
   proved require reports.all(report => report.started_at is none)
 
   claim result.size == fleet.plan.cranes.size
-  claim every lift in 0..reports.size { is_accounted_for(fleet, visits, reports, result, lift) }
-  claim every crane, backlog in result {
-    is_backlog(fleet, visits, reports, crane, backlog.items())
-  }
+  claim are_true_backlogs(fleet, visits, reports, result)
 
   var in_turn = List<Size>.filled_by(reports.size, lift => lift)
   in_turn.sort_by(lift => turn_order(reports, lift))

@@ -32,6 +32,9 @@ pub proof fn steady_weather_adds_up(stoppages: [Stoppage], start: Int, now: Int,
   claim working_seconds(stoppages, start, until)
     == working_seconds(stoppages, start, now)
       + if is_in_stoppage(stoppages, now) { 0 } else { until - now }
+  claim if now < until {
+    is_in_stoppage(stoppages, now) == is_in_stoppage(stoppages, until - 1)
+  }
 
   if now < until { steady_weather_adds_up(stoppages, start, now, until - 1) }
 }

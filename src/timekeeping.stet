@@ -1,11 +1,15 @@
-// What a day's reports have to say about its cranes, and its backlogs about its lifts.
+// What a day's reports have to say about its cranes.
 
 import ./fleet { Fleet, seconds_done }
 import ./reports { LiftReport }
 import ./stoppages { Stoppage, is_in_stoppage, working_seconds }
 
+pub spec fn keeps_time(fleet: Fleet, reports: [LiftReport], crane: Int, now: Int) -> Bool {
+  is_on_time(fleet, reports, crane, now) and is_up_to_date(fleet, reports, crane, now)
+}
+
 // A working crane has done a second of its lift for each second of good weather since it started.
-pub spec fn is_on_time(fleet: Fleet, reports: [LiftReport], crane: Int, now: Int) -> Bool {
+spec fn is_on_time(fleet: Fleet, reports: [LiftReport], crane: Int, now: Int) -> Bool {
   if 0 <= crane < fleet.progress.size and fleet.progress[crane] is some(progress) {
     progress.lift < reports.size
       and reports[progress.lift].parked_at is none
@@ -15,9 +19,14 @@ pub spec fn is_on_time(fleet: Fleet, reports: [LiftReport], crane: Int, now: Int
   }
 }
 
+pub spec fn are_true_reports(fleet: Fleet, reports: [LiftReport]) -> Bool {
+  every lift, report in reports { is_true_report(fleet, lift, report) }
+    and every lift, report in reports { has_true_times(fleet, lift, report) }
+}
+
 // A lift only starts once its ready time has come, and in good weather. It then takes as long as
 // its route does, not counting stoppages.
-pub spec fn is_true_report(fleet: Fleet, lift: Int, report: LiftReport) -> Bool {
+spec fn is_true_report(fleet: Fleet, lift: Int, report: LiftReport) -> Bool {
   if not 0 <= lift < fleet.routes.size or report.refusal != fleet.routes[lift].refusal {
     return false
   }
@@ -67,7 +76,7 @@ spec fn goes_on_at(stoppages: [Stoppage], start: Int, seconds: Int, reported: In
 }
 
 // The lift that a crane is on has reported just the times that have come.
-pub spec fn is_up_to_date(fleet: Fleet, reports: [LiftReport], crane: Int, now: Int) -> Bool {
+spec fn is_up_to_date(fleet: Fleet, reports: [LiftReport], crane: Int, now: Int) -> Bool {
   some(some(progress)) = fleet.progress.get(crane) else return true
   route = fleet.routes.get(progress.lift) else return false
   report = reports.get(progress.lift) else return false
@@ -78,4 +87,32 @@ pub spec fn is_up_to_date(fleet: Fleet, reports: [LiftReport], crane: Int, now: 
       == (progress.stage > hoist or (progress.stage == hoist and has_begun_stage))
     and (report.completed_at is not none) == (progress.stage >= route.stage_after(:unrigging))
     and (report.completed_at else now) <= now
+}
+
+// Partway through a step, the cranes before `next` have got to its end, and the rest haven't moved.
+pub spec fn is_partly_moved(
+  before: Fleet,
+  fleet: Fleet,
+  reports: [LiftReport],
+  next: Size,
+  from: Int,
+  until: Int,
+) -> Bool {
+  identical(fleet.plan, before.plan)
+    and identical(fleet.routes, before.routes)
+    and every done in 0..next { keeps_time(fleet, reports, done, until) }
+    and every later in next..fleet.progress.size {
+      fleet.progress[later] == before.progress[later] and keeps_time(fleet, reports, later, from)
+    }
+}
+
+// Any load that has been lifted off since the earlier reports was lifted off at this time.
+pub spec fn lifts_off_only_at(earlier: [LiftReport], reports: [LiftReport], time: Int) -> Bool {
+  reports.size == earlier.size and every lift, report in reports {
+    if earlier[lift].lifted_at is some(lifted) {
+      report.lifted_at == lifted
+    } else {
+      (report.lifted_at else time) == time
+    }
+  }
 }
