@@ -28,7 +28,14 @@ None.
   2^56. Within that, one that's past the end of its list "isn't in the plan", or the lift "has to
   follow an earlier lift". A `value` is ignored unless `is_some`.
 - A radius between two rows of a reach table gets the farther row's capacity.
-- A forbidden area is its outline, however thin, and all that the outline goes round.
+- A forbidden area is its outline, however thin, and all that the outline goes round, either way. One
+  whose corners are all on one line or one point forbids just that.
+- An outline's edge n runs from corner n to the next, and the last returns to corner 0. An edge of no
+  length is skipped, and the others keep their numbers. So a corner may be given twice running, and the
+  first may be repeated at the end.
+- Neighbouring edges may share only the corner between them, and other edges no point at all, even
+  where no crane can reach. Edges that miss each other, however narrowly, don't touch. The message
+  names the first area that breaks this, and its lowest pair of edges.
 
 ### Routes
 - A crane makes one movement at a time, at a steady speed, rounded up to whole seconds. The hook
@@ -67,7 +74,7 @@ None.
   arrived at the kerb, and any lift that it follows is landed and unrigged. Its `ready_at` starts as
   the later of its `not_before` and its truck's arrival. Unless it's refused, that then counts the
   berthing, and the lift that it follows, once each has happened.
-- A crane takes its lifts in the order that they become ready.
+- A crane takes its lifts in the order that they become ready, so it does others while one is held back.
 - A load is lifted off as soon as it's rigged, or when work resumes if a stoppage begins just then.
 - A stoppage halts every crane where it is, even with a load in the air, and each keeps its sectors.
 - Time in a stoppage is a wait for weather, and never for another crane. A lift that isn't ready, or
