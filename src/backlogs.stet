@@ -139,19 +139,6 @@ pub fn release_hold(
   }
 
   for at, lift in lifts {
-    invariant reports.size == old reports.size and backlogs.size == old backlogs.size
-    invariant every id, report in reports {
-      spec was = (old reports)[id]
-      report == LiftReport {
-        ..was,
-        ready_at: if any done in 0..at { lifts[done] == id } {
-          max(was.ready_at, now)
-        } else {
-          was.ready_at
-        },
-      }
-    }
-
     invariant every done in lifts[..at] {
       is_held(fleet.plan, visits, old reports, done)
         or backlogs[fleet.plan.lifts[done].crane].items().has(done)

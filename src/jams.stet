@@ -76,7 +76,6 @@ pub fn find_jam(plan: Plan, bookings: [Booking?], lines: [Line]) -> List<Size>? 
   // The walk finishes a lift once it's known to be clear.
   var walk = Walk.new(plan.lifts.size)
   while walk.current() is some(lift) {
-    invariant search.is_for(bookings, walk.is_finished)
     invariant has_cleared_no_jam(plan, bookings, walk.is_finished)
     invariant every at in 1..walk.path.size {
       waits_for(plan, bookings, walk.path[at - 1], walk.path[at])

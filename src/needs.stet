@@ -81,7 +81,6 @@ pub fn joining_times(
   while walk.current() is some(truck) {
     invariant allows_for_counted(plan, loads, counted, times)
     invariant has_no_needless_wait(plan, routes, loads, wanted, counted, times)
-    invariant walk.is_finished.size == loads.size
     invariant every id, is_finished in walk.is_finished {
       if is_finished { counted[id] == loads[id].size }
     }

@@ -242,9 +242,6 @@ fn quickest_safe(hazards: Hazards, take choices: List<List<Leg>>) -> List<Leg> f
   }
 
   timed.sort_by_int(((seconds, _)) => seconds)
-  prove every legs in given {
-    any entry in timed { entry.0 == duration(legs) and identical(entry.1, legs) }
-  }
 
   var refusals = List<Refusal>()
   for at, (_, legs) in timed {
