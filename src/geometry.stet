@@ -138,7 +138,8 @@ fn Fan.distance_to_segment(self, segment: Segment) -> F64 {
 }
 
 fn Fan.side(self, turned: Int) -> Segment {
-  Segment { start: polar(@bearing + turned, @inner), end: polar(@bearing + turned, @outer) }
+  unit = polar(@bearing + turned, 1)
+  Segment { start: unit.times(F64(@inner)), end: unit.times(F64(@outer)) }
 }
 
 fn Segment.direction(self) -> Offset { @end.minus(@start) }
