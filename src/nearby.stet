@@ -7,11 +7,12 @@ import ./geometry { wider_disc_meets }
 import ./plan { Plan }
 import ./units { Length }
 
-// Whether the ids include every area that a load of this radius could get to on the crane.
+// Whether the ids are of areas, and include each one that a load of this radius could get to on the
+// crane.
 pub spec fn has_nearby_areas(plan: Plan, crane: Size, load_radius: Length, ids: [Size]) -> Bool {
   own = plan.cranes.get(crane) else return false
   last_row = own.reach.last() else return false
-  every id, area in plan.forbidden_areas {
+  ids.all(id => id < plan.forbidden_areas.size) and every id, area in plan.forbidden_areas {
     ids.has(id) or every distance in 0..=last_row.radius + load_radius {
       not own.mast.disc_meets(area.corners, distance)
     }
@@ -47,6 +48,7 @@ pub fn areas_by_crane(plan: Plan) -> List<List<Size>> {
 pub fn nearby_areas(plan: Plan, crane: Size, load_radius: Length, ids: [Size]) -> List<Size> {
   proved require has_nearby_areas(plan, crane, load_radius, ids)
 
+  claim never panics
   claim has_nearby_areas(plan, crane, load_radius, result)
 
   (mast, farthest) = (plan.cranes[crane].mast, plan.cranes[crane].max_radius() + load_radius)
