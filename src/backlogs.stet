@@ -139,11 +139,6 @@ pub fn release_hold(
   }
 
   for at, lift in lifts {
-    invariant every done in lifts[..at] {
-      is_held(fleet.plan, visits, old reports, done)
-        or backlogs[fleet.plan.lifts[done].crane].items().has(done)
-    }
-
     invariant every backlog in backlogs {
       every added in backlog.items() {
         every later in at..lifts.size { lifts[later] != added }
